@@ -1,0 +1,73 @@
+// The arithmetic of stretches of channel time that repeat.
+//
+// Periods are nested: each is one base times a power of two. Two slots then line up the same way in
+// every round of the shorter period, so one remainder says whether they will ever meet.
+
+// The limit, which is over two years of nanoseconds, leaves room to add these to a 64-bit clock.
+pub type Ticks = Int where 1 <= it <= 1 << 56
+
+// Covers `length` ticks from `start`, and does so again every `period`.
+pub data Slot { start: Int, length: Ticks, period: Ticks }
+
+// Rounds a gap down to the base times a power of two. Returns none if it's below the base.
+pub fn nested_period(base: Ticks, gap: Ticks) -> Ticks? {
+  claim (result is none) == (gap < base)
+  claim if result is some(period) { period <= gap < 2 * period }
+
+  if gap < base { return none }
+  var period = base
+  while 2 * period <= gap {
+    decreases gap - period
+
+    period *= 2
+  }
+
+  period
+}
+
+pub fn Slot.end(self) -> Int { @start + @length }
+
+// Whether the two periods are nested, and the slots never cover the same tick.
+pub fn Slot.is_clear_of(self, other: Slot) -> Bool {
+  shorter = min(@period, other.period)
+  offset = (other.start - @start).floor_mod(shorter)
+  @length <= offset <= shorter - other.length and max(@period, other.period) % shorter == 0
+}
+
+// Returns the stretches between some slots, which must be clear of one another. A stretch that
+// repeats is listed once, so the work doesn't grow with the ratio of the periods.
+pub fn openings(taken: [Slot]) -> List<Slot> {
+  require not taken.is_empty()
+
+  first = taken.min_by(slot => slot.period) else panic("there is a slot")
+  var found = List<Slot>()
+  carve(first.end(), first.period - first.length, first.period, taken, edit found)
+  found
+}
+
+// Adds to `found` what the slots leave of one repeating stretch. Each slot lies wholly inside or
+// outside it, and none inside has a shorter period.
+fn carve(start: Int, length: Int, period: Ticks, taken: [Slot], edit found: List<Slot>) {
+  if length == 0 { return }
+  inside = taken.filter(slot => (slot.start - start).floor_mod(period) < length)
+  if inside.is_empty() {
+    found.push(Slot { start, length, period })
+    return
+  }
+
+  var in_every_round = inside.filter(slot => slot.period == period)
+  if in_every_round.is_empty() {
+    // The odd and the even rounds differ, so each is a stretch of its own.
+    carve(start, length, 2 * period, inside, edit found)
+    carve(start + period, length, 2 * period, inside, edit found)
+    return
+  }
+
+  // Splitting at the middle slot keeps the recursion shallow.
+  in_every_round.sort_by_int(slot => (slot.start - start).floor_mod(period))
+  middle = in_every_round[in_every_round.size / 2]
+  before = (middle.start - start).floor_mod(period)
+  after = before + middle.length
+  carve(start, before, period, inside, edit found)
+  carve(start + after, length - after, period, inside, edit found)
+}
