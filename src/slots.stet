@@ -27,8 +27,20 @@ pub fn nested_period(base: Ticks, gap: Ticks) -> Ticks? {
 
 pub fn Slot.end(self) -> Int { @start + @length }
 
+// Whether two slots stay apart, however many rounds each of them has moved on.
+pub spec fn never_meet(a: Slot, b: Slot) -> Bool {
+  opaque
+
+  shorter = min(a.period, b.period)
+  a.period % shorter == 0
+    and b.period % shorter == 0
+    and a.length <= (b.start - a.start).floor_mod(shorter) <= shorter - b.length
+}
+
 // Whether the two periods are nested, and the slots never cover the same tick.
 pub fn Slot.is_clear_of(self, other: Slot) -> Bool {
+  claim result == never_meet(self, other)
+
   shorter = min(@period, other.period)
   offset = (other.start - @start).floor_mod(shorter)
   @length <= offset <= shorter - other.length and max(@period, other.period) % shorter == 0
@@ -70,4 +82,19 @@ fn carve(start: Int, length: Int, period: Ticks, taken: [Slot], edit found: List
   after = before + middle.length
   carve(start, before, period, inside, edit found)
   carve(start + after, length - after, period, inside, edit found)
+}
+
+pub proof fn meeting_is_mutual(a: Slot, b: Slot) {
+  about never_meet(a, b)
+  claim if never_meet(a, b) { never_meet(b, a) }
+}
+
+pub proof fn one_ends_before_the_other(a: Slot, b: Slot) {
+  about never_meet(a, b)
+  claim if never_meet(a, b) and a.start <= b.start { a.start + a.length <= b.start }
+}
+
+pub proof fn next_round_stays_apart(a: Slot, next: Slot, b: Slot) {
+  require next.start == a.start + a.period, next.length == a.length, next.period == a.period
+  claim if never_meet(a, b) { never_meet(next, b) }
 }

@@ -1,0 +1,134 @@
+// The channel's clock, and the slots that are reserved on it for promised items.
+//
+// Searching for a place needs no proof. A place is only used once it's known to be clear and in
+// time, and the claims on Timetable hold every change to that.
+
+import ./slots { Slot, Ticks }
+
+// What was promised. The item has to start by `deadline`, and then at most `max_gap` apart.
+pub data Terms { length: Ticks, max_gap: Ticks, deadline: Int }
+
+pub data Promise { terms: Terms, slot: Slot }
+
+pub type Timetable { pub readonly now: Int = 0, pub readonly promises: Map<Text, Promise> = Map() }
+  // No promise has been missed, or is on course to be.
+  claim every _, promise in @promises { is_kept(promise.terms, promise.slot, @now) }
+  // No tick is reserved twice.
+  claim every name, promise in @promises {
+    every other_name, other in @promises {
+      name == other_name or slots.never_meet(promise.slot, other.slot)
+    }
+  }
+
+pub spec fn is_kept(terms: Terms, slot: Slot, now: Int) -> Bool {
+  now <= slot.start <= terms.deadline
+    and terms.length == slot.length
+    and slot.length <= slot.period <= terms.max_gap
+}
+
+pub spec fn Timetable.terms(self, name: Text) -> Terms? { @promises.get(name)?.terms }
+
+pub fn Timetable.new() -> Timetable { Timetable {} }
+
+// The name of the item whose slot comes first.
+pub fn Timetable.first(self) -> Text? {
+  claim (result is none) == @promises.is_empty()
+  claim if result is some(name) { @is_first(name) }
+
+  @promises.keys().min_by(name => @promises[name].slot.start)
+}
+
+pub spec fn Timetable.is_first(self, name: Text) -> Bool {
+  @promises.get(name) is some(first)
+    and every _, promise in @promises { first.slot.start <= promise.slot.start }
+}
+
+// Moves the clock to the end of the first slot, and that slot on to its next round.
+pub fn Timetable.use_slot(edit self, name: Text) {
+  proved require @is_first(name)
+
+  Promise { terms, slot } = @promises[name]
+  next = Slot { ..slot, start: slot.start + slot.period }
+  prove every other_name, other in @promises {
+    other_name == name or slots.never_meet(next, other.slot)
+  } by {
+    slots.next_round_stays_apart(slot, next, other.slot)
+  }
+
+  @now = slot.end()
+  deadline = slot.start + terms.max_gap
+  @promises[name] = Promise { terms: Terms { ..terms, deadline }, slot: next }
+}
+
+// Moves the clock over time that isn't reserved.
+pub fn Timetable.use_free_time(edit self, length: Ticks) {
+  proved require every _, promise in @promises { @now + length <= promise.slot.start }
+
+  @now += length
+}
+
+pub fn Timetable.remove(edit self, name: Str) { @promises.swap_remove(name) }
+
+// Returns a timetable that also has this promise, and an opening of `min_opening` ticks that
+// recurs.
+pub fn Timetable.with_promise(self, name: Str, terms: Terms, min_opening: Int) -> Timetable? {
+  claim if result is some(planned) {
+    planned.now == @now and every other: Text {
+      planned.terms(other) == if other == name { some(terms) } else { @terms(other) }
+    }
+  }
+
+  var planned = self
+  planned.remove(name)
+  if planned.reserve(name, terms, planned.base() else terms.max_gap, min_opening) { return planned }
+  none
+}
+
+// The shortest period that can be reached by halving those in use.
+fn Timetable.base(self) -> Ticks? {
+  if @promises.is_empty() { return none }
+  period = @promises.value_at(0).slot.period
+  period >> period.trailing_zeros()
+}
+
+// Reserves the earliest slot that will do, and moves no other. Returns false if there's none.
+fn Timetable.reserve(edit self, name: Str, terms: Terms, base: Ticks, min_opening: Int) -> Bool {
+  claim @now == old @now
+  claim every other: Text {
+    @terms(other) == if result and other == name { some(terms) } else { (old self).terms(other) }
+  }
+
+  period = slots.nested_period(base, terms.max_gap) else return false
+  taken = @taken()
+  for start in likely_starts(taken, terms.length, period, @now) {
+    slot = Slot { start, length: terms.length, period }
+    if @can_keep(terms, slot) and has_opening((copy taken) + [slot], min_opening) {
+      @promises[name] = Promise { terms, slot }
+      return true
+    }
+  }
+
+  false
+}
+
+fn Timetable.taken(self) -> List<Slot> { @promises.map((_, promise) => promise.slot) }
+
+fn Timetable.can_keep(self, terms: Terms, slot: Slot) -> Bool {
+  @now <= slot.start <= terms.deadline
+    and slot.length <= slot.period
+    and @promises.all((_, other) => slot.is_clear_of(other.slot))
+}
+
+// Returns the starts, in order, that put a new slot right behind another. A slot that fits anywhere
+// also fits at one of these, where it doesn't cut an opening in two.
+fn likely_starts(taken: [Slot], length: Ticks, period: Ticks, now: Int) -> List<Int> {
+  if taken.is_empty() { return [now] }
+  slots.openings(taken)
+    .filter(opening => opening.length >= length)
+    .map(opening => now + (opening.start - now).floor_mod(min(period, opening.period)))
+    .sorted()
+}
+
+fn has_opening(taken: [Slot], length: Int) -> Bool {
+  length == 0 or taken.is_empty() or slots.openings(taken).any(opening => opening.length >= length)
+}
