@@ -5,6 +5,9 @@
 
 import ./slots { Slot, Ticks }
 
+// Each base that's tried makes a refusal slower, and reserves more of the channel than the last.
+const bases_to_try = 4
+
 // What was promised. The item has to start by `deadline`, and then at most `max_gap` apart.
 pub data Terms { length: Ticks, max_gap: Ticks, deadline: Int }
 
@@ -69,8 +72,8 @@ pub fn Timetable.use_free_time(edit self, length: Ticks) {
 
 pub fn Timetable.remove(edit self, name: Str) { @promises.swap_remove(name) }
 
-// Returns a timetable that also has this promise, and an opening of `min_opening` ticks that
-// recurs.
+// Returns a timetable that also has this promise, and a recurring opening of `min_opening` ticks.
+// Other slots are only moved if there's no room beside them.
 pub fn Timetable.with_promise(self, name: Str, terms: Terms, min_opening: Int) -> Timetable? {
   claim if result is some(planned) {
     planned.now == @now and every other: Text {
@@ -81,7 +84,94 @@ pub fn Timetable.with_promise(self, name: Str, terms: Terms, min_opening: Int) -
   var planned = self
   planned.remove(name)
   if planned.reserve(name, terms, planned.base() else terms.max_gap, min_opening) { return planned }
+
+  var wanted = @all_terms()
+  wanted[name] = terms
+  plan(wanted, @now, min_opening)
+}
+
+// Returns a timetable with the same promises, and a recurring opening of `length` ticks.
+pub fn Timetable.with_opening(self, length: Ticks) -> Timetable? {
+  claim if result is some(planned) {
+    planned.now == @now and every name: Text { planned.terms(name) == @terms(name) }
+  }
+
+  if has_opening(@taken(), length) { self } else { plan(@all_terms(), @now, length) }
+}
+
+fn Timetable.all_terms(self) -> Map<Text, Terms> {
+  claim every name: Text { result.get(name) == @terms(name) }
+
+  var all = Map<Text, Terms>()
+  for name, promise in @promises { all[name] = promise.terms }
+  all
+}
+
+// Places every promise afresh. Deciding whether that's possible is as hard as bin packing, so this
+// only tries the likeliest ways.
+fn plan(wanted: Map<Text, Terms>, now: Int, min_opening: Int) -> Timetable? {
+  claim if result is some(planned) {
+    planned.now == now and every name: Text { planned.terms(name) == wanted.get(name) }
+  }
+
+  // Frequent items first packs best, but can push aside one that's about to be due.
+  by_gap = wanted.keys().sorted_by(name => (wanted[name].max_gap, wanted[name].deadline))
+  by_deadline = wanted.keys().sorted_by(name => wanted[name].deadline)
+  for base in likely_bases(wanted.values()) {
+    if plan_in_order(by_gap, wanted, now, base, min_opening) is some(planned) { return planned }
+    if plan_in_order(by_deadline, wanted, now, base, min_opening) is some(planned) {
+      return planned
+    }
+  }
+
   none
+}
+
+fn plan_in_order(
+  order: [Text],
+  wanted: Map<Text, Terms>,
+  now: Int,
+  base: Ticks,
+  min_opening: Int,
+) -> Timetable? {
+  claim if result is some(planned) {
+    planned.now == now and every name: Text {
+      planned.terms(name) == if order.has(name) { wanted.get(name) } else { none }
+    }
+  }
+
+  var planned = Timetable { now }
+  for at, name in order {
+    invariant planned.now == now
+    invariant every other: Text {
+      planned.terms(other) == if order[..at].has(other) { wanted.get(other) } else { none }
+    }
+
+    if not planned.reserve(name, wanted[name], base, min_opening) { return none }
+  }
+
+  planned
+}
+
+// Returns the few bases that reserve the least of the channel. The best base is always one of the
+// gaps, halved until it's within the shortest.
+fn likely_bases(wanted: [Terms]) -> List<Ticks> {
+  shortest = wanted.map(terms => terms.max_gap).min() else return []
+  var loads = Map<Ticks, F64>()
+  for terms in wanted {
+    var base = terms.max_gap
+    while base > shortest { base /= 2 }
+    _ = loads.get_or_insert_by(base, () => reserved_fraction(wanted, base))
+  }
+
+  loads.keys().sorted_by(base => loads[base]).first_items(bases_to_try)
+}
+
+fn reserved_fraction(wanted: [Terms], base: Ticks) -> F64 {
+  wanted.sum(terms => {
+    period = slots.nested_period(base, terms.max_gap) else panic("no gap is below the base")
+    F64(terms.length) / F64(period)
+  })
 }
 
 // The shortest period that can be reached by halving those in use.

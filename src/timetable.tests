@@ -60,3 +60,55 @@ test "a promise that's made in the middle of an opening doesn't split it" {
   expect timetable.promise("b", 2, 20)
   expect timetable.run(2) == "a20 b22"
 }
+
+test "slots are spread out to let a frequent promise in between them" {
+  var timetable = Timetable.new()
+  for name in ["a", "b", "c", "d"] { expect timetable.promise(name, 5, 240) }
+  expect timetable.promise("e", 5, 15)
+  expect timetable.run(7) == "e0 a5 b10 e15 c20 d25 e30"
+}
+
+test "the periods change when a new gap doesn't nest with them" {
+  var timetable = Timetable.new()
+  expect timetable.promise("a", 5, 97) and timetable.promise("b", 5, 50)
+  expect timetable.run(5) == "b0 a5 b48 b96 a101"
+}
+
+test "a slot that's due isn't pushed aside" {
+  var timetable = Timetable.new()
+  expect timetable.promise("a", 5, 61)
+  expect timetable.run(1) == "a0"
+  timetable.use_free_time(56)
+  expect timetable.promise("b", 5, 15)
+  expect timetable.run(3) == "a61 b66 b81"
+}
+
+test "a promise is refused for as long as moving the others would make one late" {
+  var timetable = Timetable.new()
+  for name in ["a", "b", "c", "d"] { expect timetable.promise(name, 5, 240) }
+  _ = timetable.run(4)
+  timetable.use_free_time(220)
+  expect not timetable.promise("e", 5, 15)
+  expect timetable.run(4) == "a240 b245 c250 d255"
+  expect timetable.promise("e", 5, 15)
+}
+
+test "slots are closed up to make an opening for a long item" {
+  var timetable = Timetable.new()
+  for name in ["a", "b", "c"] { expect timetable.promise(name, 5, 20) }
+  timetable.remove("b")
+  expect timetable.with_opening(11) is none
+  timetable = timetable.with_opening(10) else panic("half of the channel is free")
+  expect timetable.run(3) == "a0 c5 a20"
+}
+
+// Rounding at most doubles what a promise takes, and single ticks pack without waste.
+test "one-tick promises that need at most half of the channel are all accepted" (gaps: [u8]) {
+  var timetable = Timetable.new(), needed = 0.0
+  for at, drawn in gaps {
+    gap = Int(drawn) + 2
+    if needed + 1.0 / F64(gap) > 0.5 { continue }
+    needed += 1.0 / F64(gap)
+    expect timetable.promise("{at}", 1, gap)
+  }
+}
