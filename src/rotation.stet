@@ -1,0 +1,111 @@
+// Shares out the time that isn't reserved, by the square-root rule: the audience waits least when
+// each item is sent in proportion to sqrt(popularity / length), at even intervals.
+//
+// The proportion comes from holding back any item that has had more than its share. The even
+// intervals come from choosing, among the others, the one that has waited the most for its spacing.
+
+import ./slots { Ticks }
+
+// A count or a weight. Only its ratio to the others matters.
+pub type Popularity = Int where it >= 1
+
+pub type Share {
+  pub readonly length: Ticks,
+  pub readonly popularity: Popularity,
+  last_start: Int,
+  // The ideal interval between turns, on a scale that's common to all the items.
+  spacing: F64,
+  // How far the item's turns have run ahead of the average, on that scale.
+  lead: F64 = 0.0,
+}
+
+pub type Rotation { pub readonly shares: Map<Text, Share> = Map() }
+
+pub spec fn Rotation.length(self, name: Text) -> Ticks? { @shares.get(name)?.length }
+
+pub fn Rotation.new() -> Rotation { Rotation {} }
+
+fn ideal_spacing(length: Ticks, popularity: Popularity) -> F64 {
+  (F64(length) / F64(popularity)).sqrt()
+}
+
+pub fn Rotation.add(edit self, name: Str, length: Ticks, popularity: Popularity, now: Int) {
+  spacing = ideal_spacing(length, popularity)
+  @shares[name] = Share { length, popularity, last_start: now, spacing }
+}
+
+pub fn Rotation.remove(edit self, name: Str) { @shares.swap_remove(name) }
+
+// The lowest rank goes first.
+fn Share.rank(self, now: Int) -> (F64, F64, F64) {
+  (max(@lead, 0.0), F64(@last_start - now) / @spacing, @spacing)
+}
+
+// Returns the item whose turn it is, among those no longer than `room`.
+pub fn Rotation.pick(self, now: Int, room: Int) -> Text? {
+  claim if result is some(name) {
+    @shares.get(name) is some(share) and share.length <= room
+  } else {
+    every _, share in @shares { share.length > room }
+  }
+
+  var best: Size? = none, best_rank = (0.0, 0.0, 0.0)
+  for at in 0..@shares.size {
+    share = @shares.value_at(at)
+    if share.length <= room and (best is none or share.rank(now) < best_rank) {
+      best = at
+      best_rank = share.rank(now)
+    }
+  }
+
+  @shares.key_at(try best)
+}
+
+// Counts the turn that `pick` gave for this time and room.
+pub fn Rotation.count_turn(edit self, name: Str, now: Int, room: Int) {
+  claim every other: Text { @length(other) == (old self).length(other) }
+
+  // If the item was ahead, so was everything that fits, and the time was of no use to the rest.
+  // Forgiving that lead keeps short items from running up a debt that would silence them later.
+  forgiven = @shares[name].lead
+  if forgiven > 0.0 {
+    for _, edit share in @shares {
+      if share.length <= room { share.lead -= forgiven }
+    }
+  }
+
+  @shares[name].charge(now)
+  @center_leads()
+}
+
+// Counts a reserved slot toward its item's share.
+pub fn Rotation.count_slot(edit self, name: Str, start: Int) {
+  claim every other: Text { @length(other) == (old self).length(other) }
+
+  // Slots that come more often than the rule asks for don't run up a debt either.
+  edit share = @shares[name]
+  share.lead = min(share.lead, share.spacing)
+  share.charge(start)
+  @center_leads()
+}
+
+fn Share.charge(edit self, start: Int) {
+  @last_start = start
+  @lead += @spacing
+}
+
+// Moves the average lead back to 0, weighting each item by its share of the channel. That also
+// keeps the numbers small, so they lose no precision however long the carousel runs.
+fn Rotation.center_leads(edit self) {
+  claim every other: Text { @length(other) == (old self).length(other) }
+
+  var total_lead = 0.0, total_weight = 0.0
+  for _, share in @shares {
+    weight = F64(share.popularity) * share.spacing
+    total_lead += weight * share.lead
+    total_weight += weight
+  }
+
+  average = total_lead / total_weight
+  for _, edit share in @shares { share.lead -= average }
+}
