@@ -4,7 +4,9 @@
 // every round of the shorter period, so one remainder says whether they will ever meet.
 
 // The limit, which is over two years of nanoseconds, leaves room to add these to a 64-bit clock.
-pub type Ticks = Int where 1 <= it <= 1 << 56
+const max_ticks = 1 << 56
+
+pub type Ticks = Int where 1 <= it <= max_ticks
 
 // Covers `length` ticks from `start`, and does so again every `period`.
 pub data Slot { start: Int, length: Ticks, period: Ticks }
@@ -60,6 +62,9 @@ pub fn openings(taken: [Slot]) -> List<Slot> {
 // Adds to `found` what the slots leave of one repeating stretch. Each slot lies wholly inside or
 // outside it, and none inside has a shorter period.
 fn carve(start: Int, length: Int, period: Ticks, taken: [Slot], edit found: List<Slot>) {
+  claim terminates
+  decreases (max_ticks - period, max(length, 0))
+
   if length == 0 { return }
   inside = taken.filter(slot => (slot.start - start).floor_mod(period) < length)
   if inside.is_empty() {

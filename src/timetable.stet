@@ -46,6 +46,11 @@ pub spec fn Timetable.is_first(self, name: Text) -> Bool {
     and every _, promise in @promises { first.slot.start <= promise.slot.start }
 }
 
+// The free time before the first slot, which is unlimited if there are no slots.
+pub fn Timetable.room(self) -> Int {
+  if @first() is some(name) { @promises[name].slot.start - @now } else { Int.max_value() }
+}
+
 // Moves the clock to the end of the first slot, and that slot on to its next round.
 pub fn Timetable.use_slot(edit self, name: Text) {
   proved require @is_first(name)

@@ -1,0 +1,83 @@
+fn Carousel.send(edit self) -> Transmission<Content> { @next() else panic("the carousel is empty") }
+
+// Sends a few items, and returns their names and when they started.
+fn Carousel.run(edit self, count: Size) -> Text {
+  List.filled_by(count, _ => @send()).map(sent => "{sent.name}{sent.start}").join(" ")
+}
+
+// Counts each item's transmissions up to a tick.
+fn Carousel.tally(edit self, until: Int) -> List<Int> {
+  var counts = Map<Text, Int>()
+  while @now() < until { counts.increment(@send().name) }
+  @names().map(name => counts.get(name) else 0)
+}
+
+test "an empty carousel sends nothing" {
+  var board = Carousel<Text>.new()
+  expect board.peek() is none and board.next() is none and board.now() == 0
+  board.add("a", "", 3)
+  expect board.run(2) == "a0 a3"
+  expect board.remove("a") and not board.remove("a")
+  expect board.next() is none and board.now() == 6
+}
+
+test "other items fill the time between a promised item's slots" {
+  var board = Carousel<Text>.new()
+  board.add("ad", "", 4, popularity: 100)
+  board.add("exit", "", 2, max_gap: 10)
+  expect board.run(7) == "exit0 ad2 ad6 exit10 ad12 ad16 exit20"
+  expect board.period("exit") == 10 and board.period("ad") is none
+}
+
+test "the channel pauses when nothing fits before a slot" {
+  var board = Carousel<Text>.new()
+  board.add("a", "", 4, max_gap: 10)
+  expect board.run(2) == "a0 a4"
+  expect board.send() is Transmission { pause: 2, start: 10, length: 4, .. }
+}
+
+test "a promise doesn't change the share of an item that's popular enough to keep it" {
+  var board = Carousel<Text>.new()
+  board.add("promised", "", 1, popularity: 4, max_gap: 16)
+  board.add("plain", "", 1, popularity: 4)
+  board.add("rare", "", 1, popularity: 1)
+  expect board.tally(until: 1000) == [400, 400, 200]
+}
+
+test "long items keep their proportions while a short one fills the scraps" {
+  var board = Carousel<Text>.new()
+  board.add("exit", "", 5, max_gap: 38)
+  board.add("news", "", 10, popularity: 9_000_000)
+  board.add("ad", "", 10, popularity: 1_000_000)
+  board.add("logo", "", 1)
+
+  // An item can be a turn ahead of its share, but that doesn't grow.
+  expect board.tally(until: 38 * 40) == [40, 89, 31, 120]
+  expect board.tally(until: 38 * 440) == [400, 900, 300, 1200]
+}
+
+test "each refusal says why, and changes nothing" {
+  var board = Carousel<Text>.new()
+  board.add("exit", "", 2, max_gap: 10)
+  board.add("film", "", 8)
+  before = copy board
+  expect board.add("film", "", 1) fails :name_in_use
+  expect board.add("new", "", 9, max_gap: 100) fails :no_room
+  expect board.add("new", "", 2, max_gap: 1) fails :no_room
+  expect board.add("new", "", 1, max_gap: 10) fails :crowds_out("film")
+  expect board.add("new", "", 9) fails :too_long
+  expect board == before
+
+  // This one leaves every other opening whole.
+  board.add("new", "", 1, max_gap: 20)
+}
+
+expect "{Refusal.crowds_out("film")}" == "the promise would leave no room for film"
+
+test "the largest numbers can be mixed with the smallest" {
+  var board = Carousel<Text>.new()
+  board.add("a", "", 1 << 55, popularity: Int.max_value(), max_gap: 1 << 56)
+  board.add("b", "", 1, max_gap: 1 << 56)
+  expect board.add("c", "", 1, max_gap: 2) fails :no_room
+  expect board.run(2) == "a0 b{1 << 55}"
+}

@@ -1,0 +1,96 @@
+// Decides what is sent when, and which changes are accepted. It holds no content, so it's cheap to
+// copy and run ahead.
+
+import ./rotation { Popularity, Rotation }
+import ./slots { Ticks }
+import ./timetable { Terms, Timetable }
+
+pub type Refusal =
+  | name_in_use
+  // No slot was found that keeps this promise along with the others.
+  | no_room
+  // There's a slot, but it would leave the named item nowhere to fit.
+  | crowds_out(Text)
+  // The item has no promise, and doesn't fit between the reserved slots.
+  | too_long
+
+pub Refusal is Shown {
+  fn text(self) -> Text {
+    match self {
+      :name_in_use => "another item has that name"
+      :no_room => "no slot was found that keeps the maximum gap"
+      :crowds_out(name) => "the promise would leave no room for {name}"
+      :too_long => "the item is too long to fit between the reserved slots"
+    }
+  }
+}
+
+pub data Turn { name: Text, start: Int, length: Ticks, is_reserved: Bool }
+
+// Every item is in the rotation, and those with a promise are in the timetable too.
+pub type Schedule { pub readonly timetable: Timetable, pub readonly rotation: Rotation }
+  claim every name: Text {
+    if @timetable.terms(name) is some(terms) { @rotation.length(name) == terms.length }
+  }
+
+pub fn Schedule.new() -> Schedule { Schedule { timetable: Timetable(), rotation: Rotation() } }
+
+pub fn Schedule.add(edit self, name: Str, length: Ticks, popularity: Popularity, max_gap: Ticks?)
+    fails Refusal {
+  if @rotation.shares.has(name) { fail :name_in_use }
+  @timetable = if max_gap is some(gap) {
+    @plan_promise(name, Terms { length, max_gap: gap, deadline: @timetable.now + gap })
+  } else {
+    @timetable.with_opening(length) else fail :too_long
+  }
+
+  @rotation.add(name, length, popularity, @timetable.now)
+}
+
+// Returns a timetable that has this promise, and an opening for every item that has none.
+fn Schedule.plan_promise(self, name: Str, terms: Terms) -> Timetable fails Refusal {
+  longest = @longest_unpromised()
+  min_opening = if longest is some(item) { @rotation.shares[item].length } else { 0 }
+  if @timetable.with_promise(name, terms, min_opening) is some(planned) { return planned }
+  if longest is some(item) and @timetable.with_promise(name, terms, 0) is not none {
+    fail :crowds_out(item)
+  }
+
+  fail :no_room
+}
+
+fn Schedule.longest_unpromised(self) -> Text? {
+  unpromised = @rotation.shares.keys().filter(name => not @timetable.promises.has(name))
+  unpromised.max_by(name => @rotation.shares[name].length)
+}
+
+pub fn Schedule.remove(edit self, name: Str) {
+  @timetable.remove(name)
+  @rotation.remove(name)
+}
+
+pub fn Schedule.peek(self) -> Turn? {
+  claim (result is none) == @rotation.shares.is_empty()
+
+  now = @timetable.now
+  if @rotation.pick(now, @timetable.room()) is some(name) {
+    return Turn { name, start: now, length: @rotation.shares[name].length, is_reserved: false }
+  }
+
+  name = try @timetable.first()
+  slot = @timetable.promises[name].slot
+  Turn { name, start: slot.start, length: slot.length, is_reserved: true }
+}
+
+pub fn Schedule.next(edit self) -> Turn? {
+  turn = try @peek()
+  if turn.is_reserved {
+    @rotation.count_slot(turn.name, turn.start)
+    @timetable.use_slot(turn.name)
+  } else {
+    @rotation.count_turn(turn.name, turn.start, @timetable.room())
+    @timetable.use_free_time(turn.length)
+  }
+
+  turn
+}
