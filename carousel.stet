@@ -67,10 +67,31 @@ pub fn Carousel.add(
   max_gap: Ticks? = none,
 ) fails Refusal {
   claim if fails { identical(self, old self) }
-  claim if succeeds { @length(name) == length and @max_gap(name) == max_gap }
+  claim if succeeds { @length(name) == length and @has_content(name, old content) }
+  claim if succeeds { @max_gap(name) == max_gap }
   claim @now() == (old self).now()
 
   @schedule.add(name, length, popularity, max_gap)
+  @contents[name] = Frozen.of(content)
+}
+
+// Gives an item new content, which is sent from its next turn on. The item keeps its promise and
+// its place among the others. If it grows out of its slot, the slot may come sooner but never
+// later.
+pub fn Carousel.replace(edit self, name: Str, take content: Content, length: Ticks) fails Refusal {
+  claim if fails { identical(self, old self) }
+  claim if succeeds { @length(name) == length and @has_content(name, old content) }
+  claim @now() == (old self).now()
+
+  // Content of the same length is always accepted, and no item's turn changes.
+  claim if (old self).length(name) == length { succeeds and identical(@schedule, old @schedule) }
+
+  // Whatever the length, the item's slot isn't put off.
+  claim if (old self).next_slot(name) is some(before) {
+    @next_slot(name) is some(after) and after <= before
+  }
+
+  @schedule.resize(name, length)
   @contents[name] = Frozen.of(content)
 }
 
@@ -112,4 +133,15 @@ pub fn Carousel.next(edit self) -> Transmission<Content>? {
 fn Carousel.transmission(self, take turn: Turn, free_from: Int) -> Transmission<Content> {
   Turn { name, start, length, .. } = take turn
   Transmission { content: @contents[name], name, pause: start - free_from, start, length }
+}
+
+// The claims are written in terms of these definitions.
+
+pub spec fn Carousel.has_content(self, name: Str, content: Content) -> Bool {
+  @contents.get(name) is some(kept) and identical(kept.value, content)
+}
+
+// When a promised item's next slot starts.
+pub spec fn Carousel.next_slot(self, name: Str) -> Int? {
+  @schedule.timetable.promises.get(name)?.slot.start
 }

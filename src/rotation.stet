@@ -36,6 +36,9 @@ pub fn Rotation.add(edit self, name: Str, length: Ticks, popularity: Popularity,
 
 pub fn Rotation.remove(edit self, name: Str) { @shares.swap_remove(name) }
 
+// The item keeps its spacing, and so its rank, until it has had its next turn.
+pub fn Rotation.resize(edit self, name: Str, length: Ticks) { @shares[name].length = length }
+
 // The lowest rank goes first.
 fn Share.rank(self, now: Int) -> (F64, F64, F64) {
   (max(@lead, 0.0), F64(@last_start - now) / @spacing, @spacing)
@@ -91,6 +94,7 @@ pub fn Rotation.count_slot(edit self, name: Str, start: Int) {
 
 fn Share.charge(edit self, start: Int) {
   @last_start = start
+  @spacing = ideal_spacing(@length, @popularity)
   @lead += @spacing
 }
 

@@ -7,6 +7,7 @@ import ./timetable { Terms, Timetable }
 
 pub type Refusal =
   | name_in_use
+  | unknown_name
   // No slot was found that keeps this promise along with the others.
   | no_room
   // There's a slot, but it would leave the named item nowhere to fit.
@@ -18,6 +19,7 @@ pub Refusal is Shown {
   fn text(self) -> Text {
     match self {
       :name_in_use => "another item has that name"
+      :unknown_name => "no item has that name"
       :no_room => "no slot was found that keeps the maximum gap"
       :crowds_out(name) => "the promise would leave no room for {name}"
       :too_long => "the item is too long to fit between the reserved slots"
@@ -47,16 +49,35 @@ pub fn Schedule.add(edit self, name: Str, length: Ticks, popularity: Popularity,
   @rotation.add(name, length, popularity, @timetable.now)
 }
 
+// Changes an item's length without losing its turn.
+pub fn Schedule.resize(edit self, name: Str, length: Ticks) fails Refusal {
+  share = @rotation.shares.get(name) else fail :unknown_name
+  if length == share.length { return }
+  if @timetable.promises.get(name) is some(promise) {
+    if not @timetable.resize(name, length, @min_opening()) {
+      // The slot has to move, and this deadline only lets it come sooner.
+      terms = Terms { ..promise.terms, length, deadline: promise.slot.start }
+      @timetable = @plan_promise(name, terms)
+    }
+  } else {
+    @timetable = @timetable.with_opening(length) else fail :too_long
+  }
+
+  @rotation.resize(name, length)
+}
+
 // Returns a timetable that has this promise, and an opening for every item that has none.
 fn Schedule.plan_promise(self, name: Str, terms: Terms) -> Timetable fails Refusal {
-  longest = @longest_unpromised()
-  min_opening = if longest is some(item) { @rotation.shares[item].length } else { 0 }
-  if @timetable.with_promise(name, terms, min_opening) is some(planned) { return planned }
-  if longest is some(item) and @timetable.with_promise(name, terms, 0) is not none {
+  if @timetable.with_promise(name, terms, @min_opening()) is some(planned) { return planned }
+  if @longest_unpromised() is some(item) and @timetable.with_promise(name, terms, 0) is not none {
     fail :crowds_out(item)
   }
 
   fail :no_room
+}
+
+fn Schedule.min_opening(self) -> Int {
+  if @longest_unpromised() is some(name) { @rotation.shares[name].length } else { 0 }
 }
 
 fn Schedule.longest_unpromised(self) -> Text? {

@@ -75,6 +75,7 @@ fn carve(start: Int, length: Int, period: Ticks, taken: [Slot], edit found: List
   var in_every_round = inside.filter(slot => slot.period == period)
   if in_every_round.is_empty() {
     // The odd and the even rounds differ, so each is a stretch of its own.
+    // allow(deep-input): each level doubles the period, or halves the slots that have this one.
     carve(start, length, 2 * period, inside, edit found)
     carve(start + period, length, 2 * period, inside, edit found)
     return

@@ -95,6 +95,18 @@ pub fn Timetable.with_promise(self, name: Str, terms: Terms, min_opening: Int) -
   plan(wanted, @now, min_opening)
 }
 
+// Changes the length of a slot where it stands. Returns false if that would run into another slot,
+// or leave no opening of `min_opening` ticks.
+pub fn Timetable.resize(edit self, name: Str, length: Ticks, min_opening: Int) -> Bool {
+  Promise { terms, slot } = @promises[name]
+  resized = Promise { terms: Terms { ..terms, length }, slot: Slot { ..slot, length } }
+  var others = copy self
+  others.remove(name)
+  if not others.can_take(resized, min_opening) { return false }
+  @promises[name] = resized
+  true
+}
+
 // Returns a timetable with the same promises, and a recurring opening of `length` ticks.
 pub fn Timetable.with_opening(self, length: Ticks) -> Timetable? {
   claim if result is some(planned) {
@@ -194,11 +206,10 @@ fn Timetable.reserve(edit self, name: Str, terms: Terms, base: Ticks, min_openin
   }
 
   period = slots.nested_period(base, terms.max_gap) else return false
-  taken = @taken()
-  for start in likely_starts(taken, terms.length, period, @now) {
-    slot = Slot { start, length: terms.length, period }
-    if @can_keep(terms, slot) and has_opening((copy taken) + [slot], min_opening) {
-      @promises[name] = Promise { terms, slot }
+  for start in likely_starts(@taken(), terms.length, period, @now) {
+    promise = Promise { terms, slot: Slot { start, length: terms.length, period } }
+    if @can_take(promise, min_opening) {
+      @promises[name] = promise
       return true
     }
   }
@@ -208,10 +219,12 @@ fn Timetable.reserve(edit self, name: Str, terms: Terms, base: Ticks, min_openin
 
 fn Timetable.taken(self) -> List<Slot> { @promises.map((_, promise) => promise.slot) }
 
-fn Timetable.can_keep(self, terms: Terms, slot: Slot) -> Bool {
+fn Timetable.can_take(self, promise: Promise, min_opening: Int) -> Bool {
+  Promise { terms, slot } = promise
   @now <= slot.start <= terms.deadline
     and slot.length <= slot.period
     and @promises.all((_, other) => slot.is_clear_of(other.slot))
+    and has_opening(@taken() + [slot], min_opening)
 }
 
 // Returns the starts, in order, that put a new slot right behind another. A slot that fits anywhere
