@@ -70,6 +70,7 @@ pub fn Carousel.add(
   claim if succeeds { @length(name) == length and @has_content(name, old content) }
   claim if succeeds { @max_gap(name) == max_gap }
   claim @now() == (old self).now()
+  claim every other: Text { other == name or @is_alike(old self, other) }
 
   @schedule.add(name, length, popularity, max_gap)
   @contents[name] = Frozen.of(content)
@@ -82,6 +83,8 @@ pub fn Carousel.replace(edit self, name: Str, take content: Content, length: Tic
   claim if fails { identical(self, old self) }
   claim if succeeds { @length(name) == length and @has_content(name, old content) }
   claim @now() == (old self).now()
+  claim @max_gap(name) == (old self).max_gap(name)
+  claim every other: Text { other == name or @is_alike(old self, other) }
 
   // Content of the same length is always accepted, and no item's turn changes.
   claim if (old self).length(name) == length { succeeds and identical(@schedule, old @schedule) }
@@ -100,6 +103,7 @@ pub fn Carousel.remove(edit self, name: Str) -> Bool {
   claim result == ((old self).length(name) is not none)
   claim @length(name) is none
   claim @now() == (old self).now()
+  claim every other: Text { other == name or @is_alike(old self, other) }
 
   @schedule.remove(name)
   @contents.swap_remove(name) is not none
@@ -113,6 +117,7 @@ pub fn Carousel.peek(self) -> Transmission<Content>? { @transmission(try @schedu
 pub fn Carousel.next(edit self) -> Transmission<Content>? {
   claim (result is none) == old @contents.is_empty()
   claim identical(result, (old self).peek())
+  claim every name: Text { @max_gap(name) == (old self).max_gap(name) }
 
   // The item is sent whole, and after the one before it has ended.
   claim if result is some(sent) {
@@ -141,7 +146,19 @@ pub spec fn Carousel.has_content(self, name: Str, content: Content) -> Bool {
   @contents.get(name) is some(kept) and identical(kept.value, content)
 }
 
+// Whether an item has the same content, length and promise in both carousels.
+pub spec fn Carousel.is_alike(self, other: Carousel<Content>, name: Text) -> Bool {
+  identical(@contents.get(name), other.contents.get(name))
+    and @schedule.rotation.length(name) == other.schedule.rotation.length(name)
+    and @schedule.timetable.terms(name) == other.schedule.timetable.terms(name)
+}
+
 // When a promised item's next slot starts.
 pub spec fn Carousel.next_slot(self, name: Str) -> Int? {
   @schedule.timetable.promises.get(name)?.slot.start
+}
+
+// The latest that a promised item's next slot may be moved to.
+pub spec fn Carousel.deadline(self, name: Str) -> Int? {
+  @schedule.timetable.promises.get(name)?.terms.deadline
 }

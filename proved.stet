@@ -1,0 +1,45 @@
+// The promise as the audience sees it, over any run of calls. This file is only here for its proof.
+
+import ./carousel { Carousel, Popularity, Ticks }
+
+pub type Step = send | add(Text, Ticks, Popularity, Ticks?) | replace(Text, Ticks) | remove(Text)
+
+// Asks for a promise, and then takes the steps until its item is removed. Returns the longest that
+// the channel went without starting that item, judged only by the transmissions.
+pub fn longest_absence(
+  edit board: Carousel<Text>,
+  watched: Str,
+  length: Ticks,
+  max_gap: Ticks,
+  popularity: Popularity,
+  steps: [Step],
+) -> Int {
+  claim result <= max_gap
+
+  board.add(watched, "", length, popularity, max_gap) catch _ { return 0 }
+  var last_start = board.now(), longest = 0
+  for step in steps {
+    invariant last_start <= board.now()
+    invariant longest <= max_gap and board.max_gap(watched) == max_gap
+    invariant board.deadline(watched) is some(deadline) and deadline <= last_start + max_gap
+
+    match step {
+      :send => if board.next() is some(sent) {
+        if sent.name == watched {
+          longest = max(longest, sent.start - last_start)
+          last_start = sent.start
+        }
+
+        longest = max(longest, sent.start + sent.length - last_start)
+      }
+      :add(name, ticks, demand, gap) => board.add(name, "", ticks, demand, gap) catch _ {}
+      :replace(name, ticks) => board.replace(name, "", ticks) catch _ {}
+      :remove(name) => {
+        if name == watched { break }
+        _ = board.remove(name)
+      }
+    }
+  }
+
+  longest
+}
