@@ -46,6 +46,10 @@ pub fn Carousel.content(self, name: Str) -> Frozen<Content>? { @contents.get(nam
 
 pub fn Carousel.length(self, name: Str) -> Ticks? { @schedule.rotation.shares.get(name)?.length }
 
+pub fn Carousel.popularity(self, name: Str) -> Popularity? {
+  @schedule.rotation.shares.get(name)?.popularity
+}
+
 // The gap that was promised for an item, if any.
 pub fn Carousel.max_gap(self, name: Str) -> Ticks? {
   @schedule.timetable.promises.get(name)?.terms.max_gap
@@ -96,6 +100,16 @@ pub fn Carousel.replace(edit self, name: Str, take content: Content, length: Tic
 
   @schedule.resize(name, length)
   @contents[name] = Frozen.of(content)
+}
+
+// Follows a change in demand. It's only refused if there's no such item.
+pub fn Carousel.set_popularity(edit self, name: Str, popularity: Popularity) fails Refusal {
+  claim fails == ((old self).length(name) is none)
+  claim if fails { identical(self, old self) } else { @popularity(name) == popularity }
+  claim @now() == (old self).now()
+  claim every item: Text { @is_alike(old self, item) }
+
+  @schedule.set_popularity(name, popularity)
 }
 
 // Removes an item and its promise. Returns false if there's no such item.

@@ -145,3 +145,16 @@ test "content that can't be fitted is refused, and the old content stays" {
   expect board.replace("other", "new", 1) fails :unknown_name
   expect board == lobby()
 }
+
+test "an item that becomes popular is sent more often at once" {
+  var board = Carousel<Text>.new()
+  board.add("a", "", 1, popularity: 1_000_000)
+  board.add("b", "", 1)
+  expect board.tally(until: 10) == [9, 1]
+  board.set_popularity("b", 9_000_000)
+
+  // That's 1 to 3, apart from the one turn that b was ahead.
+  expect board.tally(until: 50) == [11, 29]
+  expect board.tally(until: 90) == [10, 30]
+  expect board.set_popularity("c", 1) fails :unknown_name
+}

@@ -2,7 +2,12 @@
 
 import ./carousel { Carousel, Popularity, Ticks }
 
-pub type Step = send | add(Text, Ticks, Popularity, Ticks?) | replace(Text, Ticks) | remove(Text)
+pub type Step =
+  | send
+  | add(Text, Ticks, Popularity, Ticks?)
+  | replace(Text, Ticks)
+  | set_popularity(Text, Popularity)
+  | remove(Text)
 
 // Asks for a promise, and then takes the steps until its item is removed. Returns the longest that
 // the channel went without starting that item, judged only by the transmissions.
@@ -34,6 +39,7 @@ pub fn longest_absence(
       }
       :add(name, ticks, demand, gap) => board.add(name, "", ticks, demand, gap) catch _ {}
       :replace(name, ticks) => board.replace(name, "", ticks) catch _ {}
+      :set_popularity(name, demand) => board.set_popularity(name, demand) catch _ {}
       :remove(name) => {
         if name == watched { break }
         _ = board.remove(name)

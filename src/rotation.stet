@@ -39,6 +39,16 @@ pub fn Rotation.remove(edit self, name: Str) { @shares.swap_remove(name) }
 // The item keeps its spacing, and so its rank, until it has had its next turn.
 pub fn Rotation.resize(edit self, name: Str, length: Ticks) { @shares[name].length = length }
 
+// The item stays the same number of turns ahead or behind, so one that becomes popular doesn't have
+// to sit out its old spacing.
+pub fn Rotation.set_popularity(edit self, name: Str, popularity: Popularity) {
+  edit share = @shares[name]
+  spacing = ideal_spacing(share.length, popularity)
+  share.lead *= spacing / share.spacing
+  share.spacing = spacing
+  share.popularity = popularity
+}
+
 // The lowest rank goes first.
 fn Share.rank(self, now: Int) -> (F64, F64, F64) {
   (max(@lead, 0.0), F64(@last_start - now) / @spacing, @spacing)

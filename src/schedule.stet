@@ -85,6 +85,11 @@ fn Schedule.longest_unpromised(self) -> Text? {
   unpromised.max_by(name => @rotation.shares[name].length)
 }
 
+pub fn Schedule.set_popularity(edit self, name: Str, popularity: Popularity) fails Refusal {
+  if not @rotation.shares.has(name) { fail :unknown_name }
+  @rotation.set_popularity(name, popularity)
+}
+
 pub fn Schedule.remove(edit self, name: Str) {
   @timetable.remove(name)
   @rotation.remove(name)

@@ -9,7 +9,13 @@ data Listing { content: Int, length: Int, max_gap: Int?, last_start: Int }
 type Station { board: Carousel<Int>, listings: Map<Text, Listing> = Map(), clock: Int = 0 }
 
 type Name = a | b | c | d | e | f | g | h
-type Step = send(u8) | add(Name, u8, u8, u8?) | replace(Name, u8) | remove(Name)
+
+type Step =
+  | send(u8)
+  | add(Name, u8, u8, u8?)
+  | replace(Name, u8)
+  | set_popularity(Name, u8)
+  | remove(Name)
 
 fn length_from(drawn: u8) -> Int { Int(drawn) % 12 + 1 }
 
@@ -47,6 +53,7 @@ fn Station.attempt(edit self, step: Step, content: Int) {
       @board.replace(item.name, content, length)
       @listings[item.name] = Listing { ..@listings[item.name], content, length }
     }
+    :set_popularity(item, popularity) => @board.set_popularity(item.name, Int(popularity) + 1)
     :remove(item) => {
       expect @board.remove(item.name) == (@listings.swap_remove(item.name) is not none)
     }
@@ -78,11 +85,12 @@ test "the rules hold on a crowded channel, over a long run" {
   var rng = random.new(each(0..40)), steps = List<Step>()
   for _ in 0..500 {
     item = Name.all[rng.below(Name.all.size)]
-    steps.push(match rng.below(6) {
+    steps.push(match rng.below(7) {
       0 => :add(item, byte(edit rng), byte(edit rng), none)
       1 | 2 => :add(item, byte(edit rng), byte(edit rng), byte(edit rng) / 2)
       3 => :replace(item, byte(edit rng))
       4 => :remove(item)
+      5 => :set_popularity(item, byte(edit rng))
       else => :send(byte(edit rng))
     })
   }
