@@ -6,6 +6,7 @@
 
 pub module
 
+import ./src/forecast
 import ./src/rotation
 import ./src/schedule { Schedule, Turn }
 import ./src/slots
@@ -18,6 +19,10 @@ pub type Popularity = rotation.Popularity
 
 // Why a change wasn't made. A change that's refused leaves the carousel as it was.
 pub type Refusal = schedule.Refusal
+
+pub type Wait = forecast.Wait
+pub type Waits = forecast.Waits
+pub type TooFarAhead = forecast.TooFarAhead
 
 // One sending of an item. No later change to the carousel affects it.
 pub data Transmission<Content: Owned> {
@@ -147,6 +152,13 @@ pub fn Carousel.next(edit self) -> Transmission<Content>? {
   free_from = @now()
   turn = try @schedule.next()
   @transmission(turn, free_from)
+}
+
+// Returns the waits of those who tune in during the next `horizon` ticks, if nothing is changed.
+// It rehearses each transmission until all of them are served, and gives up after `max_turns`.
+pub fn Carousel.expected_waits(self, horizon: Ticks, max_turns: Size = 10_000_000) -> Waits
+    fails TooFarAhead {
+  forecast.waits(@schedule, horizon, max_turns)
 }
 
 fn Carousel.transmission(self, take turn: Turn, free_from: Int) -> Transmission<Content> {
