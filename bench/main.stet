@@ -1,0 +1,39 @@
+// Times a carousel of 10,000 items, of which 1,000 have promises.
+
+import carousel { Carousel }
+import random
+
+fn timed<E>(label: Str, work: fn() fails E) fails E {
+  began = Clock.monotonic()
+  work()
+  Console.print("{label}: {(Clock.monotonic() - began).ms()} ms")
+}
+
+fn main() {
+  var board = Carousel<Int>.new(), rng = random.new(1)
+  timed("add 9,000 items", () => {
+    for rank in 1..=9000 {
+      board.add("page {rank}", rank, rng.below(20) + 1, 1_000_000 / rank)
+    }
+  })
+
+  timed("add 1,000 promises", () => {
+    for number in 0..1000 {
+      board.add("notice {number}", number, rng.below(20) + 1, max_gap: 1000 + rng.below(200_000))
+    }
+  })
+
+  timed("refuse a promise", () => {
+    board.add("film", 0, 5000, max_gap: 1_000_000) catch refusal { Console.print("{refusal}") }
+  })
+
+  timed("resize 1,000 items", () => {
+    for rank in 1..=1000 { board.replace("page {rank}", 0, rng.below(20) + 1) }
+  })
+
+  timed("send 10,000 items", () => {
+    for _ in 0..10_000 { _ = board.next() }
+  })
+
+  timed("forecast", () => Console.print("mean wait {board.expected_waits(100_000).mean}"))
+}
