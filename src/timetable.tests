@@ -112,3 +112,33 @@ test "one-tick promises that need at most half of the channel are all accepted" 
     expect timetable.promise("{at}", 1, gap)
   }
 }
+
+test "no slot is moved or refused while a free place is left" (steps: [(u8, u8, u8)]) {
+  var timetable = Timetable.new()
+  expect timetable.promise("first", 1, 48)
+  for (item, size, doublings) in steps {
+    name = "{item % 8}"
+    length = Int(size) % 4 + 1
+    period = 6 << (Int(doublings) % 4)
+    timetable.remove(name)
+    _ = timetable.run(1)
+
+    // Every period divides 48, so a tick is known by its remainder.
+    before = timetable.taken()
+    var is_busy = [false; 48]
+    for slot in before {
+      for tick in 0..48 {
+        if tick % slot.period < slot.length { is_busy[(slot.start + tick) % 48] = true }
+      }
+    }
+
+    ticks = List.filled_by(48, tick => tick)
+    has_place = ticks.any(
+      start => ticks.all(tick => tick % period >= length or not is_busy[(start + tick) % 48])
+    )
+    if has_place {
+      expect timetable.promise(name, length, period)
+      expect timetable.taken()[..before.size] == before
+    }
+  }
+}

@@ -64,7 +64,14 @@ fn watch(steps: [Step]) {
   var station = Station { board: Carousel<Int>.new() }
   for at, step in steps {
     before = copy station.board
-    station.attempt(step, at) catch _ { expect station.board == before }
+    station.attempt(step, at) catch _ {
+      expect station.board == before
+
+      // Content is only refused if it's longer than what it replaces.
+      if step is :replace(item, size) and station.listings.get(item.name) is some(listing) {
+        expect length_from(size) > listing.length
+      }
+    }
   }
 
   // Once the changes stop, every item keeps coming round.
