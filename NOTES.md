@@ -20,3 +20,18 @@
 5. Every accepted item keeps coming round.
 6. The time that isn't reserved is shared by the square root of popularity over length.
 7. The next item and the waits that are reported are what then happens, if nothing is changed.
+
+## Other rules
+- Popularity is a whole number from 1 up, and is 1 if it's left out. Lengths, gaps and horizons are
+  from 1 to 2^56 ticks. A number outside those is the caller's mistake, and panics, so check one
+  from outside with `Popularity.of` or `Ticks.of`.
+- The channel only pauses when no item fits before the next slot. A short item may be repeated to
+  fill such time, which doesn't count against its share.
+- The clock stands still while the carousel is empty.
+- A period is always more than half of its gap. It can change when the slots are rearranged.
+- Slots are placed back to back, to leave the widest openings for long items.
+- Content that's no longer than what it replaces is never refused.
+- An item without a promise that grows too long for the opening at hand keeps its place, and waits
+  for one that it fits.
+- `expected_waits` fails with `TooFarAhead` if it would have to rehearse more than `max_turns`
+  transmissions, which is 10 million unless the caller says otherwise.
