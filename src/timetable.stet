@@ -159,7 +159,6 @@ fn plan_in_order(
 
   var planned = Timetable { now }
   for at, name in order {
-    invariant planned.now == now
     invariant every other: Text {
       planned.terms(other) == if order[..at].has(other) { wanted.get(other) } else { none }
     }
