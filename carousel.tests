@@ -158,3 +158,14 @@ test "an item that becomes popular is sent more often at once" {
   expect board.tally(until: 90) == [10, 30]
   expect board.set_popularity("c", 1) fails :unknown_name
 }
+
+test "an item that stops being popular isn't still owed its old turns" {
+  var board = Carousel<Text>.new()
+  board.add("ticker", "", 1, popularity: 10_000)
+  board.add("film", "", 100)
+  expect board.run(2) == "ticker0 film1"
+
+  // The ticker had 1,000 turns to each of the film's, and now has 10.
+  board.set_popularity("ticker", 1)
+  expect board.tally(until: 200) == [10, 1]
+}

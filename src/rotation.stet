@@ -39,12 +39,12 @@ pub fn Rotation.remove(edit self, name: Str) { @shares.swap_remove(name) }
 // The item keeps its spacing, and so its rank, until it has had its next turn.
 pub fn Rotation.resize(edit self, name: Str, length: Ticks) { @shares[name].length = length }
 
-// The item stays the same number of turns ahead or behind, so one that becomes popular doesn't have
-// to sit out its old spacing.
+// A lead shrinks with the spacing, so an item that becomes popular doesn't sit out its old one. It
+// never grows, or an item that falls out of favor would still be owed turns at its old rate.
 pub fn Rotation.set_popularity(edit self, name: Str, popularity: Popularity) {
   edit share = @shares[name]
   spacing = ideal_spacing(share.length, popularity)
-  share.lead *= spacing / share.spacing
+  share.lead *= min(spacing / share.spacing, 1.0)
   share.spacing = spacing
   share.popularity = popularity
 }
