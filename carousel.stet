@@ -103,6 +103,10 @@ pub fn Carousel.replace(edit self, name: Str, take content: Content, length: Tic
     @next_slot(name) is some(after) and after <= before
   }
 
+  claim if (old self).deadline(name) is some(before) {
+    @deadline(name) is some(after) and after <= before
+  }
+
   @schedule.resize(name, length)
   @contents[name] = Frozen.of(content)
 }
@@ -136,6 +140,8 @@ pub fn Carousel.peek(self) -> Transmission<Content>? { @transmission(try @schedu
 pub fn Carousel.next(edit self) -> Transmission<Content>? {
   claim (result is none) == old @contents.is_empty()
   claim identical(result, (old self).peek())
+  claim identical(@contents, old @contents)
+  claim every name: Text { @length(name) == (old self).length(name) }
   claim every name: Text { @max_gap(name) == (old self).max_gap(name) }
 
   // The item is sent whole, and after the one before it has ended.
@@ -147,6 +153,16 @@ pub fn Carousel.next(edit self) -> Transmission<Content>? {
       and @now() == sent.start + sent.length
   } else {
     @now() == (old self).now()
+  }
+
+  // A deadline is only extended by sending its item, and then by no more than the gap.
+  claim every name: Text {
+    @deadline(name) == (old self).deadline(name)
+      or (result is some(sent)
+        and sent.name == name
+        and @max_gap(name) is some(gap)
+        and @deadline(name) is some(deadline)
+        and deadline == sent.start + gap)
   }
 
   free_from = @now()

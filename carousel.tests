@@ -169,3 +169,20 @@ test "an item that stops being popular isn't still owed its old turns" {
   board.set_popularity("ticker", 1)
   expect board.tally(until: 200) == [10, 1]
 }
+
+test "promises are kept at any scale" (items: [(Ticks, Popularity, Ticks?, Ticks); 6]) {
+  var board = Carousel<Text>.new(), last_starts = Map<Text, Int>()
+  for at, (length, popularity, max_gap, new_length) in items {
+    board.add("{at}", "", length, popularity, max_gap) catch _ { continue }
+    last_starts["{at}"] = board.now()
+    board.replace("{at / 2}", "", new_length) catch _ {}
+    for _ in 0..5 {
+      sent = board.send()
+      for name, last_start in last_starts {
+        if board.max_gap(name) is some(gap) { expect sent.start - last_start <= gap }
+      }
+
+      last_starts[sent.name] = sent.start
+    }
+  }
+}

@@ -37,11 +37,17 @@ pub fn Rotation.add(edit self, name: Str, length: Ticks, popularity: Popularity,
 pub fn Rotation.remove(edit self, name: Str) { @shares.swap_remove(name) }
 
 // The item keeps its spacing, and so its rank, until it has had its next turn.
-pub fn Rotation.resize(edit self, name: Str, length: Ticks) { @shares[name].length = length }
+pub fn Rotation.resize(edit self, name: Str, length: Ticks) {
+  require @shares.has(name)
+
+  @shares[name].length = length
+}
 
 // A lead shrinks with the spacing, so an item that becomes popular doesn't sit out its old one. It
 // never grows, or an item that falls out of favor would still be owed turns at its old rate.
 pub fn Rotation.set_popularity(edit self, name: Str, popularity: Popularity) {
+  require @shares.has(name)
+
   edit share = @shares[name]
   spacing = ideal_spacing(share.length, popularity)
   share.lead *= min(spacing / share.spacing, 1.0)
@@ -76,6 +82,7 @@ pub fn Rotation.pick(self, now: Int, room: Int) -> Text? {
 
 // Counts the turn that `pick` gave for this time and room.
 pub fn Rotation.count_turn(edit self, name: Str, now: Int, room: Int) {
+  require @shares.has(name)
   claim every other: Text { @length(other) == (old self).length(other) }
 
   // If the item was ahead, so was everything that fits, and the time was of no use to the rest.
@@ -93,6 +100,7 @@ pub fn Rotation.count_turn(edit self, name: Str, now: Int, room: Int) {
 
 // Counts a reserved slot toward its item's share.
 pub fn Rotation.count_slot(edit self, name: Str, start: Int) {
+  require @shares.has(name)
   claim every other: Text { @length(other) == (old self).length(other) }
 
   // Slots that come more often than the rule asks for don't run up a debt either.

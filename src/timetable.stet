@@ -98,6 +98,8 @@ pub fn Timetable.with_promise(self, name: Str, terms: Terms, min_opening: Int) -
 // Changes the length of a slot where it stands. Returns false if that would run into another slot,
 // or leave no opening of `min_opening` ticks.
 pub fn Timetable.resize(edit self, name: Str, length: Ticks, min_opening: Int) -> Bool {
+  require @promises.has(name)
+
   Promise { terms, slot } = @promises[name]
   resized = Promise { terms: Terms { ..terms, length }, slot: Slot { ..slot, length } }
   var others = copy self
