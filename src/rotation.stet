@@ -6,6 +6,9 @@
 
 import ./slots { Ticks }
 
+// A lead of less than this part of a turn is a rounding error.
+const negligible_turns = 1e-9
+
 // A count or a weight. Only its ratio to the others matters.
 pub type Popularity = Int where it >= 1
 
@@ -19,7 +22,11 @@ pub type Share {
   lead: F64 = 0.0,
 }
 
-pub type Rotation { pub readonly shares: Map<Text, Share> = Map() }
+pub type Rotation {
+  pub readonly shares: Map<Text, Share> = Map(),
+  // The items whose turn has come, but which are waiting for room. The first has waited longest.
+  pub readonly waiting: List<Text> = [],
+}
 
 pub spec fn Rotation.length(self, name: Text) -> Ticks? { @shares.get(name)?.length }
 
@@ -34,7 +41,24 @@ pub fn Rotation.add(edit self, name: Str, length: Ticks, popularity: Popularity,
   @shares[name] = Share { length, popularity, last_start: now, spacing }
 }
 
-pub fn Rotation.remove(edit self, name: Str) { @shares.swap_remove(name) }
+pub fn Rotation.remove(edit self, name: Str) {
+  @shares.swap_remove(name)
+  @stop_waiting(name)
+}
+
+// If it's the item's turn at this time and room, keeps that turn until the item is sent.
+pub fn Rotation.keep_turn(edit self, name: Str, now: Int, room: Int) {
+  if @pick(now, room) == name and not @has_had_share(name) { @waiting.push_unique(name) }
+}
+
+fn Rotation.stop_waiting(edit self, name: Str) { @waiting.retain(other => other != name) }
+
+// An item that has had its share is only picked to fill time that's too short for the others.
+fn Rotation.has_had_share(self, name: Str) -> Bool {
+  // A removal can leave every lead above 0, until the next turn centers them.
+  share = @shares[name]
+  share.lead - max(@average_lead(), 0.0) > negligible_turns * share.spacing
+}
 
 // The item keeps its spacing, and so its rank, until it has had its next turn.
 pub fn Rotation.resize(edit self, name: Str, length: Ticks) {
@@ -62,6 +86,11 @@ fn Share.rank(self, now: Int) -> (F64, F64, F64) {
 
 // Returns the item whose turn it is, among those no longer than `room`.
 pub fn Rotation.pick(self, now: Int, room: Int) -> Text? {
+  if @waiting.first_where(name => @shares[name].length <= room) is some(name) { return name }
+  @pick_by_rank(now, room)
+}
+
+fn Rotation.pick_by_rank(self, now: Int, room: Int) -> Text? {
   claim if result is some(name) {
     @shares.get(name) is some(share) and share.length <= room
   } else {
@@ -85,16 +114,18 @@ pub fn Rotation.count_turn(edit self, name: Str, now: Int, room: Int) {
   require @shares.has(name)
   claim every other: Text { @length(other) == (old self).length(other) }
 
-  // If the item was ahead, so was everything that fits, and the time was of no use to the rest.
-  // Forgiving that lead keeps short items from running up a debt that would silence them later.
+  // If the best-ranked item was ahead, so was everything that fits, and the time was of no use to
+  // the rest. Forgiving that lead keeps short items from running up a debt that would silence
+  // them later.
   forgiven = @shares[name].lead
-  if forgiven > 0.0 {
+  if forgiven > 0.0 and not @waiting.has(name) {
     for _, edit share in @shares {
       if share.length <= room { share.lead -= forgiven }
     }
   }
 
   @shares[name].charge(now)
+  @stop_waiting(name)
   @center_leads()
 }
 
@@ -107,6 +138,7 @@ pub fn Rotation.count_slot(edit self, name: Str, start: Int) {
   edit share = @shares[name]
   share.lead = min(share.lead, share.spacing)
   share.charge(start)
+  @stop_waiting(name)
   @center_leads()
 }
 
@@ -121,6 +153,11 @@ fn Share.charge(edit self, start: Int) {
 fn Rotation.center_leads(edit self) {
   claim every other: Text { @length(other) == (old self).length(other) }
 
+  average = @average_lead()
+  for _, edit share in @shares { share.lead -= average }
+}
+
+fn Rotation.average_lead(self) -> F64 {
   var total_lead = 0.0, total_weight = 0.0
   for _, share in @shares {
     weight = F64(share.popularity) * share.spacing
@@ -128,6 +165,5 @@ fn Rotation.center_leads(edit self) {
     total_weight += weight
   }
 
-  average = total_lead / total_weight
-  for _, edit share in @shares { share.lead -= average }
+  total_lead / total_weight
 }

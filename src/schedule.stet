@@ -53,6 +53,7 @@ pub fn Schedule.add(edit self, name: Str, length: Ticks, popularity: Popularity,
 pub fn Schedule.resize(edit self, name: Str, length: Ticks) fails Refusal {
   share = @rotation.shares.get(name) else fail :unknown_name
   if length == share.length { return }
+  old_room = @timetable.room()
   if @timetable.promises.get(name) is some(promise) {
     if not @timetable.resize(name, length, @min_opening()) {
       // The slot has to move, and this deadline only lets it come sooner.
@@ -63,6 +64,9 @@ pub fn Schedule.resize(edit self, name: Str, length: Ticks) fails Refusal {
     @timetable = @timetable.with_opening(length) else fail :too_long
   }
 
+  // The turn is at risk if the item no longer fits, or if a slot has moved and let longer ones in.
+  room = @timetable.room()
+  if length > room or room > old_room { @rotation.keep_turn(name, @timetable.now, old_room) }
   @rotation.resize(name, length)
 }
 

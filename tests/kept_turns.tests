@@ -14,6 +14,7 @@ fn upcoming(take board: Carousel<Text>, count: Size) -> Text { run(edit board, c
 
 // When an item next starts, and with what content.
 fn next_showing(take board: Carousel<Text>, name: Str) -> (Int, Text) {
+  expect board.names().has(name)
   loop {
     sent = board.next() else panic("there are items")
     if sent.name == name { return (sent.start, sent.content.value) }
@@ -76,4 +77,93 @@ test "a turn is kept across the slots of several promises" {
   expect upcoming(board, 1) == "ad1@518"
   board.replace("ad1", "new", 31)
   expect next_showing(board, "ad1") == (563, "new")
+}
+
+test "a waiting item that's cut down to fit goes at once" {
+  var board = platform()
+  board.replace("advert", "new", 20)
+  _ = run(edit board, 1)
+  board.replace("advert", "newest", 5)
+  expect upcoming(board, 1) == "advert@55"
+}
+
+test "an item that's removed loses its place" {
+  var board = platform(), never_waited = platform()
+  board.replace("advert", "new", 20)
+  expect board.remove("advert") and never_waited.remove("advert")
+  expect board == never_waited
+}
+
+// Three items wait for the opening from 25 to 40, with these lengths.
+fn queue_of(lengths: [Int; 3]) -> Carousel<Text> {
+  var board = Carousel<Text>.new()
+  board.add("safety", "old", 5, max_gap: 20)
+  for name in ["a", "b", "c"] { board.add(name, "old", 1, popularity: 1000) }
+  board.add("news", "old", 12, popularity: 1_000_000)
+  _ = run(edit board, 2)
+  for at, name in ["a", "b", "c"] {
+    expect upcoming(board, 1) == "{name}@17"
+    board.replace(name, "new", lengths[at])
+  }
+
+  board
+}
+
+test "the item that has waited longest goes first, among those that fit" {
+  expect upcoming(queue_of([6, 5, 4]), 4) == "safety@20 a@25 b@31 c@36"
+  expect upcoming(queue_of([10, 6, 5]), 5) == "safety@20 a@25 c@35 safety@40 b@45"
+}
+
+test "a waiting item that's replaced stays ahead of those behind it" {
+  var board = queue_of([6, 5, 4])
+  _ = run(edit board, 2)
+  board.replace("b", "newest", 15)
+  board.replace("c", "newest", 10)
+  expect next_showing(board, "b").0 == 45 and next_showing(board, "c").0 == 65
+}
+
+test "a promised item's slot is the turn that it was waiting for" {
+  var board = Carousel<Text>.new()
+  board.add("safety", "old", 5, max_gap: 30)
+  board.add("news", "old", 5, popularity: 8)
+  expect run(edit board, 4) == "safety@0 news@5 news@10 news@15"
+  expect upcoming(board, 1) == "safety@20"
+  board.replace("safety", "new", 11)
+  expect upcoming(board, 4) == "news@20 news@25 safety@30 news@41"
+}
+
+test "a kept turn counts toward the item's share" {
+  var board = Carousel<Text>.new(), counts = Map<Text, Int>(), kept = 0
+  board.add("safety", "old", 1, max_gap: 101)
+  for name in ["a", "b", "c"] { board.add(name, "old", 10, popularity: 1_000_000) }
+  while board.now() < 101 * 300 {
+    // Whenever a would end an opening, it's too long for just that turn.
+    is_last = board.now() % 101 == 91
+    if is_last and board.peek()?.name == "a" { kept += 1 }
+    board.replace("a", "new", if is_last { 11 } else { 10 })
+    counts.increment(board.next()?.name else panic("there are items"))
+  }
+
+  expect kept > 0 and counts["a"] <= counts["b"] + 1
+}
+
+test "an item that was only filling a scrap has no turn to keep" {
+  var board = Carousel<Text>.new()
+  board.add("safety", "old", 5, max_gap: 38)
+  board.add("news", "old", 10, popularity: 1_000_000)
+  board.add("logo", "old", 1)
+  expect run(edit board, 5).ends_with("logo@35") and upcoming(board, 1) == "logo@36"
+  board.replace("logo", "new", 10)
+  expect upcoming(board, 2) == "safety@38 news@43"
+}
+
+test "a turn is kept straight after the removal of an item that was owed one" {
+  var board = Carousel<Text>.new()
+  board.add("safety", "old", 5, max_gap: 30)
+  for name in ["a", "b", "c"] { board.add(name, "old", 5, popularity: 100) }
+  expect run(edit board, 3) == "safety@0 a@5 b@10"
+  expect board.remove("c") and upcoming(board, 1) == "a@15"
+  board.replace("a", "new", 20)
+  board.set_popularity("b", 1_000_000)
+  expect next_showing(board, "a") == (35, "new")
 }
