@@ -1,7 +1,10 @@
 # Notes
 
 ## Open questions
-None.
+- **How often may kept turns crowd an item out?** Replacements can put a waiting item at the start
+  of every opening, so that a long item never fits again. Rules 4 and 5 outrank "the first moment at
+  which it fits". So an item that was due, and has lost three openings that way, joins the back of
+  the queue. Only items that begin to wait after that are held up by it.
 
 ## Rules that must always hold
 1. An accepted maximum gap is never exceeded, whatever else is added, removed or replaced.

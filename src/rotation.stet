@@ -9,6 +9,9 @@ import ./slots { Ticks }
 // A lead of less than this part of a turn is a rounding error.
 const negligible_turns = 1e-9
 
+// Any limit keeps an item from being shut out. A lower one would hold up more of the kept turns.
+const max_openings_lost = 3
+
 // A count or a weight. Only its ratio to the others matters.
 pub type Popularity = Int where it >= 1
 
@@ -20,6 +23,8 @@ pub type Share {
   spacing: F64,
   // How far the item's turns have run ahead of the average, on that scale.
   lead: F64 = 0.0,
+  // How often a kept turn has crowded the item out, since it was last sent.
+  openings_lost: Int = 0,
 }
 
 pub type Rotation {
@@ -114,19 +119,32 @@ pub fn Rotation.count_turn(edit self, name: Str, now: Int, room: Int) {
   require @shares.has(name)
   claim every other: Text { @length(other) == (old self).length(other) }
 
-  // If the best-ranked item was ahead, so was everything that fits, and the time was of no use to
-  // the rest. Forgiving that lead keeps short items from running up a debt that would silence
-  // them later.
-  forgiven = @shares[name].lead
-  if forgiven > 0.0 and not @waiting.has(name) {
+  lead = @shares[name].lead
+  if @waiting.has(name) {
+    @count_lost_opening(name, now, room)
+  } else if lead > 0.0 {
+    // If the item was ahead, so was everything that fits, and the time was of no use to the rest.
+    // Forgiving that lead keeps short items from running up a debt that would silence them later.
     for _, edit share in @shares {
-      if share.length <= room { share.lead -= forgiven }
+      if share.length <= room { share.lead -= lead }
     }
   }
 
   @shares[name].charge(now)
   @stop_waiting(name)
   @center_leads()
+}
+
+// A kept turn may leave no room for the item that would have gone instead. Replacements could do
+// that in every opening, so an item that keeps losing out joins the back of the queue.
+fn Rotation.count_lost_opening(edit self, kept: Str, now: Int, room: Int) {
+  claim every other: Text { @length(other) == (old self).length(other) }
+
+  loser = @pick_by_rank(now, room) else panic("the item that kept its turn fits")
+  still_fits = @shares[loser].length <= room - @shares[kept].length
+  if loser == kept or still_fits or @has_had_share(loser) { return }
+  @shares[loser].openings_lost += 1
+  if @shares[loser].openings_lost >= max_openings_lost { @waiting.push_unique(loser) }
 }
 
 // Counts a reserved slot toward its item's share.
@@ -144,6 +162,7 @@ pub fn Rotation.count_slot(edit self, name: Str, start: Int) {
 
 fn Share.charge(edit self, start: Int) {
   @last_start = start
+  @openings_lost = 0
   @spacing = ideal_spacing(@length, @popularity)
   @lead += @spacing
 }

@@ -2,7 +2,12 @@
 
 import random
 
-type Watcher { schedule: Schedule, waiting: List<Text> = [] }
+type Watcher {
+  schedule: Schedule,
+  waiting: List<Text> = [],
+  // How many kept turns have left each item without the room that it had, since it was last sent.
+  crowded_out: Map<Text, Int> = Map(),
+}
 
 fn Watcher.fits(self, name: Str) -> Bool {
   @schedule.rotation.shares[name].length <= @schedule.timetable.room()
@@ -10,10 +15,24 @@ fn Watcher.fits(self, name: Str) -> Bool {
 
 fn Watcher.send(edit self) {
   now = @schedule.timetable.now
-  owed = @waiting.filter(name => @fits(name))
+  fitted = @schedule.rotation.shares.keys().filter(name => @fits(name))
+  owed = @waiting.filter(name => fitted.has(name))
   turn = @schedule.next() else return
-  if owed.first() is some(name) { expect (turn.name, turn.start) == (name, now) }
-  @waiting.retain(name => name != turn.name)
+  was_shut_out = (@crowded_out.get(turn.name) else 0) >= 3
+  if owed.first() is some(name) {
+    expect turn.start == now and (turn.name == name or was_shut_out)
+  }
+
+  if was_shut_out or not owed.is_empty() {
+    for name in fitted.filter(name => not @fits(name)) { @crowded_out.increment(name) }
+  }
+
+  @forget(turn.name)
+}
+
+fn Watcher.forget(edit self, name: Str) {
+  @waiting.retain(other => other != name)
+  @crowded_out.swap_remove(name)
 }
 
 // Resizes the item that's next, if it plainly isn't filling a scrap: everything else fits too.
@@ -35,7 +54,7 @@ fn Watcher.take_step(edit self, edit rng: random.Rng) {
     2 => @schedule.set_popularity(name, popularity)
     3 => {
       @schedule.remove(name)
-      @waiting.retain(other => other != name)
+      @forget(name)
     }
     4 | 5 => if @waiting.has(name) or @schedule.peek()?.name != name {
       @schedule.resize(name, length)

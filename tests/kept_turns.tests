@@ -167,3 +167,34 @@ test "a turn is kept straight after the removal of an item that was owed one" {
   board.set_popularity("b", 1_000_000)
   expect next_showing(board, "a") == (35, "new")
 }
+
+// The film needs nearly a whole opening. Each page that's next near the end of one grows too long
+// for what's left, and shrinks again once it has been sent.
+test "turns that are kept again and again don't shut a long item out" {
+  var board = Carousel<Text>.new(), last_film = 0
+  board.add("safety", "old", 5, max_gap: 60)
+  board.add("film", "old", 50, popularity: 10_000)
+  pages = ["a", "b"]
+  popularity = each(10, 100, 900)
+  for name in pages { board.add(name, "short", 2, popularity) }
+  while board.now() < 6000 {
+    due = board.peek() else panic("there are items")
+    if pages.has(due.name) and due.start % 60 >= 40 { board.replace(due.name, "long", 11) }
+    sent = board.next() else panic("there are items")
+    if pages.has(sent.name) { board.replace(sent.name, "short", 2) }
+    expect sent.start - last_film <= 5 * 60
+    if sent.name == "film" { last_film = sent.start }
+  }
+}
+
+test "an item that's crowded out waits behind those that were already waiting" {
+  var board = Carousel<Text>.new()
+  board.add("safety", "old", 5, max_gap: 20)
+  pages = ["a", "b", "c", "d", "e"]
+  for name in pages { board.add(name, "old", 1, popularity: 1000) }
+  board.add("news", "old", 12, popularity: 1_000_000)
+  _ = run(edit board, 2)
+  for name in pages { board.replace(name, "new", 15) }
+  for at, name in pages { expect next_showing(board, name).0 == 25 + 20 * at }
+  expect next_showing(board, "news").0 == 125
+}
