@@ -5,6 +5,11 @@
   of every opening, so that a long item never fits again. Rules 4 and 5 outrank "the first moment at
   which it fits". So an item that was due, and has lost three openings that way, joins the back of
   the queue. Only items that begin to wait after that are held up by it.
+- **What does the square-root rule give when slots override it, and demand keeps changing?** Slots
+  can give an item more than its share, or leave a long one too few openings. Taken as: that surplus
+  is forgiven at the popularities in force when the slot or the scrap is sent. So if popularities
+  swing widely every few transmissions, shares beside slots can be tens of percent from those of a
+  steady mean demand. Without promises nothing is forgiven, and the rule is exact.
 
 ## Rules that must always hold
 1. An accepted maximum gap is never exceeded, whatever else is added, removed or replaced.
@@ -13,7 +18,8 @@
 4. Replacing an item's content keeps its turn, and an item that's waiting for room never makes a
    promise late or keeps another item from coming round.
 5. Every accepted item keeps coming round.
-6. The time that isn't reserved is shared by the square root of popularity over length.
+6. The time that isn't reserved is shared by the square root of popularity over length, at the
+   popularities in force while it's spent. Changing one, however often, earns no more and no less.
 7. The next item and the waits that are reported are what then happens, if nothing is changed.
 
 ## Other rules
@@ -36,5 +42,10 @@
   - If its own slot comes first, that's the turn that it was waiting for.
   - The turn counts toward its share.
   - An item that had had its share, and was only next to fill a scrap of time, has no turn to keep.
+- An item that becomes popular is sent more often at once.
+- An item that falls out of favor while it's more than a turn behind is only owed what its new share
+  would have earned. The rest goes to the other items, and is owed again if its popularity comes
+  back. Both are judged in powers of two, so a fall from 1,000 to 600 sets nothing aside, and what a
+  fall from 1,000 to 10 sets aside is restored at 512.
 - `expected_waits` fails with `TooFarAhead` if it would have to rehearse more than `max_turns`
   transmissions, which is 10 million unless the caller says otherwise.

@@ -4,6 +4,7 @@
 // The proportion comes from holding back any item that has had more than its share. The even
 // intervals come from choosing, among the others, the one that has waited the most for its spacing.
 
+import ./backlogs { Backlogs, level }
 import ./slots { Ticks }
 
 // A lead of less than this part of a turn is a rounding error.
@@ -21,6 +22,8 @@ pub type Share {
   last_start: Int,
   // The ideal interval between turns, on a scale that's common to all the items.
   spacing: F64,
+  // The length that the spacing is for. It catches up with a new length at the item's next turn.
+  spaced_length: Ticks,
   // How far the item's turns have run ahead of the average, on that scale.
   lead: F64 = 0.0,
   // How often a kept turn has crowded the item out, since it was last sent.
@@ -31,6 +34,9 @@ pub type Rotation {
   pub readonly shares: Map<Text, Share> = Map(),
   // The items whose turn has come, but which are waiting for room. The first has waited longest.
   pub readonly waiting: List<Text> = [],
+  backlogs: Backlogs = Backlogs(),
+  // For each item whose popularity has been set since the last transmission, what it was then.
+  last_in_force: Map<Text, Popularity> = Map(),
 }
 
 pub spec fn Rotation.length(self, name: Text) -> Ticks? { @shares.get(name)?.length }
@@ -43,11 +49,13 @@ fn ideal_spacing(length: Ticks, popularity: Popularity) -> F64 {
 
 pub fn Rotation.add(edit self, name: Str, length: Ticks, popularity: Popularity, now: Int) {
   spacing = ideal_spacing(length, popularity)
-  @shares[name] = Share { length, popularity, last_start: now, spacing }
+  @shares[name] = Share { length, popularity, last_start: now, spacing, spaced_length: length }
 }
 
 pub fn Rotation.remove(edit self, name: Str) {
   @shares.swap_remove(name)
+  @backlogs.remove(name)
+  @last_in_force.swap_remove(name)
   @stop_waiting(name)
 }
 
@@ -72,17 +80,66 @@ pub fn Rotation.resize(edit self, name: Str, length: Ticks) {
   @shares[name].length = length
 }
 
-// A lead shrinks with the spacing, so an item that becomes popular doesn't sit out its old one. It
-// never grows, or an item that falls out of favor would still be owed turns at its old rate.
+// The item stays the same number of turns ahead or behind. Any gain or loss here would add up over
+// many changes.
 pub fn Rotation.set_popularity(edit self, name: Str, popularity: Popularity) {
   require @shares.has(name)
 
   edit share = @shares[name]
-  spacing = ideal_spacing(share.length, popularity)
-  share.lead *= min(spacing / share.spacing, 1.0)
+  _ = @last_in_force.get_or_insert(name, share.popularity)
+  spacing = ideal_spacing(share.spaced_length, popularity)
+  share.lead *= spacing / share.spacing
   share.spacing = spacing
   share.popularity = popularity
 }
+
+// Sets aside the backlogs of items that have fallen, and restores those of items that have risen.
+// This waits for a transmission, so that a popularity which is in force for no time has no effect.
+fn Rotation.settle_backlogs(edit self) {
+  claim every other: Text { @length(other) == (old self).length(other) }
+
+  var changed = replace(edit @last_in_force, Map())
+  changed.retain((name, before) => level(before) != level(@shares[name].popularity))
+  if changed.is_empty() { return }
+
+  var total_weight = 0.0, total_length = 0.0, total_turns = 0.0
+  for _, share in @shares {
+    total_weight += share.weight()
+    total_length += F64(share.spaced_length)
+  }
+
+  // Each of the others gets the same part of a turn. Shares by popularity would add up to a gain or
+  // a loss, as popularities can differ by the time that the turns are taken back.
+  for name, before in changed {
+    edit share = @shares[name]
+    round = total_length - F64(share.spaced_length)
+    if round == 0.0 { continue }
+    turns = if share.popularity > before {
+      -@backlogs.restore(name, share.popularity, round)
+    } else {
+      min(share.ticks_no_longer_owed(before, total_weight) / round, 1.0)
+    }
+
+    if turns > 0.0 { @backlogs.set_aside(name, before, turns, round) }
+    share.lead += turns * total_length / F64(share.spaced_length) * share.spacing
+    total_turns += turns
+  }
+
+  for _, edit share in @shares { share.lead -= total_turns * share.spacing }
+}
+
+// An item that has fallen is still owed a turn that's due, or else what its new share of the
+// channel would have earned.
+fn Share.ticks_no_longer_owed(self, fell_from: Popularity, total_weight: F64) -> F64 {
+  if @lead >= -@spacing { return 0.0 }
+  old_weight = F64(fell_from) * ideal_spacing(@spaced_length, fell_from)
+  old_part = old_weight / (total_weight - @weight() + old_weight)
+  new_part = @weight() / total_weight
+  -@lead * @weight() * (1.0 - new_part / old_part)
+}
+
+// In proportion to the item's share of the channel.
+fn Share.weight(self) -> F64 { F64(@popularity) * @spacing }
 
 // The lowest rank goes first.
 fn Share.rank(self, now: Int) -> (F64, F64, F64) {
@@ -130,6 +187,7 @@ pub fn Rotation.count_turn(edit self, name: Str, now: Int, room: Int) {
     }
   }
 
+  @settle_backlogs()
   @shares[name].charge(now)
   @stop_waiting(name)
   @center_leads()
@@ -152,6 +210,8 @@ pub fn Rotation.count_slot(edit self, name: Str, start: Int) {
   require @shares.has(name)
   claim every other: Text { @length(other) == (old self).length(other) }
 
+  @settle_backlogs()
+
   // Slots that come more often than the rule asks for don't run up a debt either.
   edit share = @shares[name]
   share.lead = min(share.lead, share.spacing)
@@ -163,6 +223,7 @@ pub fn Rotation.count_slot(edit self, name: Str, start: Int) {
 fn Share.charge(edit self, start: Int) {
   @last_start = start
   @openings_lost = 0
+  @spaced_length = @length
   @spacing = ideal_spacing(@length, @popularity)
   @lead += @spacing
 }
@@ -179,7 +240,7 @@ fn Rotation.center_leads(edit self) {
 fn Rotation.average_lead(self) -> F64 {
   var total_lead = 0.0, total_weight = 0.0
   for _, share in @shares {
-    weight = F64(share.popularity) * share.spacing
+    weight = share.weight()
     total_lead += weight * share.lead
     total_weight += weight
   }

@@ -57,13 +57,21 @@ fn Auditor.send(edit self) {
   @accounts[sent.name.to_int() else panic("the names are numbers")].sent += 1
 }
 
-// An item can be a turn ahead, and one more while another's backlog is set aside. The channel is
-// full, so that bounds the shortfalls too. Neither bound grows with the length of the run.
-fn Auditor.expect_balance(self) {
+// The channel is full, so a limit on how far items are ahead bounds their shortfalls too.
+fn Auditor.expect_within(self, turns: F64) {
   round = @accounts.sum(account => account.length)
   for account in @accounts {
-    expect -2.0 * F64(round) / F64(account.length) < F64(account.sent) - account.earned < 2.0
+    expect -turns * F64(round) / F64(account.length) < F64(account.sent) - account.earned < turns
   }
+}
+
+// Each backlog that's set aside can put the others a turn ahead. Once all are restored, the books
+// have to balance as closely as if nothing had ever changed.
+fn Auditor.expect_balance(edit self) {
+  @expect_within(5.0)
+  for item in 0..@accounts.size { @set_popularity(item, 1_000_000) }
+  for _ in 0..1000 { @send() }
+  @expect_within(1.000001)
 }
 
 type Demand = wobbles | leaps | flickers | alternates | fades | peaks_on_air | peaks_off_air | tides
@@ -111,4 +119,101 @@ test "30 pages whose live counts are refreshed each minute get their shares" {
   }
 
   auditor.expect_balance()
+}
+
+// The ticker has 1,000 turns to each of the film's, and is 90 behind as the film ends.
+fn ticker_after_film() -> Carousel<Text> {
+  var board = Carousel<Text>.new()
+  board.add("ticker", "", 1, popularity: 10_000)
+  board.add("film", "", 100)
+  expect turns_before_film(edit board) == 1
+  board
+}
+
+fn turns_before_film(edit board: Carousel<Text>) -> Int {
+  var turns = 0
+  while board.next()?.name != "film" { turns += 1 }
+  turns
+}
+
+test "a backlog is set aside at each fall, and is owed again at each rise" {
+  var board = ticker_after_film()
+  for _ in 0..3 {
+    board.set_popularity("ticker", 1)
+    for _ in 0..3 { expect turns_before_film(edit board) == 10 }
+
+    // Those rounds paid none of the 90 turns, so the ticker is back where it was.
+    board.set_popularity("ticker", 10_000)
+    expect turns_before_film(edit board) == 1000
+  }
+}
+
+test "a fallen item's backlog stays aside while its popularity wobbles" {
+  var board = ticker_after_film(), turns = 0
+  while board.peek()?.name != "film" {
+    board.set_popularity("ticker", 1 + turns % 2)
+    _ = board.next()
+    turns += 1
+  }
+
+  // Steady popularities of 1 and 2 earn 10 and 14 turns.
+  expect 10 <= turns <= 14
+}
+
+test "a backlog is untouched by a popularity that's set straight back" {
+  var board = ticker_after_film()
+  (popularity, passing) = each((10_000, 1), (1, 10_000))
+  board.set_popularity("ticker", popularity)
+  var untouched = copy board
+  for _ in 0..1500 {
+    board.set_popularity("ticker", passing)
+    board.set_popularity("ticker", popularity)
+    expect board.next() == untouched.next()
+  }
+}
+
+test "a restored backlog doesn't silence an item that took the film's place" {
+  var board = ticker_after_film()
+  board.set_popularity("ticker", 1)
+  _ = board.next()
+  expect board.remove("film")
+  board.add("film", "", 1, popularity: 10_000)
+  for _ in 0..20 { _ = board.next() }
+  board.set_popularity("ticker", 10_000)
+  for _ in 0..5 { expect turns_before_film(edit board) <= 3 }
+}
+
+test "refreshing a popularity doesn't cost longer content its turn" {
+  var board = Carousel<Text>.new()
+  for at, name in ["a", "b", "c"] { board.add(name, "old", 10, popularity: at * at + 1) }
+  for _ in 0..each(0..12) { _ = board.next() }
+  due = board.peek() else panic("there are items")
+  board.replace(due.name, "new", 1000)
+  board.set_popularity(due.name, board.popularity(due.name) else panic("it's there"))
+  expect board.next()?.name == due.name
+}
+
+// Returns an item's turns on a busy screen, while its popularity is multiplied by each factor in
+// turn.
+fn turns_beside_slots(item: Int, factors: [Int]) -> Int {
+  items = [(15, 900), (15, 300), (7, 100), (30, 40), (20, 40)]
+  var board = Carousel<Text>.new(), step = 0, turns = 0
+  board.add("safety", "", 8, max_gap: 120)
+  for at, (length, popularity) in items {
+    board.add("{at}", "", length, popularity, if at == 0 { some(60) } else { none })
+  }
+
+  while board.now() < 60_000 {
+    board.set_popularity("{item}", items[item].1 * factors[step % factors.size])
+    if board.next()?.name == "{item}" { turns += 1 }
+    step += 1
+  }
+
+  turns
+}
+
+test "beside promises, two popularities by turns earn within 2% of their mean" {
+  item = each(0..5)
+  mean = (turns_beside_slots(item, [1]) + turns_beside_slots(item, [2])) / 2
+  expect (turns_beside_slots(item, [1, 2]) - mean).abs() <= mean / 50
 }
