@@ -36,4 +36,22 @@ fn main() {
   })
 
   timed("forecast", () => Console.print("mean wait {board.expected_waits(100_000).mean}"))
+
+  timed("refresh 9,000 popularities before each of 100 items", () => {
+    for _ in 0..100 {
+      for rank in 1..=9000 {
+        board.set_popularity("page {rank}", rng.below(2_000_000 / rank) + 1)
+      }
+
+      _ = board.next()
+    }
+  })
+
+  timed("lengthen the next item before each of 1,000", () => {
+    for _ in 0..1000 {
+      due = board.peek() else panic("there are items")
+      if board.max_gap(due.name) is none { board.replace(due.name, 0, 200) }
+      _ = board.next()
+    }
+  })
 }

@@ -38,7 +38,13 @@ pub fn Timetable.first(self) -> Text? {
   claim (result is none) == @promises.is_empty()
   claim if result is some(name) { @is_first(name) }
 
-  @promises.keys().min_by(name => @promises[name].slot.start)
+  if @promises.is_empty() { return none }
+  var first = 0
+  for at in 0..@promises.size {
+    if @promises.value_at(at).slot.start < @promises.value_at(first).slot.start { first = at }
+  }
+
+  @promises.key_at(first)
 }
 
 pub spec fn Timetable.is_first(self, name: Text) -> Bool {
