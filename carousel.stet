@@ -78,6 +78,7 @@ pub fn Carousel.add(
   claim if fails { identical(self, old self) }
   claim if succeeds { @length(name) == length and @has_content(name, old content) }
   claim if succeeds { @max_gap(name) == max_gap }
+  claim @waiting() == (old self).waiting()
   claim @now() == (old self).now()
   claim every other: Text { other == name or @is_alike(old self, other) }
 
@@ -87,7 +88,7 @@ pub fn Carousel.add(
 
 // Gives an item new content, which is sent from its next turn on. The item keeps its promise and
 // its place among the others. If it grows out of its slot, the slot may come sooner but never
-// later.
+// later. If its turn has come and it no longer fits, it starts as soon as there's room.
 pub fn Carousel.replace(edit self, name: Str, take content: Content, length: Ticks) fails Refusal {
   claim if fails { identical(self, old self) }
   claim if succeeds { @length(name) == length and @has_content(name, old content) }
@@ -107,6 +108,10 @@ pub fn Carousel.replace(edit self, name: Str, take content: Content, length: Tic
     @deadline(name) is some(after) and after <= before
   }
 
+  // An item whose turn has come waits if it no longer fits, and no waiting item loses its place.
+  claim @waiting() == (old self).waiting() or @waiting() == (old self).waiting() + [name]
+  claim if succeeds and (old self).is_due(name) and not @fits(name) { @waiting().has(name) }
+
   @schedule.resize(name, length)
   @contents[name] = Frozen.of(content)
 }
@@ -116,6 +121,7 @@ pub fn Carousel.set_popularity(edit self, name: Str, popularity: Popularity) fai
   claim fails == ((old self).length(name) is none)
   claim if fails { identical(self, old self) } else { @popularity(name) == popularity }
   claim @now() == (old self).now()
+  claim @waiting() == (old self).waiting()
   claim every item: Text { @is_alike(old self, item) }
 
   @schedule.set_popularity(name, popularity)
@@ -125,6 +131,7 @@ pub fn Carousel.set_popularity(edit self, name: Str, popularity: Popularity) fai
 pub fn Carousel.remove(edit self, name: Str) -> Bool {
   claim result == ((old self).length(name) is not none)
   claim @length(name) is none
+  claim @waiting() == (old self).waiting().filter(other => other != name)
   claim @now() == (old self).now()
   claim every other: Text { other == name or @is_alike(old self, other) }
 
@@ -165,6 +172,15 @@ pub fn Carousel.next(edit self) -> Transmission<Content>? {
         and deadline == sent.start + gap)
   }
 
+  // The first waiting item that fits starts at once, and the rest wait until they're sent.
+  claim if (old self).waiting().first_where(name => (old self).fits(name)) is some(first) {
+    result is some(sent) and sent.name == first and sent.pause == 0
+  }
+
+  claim if result is some(sent) {
+    every name in (old self).waiting() { @waiting().has(name) == (name != sent.name) }
+  }
+
   free_from = @now()
   turn = try @schedule.next()
   @transmission(turn, free_from)
@@ -203,4 +219,20 @@ pub spec fn Carousel.next_slot(self, name: Str) -> Int? {
 // The latest that a promised item's next slot may be moved to.
 pub spec fn Carousel.deadline(self, name: Str) -> Int? {
   @schedule.timetable.promises.get(name)?.terms.deadline
+}
+
+// The items that are waiting for room, with the one that has waited longest first.
+pub spec fn Carousel.waiting(self) -> [Text] { @schedule.rotation.waiting }
+
+// Whether an item could start now, and end before the next slot.
+pub spec fn Carousel.fits(self, name: Str) -> Bool {
+  @length(name) is some(length) and length <= @schedule.timetable.room()
+}
+
+// Whether an item is next in the unreserved time, and isn't just filling a scrap of it.
+pub spec fn Carousel.is_due(self, name: Str) -> Bool {
+  @schedule.peek() is some(turn)
+    and turn.name == name
+    and not turn.is_reserved
+    and not @schedule.rotation.has_had_share(name)
 }

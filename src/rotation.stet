@@ -38,6 +38,7 @@ pub type Rotation {
   // For each item whose popularity has been set since the last transmission, what it was then.
   last_in_force: Map<Text, Popularity> = Map(),
 }
+  claim every name in @waiting { @shares.has(name) }
 
 pub spec fn Rotation.length(self, name: Text) -> Ticks? { @shares.get(name)?.length }
 
@@ -53,10 +54,10 @@ pub fn Rotation.add(edit self, name: Str, length: Ticks, popularity: Popularity,
 }
 
 pub fn Rotation.remove(edit self, name: Str) {
+  @stop_waiting(name)
   @shares.swap_remove(name)
   @backlogs.remove(name)
   @last_in_force.swap_remove(name)
-  @stop_waiting(name)
 }
 
 // If it's the item's turn at this time and room, keeps that turn until the item is sent.
@@ -67,7 +68,7 @@ pub fn Rotation.keep_turn(edit self, name: Str, now: Int, room: Int) {
 fn Rotation.stop_waiting(edit self, name: Str) { @waiting.retain(other => other != name) }
 
 // An item that has had its share is only picked to fill time that's too short for the others.
-fn Rotation.has_had_share(self, name: Str) -> Bool {
+pub fn Rotation.has_had_share(self, name: Str) -> Bool {
   // A removal can leave every lead above 0, until the next turn centers them.
   share = @shares[name]
   share.lead - max(@average_lead(), 0.0) > negligible_turns * share.spacing
