@@ -9,7 +9,7 @@
   can give an item more than its share, or leave a long one too few openings. Taken as: that surplus
   is forgiven at the popularities in force when the slot or the scrap is sent. So if popularities
   swing widely every few transmissions, shares beside slots can be tens of percent from those of a
-  steady mean demand. Without promises nothing is forgiven, and the rule is exact.
+  steady mean demand. Without promises nothing is forgiven, and the rule holds over a long run.
 
 ## Rules that must always hold
 1. An accepted maximum gap is never exceeded, whatever else is added, removed or replaced.
@@ -46,6 +46,7 @@
 - An item that falls out of favor while it's more than a turn behind is only owed what its new share
   would have earned. The rest goes to the other items, and is owed again if its popularity comes
   back. Both are judged in powers of two, so a fall from 1,000 to 600 sets nothing aside, and what a
-  fall from 1,000 to 10 sets aside is restored at 512.
+  fall from 1,000 to 10 sets aside is restored at 512. Time that went to an item which has just
+  been removed isn't restored.
 - `expected_waits` fails with `TooFarAhead` if it would have to rehearse more than `max_turns`
   transmissions, which is 10 million unless the caller says otherwise.

@@ -27,7 +27,8 @@ pub type Share {
   // How far the item's turns have run ahead of the average, on that scale.
   lead: F64 = 0.0,
   // How often a kept turn has crowded the item out, since it was last sent.
-  openings_lost: Int = 0,
+  openings_lost: u8 = 0,
+  has_slots: Bool = false,
 }
 
 pub type Rotation {
@@ -37,6 +38,8 @@ pub type Rotation {
   backlogs: Backlogs = Backlogs(),
   // For each item whose popularity has been set since the last transmission, what it was then.
   last_in_force: Map<Text, Popularity> = Map(),
+  // A removal moves the average lead away from 0, until the next transmission.
+  is_centered: Bool = true,
 }
   claim every name in @waiting { @shares.has(name) }
 
@@ -55,7 +58,7 @@ pub fn Rotation.add(edit self, name: Str, length: Ticks, popularity: Popularity,
 
 pub fn Rotation.remove(edit self, name: Str) {
   @stop_waiting(name)
-  @shares.swap_remove(name)
+  if @shares.swap_remove(name) is not none { @is_centered = false }
   @backlogs.remove(name)
   @last_in_force.swap_remove(name)
 }
@@ -103,10 +106,11 @@ fn Rotation.settle_backlogs(edit self) {
   changed.retain((name, before) => level(before) != level(@shares[name].popularity))
   if changed.is_empty() { return }
 
-  var total_weight = 0.0, total_length = 0.0, total_turns = 0.0
+  var total_weight = 0.0, total_length = 0.0, total_reach = 0.0, total_turns = 0.0
   for _, share in @shares {
     total_weight += share.weight()
     total_length += F64(share.spaced_length)
+    total_reach += share.max_ticks_ahead()
   }
 
   // Each of the others gets the same part of a turn. Shares by popularity would add up to a gain or
@@ -114,29 +118,42 @@ fn Rotation.settle_backlogs(edit self) {
   for name, before in changed {
     edit share = @shares[name]
     round = total_length - F64(share.spaced_length)
+    reach = total_reach - share.max_ticks_ahead()
     if round == 0.0 { continue }
-    turns = if share.popularity > before {
-      -@backlogs.restore(name, share.popularity, round)
-    } else {
-      min(share.ticks_no_longer_owed(before, total_weight) / round, 1.0)
+
+    var turns = 0.0
+    if share.popularity > before {
+      turns = -@backlogs.restore(name, share.popularity, round)
+    } else if share.ticks_behind() > reach and not @is_centered {
+      // The time went to an item that has been removed, so nobody owes it.
+      share.lead *= ideal_spacing(share.spaced_length, before) / share.spacing
+    } else if share.ticks_behind() > F64(share.spaced_length) {
+      // Without the limit, a backlog would grow each time that it's restored and set aside again.
+      turns = min(share.ticks_no_longer_owed(before, total_weight), reach) / round
+      @backlogs.set_aside(name, before, turns, round)
     }
 
-    if turns > 0.0 { @backlogs.set_aside(name, before, turns, round) }
-    share.lead += turns * total_length / F64(share.spaced_length) * share.spacing
+    // This includes the item's own part, which the last loop takes off again.
+    share.lead += turns * total_length / share.weight()
     total_turns += turns
   }
 
   for _, edit share in @shares { share.lead -= total_turns * share.spacing }
 }
 
-// An item that has fallen is still owed a turn that's due, or else what its new share of the
-// channel would have earned.
+// A turn can put an item one turn ahead, and a slot two.
+fn Share.max_ticks_ahead(self) -> F64 {
+  F64(@spaced_length) * if @has_slots { 2.0 } else { 1.0 }
+}
+
+fn Share.ticks_behind(self) -> F64 { -@lead * @weight() }
+
+// An item that has fallen is still owed what its new share of the channel would have earned.
 fn Share.ticks_no_longer_owed(self, fell_from: Popularity, total_weight: F64) -> F64 {
-  if @lead >= -@spacing { return 0.0 }
   old_weight = F64(fell_from) * ideal_spacing(@spaced_length, fell_from)
   old_part = old_weight / (total_weight - @weight() + old_weight)
   new_part = @weight() / total_weight
-  -@lead * @weight() * (1.0 - new_part / old_part)
+  @ticks_behind() * (1.0 - new_part / old_part)
 }
 
 // In proportion to the item's share of the channel.
@@ -201,7 +218,7 @@ fn Rotation.count_lost_opening(edit self, kept: Str, now: Int, room: Int) {
 
   loser = @pick_by_rank(now, room) else panic("the item that kept its turn fits")
   still_fits = @shares[loser].length <= room - @shares[kept].length
-  if loser == kept or still_fits or @has_had_share(loser) { return }
+  if @waiting.has(loser) or still_fits or @has_had_share(loser) { return }
   @shares[loser].openings_lost += 1
   if @shares[loser].openings_lost >= max_openings_lost { @waiting.push_unique(loser) }
 }
@@ -216,6 +233,7 @@ pub fn Rotation.count_slot(edit self, name: Str, start: Int) {
   // Slots that come more often than the rule asks for don't run up a debt either.
   edit share = @shares[name]
   share.lead = min(share.lead, share.spacing)
+  share.has_slots = true
   share.charge(start)
   @stop_waiting(name)
   @center_leads()
@@ -236,6 +254,7 @@ fn Rotation.center_leads(edit self) {
 
   average = @average_lead()
   for _, edit share in @shares { share.lead -= average }
+  @is_centered = true
 }
 
 fn Rotation.average_lead(self) -> F64 {

@@ -48,7 +48,7 @@ fn Auditor.set_popularity(edit self, item: Int, popularity: Int) {
 
 fn Auditor.send(edit self) {
   sent = @board.next() else panic("there are items")
-  total = @accounts.sum(account => F64(account.length * account.popularity).sqrt())
+  total = @accounts.sum(account => (F64(account.length) * F64(account.popularity)).sqrt())
   for edit account in @accounts {
     rate = (F64(account.popularity) / F64(account.length)).sqrt() / total
     account.earned += rate * F64(sent.length)
@@ -69,7 +69,7 @@ fn Auditor.expect_within(self, turns: F64) {
 // have to balance as closely as if nothing had ever changed.
 fn Auditor.expect_balance(edit self) {
   @expect_within(5.0)
-  for item in 0..@accounts.size { @set_popularity(item, 1_000_000) }
+  for item in 0..@accounts.size { @set_popularity(item, Int.max_value()) }
   for _ in 0..1000 { @send() }
   @expect_within(1.000001)
 }
@@ -216,4 +216,39 @@ test "beside promises, two popularities by turns earn within 2% of their mean" {
   item = each(0..5)
   mean = (turns_beside_slots(item, [1]) + turns_beside_slots(item, [2])) / 2
   expect (turns_beside_slots(item, [1, 2]) - mean).abs() <= mean / 50
+}
+
+test "an item that falls just after a removal isn't owed the removed item's time" {
+  var board = ticker_after_film()
+  expect board.remove("film")
+  board.add("film", "", 1, popularity: 100)
+  board.set_popularity("ticker", 1)
+  for _ in 0..50 { expect turns_before_film(edit board) <= 2 }
+}
+
+test "an item that falls isn't owed the time of a long item's slots" {
+  var board = Carousel<Text>.new(), turns = 0
+  board.add("ticker", "", 1, popularity: 10_000)
+  board.add("clock", "", 1, popularity: 100)
+  board.add("film", "", 100, max_gap: 300)
+  for _ in 0..5 { _ = turns_before_film(edit board) }
+  board.set_popularity("ticker", 1)
+
+  // Its new share is 1 in 11, of the next 400 free ticks and at most the last slot's 100.
+  for _ in 0..402 {
+    if board.next()?.name == "ticker" { turns += 1 }
+  }
+
+  expect 36 <= turns <= 46
+}
+
+test "the extremes of popularity leave the shares as they should be" {
+  var auditor = Auditor { board: Carousel<Text>.new() }, rng = random.new(each(0..4))
+  for length in [1, 7, 40] { auditor.add(length, 1) }
+  for _ in 0..2000 {
+    auditor.set_popularity(rng.below(3), [1, Int.max_value()][rng.below(2)])
+    auditor.send()
+  }
+
+  auditor.expect_balance()
 }
