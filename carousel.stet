@@ -177,8 +177,9 @@ pub fn Carousel.next(edit self) -> Transmission<Content>? {
     result is some(sent) and sent.name == first and sent.pause == 0
   }
 
+  claim if result is some(sent) { not @waiting().has(sent.name) }
   claim if result is some(sent) {
-    every name in (old self).waiting() { @waiting().has(name) == (name != sent.name) }
+    every name in (old self).waiting() { name == sent.name or @waiting().has(name) }
   }
 
   free_from = @now()

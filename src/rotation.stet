@@ -166,17 +166,17 @@ fn Share.rank(self, now: Int) -> (F64, F64, F64) {
 
 // Returns the item whose turn it is, among those no longer than `room`.
 pub fn Rotation.pick(self, now: Int, room: Int) -> Text? {
-  if @waiting.first_where(name => @shares[name].length <= room) is some(name) { return name }
-  @pick_by_rank(now, room)
-}
-
-fn Rotation.pick_by_rank(self, now: Int, room: Int) -> Text? {
   claim if result is some(name) {
     @shares.get(name) is some(share) and share.length <= room
   } else {
     every _, share in @shares { share.length > room }
   }
 
+  if @waiting.first_where(name => @shares[name].length <= room) is some(name) { return name }
+  @pick_by_rank(now, room)
+}
+
+fn Rotation.pick_by_rank(self, now: Int, room: Int) -> Text? {
   var best: Size? = none, best_rank = (0.0, 0.0, 0.0)
   for at in 0..@shares.size {
     share = @shares.value_at(at)
@@ -193,6 +193,7 @@ fn Rotation.pick_by_rank(self, now: Int, room: Int) -> Text? {
 pub fn Rotation.count_turn(edit self, name: Str, now: Int, room: Int) {
   require @shares.has(name)
   claim every other: Text { @length(other) == (old self).length(other) }
+  claim not @waiting.has(name)
 
   lead = @shares[name].lead
   if @waiting.has(name) {
@@ -227,6 +228,7 @@ fn Rotation.count_lost_opening(edit self, kept: Str, now: Int, room: Int) {
 pub fn Rotation.count_slot(edit self, name: Str, start: Int) {
   require @shares.has(name)
   claim every other: Text { @length(other) == (old self).length(other) }
+  claim not @waiting.has(name)
 
   @settle_backlogs()
 
