@@ -194,6 +194,7 @@ pub fn Rotation.count_turn(edit self, name: Str, now: Int, room: Int) {
   require @shares.has(name)
   claim every other: Text { @length(other) == (old self).length(other) }
   claim not @waiting.has(name)
+  claim every other in old @waiting { other == name or @waiting.has(other) }
 
   lead = @shares[name].lead
   if @waiting.has(name) {
@@ -229,6 +230,7 @@ pub fn Rotation.count_slot(edit self, name: Str, start: Int) {
   require @shares.has(name)
   claim every other: Text { @length(other) == (old self).length(other) }
   claim not @waiting.has(name)
+  claim every other in old @waiting { other == name or @waiting.has(other) }
 
   @settle_backlogs()
 
