@@ -77,7 +77,10 @@ pub fn Carousel.add(
 ) fails Refusal {
   claim if fails { identical(self, old self) }
   claim if succeeds { @length(name) == length and @has_content(name, old content) }
-  claim if succeeds { @max_gap(name) == max_gap }
+  claim if succeeds {
+    @popularity(name) == popularity and @max_gap(name) == max_gap
+  }
+
   claim @waiting() == (old self).waiting()
   claim @now() == (old self).now()
   claim every other: Text { other == name or @is_alike(old self, other) }
@@ -93,6 +96,7 @@ pub fn Carousel.replace(edit self, name: Str, take content: Content, length: Tic
   claim if fails { identical(self, old self) }
   claim if succeeds { @length(name) == length and @has_content(name, old content) }
   claim @now() == (old self).now()
+  claim @popularity(name) == (old self).popularity(name)
   claim @max_gap(name) == (old self).max_gap(name)
   claim every other: Text { other == name or @is_alike(old self, other) }
 
@@ -122,7 +126,8 @@ pub fn Carousel.set_popularity(edit self, name: Str, popularity: Popularity) fai
   claim if fails { identical(self, old self) } else { @popularity(name) == popularity }
   claim @now() == (old self).now()
   claim @waiting() == (old self).waiting()
-  claim every item: Text { @is_alike(old self, item) }
+  claim @is_alike_but_for_popularity(old self, name)
+  claim every other: Text { other == name or @is_alike(old self, other) }
 
   @schedule.set_popularity(name, popularity)
 }
@@ -149,6 +154,7 @@ pub fn Carousel.next(edit self) -> Transmission<Content>? {
   claim identical(result, (old self).peek())
   claim identical(@contents, old @contents)
   claim every name: Text { @length(name) == (old self).length(name) }
+  claim every name: Text { @popularity(name) == (old self).popularity(name) }
   claim every name: Text { @max_gap(name) == (old self).max_gap(name) }
 
   // The item is sent whole, and after the one before it has ended.
@@ -205,8 +211,17 @@ pub spec fn Carousel.has_content(self, name: Str, content: Content) -> Bool {
   @contents.get(name) is some(kept) and identical(kept.value, content)
 }
 
-// Whether an item has the same content, length and promise in both carousels.
+// Whether an item has the same content, length, promise and popularity in both carousels.
 pub spec fn Carousel.is_alike(self, other: Carousel<Content>, name: Text) -> Bool {
+  @is_alike_but_for_popularity(other, name)
+    and @schedule.rotation.popularity(name) == other.schedule.rotation.popularity(name)
+}
+
+pub spec fn Carousel.is_alike_but_for_popularity(
+  self,
+  other: Carousel<Content>,
+  name: Text,
+) -> Bool {
   identical(@contents.get(name), other.contents.get(name))
     and @schedule.rotation.length(name) == other.schedule.rotation.length(name)
     and @schedule.timetable.terms(name) == other.schedule.timetable.terms(name)

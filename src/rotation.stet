@@ -45,6 +45,8 @@ pub type Rotation {
 
 pub spec fn Rotation.length(self, name: Text) -> Ticks? { @shares.get(name)?.length }
 
+pub spec fn Rotation.popularity(self, name: Text) -> Popularity? { @shares.get(name)?.popularity }
+
 pub fn Rotation.new() -> Rotation { Rotation {} }
 
 fn ideal_spacing(length: Ticks, popularity: Popularity) -> F64 {
@@ -101,6 +103,7 @@ pub fn Rotation.set_popularity(edit self, name: Str, popularity: Popularity) {
 // This waits for a transmission, so that a popularity which is in force for no time has no effect.
 fn Rotation.settle_backlogs(edit self) {
   claim every other: Text { @length(other) == (old self).length(other) }
+  claim every other: Text { @popularity(other) == (old self).popularity(other) }
 
   var changed = replace(edit @last_in_force, Map())
   changed.retain((name, before) => level(before) != level(@shares[name].popularity))
@@ -193,6 +196,7 @@ fn Rotation.pick_by_rank(self, now: Int, room: Int) -> Text? {
 pub fn Rotation.count_turn(edit self, name: Str, now: Int, room: Int) {
   require @shares.has(name)
   claim every other: Text { @length(other) == (old self).length(other) }
+  claim every other: Text { @popularity(other) == (old self).popularity(other) }
   claim not @waiting.has(name)
   claim every other in old @waiting { other == name or @waiting.has(other) }
 
@@ -217,6 +221,7 @@ pub fn Rotation.count_turn(edit self, name: Str, now: Int, room: Int) {
 // that in every opening, so an item that keeps losing out joins the back of the queue.
 fn Rotation.count_lost_opening(edit self, kept: Str, now: Int, room: Int) {
   claim every other: Text { @length(other) == (old self).length(other) }
+  claim every other: Text { @popularity(other) == (old self).popularity(other) }
 
   loser = @pick_by_rank(now, room) else panic("the item that kept its turn fits")
   still_fits = @shares[loser].length <= room - @shares[kept].length
@@ -229,6 +234,7 @@ fn Rotation.count_lost_opening(edit self, kept: Str, now: Int, room: Int) {
 pub fn Rotation.count_slot(edit self, name: Str, start: Int) {
   require @shares.has(name)
   claim every other: Text { @length(other) == (old self).length(other) }
+  claim every other: Text { @popularity(other) == (old self).popularity(other) }
   claim not @waiting.has(name)
   claim every other in old @waiting { other == name or @waiting.has(other) }
 
@@ -255,6 +261,7 @@ fn Share.charge(edit self, start: Int) {
 // keeps the numbers small, so they lose no precision however long the carousel runs.
 fn Rotation.center_leads(edit self) {
   claim every other: Text { @length(other) == (old self).length(other) }
+  claim every other: Text { @popularity(other) == (old self).popularity(other) }
 
   average = @average_lead()
   for _, edit share in @shares { share.lead -= average }
