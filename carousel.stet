@@ -115,6 +115,7 @@ pub fn Carousel.replace(edit self, name: Str, take content: Content, length: Tic
   // An item whose turn has come waits if it no longer fits, and no waiting item loses its place.
   claim @waiting() == (old self).waiting() or @waiting() == (old self).waiting() + [name]
   claim if succeeds and (old self).is_due(name) and not @fits(name) { @waiting().has(name) }
+  claim if not (old self).is_due(name) { @waiting() == (old self).waiting() }
 
   @schedule.resize(name, length)
   @contents[name] = Frozen.of(content)
@@ -178,7 +179,7 @@ pub fn Carousel.next(edit self) -> Transmission<Content>? {
         and deadline == sent.start + gap)
   }
 
-  // The first waiting item that fits starts at once, and the rest wait until they're sent.
+  // The first waiting item that fits starts at once, and the rest keep their places.
   claim if (old self).waiting().first_where(name => (old self).fits(name)) is some(first) {
     result is some(sent) and sent.name == first and sent.pause == 0
   }
@@ -186,6 +187,10 @@ pub fn Carousel.next(edit self) -> Transmission<Content>? {
   claim if result is some(sent) { not @waiting().has(sent.name) }
   claim if result is some(sent) {
     every name in (old self).waiting() { name == sent.name or @waiting().has(name) }
+  }
+
+  claim if result is some(sent) {
+    rotation.keeps_order((old self).waiting(), sent.name, @waiting())
   }
 
   free_from = @now()

@@ -42,10 +42,19 @@ pub type Rotation {
   is_centered: Bool = true,
 }
   claim every name in @waiting { @shares.has(name) }
+  // No item has two places in the queue.
+  claim every name in @waiting { @waiting.count_of(name) == 1 }
 
 pub spec fn Rotation.length(self, name: Text) -> Ticks? { @shares.get(name)?.length }
 
 pub spec fn Rotation.popularity(self, name: Text) -> Popularity? { @shares.get(name)?.popularity }
+
+// Whether a queue has lost only the item that was sent, and has the rest in the same order. One
+// that was crowded out may have joined at the back.
+pub spec fn keeps_order(before: [Text], sent: Text, after: [Text]) -> Bool {
+  rest = before.filter(other => other != sent)
+  rest.is_prefix_of(after) and after.size <= rest.size + 1
+}
 
 pub fn Rotation.new() -> Rotation { Rotation {} }
 
@@ -199,6 +208,7 @@ pub fn Rotation.count_turn(edit self, name: Str, now: Int, room: Int) {
   claim every other: Text { @popularity(other) == (old self).popularity(other) }
   claim not @waiting.has(name)
   claim every other in old @waiting { other == name or @waiting.has(other) }
+  claim keeps_order(old @waiting, name, @waiting)
 
   lead = @shares[name].lead
   if @waiting.has(name) {
@@ -237,6 +247,7 @@ pub fn Rotation.count_slot(edit self, name: Str, start: Int) {
   claim every other: Text { @popularity(other) == (old self).popularity(other) }
   claim not @waiting.has(name)
   claim every other in old @waiting { other == name or @waiting.has(other) }
+  claim keeps_order(old @waiting, name, @waiting)
 
   @settle_backlogs()
 
