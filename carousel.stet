@@ -62,6 +62,12 @@ pub fn Carousel.max_gap(self, name: Str) -> Ticks? {
 
 // How often a promised item's slot comes round, which is its maximum gap rounded down.
 pub fn Carousel.period(self, name: Str) -> Ticks? {
+  claim if @max_gap(name) is some(gap) {
+    result is some(period) and period <= gap < 2 * period
+  } else {
+    result is none
+  }
+
   @schedule.timetable.promises.get(name)?.slot.period
 }
 
@@ -177,6 +183,15 @@ pub fn Carousel.next(edit self) -> Transmission<Content>? {
         and @max_gap(name) is some(gap)
         and @deadline(name) is some(deadline)
         and deadline == sent.start + gap)
+  }
+
+  // A slot stays where it is until its item is sent in it, and then comes again one period later.
+  claim every name: Text { @period(name) == (old self).period(name) }
+  claim every name: Text {
+    if (old self).next_slot(name) is some(slot) and @period(name) is some(period) {
+      is_used = result is some(sent) and sent.name == name and sent.start == slot
+      @next_slot(name) is some(after) and after == if is_used { slot + period } else { slot }
+    }
   }
 
   // The first waiting item that fits starts at once, and the rest keep their places.

@@ -26,7 +26,7 @@ pub type Timetable { pub readonly now: Int = 0, pub readonly promises: Map<Text,
 pub spec fn is_kept(terms: Terms, slot: Slot, now: Int) -> Bool {
   now <= slot.start <= terms.deadline
     and terms.length == slot.length
-    and slot.length <= slot.period <= terms.max_gap
+    and slot.length <= slot.period <= terms.max_gap < 2 * slot.period
 }
 
 pub spec fn Timetable.terms(self, name: Text) -> Terms? { @promises.get(name)?.terms }
