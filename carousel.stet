@@ -109,6 +109,11 @@ pub fn Carousel.replace(edit self, name: Str, take content: Content, length: Tic
   // Content of the same length is always accepted, and no item's turn changes.
   claim if (old self).length(name) == length { succeeds and identical(@schedule, old @schedule) }
 
+  // Shorter content is always accepted too, and no slot moves.
+  claim if (old self).length(name) is some(before) and length <= before {
+    succeeds and every item: Text { @next_slot(item) == (old self).next_slot(item) }
+  }
+
   // Whatever the length, the item's slot isn't put off.
   claim if (old self).next_slot(name) is some(before) {
     @next_slot(name) is some(after) and after <= before

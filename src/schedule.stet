@@ -60,7 +60,7 @@ pub fn Schedule.resize(edit self, name: Str, length: Ticks) fails Refusal {
       terms = Terms { ..promise.terms, length, deadline: promise.slot.start }
       @timetable = @plan_promise(name, terms)
     }
-  } else {
+  } else if length > share.length {
     @timetable = @timetable.with_opening(length) else fail :too_long
   }
 

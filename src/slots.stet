@@ -104,3 +104,8 @@ pub proof fn next_round_stays_apart(a: Slot, next: Slot, b: Slot) {
   require next.start == a.start + a.period, next.length == a.length, next.period == a.period
   claim if never_meet(a, b) { never_meet(next, b) }
 }
+
+pub proof fn shorter_stays_apart(a: Slot, shorter: Slot, b: Slot) {
+  require shorter.start == a.start, shorter.length <= a.length, shorter.period == a.period
+  claim if never_meet(a, b) { never_meet(shorter, b) }
+}

@@ -108,9 +108,18 @@ pub fn Timetable.resize(edit self, name: Str, length: Ticks, min_opening: Int) -
 
   Promise { terms, slot } = @promises[name]
   resized = Promise { terms: Terms { ..terms, length }, slot: Slot { ..slot, length } }
-  var others = copy self
-  others.remove(name)
-  if not others.can_take(resized, min_opening) { return false }
+  if length > slot.length {
+    var others = copy self
+    others.remove(name)
+    if not others.can_take(resized, min_opening) { return false }
+  } else {
+    prove every other_name, other in @promises {
+      other_name == name or slots.never_meet(resized.slot, other.slot)
+    } by {
+      slots.shorter_stays_apart(slot, resized.slot, other.slot)
+    }
+  }
+
   @promises[name] = resized
   true
 }
