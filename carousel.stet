@@ -38,6 +38,10 @@ pub type Carousel<Content: Owned> { schedule: Schedule, contents: Map<Text, Froz
   claim every name: Text {
     @contents.has(name) == (@schedule.rotation.length(name) is not none)
   }
+  // After every call, each item has a reserved slot, or else an opening that it fits.
+  claim every name: Text {
+    if @contents.has(name) { @next_slot(name) is not none or @has_opening(name) }
+  }
 
 pub fn Carousel.new() -> Carousel<Content> { Carousel { schedule: Schedule(), contents: Map() } }
 
@@ -268,6 +272,11 @@ pub spec fn Carousel.waiting(self) -> [Text] { @schedule.rotation.waiting }
 // Whether an item could start now, and end before the next slot.
 pub spec fn Carousel.fits(self, name: Str) -> Bool {
   @length(name) is some(length) and length <= @schedule.timetable.room()
+}
+
+// Whether unreserved time that's long enough for an item comes round again and again.
+pub spec fn Carousel.has_opening(self, name: Str) -> Bool {
+  @length(name) is some(length) and @schedule.timetable.leaves_opening(length)
 }
 
 // Whether an item is next in the unreserved time, and isn't just filling a scrap of it.

@@ -34,16 +34,22 @@ pub type Schedule { pub readonly timetable: Timetable, pub readonly rotation: Ro
   claim every name: Text {
     if @timetable.terms(name) is some(terms) { @rotation.length(name) == terms.length }
   }
+  // An item without a slot always has an opening that it fits.
+  claim every name: Text {
+    if @rotation.length(name) is some(length) and not @timetable.promises.has(name) {
+      @timetable.leaves_opening(length)
+    }
+  }
 
 pub fn Schedule.new() -> Schedule { Schedule { timetable: Timetable(), rotation: Rotation() } }
 
 pub fn Schedule.add(edit self, name: Str, length: Ticks, popularity: Popularity, max_gap: Ticks?)
     fails Refusal {
   if @rotation.shares.has(name) { fail :name_in_use }
-  @timetable = if max_gap is some(gap) {
-    @plan_promise(name, Terms { length, max_gap: gap, deadline: @timetable.now + gap })
+  if max_gap is some(gap) {
+    @timetable = @plan_promise(name, Terms { length, max_gap: gap, deadline: @timetable.now + gap })
   } else {
-    @timetable.with_opening(length) else fail :too_long
+    @make_opening(length)
   }
 
   @rotation.add(name, length, popularity, @timetable.now)
@@ -61,7 +67,7 @@ pub fn Schedule.resize(edit self, name: Str, length: Ticks) fails Refusal {
       @timetable = @plan_promise(name, terms)
     }
   } else if length > share.length {
-    @timetable = @timetable.with_opening(length) else fail :too_long
+    @make_opening(length)
   }
 
   // The turn is at risk if the item no longer fits, or if a slot has moved and let longer ones in.
@@ -72,6 +78,8 @@ pub fn Schedule.resize(edit self, name: Str, length: Ticks) fails Refusal {
 
 // Returns a timetable that has this promise, and an opening for every item that has none.
 fn Schedule.plan_promise(self, name: Str, terms: Terms) -> Timetable fails Refusal {
+  claim if succeeds { result.leaves_opening(@min_opening()) }
+
   if @timetable.with_promise(name, terms, @min_opening()) is some(planned) { return planned }
   if @longest_unpromised() is some(item) and @timetable.with_promise(name, terms, 0) is not none {
     fail :crowds_out(item)
@@ -80,7 +88,21 @@ fn Schedule.plan_promise(self, name: Str, terms: Terms) -> Timetable fails Refus
   fail :no_room
 }
 
+// Rearranges the slots, if they leave no opening for an item of this length.
+fn Schedule.make_opening(edit self, length: Ticks) fails Refusal {
+  claim if succeeds { @timetable.leaves_opening(length) }
+
+  if @timetable.has_opening(length) { return }
+  @timetable = @timetable.with_opening(max(length, @min_opening())) else fail :too_long
+}
+
 fn Schedule.min_opening(self) -> Int {
+  claim every name: Text {
+    if @rotation.length(name) is some(length) and not @timetable.promises.has(name) {
+      length <= result
+    }
+  }
+
   if @longest_unpromised() is some(name) { @rotation.shares[name].length } else { 0 }
 }
 

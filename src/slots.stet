@@ -48,6 +48,19 @@ pub fn Slot.is_clear_of(self, other: Slot) -> Bool {
   @length <= offset <= shorter - other.length and max(@period, other.period) % shorter == 0
 }
 
+// Returns a stretch of at least `length` ticks that the slots leave free, in every one of its
+// rounds.
+pub fn find_opening(taken: [Slot], length: Ticks) -> Slot? {
+  require not taken.is_empty()
+  claim if result is some(opening) {
+    length <= opening.length and every slot in taken { never_meet(slot, opening) }
+  }
+
+  opening = try openings(taken).first_where(opening => opening.length >= length)
+  if not taken.all(slot => slot.is_clear_of(opening)) { panic("an opening overlaps a slot") }
+  opening
+}
+
 // Returns the stretches between some slots, which must be clear of one another. A stretch that
 // repeats is listed once, so the work doesn't grow with the ratio of the periods.
 pub fn openings(taken: [Slot]) -> List<Slot> {

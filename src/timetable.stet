@@ -31,6 +31,18 @@ pub spec fn is_kept(terms: Terms, slot: Slot, now: Int) -> Bool {
 
 pub spec fn Timetable.terms(self, name: Text) -> Terms? { @promises.get(name)?.terms }
 
+// Whether no slot ever covers any of a repeating stretch.
+pub spec fn Timetable.is_open(self, opening: Slot) -> Bool {
+  every _, promise in @promises { slots.never_meet(promise.slot, opening) }
+}
+
+// Whether `length` unreserved ticks in a row come round again and again.
+pub spec fn Timetable.leaves_opening(self, length: Int) -> Bool {
+  length == 0
+    or @promises.is_empty()
+    or any opening: Slot { length <= opening.length and @is_open(opening) }
+}
+
 pub fn Timetable.new() -> Timetable { Timetable {} }
 
 // The name of the item whose slot comes first.
@@ -60,6 +72,9 @@ pub fn Timetable.room(self) -> Int {
 // Moves the clock to the end of the first slot, and that slot on to its next round.
 pub fn Timetable.use_slot(edit self, name: Text) {
   proved require @is_first(name)
+  claim every opening: Slot {
+    if (old self).is_open(opening) { @is_open(opening) }
+  }
 
   Promise { terms, slot } = @promises[name]
   next = Slot { ..slot, start: slot.start + slot.period }
@@ -67,6 +82,12 @@ pub fn Timetable.use_slot(edit self, name: Text) {
     other_name == name or slots.never_meet(next, other.slot)
   } by {
     slots.next_round_stays_apart(slot, next, other.slot)
+  }
+
+  prove every opening: Slot {
+    if slots.never_meet(slot, opening) { slots.never_meet(next, opening) }
+  } by {
+    slots.next_round_stays_apart(slot, next, opening)
   }
 
   @now = slot.end()
@@ -92,6 +113,8 @@ pub fn Timetable.with_promise(self, name: Str, terms: Terms, min_opening: Int) -
     }
   }
 
+  claim if result is some(planned) { planned.leaves_opening(min_opening) }
+
   var planned = self
   planned.remove(name)
   if planned.reserve(name, terms, planned.base() else terms.max_gap, min_opening) { return planned }
@@ -105,6 +128,9 @@ pub fn Timetable.with_promise(self, name: Str, terms: Terms, min_opening: Int) -
 // or leave no opening of `min_opening` ticks.
 pub fn Timetable.resize(edit self, name: Str, length: Ticks, min_opening: Int) -> Bool {
   require @promises.has(name)
+  claim every needed in 1..=min_opening {
+    if (old self).leaves_opening(needed) { @leaves_opening(needed) }
+  }
 
   Promise { terms, slot } = @promises[name]
   resized = Promise { terms: Terms { ..terms, length }, slot: Slot { ..slot, length } }
@@ -113,15 +139,21 @@ pub fn Timetable.resize(edit self, name: Str, length: Ticks, min_opening: Int) -
     others.remove(name)
     if not others.can_take(resized, min_opening) { return false }
   } else {
-    prove every other_name, other in @promises {
-      other_name == name or slots.never_meet(resized.slot, other.slot)
+    prove every other: Slot {
+      if slots.never_meet(slot, other) { slots.never_meet(resized.slot, other) }
     } by {
-      slots.shorter_stays_apart(slot, resized.slot, other.slot)
+      slots.shorter_stays_apart(slot, resized.slot, other)
     }
   }
 
   @promises[name] = resized
   true
+}
+
+pub fn Timetable.has_opening(self, length: Ticks) -> Bool {
+  claim if result { @leaves_opening(length) }
+
+  has_opening(@taken(), length)
 }
 
 // Returns a timetable with the same promises, and a recurring opening of `length` ticks.
@@ -130,7 +162,9 @@ pub fn Timetable.with_opening(self, length: Ticks) -> Timetable? {
     planned.now == @now and every name: Text { planned.terms(name) == @terms(name) }
   }
 
-  if has_opening(@taken(), length) { self } else { plan(@all_terms(), @now, length) }
+  claim if result is some(planned) { planned.leaves_opening(length) }
+
+  if @has_opening(length) { self } else { plan(@all_terms(), @now, length) }
 }
 
 fn Timetable.all_terms(self) -> Map<Text, Terms> {
@@ -147,6 +181,8 @@ fn plan(wanted: Map<Text, Terms>, now: Int, min_opening: Int) -> Timetable? {
   claim if result is some(planned) {
     planned.now == now and every name: Text { planned.terms(name) == wanted.get(name) }
   }
+
+  claim if result is some(planned) { planned.leaves_opening(min_opening) }
 
   // Frequent items first packs best, but can push aside one that's about to be due.
   by_gap = wanted.keys().sorted_by(name => (wanted[name].max_gap, wanted[name].deadline))
@@ -174,8 +210,11 @@ fn plan_in_order(
     }
   }
 
+  claim if result is some(planned) { planned.leaves_opening(min_opening) }
+
   var planned = Timetable { now }
   for at, name in order {
+    invariant planned.leaves_opening(min_opening)
     invariant every other: Text {
       planned.terms(other) == if order[..at].has(other) { wanted.get(other) } else { none }
     }
@@ -217,6 +256,7 @@ fn Timetable.base(self) -> Ticks? {
 // Reserves the earliest slot that will do, and moves no other. Returns false if there's none.
 fn Timetable.reserve(edit self, name: Str, terms: Terms, base: Ticks, min_opening: Int) -> Bool {
   claim @now == old @now
+  claim if result { @leaves_opening(min_opening) }
   claim every other: Text {
     @terms(other) == if result and other == name { some(terms) } else { (old self).terms(other) }
   }
@@ -254,5 +294,5 @@ fn likely_starts(taken: [Slot], length: Ticks, period: Ticks, now: Int) -> List<
 }
 
 fn has_opening(taken: [Slot], length: Int) -> Bool {
-  length == 0 or taken.is_empty() or slots.openings(taken).any(opening => opening.length >= length)
+  length == 0 or taken.is_empty() or slots.find_opening(taken, length) is not none
 }
