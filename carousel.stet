@@ -10,6 +10,7 @@ import ./src/forecast
 import ./src/rotation
 import ./src/schedule { Schedule, Turn }
 import ./src/slots
+import ./src/timetable
 
 // A length of time, from 1 to 2^56.
 pub type Ticks = slots.Ticks
@@ -203,6 +204,11 @@ pub fn Carousel.next(edit self) -> Transmission<Content>? {
     }
   }
 
+  // The clock never passes an item's opening without a moment at which that item could start.
+  claim every name: Text, start: Int {
+    if (old self).has_room_at(name, start) { (old self).fits(name) or @has_room_at(name, start) }
+  }
+
   // The first waiting item that fits starts at once, and the rest keep their places.
   claim if (old self).waiting().first_where(name => (old self).fits(name)) is some(first) {
     result is some(sent) and sent.name == first and sent.pause == 0
@@ -270,13 +276,18 @@ pub spec fn Carousel.deadline(self, name: Str) -> Int? {
 pub spec fn Carousel.waiting(self) -> [Text] { @schedule.rotation.waiting }
 
 // Whether an item could start now, and end before the next slot.
-pub spec fn Carousel.fits(self, name: Str) -> Bool {
-  @length(name) is some(length) and length <= @schedule.timetable.room()
+pub spec fn Carousel.fits(self, name: Text) -> Bool {
+  @schedule.rotation.length(name) is some(length) and @schedule.timetable.fits(length)
 }
 
 // Whether unreserved time that's long enough for an item comes round again and again.
 pub spec fn Carousel.has_opening(self, name: Str) -> Bool {
   @length(name) is some(length) and @schedule.timetable.leaves_opening(length)
+}
+
+// Whether an item could start at a tick that's still to come, and meet no slot.
+pub spec fn Carousel.has_room_at(self, name: Str, start: Int) -> Bool {
+  @length(name) is some(length) and @schedule.timetable.is_free(start, length)
 }
 
 // Whether an item is next in the unreserved time, and isn't just filling a scrap of it.
@@ -285,4 +296,18 @@ pub spec fn Carousel.is_due(self, name: Str) -> Bool {
     and turn.name == name
     and not turn.is_reserved
     and not @schedule.rotation.has_had_share(name)
+}
+
+// An item without a promise has room within the longest period of those that have one.
+pub proof fn room_comes_soon<Content: Owned>(board: Carousel<Content>, name: Str, limit: Ticks) {
+  require board.length(name) is not none, board.max_gap(name) is none
+  require every other: Text {
+    if board.period(other) is some(period) { period <= limit }
+  }
+
+  claim any start in board.now()..board.now() + limit { board.has_room_at(name, start) }
+
+  if board.length(name) is some(length) {
+    timetable.opening_comes_soon(board.schedule.timetable, length, limit)
+  }
 }

@@ -49,3 +49,30 @@ pub fn longest_absence(
 
   longest
 }
+
+// Sends for as long as the longest period, and returns whether there was a moment at which the
+// channel was free and the watched item fitted.
+pub fn gets_room(
+  edit board: Carousel<Text>,
+  watched: Str,
+  longest_period: Ticks,
+) -> ProofOnly<Bool> {
+  proved require board.length(watched) is not none and board.max_gap(watched) is none
+  proved require every name: Text {
+    if board.period(name) is some(period) { period <= longest_period }
+  }
+
+  claim result
+
+  until = board.now() + longest_period
+  proof carousel.room_comes_soon(board, watched, longest_period)
+  spec var had_room = false
+  while board.now() < until {
+    invariant had_room or any start: Int { start < until and board.has_room_at(watched, start) }
+
+    spec had_room = had_room or board.fits(watched)
+    _ = board.next()
+  }
+
+  proof_only(had_room)
+}

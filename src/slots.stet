@@ -39,6 +39,13 @@ pub spec fn never_meet(a: Slot, b: Slot) -> Bool {
     and a.length <= (b.start - a.start).floor_mod(shorter) <= shorter - b.length
 }
 
+// Whether the `length` ticks from `start` lie between two rounds of a slot.
+pub spec fn misses(slot: Slot, start: Int, length: Int) -> Bool {
+  opaque
+
+  slot.length <= (start - slot.start).floor_mod(slot.period) <= slot.period - length
+}
+
 // Whether the two periods are nested, and the slots never cover the same tick.
 pub fn Slot.is_clear_of(self, other: Slot) -> Bool {
   claim result == never_meet(self, other)
@@ -121,4 +128,37 @@ pub proof fn next_round_stays_apart(a: Slot, next: Slot, b: Slot) {
 pub proof fn shorter_stays_apart(a: Slot, shorter: Slot, b: Slot) {
   require shorter.start == a.start, shorter.length <= a.length, shorter.period == a.period
   claim if never_meet(a, b) { never_meet(shorter, b) }
+}
+
+pub proof fn ends_before_or_starts_after(slot: Slot, start: Int, length: Int) {
+  about misses(slot, start, length)
+  claim if misses(slot, start, length) {
+    slot.start + slot.length <= start or start + length <= slot.start
+  }
+}
+
+pub proof fn next_round_misses(slot: Slot, next: Slot, start: Int, length: Int) {
+  require next.start == slot.start + slot.period,
+    next.length == slot.length,
+    next.period == slot.period
+  claim if misses(slot, start, length) { misses(next, start, length) }
+}
+
+pub proof fn opening_is_missed(slot: Slot, opening: Slot, length: Int) {
+  require never_meet(slot, opening), length <= opening.length
+  claim misses(slot, opening.start, length)
+}
+
+// What a slot misses once, it misses in every cycle that's a multiple of its period.
+pub proof fn misses_in_each_cycle(slot: Slot, start: Int, length: Int, now: Int, cycle: Ticks) {
+  require misses(slot, start, length), cycle % slot.period == 0
+  claim misses(slot, now + (start - now).floor_mod(cycle), length)
+
+  rounds = (start - now).floor_div(cycle) * (cycle / slot.period)
+  prove now + (start - now).floor_mod(cycle) == start - rounds * slot.period
+  whole_rounds_are_alike(start - slot.start, rounds, slot.period)
+}
+
+proof fn whole_rounds_are_alike(offset: Int, rounds: Int, period: Ticks) {
+  claim (offset - rounds * period).floor_mod(period) == offset.floor_mod(period)
 }

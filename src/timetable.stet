@@ -31,6 +31,11 @@ pub spec fn is_kept(terms: Terms, slot: Slot, now: Int) -> Bool {
 
 pub spec fn Timetable.terms(self, name: Text) -> Terms? { @promises.get(name)?.terms }
 
+// Whether `length` ticks could start now, and end before any slot.
+pub spec fn Timetable.fits(self, length: Int) -> Bool {
+  every _, promise in @promises { @now + length <= promise.slot.start }
+}
+
 // Whether no slot ever covers any of a repeating stretch.
 pub spec fn Timetable.is_open(self, opening: Slot) -> Bool {
   every _, promise in @promises { slots.never_meet(promise.slot, opening) }
@@ -41,6 +46,11 @@ pub spec fn Timetable.leaves_opening(self, length: Int) -> Bool {
   length == 0
     or @promises.is_empty()
     or any opening: Slot { length <= opening.length and @is_open(opening) }
+}
+
+// Whether the `length` ticks from `start` are still to come, and no slot covers any of them.
+pub spec fn Timetable.is_free(self, start: Int, length: Int) -> Bool {
+  @now <= start and every _, promise in @promises { slots.misses(promise.slot, start, length) }
 }
 
 pub fn Timetable.new() -> Timetable { Timetable {} }
@@ -66,12 +76,20 @@ pub spec fn Timetable.is_first(self, name: Text) -> Bool {
 
 // The free time before the first slot, which is unlimited if there are no slots.
 pub fn Timetable.room(self) -> Int {
+  claim every length: Ticks { (length <= result) == @fits(length) }
+
   if @first() is some(name) { @promises[name].slot.start - @now } else { Int.max_value() }
 }
 
 // Moves the clock to the end of the first slot, and that slot on to its next round.
 pub fn Timetable.use_slot(edit self, name: Text) {
   proved require @is_first(name)
+  claim every start: Int, length: Ticks {
+    if (old self).is_free(start, length) and (old @promises)[name].slot.start < start + length {
+      @is_free(start, length)
+    }
+  }
+
   claim every opening: Slot {
     if (old self).is_open(opening) { @is_open(opening) }
   }
@@ -90,6 +108,12 @@ pub fn Timetable.use_slot(edit self, name: Text) {
     slots.next_round_stays_apart(slot, next, opening)
   }
 
+  prove every start: Int, length: Ticks {
+    if slots.misses(slot, start, length) { slots.misses(next, start, length) }
+  } by {
+    slots.next_round_misses(slot, next, start, length)
+  }
+
   @now = slot.end()
   deadline = slot.start + terms.max_gap
   @promises[name] = Promise { terms: Terms { ..terms, deadline }, slot: next }
@@ -97,7 +121,7 @@ pub fn Timetable.use_slot(edit self, name: Text) {
 
 // Moves the clock over time that isn't reserved.
 pub fn Timetable.use_free_time(edit self, length: Ticks) {
-  proved require every _, promise in @promises { @now + length <= promise.slot.start }
+  proved require @fits(length)
 
   @now += length
 }
@@ -295,4 +319,33 @@ fn likely_starts(taken: [Slot], length: Ticks, period: Ticks, now: Int) -> List<
 
 fn has_opening(taken: [Slot], length: Int) -> Bool {
   length == 0 or taken.is_empty() or slots.find_opening(taken, length) is not none
+}
+
+pub proof fn opening_comes_soon(timetable: Timetable, length: Ticks, limit: Ticks) {
+  require timetable.leaves_opening(length)
+  require every _, promise in timetable.promises { promise.slot.period <= limit }
+  claim any start in timetable.now..timetable.now + limit { timetable.is_free(start, length) }
+
+  now = timetable.now
+  if timetable.promises.values().max_by(promise => promise.slot.period) is some(slowest) {
+    cycle = slowest.slot.period
+    prove every _, promise in timetable.promises { cycle % promise.slot.period == 0 }
+    prove every opening: Slot {
+      if length <= opening.length and timetable.is_open(opening) {
+        any start in now..now + limit { timetable.is_free(start, length) }
+      }
+    } by {
+      start = now + (opening.start - now).floor_mod(cycle)
+      prove every _, promise in timetable.promises {
+        slots.misses(promise.slot, start, length)
+      } by {
+        slots.opening_is_missed(promise.slot, opening, length)
+        slots.misses_in_each_cycle(promise.slot, opening.start, length, now, cycle)
+      }
+
+      prove timetable.is_free(start, length)
+    }
+  } else {
+    prove timetable.is_free(now, length)
+  }
 }
