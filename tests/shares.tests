@@ -1,0 +1,111 @@
+// The square-root rule beside reserved slots, on generated carousels whose popularities are steady.
+
+import carousel { Carousel }
+import random
+
+data Item { length: Int, popularity: Int, period: Int?, starts: Set<Int> = Set() }
+
+// The rule gives an item turns in proportion to this.
+fn Item.rate(self) -> F64 { (F64(@popularity) / F64(@length)).sqrt() }
+
+fn Item.turns(self) -> F64 { F64(@starts.size) }
+
+// What the audience saw of a carousel, from tick 0.
+data Recording { items: List<Item>, ticks: Int }
+
+// Records up to three items with promises and five without. Each is up to `longest` ticks long.
+fn record(seed: Int, longest: Int) -> Recording {
+  var rng = random.new(seed), board = Carousel<Int>.new(), items = List<Item>()
+  promised = 1 + rng.below(3)
+  for at in 0..promised + 2 + rng.below(4) {
+    length = 1 + rng.below(longest)
+    popularity = 1 + rng.below(1 << rng.below(9))
+    max_gap = if at < promised { some(length + 1 + rng.below(12 + 8 * longest)) } else { none }
+    board.add("{items.size}", items.size, length, popularity, max_gap) catch _ { continue }
+    items.push(Item { length, popularity, period: none })
+  }
+
+  for at, edit item in items { item.period = board.period("{at}") }
+  for _ in 0..5000 {
+    sent = board.next() else panic("the first promise always fits")
+    items[sent.content.value].starts.add(sent.start)
+  }
+
+  Recording { items, ticks: board.now() }
+}
+
+// An item can be two turns ahead, so it can be behind by the time of two turns of every item.
+fn Recording.slack(self, item: Item) -> F64 {
+  2.0 * F64(@items.sum(other => other.length)) / F64(item.length)
+}
+
+// The turns that an item gets if a rate of 1 earns `scale`, unless its slots give it more.
+fn Recording.earned(self, item: Item, scale: F64) -> F64 {
+  slots = if item.period is some(period) { F64(@ticks) / F64(period) } else { 0.0 }
+  max(scale * item.rate(), slots)
+}
+
+// The scale at which the items' turns fill the channel, found by bisection.
+fn Recording.full_scale(self) -> F64 {
+  var low = 0.0, high = F64(@ticks)
+  for _ in 0..60 {
+    scale = (low + high) / 2.0
+    used = @items.sum(item => @earned(item, scale) * F64(item.length))
+    if used > F64(@ticks) { high = scale } else { low = scale }
+  }
+
+  low
+}
+
+// A slot shows as a start that's repeated in every period, to the end of the recording.
+fn Recording.first_slot(self, item: Item, period: Int) -> Int {
+  rounds = List.filled_by(@ticks / period, round => round * period)
+  item.starts.keys().first_where(start => rounds.all(round => item.starts.has(start + round)))
+    else panic("the item has no regular slot")
+}
+
+// The time spent on transmissions that began when there was room for every item.
+fn Recording.contested_ticks(self) -> Int {
+  longest = @items.map(item => item.length).max() else panic("there are items")
+  slots = @items.filter_map(item => item.period.map(period => (@first_slot(item, period), period)))
+  @items.sum(item => {
+    turns = item.starts.count(
+      start => slots.all(((slot, period)) => (slot - start).floor_mod(period) >= longest)
+    )
+    turns * item.length
+  })
+}
+
+test "with no scraps, each item gets its square-root share or its slots, if they're more" (
+  seed: Int,
+) {
+  recording = record(seed, longest: 1)
+  scale = recording.full_scale()
+  for item in recording.items {
+    expect -recording.slack(item)
+      <= item.turns() - recording.earned(item, scale)
+      <= recording.slack(item)
+  }
+}
+
+// So items of one length keep their exact proportions, and only scraps or slots give an item more.
+test "no item falls behind one that's at least as long and has no slots" (seed: Int) {
+  recording = record(seed, longest: each(3, 15))
+  for other in recording.items.filter(item => item.period is none) {
+    scale = (other.turns() - 2.0) / other.rate()
+    for item in recording.items {
+      if item.length <= other.length {
+        expect item.turns() >= scale * item.rate() - recording.slack(item)
+      }
+    }
+  }
+}
+
+test "each item gets at least its share of the time that every item could have used" (seed: Int) {
+  recording = record(seed, longest: each(3, 15))
+  scale =
+    F64(recording.contested_ticks()) / recording.items.sum(item => item.rate() * F64(item.length))
+  for item in recording.items {
+    expect item.turns() >= scale * item.rate() - recording.slack(item)
+  }
+}
