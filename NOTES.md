@@ -10,6 +10,11 @@
   is forgiven at the popularities in force when the slot or the scrap is sent. So if popularities
   swing widely every few transmissions, shares beside slots can be tens of percent from those of a
   steady mean demand. Without promises nothing is forgiven, and the rule holds over a long run.
+- **Who repays a backlog, if lengths changed while it was set aside?** Taken as: each of the other
+  items gives back the same part of a turn, at its new length, and never more time in all than was
+  set aside. Exact books would need an entry for each pair of items. With lengths and popularities
+  both swinging widely at every transmission, nine runs in ten misplaced under 0.2% of the channel's
+  time, and the worst of 2,000 misplaced 20%.
 
 ## Rules that must always hold
 1. An accepted maximum gap is never exceeded, whatever else is added, removed or replaced.
@@ -42,6 +47,8 @@
   - If its own slot comes first, that's the turn that it was waiting for.
   - The turn counts toward its share.
   - An item that had had its share, and was only next to fill a scrap of time, has no turn to keep.
+- A new length counts toward the shares from the item's next turn. The item is still owed the same
+  number of ticks as before.
 - An item that becomes popular is sent more often at once.
 - An item that falls out of favor while it's more than a turn behind is only owed what its new share
   would have earned. The rest goes to the other items, and is owed again if its popularity comes

@@ -222,6 +222,7 @@ pub fn Rotation.count_turn(edit self, name: Str, now: Int, room: Int) {
   }
 
   @settle_backlogs()
+  @shares[name].take_up_length()
   @shares[name].charge(now)
   @stop_waiting(name)
   @center_leads()
@@ -253,6 +254,7 @@ pub fn Rotation.count_slot(edit self, name: Str, start: Int) {
 
   // Slots that come more often than the rule asks for don't run up a debt either.
   edit share = @shares[name]
+  share.take_up_length()
   share.lead = min(share.lead, share.spacing)
   share.has_slots = true
   share.charge(start)
@@ -260,11 +262,18 @@ pub fn Rotation.count_slot(edit self, name: Str, start: Int) {
   @center_leads()
 }
 
+// The item stays the same number of ticks ahead or behind, as it does when its popularity changes.
+// If either change made up time, the two by turns could do so without limit.
+fn Share.take_up_length(edit self) {
+  spacing = ideal_spacing(@length, @popularity)
+  @lead *= @spacing / spacing
+  @spacing = spacing
+  @spaced_length = @length
+}
+
 fn Share.charge(edit self, start: Int) {
   @last_start = start
   @openings_lost = 0
-  @spaced_length = @length
-  @spacing = ideal_spacing(@length, @popularity)
   @lead += @spacing
 }
 
