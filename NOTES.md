@@ -55,5 +55,8 @@
   back. Both are judged in powers of two, so a fall from 1,000 to 600 sets nothing aside, and what a
   fall from 1,000 to 10 sets aside is restored at 512. Time that went to an item which has just
   been removed isn't restored.
-- `expected_waits` fails with `TooFarAhead` if it would have to rehearse more than `max_turns`
+- However changes are timed, they can't hold an item back for good. Once it has been away for 16 of
+  its intervals, and has then been passed over for 16 more in openings that it fitted, it stops
+  counting as ahead of its share.
+ with `TooFarAhead` if it would have to rehearse more than `max_turns`
   transmissions, which is 10 million unless the caller says otherwise.

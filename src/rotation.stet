@@ -13,6 +13,9 @@ const negligible_turns = 1e-9
 // Any limit keeps an item from being shut out. A lower one would hold up more of the kept turns.
 const max_openings_lost = 3
 
+// An item is never really this far ahead, even with backlogs set aside.
+const overdue_turns = 16.0
+
 // A count or a weight. Only its ratio to the others matters.
 pub type Popularity = Int where it >= 1
 
@@ -40,6 +43,11 @@ pub type Rotation {
   last_in_force: Map<Text, Popularity> = Map(),
   // A removal moves the average lead away from 0, until the next transmission.
   is_centered: Bool = true,
+  // The items that have been away far too long, and the turns that each has earned since that was
+  // seen.
+  overdue: Map<Text, F64> = Map(),
+  // The position of the item that's next to be checked for that.
+  next_to_check: Size = 0,
 }
   claim every name in @waiting { @shares.has(name) }
   // No item has two places in the queue.
@@ -72,6 +80,7 @@ pub fn Rotation.remove(edit self, name: Str) {
   if @shares.swap_remove(name) is not none { @is_centered = false }
   @backlogs.remove(name)
   @last_in_force.swap_remove(name)
+  @overdue.swap_remove(name)
 }
 
 // If it's the item's turn at this time and room, keeps that turn until the item is sent.
@@ -85,7 +94,8 @@ fn Rotation.stop_waiting(edit self, name: Str) { @waiting.retain(other => other 
 pub fn Rotation.has_had_share(self, name: Str) -> Bool {
   // A removal can leave every lead above 0, until the next turn centers them.
   share = @shares[name]
-  share.lead - max(@average_lead(), 0.0) > negligible_turns * share.spacing
+  (average, _) = @weigh_leads()
+  share.lead - max(average, 0.0) > negligible_turns * share.spacing
 }
 
 // The item keeps its spacing, and so its rank, until it has had its next turn.
@@ -223,16 +233,18 @@ pub fn Rotation.count_turn(edit self, name: Str, now: Int, room: Int) {
 
   @settle_backlogs()
   @shares[name].take_up_length()
-  @shares[name].charge(now)
   @stop_waiting(name)
-  @center_leads()
+  @charge(name, now, room)
 }
 
 // A kept turn may leave no room for the item that would have gone instead. Replacements could do
 // that in every opening, so an item that keeps losing out joins the back of the queue.
 fn Rotation.count_lost_opening(edit self, kept: Str, now: Int, room: Int) {
+  proved require @waiting.has(kept)
   claim every other: Text { @length(other) == (old self).length(other) }
   claim every other: Text { @popularity(other) == (old self).popularity(other) }
+  claim @waiting == old @waiting
+    or (@waiting.last() is some(last) and last != kept and @waiting == old @waiting + [last])
 
   loser = @pick_by_rank(now, room) else panic("the item that kept its turn fits")
   still_fits = @shares[loser].length <= room - @shares[kept].length
@@ -257,9 +269,50 @@ pub fn Rotation.count_slot(edit self, name: Str, start: Int) {
   share.take_up_length()
   share.lead = min(share.lead, share.spacing)
   share.has_slots = true
-  share.charge(start)
   @stop_waiting(name)
-  @center_leads()
+  @charge(name, start, room: 0)
+}
+
+// Charges an item for a transmission, which any item no longer than `room` could have had.
+fn Rotation.charge(edit self, name: Str, start: Int, room: Int) {
+  claim every other: Text { @length(other) == (old self).length(other) }
+  claim every other: Text { @popularity(other) == (old self).popularity(other) }
+  claim @waiting == old @waiting
+
+  @shares[name].charge(start)
+  total_weight = @center_leads()
+  @overdue.swap_remove(name)
+  @look_for_overdue(start, total_weight)
+  @release_overdue(@shares[name].length, room, total_weight)
+}
+
+// Checking just one item at each transmission keeps this from slowing a large carousel.
+fn Rotation.look_for_overdue(edit self, now: Int, total_weight: F64) {
+  at = if @next_to_check < @shares.size { @next_to_check } else { 0 }
+  @next_to_check = at + 1
+  share = @shares.value_at(at)
+  if F64(now - share.last_start) > overdue_turns * share.spacing * total_weight {
+    _ = @overdue.get_or_insert(@shares.key_at(at), 0.0)
+  }
+}
+
+// A lead that's forgiven, or removed with its item, falls on the rest by their popularities at that
+// moment, so one that's always popular just then would stay ahead for good. This writes its lead
+// off. Only openings that it fitted count, since slots and scraps can rightly keep an item away for
+// long.
+fn Rotation.release_overdue(edit self, sent_length: Ticks, room: Int, total_weight: F64) {
+  claim every other: Text { @length(other) == (old self).length(other) }
+  claim every other: Text { @popularity(other) == (old self).popularity(other) }
+
+  for name, edit turns in @overdue {
+    edit share = @shares[name]
+    if share.length <= room {
+      ticks_lost = if share.length <= room - sent_length { sent_length } else { room }
+      turns += F64(ticks_lost) / (share.spacing * total_weight)
+    }
+
+    if turns > overdue_turns { share.lead = min(share.lead, 0.0) }
+  }
 }
 
 // The item stays the same number of ticks ahead or behind, as it does when its popularity changes.
@@ -279,16 +332,19 @@ fn Share.charge(edit self, start: Int) {
 
 // Moves the average lead back to 0, weighting each item by its share of the channel. That also
 // keeps the numbers small, so they lose no precision however long the carousel runs.
-fn Rotation.center_leads(edit self) {
+// Returns the total weight.
+fn Rotation.center_leads(edit self) -> F64 {
   claim every other: Text { @length(other) == (old self).length(other) }
   claim every other: Text { @popularity(other) == (old self).popularity(other) }
 
-  average = @average_lead()
+  (average, total_weight) = @weigh_leads()
   for _, edit share in @shares { share.lead -= average }
   @is_centered = true
+  total_weight
 }
 
-fn Rotation.average_lead(self) -> F64 {
+// Returns the average lead, and the total weight.
+fn Rotation.weigh_leads(self) -> (F64, F64) {
   var total_lead = 0.0, total_weight = 0.0
   for _, share in @shares {
     weight = share.weight()
@@ -296,5 +352,5 @@ fn Rotation.average_lead(self) -> F64 {
     total_weight += weight
   }
 
-  total_lead / total_weight
+  (total_lead / total_weight, total_weight)
 }

@@ -252,3 +252,33 @@ test "the extremes of popularity leave the shares as they should be" {
 
   auditor.expect_balance()
 }
+
+test "an item that's only popular while a scrap is filled still comes round" {
+  var board = Carousel<Text>.new(), last_weather = 0
+  board.add("safety", "", 4, max_gap: 20)
+  board.add("news", "", 10, popularity: 100)
+  board.add("weather", "", 10)
+  for _ in 0..10_000 {
+    board.set_popularity("weather", if board.now() % 20 == 14 { 100 } else { 1 })
+    if board.next()?.name == "weather" { last_weather = board.now() }
+
+    // Even at its lower popularity, it earns a turn in 12 openings.
+    expect board.now() - last_weather <= 32 * 12 * 20
+  }
+}
+
+test "items keep their proportions when slots make all of them wait a long time" {
+  var board = Carousel<Text>.new(), counts = Map<Text, Int>()
+  board.add("film", "", 99, max_gap: 100)
+  for (name, popularity) in [("a", 1), ("b", 4), ("c", 49)] {
+    board.add(name, "", 1, 1_000_000 * popularity)
+  }
+
+  // The others can each be behind by two of the film's slots, so it takes time for that to settle.
+  for _ in 0..10_000 { _ = board.next() }
+  for _ in 0..2000 {
+    counts.increment(board.next()?.name else panic("there are items"))
+  }
+
+  expect [counts["a"], counts["b"], counts["c"]] == [100, 200, 700]
+}
