@@ -1,0 +1,98 @@
+// Every item keeps coming round while the changes never stop.
+//
+// Changes that are drawn afresh each time soon let an item through by luck. So these repeat a
+// habit, which shuts an item out for good if it does so once.
+
+import carousel { Carousel }
+import random
+
+// Each item has to be sent again after a habit has had this many turns to set in.
+const settling_turns = 1000
+
+// A rare, long item earns a turn for each 77 of a popular, short one, and there can be 10 of those.
+// It can be held back for 32 such intervals.
+const max_turns_away = 32 * 770
+
+type Change = reweigh | resize_page | swap_guest
+
+fn draw_length(edit rng: random.Rng) -> Int { 1 + rng.below([6, 50][rng.below(2)]) }
+
+fn draw_popularity(edit rng: random.Rng) -> Int { [1, 4, 100][rng.below(3)] }
+
+// Notices have promises and pages don't. Neither is ever removed.
+fn draw_board(edit rng: random.Rng) -> Carousel<Text> {
+  var board = Carousel<Text>.new()
+  for at in 0..rng.below(4) {
+    board.add(
+      "notice {at}",
+      "",
+      1 + rng.below(6),
+      draw_popularity(edit rng),
+      10 + rng.below(70),
+    ) catch _ {}
+  }
+
+  for at in 0..1 + rng.below(4) {
+    length = 1 + rng.below(if at == 0 { 60 } else { 12 })
+    board.add("page {at}", "", length, draw_popularity(edit rng)) catch _ {}
+  }
+
+  board
+}
+
+fn attempt(edit board: Carousel<Text>, change: Change, edit rng: random.Rng) {
+  // Half of the changes to pages are aimed at the one that's next.
+  due = board.peek()?.name else ""
+  page = if rng.below(2) == 0 and due.starts_with("page") { due } else { "page {rng.below(4)}" }
+  length = draw_length(edit rng)
+  popularity = draw_popularity(edit rng)
+  match change {
+    :reweigh => board.set_popularity(page, popularity)
+    :resize_page => board.replace(page, "", length)
+    :swap_guest => {
+      guest = "guest {rng.below(2)}"
+      _ = board.remove(guest)
+      if rng.below(4) > 0 { board.add(guest, "", length, popularity) }
+    }
+  }
+}
+
+// The changes either go round in a short cycle, or are the same whenever the same item has been
+// sent.
+fn follow_habit(seed: Int, changes: [Change]) {
+  var rng = random.new(seed), board = draw_board(edit rng)
+  var last_turns = Map.of(board.names(), name => (name, 0)), habits = Map<Text, Int>(), cue = ""
+  cycle = 1 + rng.below(6)
+  follows_items = rng.below(2) == 0
+  var turn = 0
+  while last_turns.any((_, last_turn) => last_turn < settling_turns) {
+    var habit = random.new(habits.get_or_insert(cue, rng.below(1 << 30)))
+    for _ in 0..habit.below(5) {
+      change = changes[habit.below(changes.size)]
+      attempt(edit board, change, edit habit) catch _ {}
+    }
+
+    sent = board.next() else panic("the first item always fits")
+    if last_turns.has(sent.name) { last_turns[sent.name] = turn }
+    for _, last_turn in last_turns { expect turn - last_turn <= max_turns_away }
+    cue = if follows_items { sent.name } else { "{turn % cycle}" }
+    turn += 1
+  }
+}
+
+test "every item keeps coming round under a habit of changes" (seed: Int) {
+  follow_habit(seed, Change.all)
+}
+
+test "every item keeps coming round under a habit of one kind of change" (
+  seed: Int,
+  change: Change,
+) {
+  follow_habit(seed, [change])
+}
+
+test "habits that once shut an item out" {
+  for seed in [14_182, 16_278, 42_932, 46_509, 56_724] { follow_habit(seed, [:reweigh]) }
+  for seed in [5315, 22_956, 122_138] { follow_habit(seed, [:reweigh, :resize_page]) }
+  for seed in [8686, 17_559, 28_190, 48_659] { follow_habit(seed, [:reweigh, :swap_guest]) }
+}
