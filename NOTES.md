@@ -1,6 +1,11 @@
 # Notes
 
 ## Open questions
+- **May a stream of new promises shut an item out?** Each one leaves the item an opening, but can put
+  the next one off. Taken as: no, by rule 5. Once slots have been added, lengthened or moved before
+  eight transmissions, with no room in between for the longest item without a promise, its next
+  opening is held. New slots go round it, and a change that can't is refused (`crowds_out` or
+  `too_long`) until that room has come. The other choice is to let promises win, and weaken rule 5.
 - **How often may kept turns crowd an item out?** Replacements can put a waiting item at the start
   of every opening, so that a long item never fits again. Rules 4 and 5 outrank "the first moment at
   which it fits". So an item that was due, and has lost three openings that way, joins the back of
@@ -38,7 +43,8 @@
   fill such time, which doesn't count against its share.
 - The clock stands still while the carousel is empty.
 - A period is always more than half of its gap. It can change when the slots are rearranged.
-- Slots are placed back to back, to leave the widest openings for long items.
+- Slots are placed back to back, to leave the widest openings for long items, or else straight after
+  an opening that's held.
 - Content that's no longer than what it replaces is never refused.
 - When the item that's next grows too long for the opening at hand, it waits, and starts at the first
   unreserved moment at which it fits. Other items may use the time that's too short for it.

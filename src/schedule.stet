@@ -10,7 +10,8 @@ pub type Refusal =
   | unknown_name
   // No slot was found that keeps this promise along with the others.
   | no_room
-  // There's a slot, but it would leave the named item nowhere to fit.
+  // There's a slot, but it would leave the named item nowhere to fit, or take an opening that's
+  // held for it.
   | crowds_out(Text)
   // The item has no promise, and doesn't fit between the reserved slots.
   | too_long

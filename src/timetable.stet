@@ -3,6 +3,7 @@
 // Searching for a place needs no proof. A place is only used once it's known to be clear and in
 // time, and the claims on Timetable hold every change to that.
 
+import ./shortage { Shortage }
 import ./slots { Slot, Ticks }
 
 // Each base that's tried makes a refusal slower, and reserves more of the channel than the last.
@@ -13,7 +14,11 @@ pub data Terms { length: Ticks, max_gap: Ticks, deadline: Int }
 
 pub data Promise { terms: Terms, slot: Slot }
 
-pub type Timetable { pub readonly now: Int = 0, pub readonly promises: Map<Text, Promise> = Map() }
+pub type Timetable {
+  pub readonly now: Int = 0,
+  pub readonly promises: Map<Text, Promise> = Map(),
+  pub readonly shortage: Shortage? = none,
+}
   // No promise has been missed, or is on course to be.
   claim every _, promise in @promises { is_kept(promise.terms, promise.slot, @now) }
   // No tick is reserved twice.
@@ -21,6 +26,10 @@ pub type Timetable { pub readonly now: Int = 0, pub readonly promises: Map<Text,
     every other_name, other in @promises {
       name == other_name or slots.never_meet(promise.slot, other.slot)
     }
+  }
+  // An opening that's held is still to come, and no slot covers it.
+  claim if @shortage is some(shortage) and shortage.held_from is some(start) {
+    @is_free(start, shortage.length)
   }
 
 pub spec fn is_kept(terms: Terms, slot: Slot, now: Int) -> Bool {
@@ -94,6 +103,7 @@ pub fn Timetable.use_slot(edit self, name: Text) {
     if (old self).is_open(opening) { @is_open(opening) }
   }
 
+  @end_shortage()
   Promise { terms, slot } = @promises[name]
   next = Slot { ..slot, start: slot.start + slot.period }
   prove every other_name, other in @promises {
@@ -123,10 +133,36 @@ pub fn Timetable.use_slot(edit self, name: Text) {
 pub fn Timetable.use_free_time(edit self, length: Ticks) {
   proved require @fits(length)
 
+  @end_shortage()
   @now += length
 }
 
+// A shortage is over once a transmission is chosen with enough room.
+fn Timetable.end_shortage(edit self) {
+  if @shortage is some(shortage) and shortage.length <= @room() { @shortage = none }
+}
+
+// Counts a change that added, lengthened or moved a slot, and so may have put an opening off.
+fn Timetable.count_change(edit self, min_opening: Int) {
+  if min_opening == 0 { return }
+  var shortage = @shortage else Shortage(min_opening, @now)
+  shortage.count_change(@now)
+  if shortage.needs_hold() {
+    shortage.hold(slots.next_opening(@taken(), shortage.length, @now))
+  }
+
+  @shortage = shortage
+}
+
 pub fn Timetable.remove(edit self, name: Str) { @promises.swap_remove(name) }
+
+// Returns what an item's slot has to fit beside.
+fn Timetable.without(self, name: Str, min_opening: Int) -> Timetable {
+  var others = self
+  others.remove(name)
+  others.shortage = @shortage?.limited_to(min_opening)
+  others
+}
 
 // Returns a timetable that also has this promise, and a recurring opening of `min_opening` ticks.
 // Other slots are only moved if there's no room beside them.
@@ -139,13 +175,15 @@ pub fn Timetable.with_promise(self, name: Str, terms: Terms, min_opening: Int) -
 
   claim if result is some(planned) { planned.leaves_opening(min_opening) }
 
-  var planned = self
-  planned.remove(name)
-  if planned.reserve(name, terms, planned.base() else terms.max_gap, min_opening) { return planned }
+  var planned = @without(name, min_opening)
+  if not planned.reserve(name, terms, planned.base() else terms.max_gap, min_opening) {
+    var wanted = @all_terms()
+    wanted[name] = terms
+    planned = try planned.plan(wanted, min_opening)
+  }
 
-  var wanted = @all_terms()
-  wanted[name] = terms
-  plan(wanted, @now, min_opening)
+  planned.count_change(min_opening)
+  planned
 }
 
 // Changes the length of a slot where it stands. Returns false if that would run into another slot,
@@ -159,18 +197,21 @@ pub fn Timetable.resize(edit self, name: Str, length: Ticks, min_opening: Int) -
   Promise { terms, slot } = @promises[name]
   resized = Promise { terms: Terms { ..terms, length }, slot: Slot { ..slot, length } }
   if length > slot.length {
-    var others = copy self
-    others.remove(name)
+    others = @without(name, min_opening)
     if not others.can_take(resized, min_opening) { return false }
+    @shortage = others.shortage
+    @promises[name] = resized
+    @count_change(min_opening)
   } else {
     prove every other: Slot {
       if slots.never_meet(slot, other) { slots.never_meet(resized.slot, other) }
     } by {
       slots.shorter_stays_apart(slot, resized.slot, other)
     }
+
+    @promises[name] = resized
   }
 
-  @promises[name] = resized
   true
 }
 
@@ -188,7 +229,10 @@ pub fn Timetable.with_opening(self, length: Ticks) -> Timetable? {
 
   claim if result is some(planned) { planned.leaves_opening(length) }
 
-  if @has_opening(length) { self } else { plan(@all_terms(), @now, length) }
+  if @has_opening(length) { return self }
+  var planned = try @plan(@all_terms(), length)
+  planned.count_change(length)
+  planned
 }
 
 fn Timetable.all_terms(self) -> Map<Text, Terms> {
@@ -201,9 +245,11 @@ fn Timetable.all_terms(self) -> Map<Text, Terms> {
 
 // Places every promise afresh. Deciding whether that's possible is as hard as bin packing, so this
 // only tries the likeliest ways.
-fn plan(wanted: Map<Text, Terms>, now: Int, min_opening: Int) -> Timetable? {
+fn Timetable.plan(self, wanted: Map<Text, Terms>, min_opening: Int) -> Timetable? {
   claim if result is some(planned) {
-    planned.now == now and every name: Text { planned.terms(name) == wanted.get(name) }
+    planned.now == @now
+      and planned.shortage == @shortage
+      and every name: Text { planned.terms(name) == wanted.get(name) }
   }
 
   claim if result is some(planned) { planned.leaves_opening(min_opening) }
@@ -212,31 +258,30 @@ fn plan(wanted: Map<Text, Terms>, now: Int, min_opening: Int) -> Timetable? {
   by_gap = wanted.keys().sorted_by(name => (wanted[name].max_gap, wanted[name].deadline))
   by_deadline = wanted.keys().sorted_by(name => wanted[name].deadline)
   for base in likely_bases(wanted.values()) {
-    if plan_in_order(by_gap, wanted, now, base, min_opening) is some(planned) { return planned }
-    if plan_in_order(by_deadline, wanted, now, base, min_opening) is some(planned) {
-      return planned
-    }
+    if @plan_in_order(by_gap, wanted, base, min_opening) is some(planned) { return planned }
+
+    if @plan_in_order(by_deadline, wanted, base, min_opening) is some(planned) { return planned }
   }
 
   none
 }
 
-fn plan_in_order(
+fn Timetable.plan_in_order(
+  self,
   order: [Text],
   wanted: Map<Text, Terms>,
-  now: Int,
   base: Ticks,
   min_opening: Int,
 ) -> Timetable? {
   claim if result is some(planned) {
-    planned.now == now and every name: Text {
+    planned.now == @now and planned.shortage == @shortage and every name: Text {
       planned.terms(name) == if order.has(name) { wanted.get(name) } else { none }
     }
   }
 
   claim if result is some(planned) { planned.leaves_opening(min_opening) }
 
-  var planned = Timetable { now }
+  var planned = Timetable { now: @now, shortage: @shortage }
   for at, name in order {
     invariant planned.leaves_opening(min_opening)
     invariant every other: Text {
@@ -279,14 +324,14 @@ fn Timetable.base(self) -> Ticks? {
 
 // Reserves the earliest slot that will do, and moves no other. Returns false if there's none.
 fn Timetable.reserve(edit self, name: Str, terms: Terms, base: Ticks, min_opening: Int) -> Bool {
-  claim @now == old @now
+  claim @now == old @now and @shortage == old @shortage
   claim if result { @leaves_opening(min_opening) }
   claim every other: Text {
     @terms(other) == if result and other == name { some(terms) } else { (old self).terms(other) }
   }
 
   period = slots.nested_period(base, terms.max_gap) else return false
-  for start in likely_starts(@taken(), terms.length, period, @now) {
+  for start in @starts_to_try(terms.length, period) {
     promise = Promise { terms, slot: Slot { start, length: terms.length, period } }
     if @can_take(promise, min_opening) {
       @promises[name] = promise
@@ -303,8 +348,28 @@ fn Timetable.can_take(self, promise: Promise, min_opening: Int) -> Bool {
   Promise { terms, slot } = promise
   @now <= slot.start <= terms.deadline
     and slot.length <= slot.period
+    and @spares_held_opening(slot)
     and @promises.all((_, other) => slot.is_clear_of(other.slot))
     and has_opening(@taken() + [slot], min_opening)
+}
+
+fn Timetable.spares_held_opening(self, slot: Slot) -> Bool {
+  shortage = @shortage else return true
+  start = shortage.held_from else return true
+  slot.leaves_free(start, shortage.length)
+}
+
+// If an opening is held, the places just after it are tried too.
+fn Timetable.starts_to_try(self, length: Ticks, period: Ticks) -> List<Int> {
+  var starts = likely_starts(@taken(), length, period, @now)
+  if @shortage is some(shortage) and shortage.held_from is some(held_from) {
+    end = held_from + shortage.length
+    for start in likely_starts(@taken(), length, period, end) + [end] {
+      starts.push(Slot { start, length, period }.start_from(@now))
+    }
+  }
+
+  starts
 }
 
 // Returns the starts, in order, that put a new slot right behind another. A slot that fits anywhere

@@ -13,7 +13,7 @@ const settling_turns = 1000
 // It can be held back for 32 such intervals.
 const max_turns_away = 32 * 770
 
-type Change = reweigh | resize_page | swap_guest
+type Change = reweigh | resize_page | swap_guest | resize_notice | swap_alert
 
 fn draw_length(edit rng: random.Rng) -> Int { 1 + rng.below([6, 50][rng.below(2)]) }
 
@@ -53,6 +53,14 @@ fn attempt(edit board: Carousel<Text>, change: Change, edit rng: random.Rng) {
       guest = "guest {rng.below(2)}"
       _ = board.remove(guest)
       if rng.below(4) > 0 { board.add(guest, "", length, popularity) }
+    }
+    :resize_notice => board.replace("notice {rng.below(3)}", "", length)
+    :swap_alert => {
+      alert = "alert {rng.below(2)}"
+      _ = board.remove(alert)
+      if rng.below(4) > 0 {
+        board.add(alert, "", length, popularity, 10 + rng.below(100))
+      }
     }
   }
 }

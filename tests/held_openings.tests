@@ -1,0 +1,70 @@
+// What happens when new promises keep putting off the opening that a long item needs.
+
+import carousel { Carousel }
+
+fn send(edit board: Carousel<Text>) -> Text {
+  sent = board.next() else panic("there are items")
+  "{sent.name}@{sent.start}"
+}
+
+fn renew_alert(edit board: Carousel<Text>) {
+  _ = board.remove("alert")
+  board.add("alert", "", 5, max_gap: 60)
+}
+
+// Each alert is sent at once, and then gives way to a new one.
+fn film_after_alerts(alerts: Int) -> Carousel<Text> {
+  var board = Carousel<Text>.new()
+  board.add("film", "", 50)
+  for at in 0..alerts {
+    renew_alert(edit board)
+    expect send(edit board) == "alert@{5 * at}"
+  }
+
+  board
+}
+
+test "a stream of alerts is accepted, and doesn't shut the film out" {
+  var board = film_after_alerts(0)
+  for turn in 0..90 {
+    renew_alert(edit board)
+    expect send(edit board).starts_with("film") == (turn % 9 == 8)
+  }
+}
+
+test "any number of changes between two transmissions count as one" {
+  var board = film_after_alerts(1)
+  for _ in 0..20 { renew_alert(edit board) }
+  expect send(edit board) == "alert@5"
+}
+
+test "an opening isn't held for an item that has gone" {
+  var board = film_after_alerts(8)
+  expect board.remove("film")
+  renew_alert(edit board)
+  expect send(edit board) == "alert@40"
+}
+
+test "no more is held than the longest item still needs" {
+  var board = film_after_alerts(8)
+  board.replace("film", "", 20)
+  renew_alert(edit board)
+  expect send(edit board) == "film@40" and send(edit board) == "alert@60"
+}
+
+test "a longer item that comes and goes doesn't cost the film its held opening" {
+  var board = film_after_alerts(8)
+  board.add("epic", "", 55)
+  renew_alert(edit board)
+  expect board.remove("epic")
+  renew_alert(edit board)
+  expect send(edit board) == "film@40"
+}
+
+test "a slot can't grow into a held opening, but can once that has been used" {
+  var board = film_after_alerts(7)
+  renew_alert(edit board)
+  expect board.replace("alert", "", 6) fails :crowds_out("film")
+  expect send(edit board) == "alert@35" and send(edit board) == "film@40"
+  board.replace("alert", "", 6)
+}
