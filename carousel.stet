@@ -95,6 +95,7 @@ pub fn Carousel.add(
   claim @waiting() == (old self).waiting()
   claim @now() == (old self).now()
   claim every other: Text { other == name or @is_alike(old self, other) }
+  claim every other: Text { other == name or @keeps_hold(old self, other) }
 
   @schedule.add(name, length, popularity, max_gap)
   @contents[name] = Frozen.of(content)
@@ -110,6 +111,7 @@ pub fn Carousel.replace(edit self, name: Str, take content: Content, length: Tic
   claim @popularity(name) == (old self).popularity(name)
   claim @max_gap(name) == (old self).max_gap(name)
   claim every other: Text { other == name or @is_alike(old self, other) }
+  claim every other: Text { other == name or @keeps_hold(old self, other) }
 
   // Content of the same length is always accepted, and no item's turn changes.
   claim if (old self).length(name) == length { succeeds and identical(@schedule, old @schedule) }
@@ -145,6 +147,7 @@ pub fn Carousel.set_popularity(edit self, name: Str, popularity: Popularity) fai
   claim @waiting() == (old self).waiting()
   claim @is_alike_but_for_popularity(old self, name)
   claim every other: Text { other == name or @is_alike(old self, other) }
+  claim every item: Text { @keeps_hold(old self, item) }
 
   @schedule.set_popularity(name, popularity)
 }
@@ -156,6 +159,7 @@ pub fn Carousel.remove(edit self, name: Str) -> Bool {
   claim @waiting() == (old self).waiting().filter(other => other != name)
   claim @now() == (old self).now()
   claim every other: Text { other == name or @is_alike(old self, other) }
+  claim every other: Text { other == name or @keeps_hold(old self, other) }
 
   @schedule.remove(name)
   @contents.swap_remove(name) is not none
@@ -208,6 +212,8 @@ pub fn Carousel.next(edit self) -> Transmission<Content>? {
   claim every name: Text, start: Int {
     if (old self).has_room_at(name, start) { (old self).fits(name) or @has_room_at(name, start) }
   }
+
+  claim every name: Text { (old self).fits(name) or @keeps_hold(old self, name) }
 
   // The first waiting item that fits starts at once, and the rest keep their places.
   claim if (old self).waiting().first_where(name => (old self).fits(name)) is some(first) {
@@ -288,6 +294,14 @@ pub spec fn Carousel.has_opening(self, name: Str) -> Bool {
 // Whether an item could start at a tick that's still to come, and meet no slot.
 pub spec fn Carousel.has_room_at(self, name: Str, start: Int) -> Bool {
   @length(name) is some(length) and @schedule.timetable.is_free(start, length)
+}
+
+// When the opening starts that's held for an item, if there is one.
+pub spec fn Carousel.held_from(self, name: Text) -> Int? { @schedule.held_from(name) }
+
+// Whether an opening that was held for an item still is.
+pub spec fn Carousel.keeps_hold(self, before: Carousel<Content>, name: Text) -> Bool {
+  @schedule.keeps_hold(before.schedule, name)
 }
 
 // Whether an item is next in the unreserved time, and isn't just filling a scrap of it.

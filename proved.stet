@@ -1,4 +1,4 @@
-// The promise as the audience sees it, over any run of calls. This file is only here for its proof.
+// The rules that span a run of calls. This file is only here for its proofs.
 
 import ./carousel { Carousel, Popularity, Ticks }
 
@@ -75,4 +75,35 @@ pub fn gets_room(
   }
 
   proof_only(had_room)
+}
+
+// Takes the steps until the watched item is replaced or removed. Returns whether it has had room,
+// or else the opening that was held for it is still to come.
+pub fn gets_held_room(
+  edit board: Carousel<Text>,
+  watched: Str,
+  start: Int,
+  steps: [Step],
+) -> ProofOnly<Bool> {
+  proved require board.held_from(watched) == start
+  claim result
+
+  spec var had_room = false
+  for step in steps {
+    invariant had_room or board.held_from(watched) == start
+
+    match step {
+      :send => {
+        spec had_room = had_room or (board.fits(watched) and board.now() <= start)
+        _ = board.next()
+      }
+      :add(name, ticks, demand, gap) => board.add(name, "", ticks, demand, gap) catch _ {}
+      :set_popularity(name, demand) => board.set_popularity(name, demand) catch _ {}
+      :replace(name, _) | :remove(name) if name == watched => break
+      :replace(name, ticks) => board.replace(name, "", ticks) catch _ {}
+      :remove(name) => { _ = board.remove(name) }
+    }
+  }
+
+  proof_only(had_room or board.now() <= start)
 }

@@ -42,6 +42,15 @@ pub type Schedule { pub readonly timetable: Timetable, pub readonly rotation: Ro
     }
   }
 
+pub spec fn Schedule.held_from(self, name: Text) -> Int? {
+  if @timetable.promises.has(name) { return none }
+  @timetable.held_from(try @rotation.length(name))
+}
+
+pub spec fn Schedule.keeps_hold(self, before: Schedule, name: Text) -> Bool {
+  before.held_from(name) is none or @held_from(name) == before.held_from(name)
+}
+
 pub fn Schedule.new() -> Schedule { Schedule { timetable: Timetable(), rotation: Rotation() } }
 
 pub fn Schedule.add(edit self, name: Str, length: Ticks, popularity: Popularity, max_gap: Ticks?)
@@ -58,6 +67,9 @@ pub fn Schedule.add(edit self, name: Str, length: Ticks, popularity: Popularity,
 
 // Changes an item's length without losing its turn.
 pub fn Schedule.resize(edit self, name: Str, length: Ticks) fails Refusal {
+  claim @timetable.now == old @timetable.now
+  claim every other: Text { other == name or @keeps_hold(old self, other) }
+
   share = @rotation.shares.get(name) else fail :unknown_name
   if length == share.length { return }
   old_room = @timetable.room()

@@ -62,6 +62,20 @@ pub spec fn Timetable.is_free(self, start: Int, length: Int) -> Bool {
   @now <= start and every _, promise in @promises { slots.misses(promise.slot, start, length) }
 }
 
+// The start of the opening that's held, if it has at least `length` ticks.
+pub spec fn Timetable.held_from(self, length: Int) -> Int? {
+  if @shortage is some(shortage) and length <= shortage.length { shortage.held_from } else { none }
+}
+
+// Whether an opening that was held still is, for items of up to `longest` ticks.
+pub spec fn Timetable.keeps_hold(self, before: Timetable, longest: Int) -> Bool {
+  if before.shortage is some(shortage) and shortage.held_from is some(start) and longest > 0 {
+    @held_from(min(shortage.length, longest)) == start
+  } else {
+    true
+  }
+}
+
 pub fn Timetable.new() -> Timetable { Timetable {} }
 
 // The name of the item whose slot comes first.
@@ -144,6 +158,9 @@ fn Timetable.end_shortage(edit self) {
 
 // Counts a change that added, lengthened or moved a slot, and so may have put an opening off.
 fn Timetable.count_change(edit self, min_opening: Int) {
+  claim @now == old @now and identical(@promises, old @promises)
+  claim @keeps_hold(old self, min_opening)
+
   if min_opening == 0 { return }
   var shortage = @shortage else Shortage(min_opening, @now)
   shortage.count_change(@now)
@@ -174,6 +191,7 @@ pub fn Timetable.with_promise(self, name: Str, terms: Terms, min_opening: Int) -
   }
 
   claim if result is some(planned) { planned.leaves_opening(min_opening) }
+  claim if result is some(planned) { planned.keeps_hold(self, min_opening) }
 
   var planned = @without(name, min_opening)
   if not planned.reserve(name, terms, planned.base() else terms.max_gap, min_opening) {
@@ -190,6 +208,7 @@ pub fn Timetable.with_promise(self, name: Str, terms: Terms, min_opening: Int) -
 // or leave no opening of `min_opening` ticks.
 pub fn Timetable.resize(edit self, name: Str, length: Ticks, min_opening: Int) -> Bool {
   require @promises.has(name)
+  claim @now == old @now and @keeps_hold(old self, min_opening)
   claim every needed in 1..=min_opening {
     if (old self).leaves_opening(needed) { @leaves_opening(needed) }
   }
@@ -228,6 +247,7 @@ pub fn Timetable.with_opening(self, length: Ticks) -> Timetable? {
   }
 
   claim if result is some(planned) { planned.leaves_opening(length) }
+  claim if result is some(planned) { planned.keeps_hold(self, length) }
 
   if @has_opening(length) { return self }
   var planned = try @plan(@all_terms(), length)
