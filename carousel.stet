@@ -50,7 +50,11 @@ pub fn Carousel.new() -> Carousel<Content> { Carousel { schedule: Schedule(), co
 pub fn Carousel.now(self) -> Int { @schedule.timetable.now }
 
 // The names of all the items, in no particular order.
-pub fn Carousel.names(self) -> List<Text> { @contents.keys() }
+pub fn Carousel.names(self) -> List<Text> {
+  claim every name: Text { result.has(name) == (@length(name) is not none) }
+
+  @contents.keys()
+}
 
 pub fn Carousel.content(self, name: Str) -> Frozen<Content>? { @contents.get(name) }
 
@@ -97,6 +101,11 @@ pub fn Carousel.add(
   claim every other: Text { other == name or @is_alike(old self, other) }
   claim every other: Text { other == name or @keeps_hold(old self, other) }
 
+  // A refusal gives a reason that applies.
+  claim (fails :name_in_use) == ((old self).length(name) is not none)
+  claim if max_gap is none { succeeds or fails :name_in_use or fails :too_long }
+  claim if max_gap is not none { not fails :too_long and not fails :unknown_name }
+
   @schedule.add(name, length, popularity, max_gap)
   @contents[name] = Frozen.of(content)
 }
@@ -134,6 +143,11 @@ pub fn Carousel.replace(edit self, name: Str, take content: Content, length: Tic
   claim @waiting() == (old self).waiting() or @waiting() == (old self).waiting() + [name]
   claim if succeeds and (old self).is_due(name) and not @fits(name) { @waiting().has(name) }
   claim if not (old self).is_due(name) { @waiting() == (old self).waiting() }
+
+  // A refusal gives a reason that applies.
+  claim (fails :unknown_name) == ((old self).length(name) is none)
+  claim if @max_gap(name) is none { succeeds or fails :unknown_name or fails :too_long }
+  claim if @max_gap(name) is not none { not fails :too_long and not fails :name_in_use }
 
   @schedule.resize(name, length)
   @contents[name] = Frozen.of(content)
@@ -187,6 +201,13 @@ pub fn Carousel.next(edit self) -> Transmission<Content>? {
       and @now() == sent.start + sent.length
   } else {
     @now() == (old self).now()
+  }
+
+  // The channel only pauses when no item fits.
+  claim if result is some(sent) {
+    every name: Text {
+      if @length(name) is some(length) { sent.pause < length }
+    }
   }
 
   // A deadline is only extended by sending its item, and then by no more than the gap.
