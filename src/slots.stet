@@ -182,3 +182,26 @@ pub proof fn misses_in_each_cycle(slot: Slot, start: Int, length: Int, now: Int,
 proof fn whole_rounds_are_alike(offset: Int, rounds: Int, period: Ticks) {
   claim (offset - rounds * period).floor_mod(period) == offset.floor_mod(period)
 }
+
+// The code works out the same remainders as `never_meet` and `misses`, so a slip in those would be
+// shared. The lemmas below say what they mean tick by tick.
+pub spec fn covers_in_round(slot: Slot, round: Int, tick: Int) -> Bool {
+  0 <= tick - (slot.start + round * slot.period) < slot.length
+}
+
+pub proof fn missed_ticks_are_free(slot: Slot, round: Int, start: Int, length: Int, tick: Int) {
+  require misses(slot, start, length), start <= tick < start + length
+  claim not covers_in_round(slot, round, tick)
+
+  whole_rounds_are_alike(start - slot.start, round, slot.period)
+}
+
+pub proof fn no_tick_is_shared(a: Slot, a_round: Int, b: Slot, b_round: Int, tick: Int) {
+  require never_meet(a, b)
+  claim not (covers_in_round(a, a_round, tick) and covers_in_round(b, b_round, tick))
+
+  shorter = min(a.period, b.period)
+  rounds = a_round * (a.period / shorter) - b_round * (b.period / shorter)
+  prove a_round * a.period - b_round * b.period == rounds * shorter
+  whole_rounds_are_alike(b.start - a.start, rounds, shorter)
+}
