@@ -68,3 +68,34 @@ test "slots beyond an item's share don't silence it once they stop" {
   // It's at most two turns above the average, which leaves the other two below.
   expect rotation.run(edit now, 5) == [1, 1, 1, 1, 0]
 }
+
+test "a slot takes up a new length, and leaves its item about two of the new turns ahead" {
+  var rotation = rotation_of([(100, 1), (1, 1_000_000)]), now = 300
+  for start in [0, 100] { rotation.count_slot("0", start) }
+  rotation.resize("0", 1)
+  rotation.count_slot("0", 200)
+
+  // It now has one turn in 1,000, and the other item is still owed the two long slots.
+  expect rotation.run(edit now, 2300).find(0) is some(at) and 2100 < at
+}
+
+// Item "0" starts an opening of 10 ticks with a turn that it kept.
+fn Rotation.take_opening(edit self, edit now: Int) {
+  @waiting.push("0")
+  expect @run(edit now, 1, room: 10) == [0]
+}
+
+test "an item joins the queue at each third opening that it loses to a kept turn" {
+  var rotation = rotation_of([(1, 1), (10, 1_000_000)]), now = 0
+  for _ in 0..3 {
+    for _ in 0..3 { rotation.take_opening(edit now) }
+    expect rotation.waiting == ["1"] and rotation.run(edit now, 1, room: 10) == [1]
+  }
+}
+
+test "an opening isn't lost by an item that has had its share" {
+  var rotation = rotation_of([(1, 1), (10, 100), (20, 1_000_000)]), now = 0
+  expect rotation.run(edit now, 2, room: 10) == [1, 0]
+  for _ in 0..10 { rotation.take_opening(edit now) }
+  expect rotation.waiting.is_empty()
+}

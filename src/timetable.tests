@@ -142,3 +142,37 @@ test "no slot is moved or refused while a free place is left" (steps: [(u8, u8, 
     }
   }
 }
+
+// Slot a has 1 tick in 100, and b grows before each of eight one-tick transmissions. There's room
+// for 90 ticks from 101, 201 and 301, and not before.
+fn with_held_opening() -> Timetable {
+  var timetable = Timetable.new()
+  expect timetable.promise("a", 1, 100) and timetable.promise("b", 20, 400)
+  expect timetable.run(2) == "a0 b1"
+  for length in 21..29 {
+    expect timetable.shortage?.held_from is none
+    expect timetable.resize("b", length, min_opening: 90)
+    timetable.use_free_time(1)
+  }
+
+  timetable
+}
+
+test "slots that grow count as changes, and the earliest opening is the one that's held" {
+  expect with_held_opening().shortage?.held_from == 101
+}
+
+test "a new slot goes in a later round of an opening that's held" {
+  var timetable = with_held_opening()
+  expect timetable.promise("c", 99, 400, min_opening: 90)
+  expect timetable.promise("d", 99, 400, min_opening: 90)
+  expect timetable.run(5) == "a100 a200 c201 a300 d301"
+}
+
+test "closing the slots up for a long item counts as a change" {
+  var timetable = Timetable.new()
+  for name in ["a", "b", "c"] { expect timetable.promise(name, 5, 20) }
+  timetable.remove("b")
+  expect timetable.with_opening(5)?.shortage is none
+  expect timetable.with_opening(10)?.shortage?.length == 10
+}

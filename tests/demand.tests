@@ -282,3 +282,18 @@ test "items keep their proportions when slots make all of them wait a long time"
 
   expect [counts["a"], counts["b"], counts["c"]] == [100, 200, 700]
 }
+
+test "a new item doesn't inherit the backlog of one that had its name" {
+  var board = ticker_after_film()
+  board.set_popularity("ticker", 1)
+  _ = board.next()
+  expect board.remove("ticker")
+  turns = ["ticker", "other"].map(name => {
+    var changed = copy board
+    changed.add(name, "", 1)
+    changed.set_popularity(name, 10_000)
+    List.filled_by(3, _ => turns_before_film(edit changed))
+  })
+
+  expect turns[0] == turns[1]
+}

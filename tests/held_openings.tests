@@ -68,3 +68,12 @@ test "a slot can't grow into a held opening, but can once that has been used" {
   expect send(edit board) == "alert@35" and send(edit board) == "film@40"
   board.replace("alert", "", 6)
 }
+
+test "changes stop counting once the film has had room" {
+  var board = film_after_alerts(7)
+  expect send(edit board) == "film@35"
+  for _ in 0..8 {
+    renew_alert(edit board)
+    expect send(edit board).starts_with("alert")
+  }
+}
