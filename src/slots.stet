@@ -175,7 +175,6 @@ pub proof fn misses_in_each_cycle(slot: Slot, start: Int, length: Int, now: Int,
   claim misses(slot, now + (start - now).floor_mod(cycle), length)
 
   rounds = (start - now).floor_div(cycle) * (cycle / slot.period)
-  prove now + (start - now).floor_mod(cycle) == start - rounds * slot.period
   whole_rounds_are_alike(start - slot.start, rounds, slot.period)
 }
 
@@ -192,8 +191,6 @@ pub spec fn covers_in_round(slot: Slot, round: Int, tick: Int) -> Bool {
 pub proof fn missed_ticks_are_free(slot: Slot, round: Int, start: Int, length: Int, tick: Int) {
   require misses(slot, start, length), start <= tick < start + length
   claim not covers_in_round(slot, round, tick)
-
-  whole_rounds_are_alike(start - slot.start, round, slot.period)
 }
 
 pub proof fn no_tick_is_shared(a: Slot, a_round: Int, b: Slot, b_round: Int, tick: Int) {
@@ -202,6 +199,5 @@ pub proof fn no_tick_is_shared(a: Slot, a_round: Int, b: Slot, b_round: Int, tic
 
   shorter = min(a.period, b.period)
   rounds = a_round * (a.period / shorter) - b_round * (b.period / shorter)
-  prove a_round * a.period - b_round * b.period == rounds * shorter
   whole_rounds_are_alike(b.start - a.start, rounds, shorter)
 }

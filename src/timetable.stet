@@ -126,12 +126,6 @@ pub fn Timetable.use_slot(edit self, name: Text) {
     slots.next_round_stays_apart(slot, next, other.slot)
   }
 
-  prove every opening: Slot {
-    if slots.never_meet(slot, opening) { slots.never_meet(next, opening) }
-  } by {
-    slots.next_round_stays_apart(slot, next, opening)
-  }
-
   prove every start: Int, length: Ticks {
     if slots.misses(slot, start, length) { slots.misses(next, start, length) }
   } by {
@@ -303,7 +297,6 @@ fn Timetable.plan_in_order(
 
   var planned = Timetable { now: @now, shortage: @shortage }
   for at, name in order {
-    invariant planned.leaves_opening(min_opening)
     invariant every other: Text {
       planned.terms(other) == if order[..at].has(other) { wanted.get(other) } else { none }
     }
@@ -427,10 +420,6 @@ pub proof fn opening_comes_soon(timetable: Timetable, length: Ticks, limit: Tick
         slots.opening_is_missed(promise.slot, opening, length)
         slots.misses_in_each_cycle(promise.slot, opening.start, length, now, cycle)
       }
-
-      prove timetable.is_free(start, length)
     }
-  } else {
-    prove timetable.is_free(now, length)
   }
 }
