@@ -215,6 +215,9 @@ pub fn Timetable.resize(edit self, name: Str, length: Ticks, min_opening: Int) -
     @shortage = others.shortage
     @promises[name] = resized
     @count_change(min_opening)
+
+    // Without this step, the first claim takes a long search.
+    prove @leaves_opening(min_opening)
   } else {
     prove every other: Slot {
       if slots.never_meet(slot, other) { slots.never_meet(resized.slot, other) }
@@ -223,6 +226,11 @@ pub fn Timetable.resize(edit self, name: Str, length: Ticks, min_opening: Int) -
     }
 
     @promises[name] = resized
+
+    // A shorter slot leaves every opening that there was.
+    prove every opening: Slot {
+      if (old self).is_open(opening) { @is_open(opening) }
+    }
   }
 
   true
