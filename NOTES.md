@@ -14,7 +14,9 @@
   can give an item more than its share, or leave a long one too few openings. Taken as: that surplus
   is forgiven at the popularities in force when the slot or the scrap is sent. So if popularities
   swing widely every few transmissions, shares beside slots can be tens of percent from those of a
-  steady mean demand. Without promises nothing is forgiven, and the rule holds over a long run.
+  steady mean demand. Changes that are in step with the slots can cost an item nearly all of its
+  share, though it still comes round. Without promises, and with the same items throughout, nothing
+  is forgiven, and the rule holds over a long run.
 - **Who repays a backlog, if lengths changed while it was set aside?** Taken as: each of the other
   items gives back the same part of a turn, at its new length, and never more time in all than was
   set aside. Exact books would need an entry for each pair of items. With lengths and popularities
@@ -61,8 +63,8 @@
   back. Both are judged in powers of two, so a fall from 1,000 to 600 sets nothing aside, and what a
   fall from 1,000 to 10 sets aside is restored at 512. Time that went to an item which has just
   been removed isn't restored.
-- However changes are timed, they can't hold an item back for good. Once it has been away for 16 of
-  its intervals, and has then been passed over for 16 more in openings that it fitted, it stops
-  counting as ahead of its share.
- with `TooFarAhead` if it would have to rehearse more than `max_turns`
+- An item that has been away for 16 of its ideal intervals, and is then passed over for 16 more in
+  openings that it fits, stops counting as ahead of its share. That takes changes which keep falling
+  at the same points of the schedule.
+- `expected_waits` fails with `TooFarAhead` if it would have to rehearse more than `max_turns`
   transmissions, which is 10 million unless the caller says otherwise.
