@@ -149,6 +149,7 @@ pub fn Schedule.peek(self) -> Turn? {
 
 pub fn Schedule.next(edit self) -> Turn? {
   turn = try @peek()
+  if @timetable.has_awaited_room() { @timetable.extend_shortage(@min_opening()) }
   if turn.is_reserved {
     @rotation.count_slot(turn.name, turn.start)
     @timetable.use_slot(turn.name)

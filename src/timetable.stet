@@ -145,9 +145,22 @@ pub fn Timetable.use_free_time(edit self, length: Ticks) {
   @now += length
 }
 
-// A shortage is over once a transmission is chosen with enough room.
+// Whether the room that a shortage was waiting for has come.
+pub fn Timetable.has_awaited_room(self) -> Bool {
+  @shortage is some(shortage) and shortage.length <= @room()
+}
+
 fn Timetable.end_shortage(edit self) {
-  if @shortage is some(shortage) and shortage.length <= @room() { @shortage = none }
+  if @has_awaited_room() { @shortage = none }
+}
+
+// Keeps a shortage going if an item has outgrown the room that has come.
+pub fn Timetable.extend_shortage(edit self, min_opening: Int) {
+  claim @now == old @now and identical(@promises, old @promises)
+
+  var shortage = @shortage else return
+  if min_opening > @room() { shortage.wait_for(min_opening, @taken(), @now) }
+  @shortage = shortage
 }
 
 // Counts a change that added, lengthened or moved a slot, and so may have put an opening off.
@@ -158,10 +171,9 @@ fn Timetable.count_change(edit self, min_opening: Int) {
   if min_opening == 0 { return }
   var shortage = @shortage else Shortage(min_opening, @now)
   shortage.count_change(@now)
-  if shortage.needs_hold() {
-    shortage.hold(slots.next_opening(@taken(), shortage.length, @now))
-  }
 
+  // An opening that's held doesn't shrink with its item, which may be long again when it comes.
+  if shortage.held_from is none { shortage.wait_for(min_opening, @taken(), @now) }
   @shortage = shortage
 }
 
@@ -171,7 +183,7 @@ pub fn Timetable.remove(edit self, name: Str) { @promises.swap_remove(name) }
 fn Timetable.without(self, name: Str, min_opening: Int) -> Timetable {
   var others = self
   others.remove(name)
-  others.shortage = @shortage?.limited_to(min_opening)
+  if min_opening == 0 { others.shortage = none }
   others
 }
 

@@ -103,4 +103,6 @@ test "habits that once shut an item out" {
   for seed in [14_182, 16_278, 42_932, 46_509, 56_724] { follow_habit(seed, [:reweigh]) }
   for seed in [5315, 22_956, 122_138] { follow_habit(seed, [:reweigh, :resize_page]) }
   for seed in [8686, 17_559, 28_190, 48_659] { follow_habit(seed, [:reweigh, :swap_guest]) }
+  for seed in [16_466, 17_088, 17_447, 18_551] { follow_habit(seed, [:resize_page, :swap_alert]) }
+  for seed in [1479, 8521, 14_043] { follow_habit(seed, Change.all) }
 }

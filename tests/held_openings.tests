@@ -45,11 +45,15 @@ test "an opening isn't held for an item that has gone" {
   expect send(edit board) == "alert@40"
 }
 
-test "no more is held than the longest item still needs" {
-  var board = film_after_alerts(8)
-  board.replace("film", "", 20)
-  renew_alert(edit board)
-  expect send(edit board) == "film@40" and send(edit board) == "alert@60"
+test "a film that's only short while the alert is renewed isn't shut out" {
+  var board = film_after_alerts(0), last_film = 0
+  for turn in 0..100 {
+    board.replace("film", "", 20)
+    renew_alert(edit board)
+    board.replace("film", "", 50)
+    if send(edit board).starts_with("film") { last_film = turn }
+    expect turn - last_film <= 20
+  }
 }
 
 test "a longer item that comes and goes doesn't cost the film its held opening" {
