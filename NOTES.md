@@ -66,7 +66,7 @@
   fall from 1,000 to 10 sets aside is restored at 512. Time that went to an item which has just
   been removed isn't restored.
 - An item that has been away for 16 of its ideal intervals, and is then passed over for 16 more in
-  openings that it fits, stops counting as ahead of its share. That takes changes which keep falling
-  at the same points of the schedule.
+  openings that it fits, stops counting as ahead of its share, and any kept turn that goes before it
+  counts as an opening lost.
 - `expected_waits` fails with `TooFarAhead` if it would have to rehearse more than `max_turns`
   transmissions, which is 10 million unless the caller says otherwise.

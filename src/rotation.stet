@@ -248,7 +248,12 @@ fn Rotation.count_lost_opening(edit self, kept: Str, now: Int, room: Int) {
 
   loser = @pick_by_rank(now, room) else panic("the item that kept its turn fits")
   still_fits = @shares[loser].length <= room - @shares[kept].length
-  if @waiting.has(loser) or still_fits or @has_had_share(loser) { return }
+
+  // New slots could take the rest of each opening, so an item that's long overdue can't count on
+  // it.
+  is_long_overdue = @overdue.get(loser) is some(turns) and turns > overdue_turns
+  if still_fits and not is_long_overdue { return }
+  if @waiting.has(loser) or @has_had_share(loser) { return }
   @shares[loser].openings_lost += 1
   if @shares[loser].openings_lost >= max_openings_lost { @waiting.push_unique(loser) }
 }

@@ -105,4 +105,5 @@ test "habits that once shut an item out" {
   for seed in [8686, 17_559, 28_190, 48_659] { follow_habit(seed, [:reweigh, :swap_guest]) }
   for seed in [16_466, 17_088, 17_447, 18_551] { follow_habit(seed, [:resize_page, :swap_alert]) }
   for seed in [1479, 8521, 14_043] { follow_habit(seed, Change.all) }
+  follow_habit(32_255, [:resize_page, :resize_notice, :swap_alert])
 }
