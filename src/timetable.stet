@@ -228,8 +228,10 @@ pub fn Timetable.resize(edit self, name: Str, length: Ticks, min_opening: Int) -
     @promises[name] = resized
     @count_change(min_opening)
 
-    // Without this step, the first claim takes a long search.
-    prove @leaves_opening(min_opening)
+    // Without this step, the claim about openings takes a long search.
+    prove every opening: Slot {
+      if others.is_open(opening) and slots.never_meet(resized.slot, opening) { @is_open(opening) }
+    }
   } else {
     prove every other: Slot {
       if slots.never_meet(slot, other) { slots.never_meet(resized.slot, other) }
@@ -378,6 +380,14 @@ fn Timetable.reserve(edit self, name: Str, terms: Terms, base: Ticks, min_openin
 fn Timetable.taken(self) -> List<Slot> { @promises.map((_, promise) => promise.slot) }
 
 fn Timetable.can_take(self, promise: Promise, min_opening: Int) -> Bool {
+  claim if result and min_opening != 0 {
+    any opening: Slot {
+      min_opening <= opening.length
+        and @is_open(opening)
+        and slots.never_meet(promise.slot, opening)
+    }
+  }
+
   Promise { terms, slot } = promise
   @now <= slot.start <= terms.deadline
     and slot.length <= slot.period
