@@ -6,6 +6,9 @@
   eight transmissions, with no room in between for the longest item without a promise, its next
   opening is held. New slots go round it, and a change that can't is refused (`crowds_out` or
   `too_long`) until that room has come. The other choice is to let promises win, and weaken rule 5.
+- **How long may an item be away while changes keep coming?** Rule 5 gives no limit. When promises are
+  renewed at nearly every transmission, room is rare. In 400,000 generated habits of that kind every
+  item came round, but in seven one was away for 16,000 to 48,000 transmissions.
 - **How often may kept turns crowd an item out?** Replacements can put a waiting item at the start
   of every opening, so that a long item never fits again. Rules 4 and 5 outrank "the first moment at
   which it fits". So an item that was due, and has lost three openings that way, joins the back of

@@ -10,7 +10,8 @@ import random
 const settling_turns = 1000
 
 // A rare, long item earns a turn for each 77 of a popular, short one, and there can be 10 of those.
-// It can be held back for 32 such intervals.
+// It can be held back for 32 such intervals. That leaves out the turns that slots take, so a very
+// long search can find a habit that's slower than this (see the open questions in NOTES.md).
 const max_turns_away = 32 * 770
 
 type Change = reweigh | resize_page | swap_guest | resize_notice | swap_alert
