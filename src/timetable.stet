@@ -128,8 +128,6 @@ pub fn Timetable.use_slot(edit self, name: Text) {
 
   prove every start: Int, length: Ticks {
     if slots.misses(slot, start, length) { slots.misses(next, start, length) }
-  } by {
-    slots.next_round_misses(slot, next, start, length)
   }
 
   @now = slot.end()
