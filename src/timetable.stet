@@ -128,6 +128,9 @@ pub fn Timetable.use_slot(edit self, name: Text) {
 
   prove every start: Int, length: Ticks {
     if slots.misses(slot, start, length) { slots.misses(next, start, length) }
+  } by {
+    // Moving on by a whole period covers no new ticks.
+    slots.next_round_misses(slot, next, start, length)
   }
 
   @now = slot.end()
