@@ -63,6 +63,9 @@
 - A new length counts toward the shares from the item's next turn. The item is still owed the same
   number of ticks as before.
 - An item that becomes popular is sent more often at once.
+- When an item that has had more than its share is removed, the others are no longer owed that time.
+  The same goes for content that's cut short, if it's next sent in a slot or a scrap. That leaves no
+  item, even a new one, more than two turns ahead of its share.
 - An item that falls out of favor while it's more than a turn behind is only owed what its new share
   would have earned. The rest goes to the other items, and is owed again if its popularity comes
   back. Both are judged in powers of two, so a fall from 1,000 to 600 sets nothing aside, and what a

@@ -13,6 +13,10 @@ const negligible_turns = 1e-9
 // Any limit keeps an item from being shut out. A lower one would hold up more of the kept turns.
 const max_openings_lost = 3
 
+// How far ahead an item can be put when time is taken back. With a lower limit, frequent removals
+// would bend the proportions of the items that stay.
+const max_turns_ahead = 2.0
+
 // An item is never really this far ahead, even with backlogs set aside.
 const overdue_turns = 16.0
 
@@ -41,8 +45,9 @@ pub type Rotation {
   backlogs: Backlogs = Backlogs(),
   // For each item whose popularity has been set since the last transmission, what it was then.
   last_in_force: Map<Text, Popularity> = Map(),
-  // A removal moves the average lead away from 0, until the next transmission.
-  is_centered: Bool = true,
+  // The time that won't be repaid, because the content that had it was removed or cut short. The
+  // next transmission takes it off what the items are owed.
+  ticks_gone: F64 = 0.0,
   // The items that have been away far too long, and the turns that each has earned since that was
   // seen.
   overdue: Map<Text, F64> = Map(),
@@ -77,7 +82,7 @@ pub fn Rotation.add(edit self, name: Str, length: Ticks, popularity: Popularity,
 
 pub fn Rotation.remove(edit self, name: Str) {
   @stop_waiting(name)
-  if @shares.swap_remove(name) is not none { @is_centered = false }
+  if @shares.swap_remove(name) is some(share) { @ticks_gone -= share.ticks_behind() }
   @backlogs.remove(name)
   @last_in_force.swap_remove(name)
   @overdue.swap_remove(name)
@@ -146,8 +151,8 @@ fn Rotation.settle_backlogs(edit self) {
     var turns = 0.0
     if share.popularity > before {
       turns = -@backlogs.restore(name, share.popularity, round)
-    } else if share.ticks_behind() > reach and not @is_centered {
-      // The time went to an item that has been removed, so nobody owes it.
+    } else if share.ticks_behind() > reach and @ticks_gone > 0.0 {
+      // The time went to content that has gone, so nobody owes it.
       share.lead *= ideal_spacing(share.spaced_length, before) / share.spacing
     } else if share.ticks_behind() > F64(share.spaced_length) {
       // Without the limit, a backlog would grow each time that it's restored and set aside again.
@@ -226,9 +231,12 @@ pub fn Rotation.count_turn(edit self, name: Str, now: Int, room: Int) {
   } else if lead > 0.0 {
     // If the item was ahead, so was everything that fits, and the time was of no use to the rest.
     // Forgiving that lead keeps short items from running up a debt that would silence them later.
-    for _, edit share in @shares {
-      if share.length <= room { share.lead -= lead }
+    // An item that was cut short counts as its old length until it's sent.
+    for other, edit share in @shares {
+      if max(share.length, share.spaced_length) <= room or other == name { share.lead -= lead }
     }
+
+    if @shares[name].spaced_length > room { @ticks_gone += lead * @shares[name].weight() }
   }
 
   @settle_backlogs()
@@ -271,7 +279,12 @@ pub fn Rotation.count_slot(edit self, name: Str, start: Int) {
 
   // Slots that come more often than the rule asks for don't run up a debt either.
   edit share = @shares[name]
+  was_cut_short = share.length < share.spaced_length
   share.take_up_length()
+  if was_cut_short {
+    @ticks_gone += max(share.lead - share.spacing, 0.0) * share.weight()
+  }
+
   share.lead = min(share.lead, share.spacing)
   share.has_slots = true
   @stop_waiting(name)
@@ -284,12 +297,53 @@ fn Rotation.charge(edit self, name: Str, start: Int, room: Int) {
   claim every other: Text { @popularity(other) == (old self).popularity(other) }
   claim @waiting == old @waiting
 
+  @write_off_ticks_gone(@shares[name].length)
   @shares[name].charge(start)
   total_weight = @center_leads()
   @overdue.swap_remove(name)
   @look_for_overdue(start, total_weight)
   @release_overdue(@shares[name].length, room, total_weight)
 }
+
+// Takes back the time that won't be repaid, apart from what this transmission makes up for.
+fn Rotation.write_off_ticks_gone(edit self, sent_length: Ticks) {
+  claim every other: Text { @length(other) == (old self).length(other) }
+  claim every other: Text { @popularity(other) == (old self).popularity(other) }
+
+  var ticks = replace(edit @ticks_gone, 0.0)
+  if ticks <= 0.0 { return }
+  (average, total_weight) = @weigh_leads()
+  ticks = min(ticks, -average * total_weight - F64(sent_length))
+
+  // A pass only leaves something over if another item has reached its limit.
+  for _ in 0..@shares.size {
+    if ticks <= 0.0 { break }
+    ticks = @take_back(ticks)
+  }
+}
+
+// Takes time from the items by their shares. One that's new, or newly popular, was never given its
+// part, and would fall silent while it repaid it. So there's a limit, and this returns the rest.
+fn Rotation.take_back(edit self, ticks: F64) -> F64 {
+  claim every other: Text { @length(other) == (old self).length(other) }
+  claim every other: Text { @popularity(other) == (old self).popularity(other) }
+
+  var paying_weight = 0.0, ticks_left = 0.0
+  for _, share in @shares {
+    if share.lead < share.max_lead() { paying_weight += share.weight() }
+  }
+
+  for _, edit share in @shares {
+    if share.lead >= share.max_lead() { continue }
+    lead = share.lead + ticks / paying_weight
+    share.lead = min(lead, share.max_lead())
+    ticks_left += (lead - share.lead) * share.weight()
+  }
+
+  ticks_left
+}
+
+fn Share.max_lead(self) -> F64 { max_turns_ahead * @spacing }
 
 // Checking just one item at each transmission keeps this from slowing a large carousel.
 fn Rotation.look_for_overdue(edit self, now: Int, total_weight: F64) {
@@ -344,7 +398,6 @@ fn Rotation.center_leads(edit self) -> F64 {
 
   (average, total_weight) = @weigh_leads()
   for _, edit share in @shares { share.lead -= average }
-  @is_centered = true
   total_weight
 }
 
