@@ -297,3 +297,21 @@ test "a new item doesn't inherit the backlog of one that had its name" {
 
   expect turns[0] == turns[1]
 }
+
+// Returns the weather's turns, if it has this popularity whenever a scrap is filled, and else 1.
+fn turns_of_weather(in_scraps: Int) -> Int {
+  var board = Carousel<Text>.new(), turns = 0
+  board.add("safety", "", 4, max_gap: 20)
+  board.add("news", "", 10, popularity: 100)
+  board.add("weather", "", 10)
+  for _ in 0..30_000 {
+    board.set_popularity("weather", if board.now() % 20 == 14 { in_scraps } else { 1 })
+    if board.next()?.name == "weather" { turns += 1 }
+  }
+
+  turns
+}
+
+test "being more popular while scraps are filled costs an item no turns" {
+  expect turns_of_weather(in_scraps: each(100, 4)) >= turns_of_weather(in_scraps: 1)
+}
