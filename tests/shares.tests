@@ -1,4 +1,4 @@
-// The square-root rule beside reserved slots, on generated carousels whose popularities are steady.
+// The square-root rule beside reserved slots, on generated carousels.
 
 import carousel { Carousel }
 import random
@@ -108,4 +108,35 @@ test "each item gets at least its share of the time that every item could have u
   for item in recording.items {
     expect item.turns() >= scale * item.rate() - recording.slack(item)
   }
+}
+
+// Three items that never get a scrap to themselves. One has the low popularity, one has the high,
+// and one has each at fixed points of a slot's period.
+test "a popularity that swings in step with the slots earns between its low and its high" (
+  seed: Int,
+) {
+  var rng = random.new(seed), board = Carousel<Text>.new()
+  length = 2 + rng.below(20)
+  low = 1 + rng.below(8)
+  high = low * each(2, 100)
+  for (name, popularity) in [("low", low), ("high", high), ("swinging", low)] {
+    board.add(name, "", length, popularity)
+  }
+
+  for at in 0..1 + rng.below(4) {
+    max_gap = if at % 2 == 0 { some(2 * length + rng.below(30)) } else { none }
+    popularity = 1 + rng.below(1 << rng.below(8))
+    board.add("{at}", "", 1 + rng.below(length), popularity, max_gap) catch _ {}
+  }
+
+  period = board.period("0") else panic("the first promise always fits")
+  popularities = List.filled_by(period, _ => [low, high][rng.below(2)])
+  var turns = Map.of(board.names(), name => (name, 0))
+  for _ in 0..5000 {
+    board.set_popularity("swinging", popularities[board.now() % period])
+    turns.increment(board.next()?.name else panic("there are items"))
+  }
+
+  slack = 2 * turns.size
+  expect turns["low"] - slack <= turns["swinging"] <= turns["high"] + slack
 }
