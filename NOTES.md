@@ -13,13 +13,11 @@
   of every opening, so that a long item never fits again. Rules 4 and 5 outrank "the first moment at
   which it fits". So an item that was due, and has lost three openings that way, joins the back of
   the queue. Only items that begin to wait after that are held up by it.
-- **What does the square-root rule give when slots override it, and demand keeps changing?** Slots
-  can give an item more than its share, or leave a long one too few openings. Taken as: that surplus
-  is forgiven at the popularities in force when the slot or the scrap is sent. So if popularities
-  swing widely every few transmissions, shares beside slots can be tens of percent from those of a
-  steady mean demand. Changes that are in step with the slots can cost an item nearly all of its
-  share, though it still comes round. Without promises, and with the same items throughout, nothing
-  is forgiven, and the rule holds over a long run.
+- **Whose turns pay for content that has gone?** An item may be removed, or cut short, after it has
+  had more than its share. Taken as: the others give that time up by their popularities at that
+  moment, and not those at which it was spent. If this keeps happening in step with an item's changes
+  of popularity, it bends rule 6. About one such habit in a hundred did, and the worst left an item a
+  fourteenth of its share. Exact books would need an entry for each pair of items.
 - **Who repays a backlog, if lengths changed while it was set aside?** Taken as: each of the other
   items gives back the same part of a turn, at its new length, and never more time in all than was
   set aside. Exact books would need an entry for each pair of items. With lengths and popularities
@@ -39,6 +37,9 @@
 
 ## Other rules
 - Promised items share the unreserved time too, and their slots count toward their shares.
+- What slots or scraps give an item beyond its share is forgiven. The others keep the turns that they
+  earned in that time, and earn none for as long again. So beside slots, a popularity that changes
+  within a period earns between its low and its high, and not exactly their mean.
 - New content that can't be fitted without putting off its slot or breaking a promise is refused,
   and the old content stays.
 - Popularity is a whole number from 1 up, and is 1 if it's left out. Lengths, gaps and horizons are

@@ -355,10 +355,9 @@ fn Rotation.look_for_overdue(edit self, now: Int, total_weight: F64) {
   }
 }
 
-// A lead that's forgiven, or removed with its item, falls on the rest by their popularities at that
-// moment, so one that's always popular just then would stay ahead for good. This writes its lead
-// off. Only openings that it fitted count, since slots and scraps can rightly keep an item away for
-// long.
+// Time that's taken back falls on the items by their popularities at that moment, so one that's
+// always popular just then would stay ahead for good. This writes its lead off. Only openings that
+// it fitted count, since slots and scraps can rightly keep an item away for long.
 fn Rotation.release_overdue(edit self, sent_length: Ticks, room: Int, total_weight: F64) {
   claim every other: Text { @length(other) == (old self).length(other) }
   claim every other: Text { @popularity(other) == (old self).popularity(other) }
@@ -389,7 +388,7 @@ fn Share.charge(edit self, start: Int) {
   @lead += @spacing
 }
 
-// Moves the average lead back to 0, weighting each item by its share of the channel. That also
+// Moves the average lead down to 0, weighting each item by its share of the channel. That also
 // keeps the numbers small, so they lose no precision however long the carousel runs.
 // Returns the total weight.
 fn Rotation.center_leads(edit self) -> F64 {
@@ -397,7 +396,10 @@ fn Rotation.center_leads(edit self) -> F64 {
   claim every other: Text { @popularity(other) == (old self).popularity(other) }
 
   (average, total_weight) = @weigh_leads()
-  for _, edit share in @shares { share.lead -= average }
+
+  // Forgiving a lead can leave the average below 0, and later turns make that up. Moving the leads
+  // up would take back time at popularities other than those that earned it.
+  for _, edit share in @shares { share.lead -= max(average, 0.0) }
   total_weight
 }
 
