@@ -315,3 +315,21 @@ fn turns_of_weather(in_scraps: Int) -> Int {
 test "being more popular while scraps are filled costs an item no turns" {
   expect turns_of_weather(in_scraps: each(100, 4)) >= turns_of_weather(in_scraps: 1)
 }
+
+test "backlogs don't pile up while an item has the channel to itself" {
+  var board = ticker_after_film()
+  for _ in 0..10 {
+    board.set_popularity("ticker", 1)
+    _ = board.next()
+    expect board.remove("film")
+    board.set_popularity("ticker", 10_000)
+    _ = board.next()
+    board.add("film", "", 100)
+    _ = turns_before_film(edit board)
+  }
+
+  board.set_popularity("ticker", 1)
+  _ = board.next()
+  board.set_popularity("ticker", 10_000)
+  expect turns_before_film(edit board) <= 1000
+}
