@@ -333,3 +333,38 @@ test "backlogs don't pile up while an item has the channel to itself" {
   board.set_popularity("ticker", 10_000)
   expect turns_before_film(edit board) <= 1000
 }
+
+type Event = film_opens | film_closes | ticker_falls | ticker_rises
+
+test "however often a day's changes are repeated, they leave no pile of turns to repay" (
+  seed: Int,
+) {
+  var rng = random.new(seed), board = Carousel<Text>.new(), day = Event.all.map(event => event)
+  rng.shuffle(edit day)
+  sends = day.map(_ => rng.below(4))
+  high = 1000 + rng.below(9000)
+  length = 20 + rng.below(80)
+  board.add("ticker", "", 1, high)
+  if each(false, true) { board.add("clock", "", 1) }
+  for _ in 0..30 {
+    for at, event in day {
+      match event {
+        :film_opens => {
+          board.add("film", "", length)
+          _ = turns_before_film(edit board)
+        }
+        :film_closes => { _ = board.remove("film") }
+        :ticker_falls => board.set_popularity("ticker", 1 + rng.below(4))
+        :ticker_rises => board.set_popularity("ticker", high)
+      }
+
+      for _ in 0..sends[at] { _ = board.next() }
+    }
+  }
+
+  // This restores every backlog. The news then earns at least one tick in 3.
+  _ = board.remove("film")
+  board.add("news", "", 1)
+  for name in board.names() { board.set_popularity(name, 1_000_000) }
+  expect board.expected_waits(100).items["news"].longest <= 6 * 3
+}
