@@ -28,7 +28,7 @@ pub fn Backlogs.restore(edit self, name: Str, rose_to: Popularity, round: F64) -
   var turns = 0.0
   while backlogs.last() is some(backlog) and backlog.level <= level(rose_to) {
     // Items that were added in the meantime don't make the backlog any larger.
-    turns += backlog.turns * min(backlog.round / round, 1.0)
+    turns += backlog.turns * (backlog.round / max(round, backlog.round))
     _ = backlogs.pop()
   }
 

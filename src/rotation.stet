@@ -146,7 +146,6 @@ fn Rotation.settle_backlogs(edit self) {
     edit share = @shares[name]
     round = total_length - F64(share.spaced_length)
     reach = total_reach - share.max_ticks_ahead()
-    if round == 0.0 { continue }
 
     var turns = 0.0
     if share.popularity > before {
@@ -154,7 +153,7 @@ fn Rotation.settle_backlogs(edit self) {
     } else if share.ticks_behind() > reach and @ticks_gone > 0.0 {
       // The time went to content that has gone, so nobody owes it.
       share.lead *= ideal_spacing(share.spaced_length, before) / share.spacing
-    } else if share.ticks_behind() > F64(share.spaced_length) {
+    } else if share.ticks_behind() > F64(share.spaced_length) and round > 0.0 {
       // Without the limit, a backlog would grow each time that it's restored and set aside again.
       turns = min(share.ticks_no_longer_owed(before, total_weight), reach) / round
       @backlogs.set_aside(name, before, turns, round)
