@@ -81,3 +81,10 @@ test "changes stop counting once the film has had room" {
     expect send(edit board).starts_with("alert")
   }
 }
+
+test "a promise isn't refused for the sake of a film that has gone" {
+  var board = film_after_alerts(8)
+  board.add("logo", "", 1)
+  expect board.remove("film") and board.remove("alert")
+  board.add("fire", "", 5, max_gap: 30)
+}
