@@ -1,6 +1,7 @@
 // What happens when new promises keep putting off the opening that a long item needs.
 
 import carousel { Carousel }
+import random
 
 fn send(edit board: Carousel<Text>) -> Text {
   sent = board.next() else panic("there are items")
@@ -87,4 +88,24 @@ test "a promise isn't refused for the sake of a film that has gone" {
   board.add("logo", "", 1)
   expect board.remove("film") and board.remove("alert")
   board.add("fire", "", 5, max_gap: 30)
+}
+
+test "after any removals, a lone promise is accepted just when the items that are left fit" (
+  seed: Int,
+) {
+  var rng = random.new(seed), board = Carousel<Text>.new()
+  for at in 0..1 + rng.below(4) { board.add("{at}", "", 1 + rng.below(55)) }
+  for _ in 0..rng.below(20) {
+    renew_alert(edit board)
+    _ = send(edit board)
+  }
+
+  for name in board.names() {
+    if name == "alert" or rng.below(2) == 0 { expect board.remove(name) }
+  }
+
+  board.add("logo", "", 1 + rng.below(5))
+  longest = board.names().filter_map(name => board.length(name)).max() else panic("there's a logo")
+  expect board.add("fire", "", 5, max_gap: longest + 4) fails :crowds_out(_)
+  board.add("fire", "", 5, max_gap: longest + 5)
 }
