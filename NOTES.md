@@ -51,8 +51,9 @@
 - A period is always more than half of its gap. It can change when the slots are rearranged.
 - Slots are placed back to back, to leave the widest openings for long items, or else straight after
   an opening that's held.
-- A held opening keeps its length until it comes, unless no item without a promise is left. If an item
-  has outgrown it by then, the next one that's long enough is held.
+- A held opening doesn't shrink when its item does. A removal cuts it down to what the items without
+  a promise still need, counting each at its longest from its last turn on. If an item has outgrown
+  the opening when it comes, the next one that's long enough is held.
 - Content that's no longer than what it replaces is never refused.
 - When the item that's next grows too long for the opening at hand, it waits, and starts at the first
   unreserved moment at which it fits. Other items may use the time that's too short for it.

@@ -26,6 +26,8 @@ pub type Popularity = Int where it >= 1
 pub type Share {
   pub readonly length: Ticks,
   pub readonly popularity: Popularity,
+  // The longest that the item has been, from its last turn on.
+  pub readonly peak_length: Ticks,
   last_start: Int,
   // The ideal interval between turns, on a scale that's common to all the items.
   spacing: F64,
@@ -37,6 +39,7 @@ pub type Share {
   openings_lost: u8 = 0,
   has_slots: Bool = false,
 }
+  claim @length <= @peak_length
 
 pub type Rotation {
   pub readonly shares: Map<Text, Share> = Map(),
@@ -77,7 +80,14 @@ fn ideal_spacing(length: Ticks, popularity: Popularity) -> F64 {
 
 pub fn Rotation.add(edit self, name: Str, length: Ticks, popularity: Popularity, now: Int) {
   spacing = ideal_spacing(length, popularity)
-  @shares[name] = Share { length, popularity, last_start: now, spacing, spaced_length: length }
+  @shares[name] = Share {
+    length,
+    popularity,
+    peak_length: length,
+    last_start: now,
+    spacing,
+    spaced_length: length,
+  }
 }
 
 pub fn Rotation.remove(edit self, name: Str) {
@@ -107,7 +117,9 @@ pub fn Rotation.has_had_share(self, name: Str) -> Bool {
 pub fn Rotation.resize(edit self, name: Str, length: Ticks) {
   require @shares.has(name)
 
-  @shares[name].length = length
+  edit share = @shares[name]
+  share.peak_length = max(share.peak_length, length)
+  share.length = length
 }
 
 // The item stays the same number of turns ahead or behind. Any gain or loss here would add up over
@@ -383,6 +395,7 @@ fn Share.take_up_length(edit self) {
 
 fn Share.charge(edit self, start: Int) {
   @last_start = start
+  @peak_length = @length
   @openings_lost = 0
   @lead += @spacing
 }

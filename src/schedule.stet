@@ -132,6 +132,23 @@ pub fn Schedule.set_popularity(edit self, name: Str, popularity: Popularity) fai
 pub fn Schedule.remove(edit self, name: Str) {
   @timetable.remove(name)
   @rotation.remove(name)
+  if @timetable.shortage?.held_from is not none { @timetable.limit_shortage(@opening_to_hold()) }
+}
+
+// An item that has shrunk may be long again when its opening comes, so it counts at its peak.
+fn Schedule.opening_to_hold(self) -> Size {
+  claim every name: Text {
+    if @rotation.length(name) is some(length) and not @timetable.promises.has(name) {
+      length <= result
+    }
+  }
+
+  var longest: Size = 0
+  for name, share in @rotation.shares {
+    if not @timetable.promises.has(name) { longest = max(longest, share.peak_length) }
+  }
+
+  longest
 }
 
 pub fn Schedule.peek(self) -> Turn? {

@@ -25,6 +25,8 @@ pub fn Shortage.count_change(edit self, now: Int) {
   @changed_at = now
 }
 
+pub fn Shortage.limit(edit self, longest: Ticks) { @length = min(@length, longest) }
+
 // Waits for this much room, which the slots must leave. If they've changed too often, it's held.
 pub fn Shortage.wait_for(edit self, length: Ticks, taken: [Slot], now: Int) {
   @length = length

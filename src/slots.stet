@@ -164,6 +164,11 @@ pub proof fn next_round_misses(slot: Slot, next: Slot, start: Int, length: Int) 
   claim if misses(slot, start, length) { misses(next, start, length) }
 }
 
+pub proof fn shorter_is_missed(slot: Slot, start: Int, length: Int, shorter: Int) {
+  about misses(slot, start, length), misses(slot, start, shorter)
+  claim if misses(slot, start, length) and shorter <= length { misses(slot, start, shorter) }
+}
+
 pub proof fn opening_is_missed(slot: Slot, opening: Slot, length: Int) {
   require never_meet(slot, opening), length <= opening.length
   claim misses(slot, opening.start, length)

@@ -164,6 +164,21 @@ pub fn Timetable.extend_shortage(edit self, min_opening: Int) {
   @shortage = shortage
 }
 
+// Waits for no more than `longest` ticks of room, which is 0 if no item needs any.
+pub fn Timetable.limit_shortage(edit self, longest: Size) {
+  claim @now == old @now and identical(@promises, old @promises)
+  claim @keeps_hold(old self, longest)
+
+  if longest == 0 {
+    @shortage = none
+    return
+  }
+
+  var shortage = @shortage else return
+  shortage.limit(longest)
+  @shortage = shortage
+}
+
 // Counts a change that added, lengthened or moved a slot, and so may have put an opening off.
 fn Timetable.count_change(edit self, min_opening: Int) {
   claim @now == old @now and identical(@promises, old @promises)

@@ -66,6 +66,20 @@ test "a longer item that comes and goes doesn't cost the film its held opening" 
   expect send(edit board) == "film@40"
 }
 
+test "a film that's only short while a longer item is removed isn't shut out" {
+  var board = Carousel<Text>.new(), last_film = 0
+  board.add("film", "", 20)
+  for turn in 0..100 {
+    board.replace("film", "", 20)
+    _ = board.remove("epic")
+    renew_alert(edit board)
+    board.add("epic", "", 55)
+    board.replace("film", "", 50)
+    if send(edit board).starts_with("film") { last_film = turn }
+    expect turn - last_film <= 20
+  }
+}
+
 test "a slot can't grow into a held opening, but can once that has been used" {
   var board = film_after_alerts(7)
   renew_alert(edit board)
