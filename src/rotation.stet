@@ -308,7 +308,7 @@ fn Rotation.charge(edit self, name: Str, start: Int, room: Int) {
   claim every other: Text { @popularity(other) == (old self).popularity(other) }
   claim @waiting == old @waiting
 
-  @write_off_ticks_gone(@shares[name].length)
+  @write_off_ticks_gone()
   @shares[name].charge(start)
   total_weight = @center_leads()
   @overdue.swap_remove(name)
@@ -316,15 +316,15 @@ fn Rotation.charge(edit self, name: Str, start: Int, room: Int) {
   @release_overdue(@shares[name].length, room, total_weight)
 }
 
-// Takes back the time that won't be repaid, apart from what this transmission makes up for.
-fn Rotation.write_off_ticks_gone(edit self, sent_length: Ticks) {
+// Takes back the time that won't be repaid, as far as the items are still owed it.
+fn Rotation.write_off_ticks_gone(edit self) {
   claim every other: Text { @length(other) == (old self).length(other) }
   claim every other: Text { @popularity(other) == (old self).popularity(other) }
 
   var ticks = replace(edit @ticks_gone, 0.0)
   if ticks <= 0.0 { return }
   (average, total_weight) = @weigh_leads()
-  ticks = min(ticks, -average * total_weight - F64(sent_length))
+  ticks = min(ticks, -average * total_weight)
 
   // A pass only leaves something over if another item has reached its limit.
   for _ in 0..@shares.size {

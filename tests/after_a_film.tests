@@ -32,6 +32,35 @@ test "news doesn't fall silent when the slot of a film that was cut short comes 
   expect longest_wait_for_news(board) <= 5 * 17
 }
 
+test "a film's time isn't taken back twice when an item falls as it goes" {
+  var board = Carousel<Text>.new()
+  for name in ["ticker", "clock"] { board.add(name, "", 1, popularity: 10_000) }
+  board.add("logo", "", 1)
+  board.add("film", "", 1000)
+  while send(edit board) != "film" {}
+  expect board.remove("film")
+  board.set_popularity("ticker", 1)
+
+  // The logo earns one tick in 102.
+  expect board.expected_waits(1000).items["logo"].longest <= 110
+}
+
+test "pages keep their proportions while films are shown once and removed" (seed: Int) {
+  var rng = random.new(seed), board = Carousel<Text>.new(), turns = Map<Text, Int>()
+  times = 2 + rng.below(10)
+  board.add("rare", "", 10)
+  board.add("popular", "", 10, popularity: times * times)
+  length = 10 + rng.below(1000)
+  between = 1 + rng.below(4)
+  for _ in 0..1000 {
+    board.add("film", "", length, max_gap: 5000)
+    expect send(edit board) == "film" and board.remove("film")
+    for _ in 0..between { turns.increment(send(edit board)) }
+  }
+
+  expect (turns["rare"] - turns["popular"] / times).abs() <= 2
+}
+
 type Ending = removed | cut_short
 type Event = film_ends | page_arrives | page_rises | notice_arrives | time_passes
 
