@@ -99,3 +99,13 @@ test "an opening isn't lost by an item that has had its share" {
   for _ in 0..10 { rotation.take_opening(edit now) }
   expect rotation.waiting.is_empty()
 }
+
+test "an opening is lost by an item that would still fit, but only once it's long overdue" {
+  var rotation = rotation_of([(1, 1), (5, 1_000_000)]), now = 0
+
+  // Its ideal interval is 5 ticks, and it's long overdue after 32 of those.
+  for _ in 0..160 { rotation.take_opening(edit now) }
+  expect rotation.waiting.is_empty()
+  while rotation.waiting.is_empty() and now < 170 { rotation.take_opening(edit now) }
+  expect rotation.waiting == ["1"]
+}

@@ -70,3 +70,36 @@ test "whatever else changes, the next item goes as soon as its new length fits" 
     watcher.take_step(edit rng) catch _ {}
   }
 }
+
+// Renews alerts until openings are held, and now and then lengthens the alert that's next.
+fn lengthen_alerts(seed: Int) {
+  var rng = random.new(seed), schedule = Schedule()
+  schedule.add("film", 10 + 5 * rng.below(8), 1, none)
+  schedule.add("page", 1 + rng.below(15), 100, none)
+  for _ in 0..40 {
+    alert = "{rng.below(3)}"
+    schedule.remove(alert)
+    schedule.add(alert, 1 + rng.below(6), [1, 100][rng.below(2)], 20 + 10 * rng.below(8)) catch _ {}
+    due = schedule.peek() else panic("there are items")
+    if schedule.timetable.promises.has(due.name) and rng.below(2) == 0 {
+      expect_still_next(edit schedule, due, due.length + 1 + rng.below(3))
+    }
+
+    _ = schedule.next()
+  }
+}
+
+fn expect_still_next(edit schedule: Schedule, due: Turn, length: Ticks) {
+  has_turn = not due.is_reserved and not schedule.rotation.has_had_share(due.name)
+  is_first = has_turn and schedule.rotation.waiting.is_empty()
+  schedule.resize(due.name, length) catch _ { return }
+  if is_first and length <= schedule.timetable.room() { expect schedule.peek()?.name == due.name }
+}
+
+test "the next item stays next if its new length fits, wherever the slots move" (seed: Int) {
+  lengthen_alerts(seed)
+}
+
+test "slots that move behind a held opening don't let a longer item take the turn" {
+  lengthen_alerts(each(515, 3120, 4016))
+}

@@ -104,6 +104,21 @@ test "a promise isn't refused for the sake of a film that has gone" {
   board.add("fire", "", 5, max_gap: 30)
 }
 
+test "an opening isn't held for a length that an item had before its last turn" {
+  var board = Carousel<Text>.new()
+  board.add("logo", "", 50)
+  board.replace("logo", "", 1)
+  expect send(edit board) == "logo@0"
+  board.add("film", "", 50)
+  for _ in 0..8 {
+    renew_alert(edit board)
+    _ = send(edit board)
+  }
+
+  expect board.remove("film") and board.remove("alert")
+  board.add("fire", "", 5, max_gap: 30)
+}
+
 test "after any removals, a lone promise is accepted just when the items that are left fit" (
   seed: Int,
 ) {
