@@ -130,6 +130,9 @@ pub fn Carousel.replace(edit self, name: Str, take content: Content, length: Tic
     succeeds and every item: Text { @next_slot(item) == (old self).next_slot(item) }
   }
 
+  // Whatever the length, no item moves up or down in the ranking for unreserved time.
+  claim every item: Text { @keeps_rank(old self, item) }
+
   // Whatever the length, the item's slot isn't put off.
   claim if (old self).next_slot(name) is some(before) {
     @next_slot(name) is some(after) and after <= before
@@ -161,7 +164,7 @@ pub fn Carousel.set_popularity(edit self, name: Str, popularity: Popularity) fai
   claim @waiting() == (old self).waiting()
   claim @is_alike_but_for_popularity(old self, name)
   claim every other: Text { other == name or @is_alike(old self, other) }
-  claim every item: Text { @keeps_hold(old self, item) }
+  claim every item: Text { @keeps_hold(old self, item) and @keeps_slots(old self, item) }
 
   @schedule.set_popularity(name, popularity)
 }
@@ -174,6 +177,7 @@ pub fn Carousel.remove(edit self, name: Str) -> Bool {
   claim @now() == (old self).now()
   claim every other: Text { other == name or @is_alike(old self, other) }
   claim every other: Text { other == name or @keeps_hold(old self, other) }
+  claim every other: Text { other == name or @keeps_slots(old self, other) }
 
   @schedule.remove(name)
   @contents.swap_remove(name) is not none
@@ -294,6 +298,10 @@ pub spec fn Carousel.next_slot(self, name: Str) -> Int? {
   @schedule.timetable.promises.get(name)?.slot.start
 }
 
+pub spec fn Carousel.keeps_slots(self, before: Carousel<Content>, name: Text) -> Bool {
+  @next_slot(name) == before.next_slot(name) and @period(name) == before.period(name)
+}
+
 // The latest that a promised item's next slot may be moved to.
 pub spec fn Carousel.deadline(self, name: Str) -> Int? {
   @schedule.timetable.promises.get(name)?.terms.deadline
@@ -323,6 +331,10 @@ pub spec fn Carousel.held_from(self, name: Text) -> Int? { @schedule.held_from(n
 // Whether an opening that was held for an item still is.
 pub spec fn Carousel.keeps_hold(self, before: Carousel<Content>, name: Text) -> Bool {
   @schedule.keeps_hold(before.schedule, name)
+}
+
+pub spec fn Carousel.keeps_rank(self, before: Carousel<Content>, name: Text) -> Bool {
+  @schedule.keeps_rank(before.schedule, name)
 }
 
 // Whether an item is next in the unreserved time, and isn't just filling a scrap of it.

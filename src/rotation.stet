@@ -65,6 +65,12 @@ pub spec fn Rotation.length(self, name: Text) -> Ticks? { @shares.get(name)?.len
 
 pub spec fn Rotation.popularity(self, name: Text) -> Popularity? { @shares.get(name)?.popularity }
 
+// All that an item's rank depends on.
+pub spec fn Rotation.standing(self, name: Text) -> (F64, Int, F64)? {
+  share = try @shares.get(name)
+  (share.lead, share.last_start, share.spacing)
+}
+
 // Whether a queue has lost only the item that was sent, and has the rest in the same order. One
 // that was crowded out may have joined at the back.
 pub spec fn keeps_order(before: [Text], sent: Text, after: [Text]) -> Bool {

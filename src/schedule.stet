@@ -51,6 +51,10 @@ pub spec fn Schedule.keeps_hold(self, before: Schedule, name: Text) -> Bool {
   before.held_from(name) is none or @held_from(name) == before.held_from(name)
 }
 
+pub spec fn Schedule.keeps_rank(self, before: Schedule, name: Text) -> Bool {
+  identical(@rotation.standing(name), before.rotation.standing(name))
+}
+
 pub fn Schedule.new() -> Schedule { Schedule { timetable: Timetable(), rotation: Rotation() } }
 
 pub fn Schedule.add(edit self, name: Str, length: Ticks, popularity: Popularity, max_gap: Ticks?)
@@ -68,7 +72,9 @@ pub fn Schedule.add(edit self, name: Str, length: Ticks, popularity: Popularity,
 // Changes an item's length without losing its turn.
 pub fn Schedule.resize(edit self, name: Str, length: Ticks) fails Refusal {
   claim @timetable.now == old @timetable.now
+  claim @timetable.terms(name)?.max_gap == (old @timetable).terms(name)?.max_gap
   claim every other: Text { other == name or @keeps_hold(old self, other) }
+  claim every item: Text { @keeps_rank(old self, item) }
 
   share = @rotation.shares.get(name) else fail :unknown_name
   if length == share.length { return }
