@@ -252,6 +252,7 @@ pub fn Timetable.resize(edit self, name: Str, length: Ticks, min_opening: Int) -
     prove every other: Slot {
       if slots.never_meet(slot, other) { slots.never_meet(resized.slot, other) }
     } by {
+      // A shorter slot covers no new ticks.
       slots.shorter_stays_apart(slot, resized.slot, other)
     }
 
