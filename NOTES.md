@@ -8,16 +8,22 @@
   `too_long`) until that room has come. The other choice is to let promises win, and weaken rule 5.
 - **How long may an item be away while changes keep coming?** Rule 5 gives no limit. When promises are
   renewed at nearly every transmission, room is rare. In 400,000 generated habits of that kind every
-  item came round, but in seven one was away for 16,000 to 48,000 transmissions.
+  item came round, but in two one was away for 17,000 to 23,000 transmissions. The other choice is to
+  give a held opening to its item outright, at the cost of the other items' shares.
 - **How often may kept turns crowd an item out?** Replacements can put a waiting item at the start
   of every opening, so that a long item never fits again. Rules 4 and 5 outrank "the first moment at
   which it fits". So an item that was due, and has lost three openings that way, joins the back of
   the queue. Only items that begin to wait after that are held up by it.
+- **Which moments count, when slots override the square-root rule?** What slots or scraps give an
+  item beyond its share is forgiven. Taken as: the others keep the turns that they earned in that time,
+  and then earn none for as long again. So beside slots, a popularity that changes within a period
+  earns between its low and its high, and not exactly their mean.
 - **Whose turns pay for content that has gone?** An item may be removed, or cut short, after it has
   had more than its share. Taken as: the others give that time up by their popularities at that
   moment, and not those at which it was spent. If this keeps happening in step with an item's changes
-  of popularity, it bends rule 6. About one such habit in a hundred did, and the worst left an item a
-  fourteenth of its share. Exact books would need an entry for each pair of items.
+  of popularity, it bends rule 6. Under one such habit in a hundred did, but the worst left an item a
+  fourteenth of what its lowest popularity earns. Exact books would need an entry for each pair of
+  items.
 - **Who repays a backlog, if lengths changed while it was set aside?** Taken as: each of the other
   items gives back the same part of a turn, at its new length, and never more time in all than was
   set aside. Exact books would need an entry for each pair of items. With lengths and popularities
@@ -37,9 +43,6 @@
 
 ## Other rules
 - Promised items share the unreserved time too, and their slots count toward their shares.
-- What slots or scraps give an item beyond its share is forgiven. The others keep the turns that they
-  earned in that time, and earn none for as long again. So beside slots, a popularity that changes
-  within a period earns between its low and its high, and not exactly their mean.
 - New content that can't be fitted without putting off its slot or breaking a promise is refused,
   and the old content stays.
 - Popularity is a whole number from 1 up, and is 1 if it's left out. Lengths, gaps and horizons are
