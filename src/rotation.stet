@@ -113,6 +113,8 @@ fn Rotation.stop_waiting(edit self, name: Str) { @waiting.retain(other => other 
 
 // An item that has had its share is only picked to fill time that's too short for the others.
 pub fn Rotation.has_had_share(self, name: Str) -> Bool {
+  require @shares.has(name)
+
   // A removal can leave every lead above 0, until the next turn centers them.
   share = @shares[name]
   (average, _) = @weigh_leads()
