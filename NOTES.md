@@ -1,56 +1,83 @@
 # Notes
 
 ## Open questions
-- **May a stream of new promises shut an item out?** Each one leaves the item an opening, but can put
-  the next one off. Taken as: no, by rule 5. Once slots have been added, lengthened or moved before
-  eight transmissions, with no room in between for the longest item without a promise, its next
-  opening is held. New slots go round it, and a change that can't is refused (`crowds_out` or
-  `too_long`) until that room has come. The other choice is to let promises win, and weaken rule 5.
-- **How long may an item be away while changes keep coming?** Rule 5 gives no limit. When promises are
-  renewed at nearly every transmission, room is rare. In 400,000 generated habits of that kind every
-  item came round, but in two one was away for 17,000 to 23,000 transmissions. The other choice is to
-  give a held opening to its item outright, at the cost of the other items' shares.
-- **How often may kept turns crowd an item out?** Replacements can put a waiting item at the start
-  of every opening, so that a long item never fits again. Rules 4 and 5 outrank "the first moment at
-  which it fits". So an item that was due, and has lost three openings that way, joins the back of
-  the queue. Only items that begin to wait after that are held up by it.
-- **Which moments count, when slots override the square-root rule?** What slots or scraps give an
-  item beyond its share is forgiven. Taken as: the others keep the turns that they earned in that time,
-  and then earn none for as long again. So beside slots, a popularity that changes within a period
-  earns between its low and its high, and not exactly their mean.
-- **Whose turns pay for content that has gone?** An item may be removed, or cut short, after it has
-  had more than its share. Taken as: the others give that time up by their popularities at that
-  moment, and not those at which it was spent. If this keeps happening in step with an item's changes
-  of popularity, it bends rule 6. Under one such habit in a hundred did, but the worst left an item a
-  fourteenth of what its lowest popularity earns. Exact books would need an entry for each pair of
-  items.
-- **Who repays a backlog, if lengths changed while it was set aside?** Taken as: each of the other
-  items gives back the same part of a turn, at its new length, and never more time in all than was
-  set aside. Exact books would need an entry for each pair of items. With lengths and popularities
-  both swinging widely at every transmission, nine runs in ten misplaced under 0.2% of the channel's
-  time, and the worst of 2,000 misplaced 20%.
+- **May promises that are booked one after another shut an item out?** Each leaves it an opening, but
+  can end before that comes. Taken as: no, by rule 5, and with the limit that a stream of new promises
+  has. An item that's there throughout eight such windows in a row has room to start by the end of
+  the eighth. Slots go round that room, and a change that can't is refused (`crowds_out` or
+  `too_long`), although those promises don't overlap each other.
+- **May a slot cause a pause just before its window?** Taken as: yes, if nothing could be sent without
+  running into that slot. Otherwise a promise couldn't be kept in a window that only just holds it.
+- **May a long promise tie two others together?** A promise has one period for its whole window, and
+  periods nest wherever windows overlap. So a morning and an evening promise that both overlap an
+  all-day one have to nest with it, and one may be refused that would fit without the other. Taken
+  as: yes, since the search needn't be exhaustive. The other choice is a period that changes mid-window.
 
 ## Rules that must always hold
-1. An accepted maximum gap is never exceeded, whatever else is added, removed or replaced.
+1. An accepted promise is kept throughout its window, whatever else begins, ends or changes. Its gap
+   counts from the window's beginning, and its item is sent at least once. It only runs out when a
+   transmission one whole gap after the latest start would end past the window.
 2. A promise that can't be placed is refused up front, and a refusal changes nothing.
 3. One item is sent at a time, whole. No change interrupts a transmission.
 4. Replacing an item's content keeps its turn, and an item that's waiting for room never makes a
    promise late or keeps another item from coming round.
-5. Every accepted item keeps coming round.
+5. Every accepted item keeps coming round within its window. One without a promise may miss a short
+   window altogether.
 6. The time that isn't reserved is shared by the square root of popularity over length, at the
    popularities in force while it's spent. Changing one, however often, earns no more and no less.
+   An item earns nothing before its window.
 7. The next item and the waits that are reported are what then happens, if nothing is changed.
+8. No item is sent outside its window, even in part, or reserves any time outside it.
+9. Windows and idle time change no answer for a caller who uses neither.
 
 ## Other rules
+
+### The limits of rules 4 to 6
+- A stream of new promises can't shut an item out. Once slots have been added, lengthened or moved
+  before eight transmissions, with no room in between for the longest item without a promise, its next
+  opening is held. New slots go round it, and a change that can't is refused (`crowds_out` or
+  `too_long`) until that room has come.
+- There's no limit on how long an item is away while changes keep coming, since a held opening isn't
+  given to its item outright. In 400,000 generated habits that renew promises at nearly every
+  transmission, every item came round, but in two one was away for 17,000 to 23,000 transmissions.
+- Kept turns can't crowd an item out. One that was due, and has lost three openings to them, joins the
+  back of the queue. Only items that begin to wait after that are held up by it.
+- What slots or scraps give an item beyond its share is forgiven. The others keep the turns that they
+  earned in that time, and then earn none for as long again. So beside slots, a popularity that changes
+  within a period earns between its low and its high, and not exactly their mean.
+- When an item goes, or is cut short, after it has had more than its share, the others give that time
+  up by their popularities at that moment. If this keeps happening in step with an item's changes of
+  popularity, it bends rule 6. Under one such habit in a hundred did, and the worst left an item a
+  fourteenth of what its lowest popularity earns.
+- If lengths change while a backlog is set aside, each of the other items gives back the same part of a
+  turn, at its new length, and never more time in all than was set aside. With lengths and
+  popularities both swinging widely at every transmission, nine runs in ten misplaced under 0.2% of the
+  channel's time, and the worst of 2,000 misplaced 20%.
+
+### Windows and idle time
+- A `from` that's missing or past reads back as the tick at which the item was added. An item that was
+  given neither end has no window to read.
+- A name that's taken is refused before a window that's too short, and that before a want of room.
+- An item whose window begins during a transmission joins the others at the end of it.
+- A promise runs out by its item's current length, so shorter content can bring it back. Longer content
+  never costs an item its next slot: if that would end past the window, it comes sooner, or the
+  content is refused.
+- An item that's next before its window begins keeps that turn when it's replaced, and waits for room
+  if it has to. Any other arrives as if it had been booked with its latest content.
+- An opening is only held for an item whose window has begun, and inside that window.
+- Moving the clock on changes no later transmission, and doesn't count as one toward a held opening.
+- An item whose stretch is empty is left out of the list of waits, as well as the audience's mean.
+
+### The rest
 - Promised items share the unreserved time too, and their slots count toward their shares.
 - New content that can't be fitted without putting off its slot or breaking a promise is refused,
   and the old content stays.
 - Popularity is a whole number from 1 up, and is 1 if it's left out. Lengths, gaps and horizons are
   from 1 to 2^56 ticks. A number outside those is the caller's mistake, and panics, so check one
   from outside with `Popularity.of` or `Ticks.of`.
-- The channel only pauses when no item fits before the next slot. A short item may be repeated to
-  fill such time, which doesn't count against its share.
-- The clock stands still while the carousel is empty.
+- The channel only pauses when no item that's in its window fits before the next slot. A short item
+  may be repeated to fill such time, which doesn't count against its share.
+- The clock stands still while the carousel is empty, unless the caller moves it on.
 - A period is always more than half of its gap. It can change when the slots are rearranged.
 - Slots are placed back to back, to leave the widest openings for long items, or else straight after
   an opening that's held.
