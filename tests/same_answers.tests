@@ -1,0 +1,52 @@
+// A caller who uses neither windows nor idle time gets the answers that were given before those
+// existed. The digests were recorded then.
+
+import carousel { Carousel }
+import random
+
+fn answer(edit board: Carousel<Text>, edit rng: random.Rng, is_restless: Bool) -> Text {
+  name = "{rng.below(9)}"
+  length = 1 + rng.below([6, 50][rng.below(2)])
+  popularity = 1 + rng.below(200)
+  match rng.below(if is_restless { 40 } else { 12 }) {
+    0 => board.add(name, "", length, popularity)
+    1 | 2 => board.add(name, "", length, popularity, 10 + rng.below(300))
+    3 => board.replace(name, "", length)
+    4 => board.replace(board.peek()?.name else name, "", length)
+    5 => board.set_popularity(name, popularity)
+    6 => return "{board.remove(name)}"
+    7 if rng.below(8) == 0 => return "{board.expected_waits(length, max_turns: 100)}"
+    7..=22 => {
+      sent = board.next() else return "empty"
+      return "{sent.name} {sent.pause} {sent.start}"
+    }
+    else => {
+      // Renewing alerts gets openings held.
+      alert = "alert {rng.below(2)}"
+      _ = board.remove(alert)
+      board.add(alert, "", 1 + length % 6, popularity, 40 + rng.below(60))
+    }
+  }
+
+  "{board.names().map(item => (item, board.period(item) else 0))}"
+}
+
+fn digest(first_seed: Int) -> u64 {
+  var hash: u64 = 0
+  for seed in first_seed..first_seed + 10 {
+    var board = Carousel<Text>.new(), rng = random.new(seed)
+    for _ in 0..1000 {
+      said = answer(edit board, edit rng, is_restless: seed % 2 == 0) catch refusal { "{refusal}" }
+      for byte in said.bytes { hash = hash *% 1_000_003 +% u64(byte) }
+    }
+  }
+
+  hash
+}
+
+test digest {
+  0  => 1160068898371056396
+  10 => 16377464926236350805
+  20 => 9771290077967555804
+  30 => 7623199132713075175
+}
