@@ -46,7 +46,7 @@ pub type Carousel<Content: Owned> { schedule: Schedule, contents: Map<Text, Froz
 
 pub fn Carousel.new() -> Carousel<Content> { Carousel { schedule: Schedule(), contents: Map() } }
 
-// The tick at which the latest transmission ends. Changes take effect from then.
+// The tick at which the latest transmission or idle time ends. Changes take effect from then.
 pub fn Carousel.now(self) -> Int { @schedule.timetable.now }
 
 // The names of all the items, in no particular order.
@@ -257,6 +257,17 @@ pub fn Carousel.next(edit self) -> Transmission<Content>? {
   free_from = @now()
   turn = try @schedule.next()
   @transmission(turn, free_from)
+}
+
+// Moves the clock on without sending, so that an item which is added during a long pause can start
+// at once. It can go as far as the next transmission's start, and a tick that has passed is
+// ignored.
+pub fn Carousel.idle_until(edit self, tick: Int) fails Refusal {
+  claim fails == ((old self).peek() is some(due) and due.start < tick)
+  claim succeeds or fails :past_next_start
+  claim if fails or tick <= (old self).now() { identical(self, old self) } else { @now() == tick }
+
+  @schedule.idle_until(tick)
 }
 
 // Returns the waits of those who tune in during the next `horizon` ticks, if nothing is changed.

@@ -15,6 +15,8 @@ pub type Refusal =
   | crowds_out(Text)
   // The item has no promise, and doesn't fit between the reserved slots.
   | too_long
+  // The clock can't be moved past the start of the next transmission.
+  | past_next_start
 
 pub Refusal is Shown {
   fn text(self) -> Text {
@@ -24,6 +26,7 @@ pub Refusal is Shown {
       :no_room => "no slot was found that keeps the maximum gap"
       :crowds_out(name) => "the promise would leave no room for {name}"
       :too_long => "the item is too long to fit between the reserved slots"
+      :past_next_start => "the next transmission starts before that tick"
     }
   }
 }
@@ -182,4 +185,11 @@ pub fn Schedule.next(edit self) -> Turn? {
   }
 
   turn
+}
+
+pub fn Schedule.idle_until(edit self, tick: Int) fails Refusal {
+  if tick <= @timetable.now { return }
+  if @peek() is some(turn) and turn.start < tick { fail :past_next_start }
+  if @timetable.has_awaited_room() { @timetable.extend_shortage(@min_opening()) }
+  @timetable.idle_until(tick)
 }

@@ -25,6 +25,11 @@ pub fn Shortage.count_change(edit self, now: Int) {
   @changed_at = now
 }
 
+// Idle time isn't a transmission, so the changes on either side of it count as one.
+pub fn Shortage.idle(edit self, from: Int, until: Int) {
+  if @changed_at == from { @changed_at = until }
+}
+
 pub fn Shortage.limit(edit self, longest: Ticks) { @length = min(@length, longest) }
 
 // Waits for this much room, which the slots must leave. If they've changed too often, it's held.

@@ -146,6 +146,15 @@ pub fn Timetable.use_free_time(edit self, length: Ticks) {
   @now += length
 }
 
+// Moves the clock on without a transmission.
+pub fn Timetable.idle_until(edit self, tick: Int) {
+  proved require @now < tick and @fits(tick - @now)
+
+  @end_shortage()
+  if edit @shortage is some(shortage) { shortage.idle(@now, tick) }
+  @now = tick
+}
+
 // Whether the room that a shortage was waiting for has come.
 pub fn Timetable.has_awaited_room(self) -> Bool {
   @shortage is some(shortage) and shortage.length <= @room()
