@@ -75,15 +75,16 @@ pub fn next_opening(taken: [Slot], length: Ticks, now: Int) -> Int {
   start
 }
 
-// Returns a stretch of at least `length` ticks that the slots leave free, in every one of its
-// rounds.
+// Returns the widest stretch that the slots leave free in every one of its rounds, if that has at
+// least `length` ticks.
 pub fn find_opening(taken: [Slot], length: Ticks) -> Slot? {
   require not taken.is_empty()
   claim if result is some(opening) {
     length <= opening.length and every slot in taken { never_meet(slot, opening) }
   }
 
-  opening = try openings(taken).first_where(opening => opening.length >= length)
+  opening = try openings(taken).max_by(opening => opening.length)
+  if opening.length < length { return none }
   if not taken.all(slot => slot.is_clear_of(opening)) { panic("an opening overlaps a slot") }
   opening
 }

@@ -5,12 +5,13 @@
 
 import ./shortage { Shortage }
 import ./slots { Slot, Ticks }
+import ./windows { Window }
 
 // Each base that's tried makes a refusal slower, and reserves more of the channel than the last.
 const bases_to_try = 4
 
 // What was promised. The item has to start by `deadline`, and then at most `max_gap` apart.
-pub data Terms { length: Ticks, max_gap: Ticks, deadline: Int }
+pub data Terms { length: Ticks, max_gap: Ticks, deadline: Int, window: Window = windows.all_time }
 
 pub data Promise { terms: Terms, slot: Slot }
 

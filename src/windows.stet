@@ -1,0 +1,44 @@
+// The stretch of time that an item is booked for.
+
+import ./slots { Ticks }
+
+// The ticks from `from`, up to but not including `until`. Without an `until`, it never ends.
+pub data Window { from: Int, until: Int? = none }
+
+// Stands in for the window of an item that has none.
+pub const all_time = Window { from: 0 }
+
+pub fn Window.has(self, tick: Int) -> Bool { @from <= tick and @ends_after(tick) }
+
+pub fn Window.ends_after(self, tick: Int) -> Bool {
+  if @until is some(until) { tick < until } else { true }
+}
+
+pub fn Window.overlaps(self, other: Window) -> Bool {
+  @ends_after(other.from) and other.ends_after(@from)
+}
+
+// Whether the `length` ticks from `start` lie wholly inside a window.
+pub spec fn is_inside(window: Window, start: Int, length: Int) -> Bool {
+  window.from <= start and if window.until is some(until) { start + length <= until } else { true }
+}
+
+pub fn Window.holds(self, start: Int, length: Ticks) -> Bool {
+  claim result == is_inside(self, start, length)
+
+  if not @has(start) { return false }
+  if @until is some(until) { length <= until - start } else { true }
+}
+
+// What's left of the window at a tick.
+pub fn Window.left_at(self, now: Int) -> Window { Window { ..self, from: max(@from, now) } }
+
+// Whether what's left of the window can hold one whole transmission.
+pub fn Window.has_time_for(self, length: Ticks, now: Int) -> Bool {
+  @holds(max(@from, now), length)
+}
+
+// Returns `start`, or the last start that ends within the window if that's sooner.
+pub fn Window.limit_start(self, start: Int, length: Ticks) -> Int {
+  if @until is some(until) { min(start, until - length) } else { start }
+}
