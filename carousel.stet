@@ -7,6 +7,7 @@
 pub module
 
 import ./src/forecast
+import ./src/openings
 import ./src/rotation
 import ./src/schedule { Schedule, Turn }
 import ./src/slots
@@ -328,7 +329,7 @@ pub spec fn Carousel.fits(self, name: Text) -> Bool {
 
 // Whether unreserved time that's long enough for an item comes round again and again.
 pub spec fn Carousel.has_opening(self, name: Str) -> Bool {
-  @length(name) is some(length) and @schedule.timetable.leaves_opening(length)
+  @length(name) is some(length) and @schedule.timetable.meets([openings.Need { length }])
 }
 
 // Whether an item could start at a tick that's still to come, and meet no slot.

@@ -9,6 +9,36 @@ pub data Need { length: Ticks, window: Window = windows.all_time }
 
 pub type Promises = Map<Text, Promise>
 
+// Whether none of the promises that are in force at a tick ever covers any of a repeating stretch.
+pub spec fn is_open(promises: Promises, opening: Slot, tick: Int) -> Bool {
+  every _, promise in promises {
+    if promise.terms.window.has(tick) { slots.never_meet(promise.slot, opening) }
+  }
+}
+
+// Whether the promises that are in force at a tick leave `length` ticks in a row, again and again.
+pub spec fn leaves_opening(promises: Promises, length: Int, tick: Int) -> Bool {
+  (every _, promise in promises { not promise.terms.window.has(tick) }) or any opening: Slot {
+    length <= opening.length and is_open(promises, opening, tick)
+  }
+}
+
+// Whether each need has an opening, wherever it overlaps a window.
+pub spec fn meets(promises: Promises, needs: [Need], window: Window) -> Bool {
+  every need in needs {
+    every tick: Int {
+      if window.has(tick) and need.window.has(tick) { leaves_opening(promises, need.length, tick) }
+    }
+  }
+}
+
+pub spec fn spares(promise: Promise, start: Int, length: Int) -> Bool {
+  window = promise.terms.window
+  from = max(start, window.from)
+  until = if window.until is some(end) { min(start + length, end) } else { start + length }
+  until <= from or slots.misses(promise.slot, from, until - from)
+}
+
 // The slots of the promises that are in force at a tick.
 pub fn slots_at(promises: Promises, tick: Int) -> List<Slot> {
   var taken = List<Slot>()
@@ -31,6 +61,8 @@ pub fn longest_at(needs: [Need], tick: Int) -> Size {
 
 // Returns the first tick of a window at which the promises in force leave some need no opening.
 pub fn first_shortfall(promises: Promises, needs: [Need], window: Window) -> Int? {
+  claim if result is none { meets(promises, needs, window) }
+
   var tick = window.from
   while window.ends_after(tick) {
     taken = slots_at(promises, tick)
@@ -50,7 +82,7 @@ pub fn first_shortfall(promises: Promises, needs: [Need], window: Window) -> Int
 }
 
 // When the next promise begins, apart from those that leave this opening alone.
-fn next_promise(promises: Promises, after: Int, opening: Slot?) -> Int? {
+pub fn next_promise(promises: Promises, after: Int, opening: Slot?) -> Int? {
   var next: Int? = none
   for _, promise in promises {
     if promise.terms.window.from <= after { continue }
@@ -94,6 +126,8 @@ fn sooner(a: Int?, b: Int?) -> Int? {
 
 // Whether a promise reserves none of the `length` ticks from `start`.
 pub fn leaves_free(promise: Promise, start: Int, length: Ticks) -> Bool {
+  claim result == spares(promise, start, length)
+
   window = promise.terms.window
   from = max(start, window.from)
   until = if window.until is some(end) { min(start + length, end) } else { start + length }
@@ -107,6 +141,11 @@ fn is_unreserved(promises: Promises, start: Int, length: Ticks) -> Bool {
 // Returns when the first opening starts that meets a need, with all the bookings in place. One that
 // began between two slots before the need's window may be passed over.
 pub fn next_opening(promises: Promises, need: Need) -> Int? {
+  claim if result is some(start) {
+    windows.is_inside(need.window, start, need.length)
+      and every _, promise in promises { spares(promise, start, need.length) }
+  }
+
   Need { length, window } = need
   var tick = window.from
   while window.holds(tick, length) {

@@ -1,6 +1,7 @@
 // Decides what is sent when, and which changes are accepted. It holds no content, so it's cheap to
 // copy and run ahead.
 
+import ./openings { Need }
 import ./rotation { Popularity, Rotation }
 import ./slots { Ticks }
 import ./timetable { Terms, Timetable }
@@ -41,7 +42,7 @@ pub type Schedule { pub readonly timetable: Timetable, pub readonly rotation: Ro
   // An item without a slot always has an opening that it fits.
   claim every name: Text {
     if @rotation.length(name) is some(length) and not @timetable.promises.has(name) {
-      @timetable.leaves_opening(length)
+      @timetable.meets([Need { length }])
     }
   }
 
@@ -83,7 +84,7 @@ pub fn Schedule.resize(edit self, name: Str, length: Ticks) fails Refusal {
   if length == share.length { return }
   old_room = @timetable.room()
   if @timetable.promises.get(name) is some(promise) {
-    if not @timetable.resize(name, length, @min_opening()) {
+    if not @timetable.resize(name, length, @needs()) {
       // The slot has to move, and this deadline only lets it come sooner.
       terms = Terms { ..promise.terms, length, deadline: promise.slot.start }
       @timetable = @plan_promise(name, terms)
@@ -100,10 +101,10 @@ pub fn Schedule.resize(edit self, name: Str, length: Ticks) fails Refusal {
 
 // Returns a timetable that has this promise, and an opening for every item that has none.
 fn Schedule.plan_promise(self, name: Str, terms: Terms) -> Timetable fails Refusal {
-  claim if succeeds { result.leaves_opening(@min_opening()) }
+  claim if succeeds { result.meets(@needs()) }
 
-  if @timetable.with_promise(name, terms, @min_opening()) is some(planned) { return planned }
-  if @longest_unpromised() is some(item) and @timetable.with_promise(name, terms, 0) is not none {
+  if @timetable.with_promise(name, terms, @needs()) is some(planned) { return planned }
+  if @longest_unpromised() is some(item) and @timetable.with_promise(name, terms, []) is not none {
     fail :crowds_out(item)
   }
 
@@ -112,20 +113,16 @@ fn Schedule.plan_promise(self, name: Str, terms: Terms) -> Timetable fails Refus
 
 // Rearranges the slots, if they leave no opening for an item of this length.
 fn Schedule.make_opening(edit self, length: Ticks) fails Refusal {
-  claim if succeeds { @timetable.leaves_opening(length) }
+  claim if succeeds { @timetable.meets([Need { length }]) }
 
-  if @timetable.has_opening(length) { return }
-  @timetable = @timetable.with_opening(max(length, @min_opening())) else fail :too_long
+  need = Need { length }
+  if @timetable.has_openings([need]) { return }
+  @timetable = @timetable.with_openings(@needs() + [need]) else fail :too_long
 }
 
-fn Schedule.min_opening(self) -> Int {
-  claim every name: Text {
-    if @rotation.length(name) is some(length) and not @timetable.promises.has(name) {
-      length <= result
-    }
-  }
-
-  if @longest_unpromised() is some(name) { @rotation.shares[name].length } else { 0 }
+fn Schedule.needs(self) -> List<Need> {
+  name = @longest_unpromised() else return []
+  [Need { length: @rotation.shares[name].length }]
 }
 
 fn Schedule.longest_unpromised(self) -> Text? {
@@ -175,7 +172,7 @@ pub fn Schedule.peek(self) -> Turn? {
 
 pub fn Schedule.next(edit self) -> Turn? {
   turn = try @peek()
-  if @timetable.has_awaited_room() { @timetable.extend_shortage(@min_opening()) }
+  if @timetable.has_awaited_room() { @timetable.extend_shortage(@needs()) }
   if turn.is_reserved {
     @rotation.count_slot(turn.name, turn.start)
     @timetable.use_slot(turn.name)
@@ -190,6 +187,6 @@ pub fn Schedule.next(edit self) -> Turn? {
 pub fn Schedule.idle_until(edit self, tick: Int) fails Refusal {
   if tick <= @timetable.now { return }
   if @peek() is some(turn) and turn.start < tick { fail :past_next_start }
-  if @timetable.has_awaited_room() { @timetable.extend_shortage(@min_opening()) }
+  if @timetable.has_awaited_room() { @timetable.extend_shortage(@needs()) }
   @timetable.idle_until(tick)
 }

@@ -3,7 +3,8 @@
 // Each change leaves that item an opening, but may put the next one off. A stream of promises could
 // do so forever, so after a few changes its next opening is held for it.
 
-import ./slots { Slot, Ticks }
+import ./openings { Need, Promises }
+import ./slots { Ticks }
 
 // Any limit keeps an item from being shut out. A lower one would get in the way of more promises.
 const max_changes = 8
@@ -32,8 +33,23 @@ pub fn Shortage.idle(edit self, from: Int, until: Int) {
 
 pub fn Shortage.limit(edit self, longest: Ticks) { @length = min(@length, longest) }
 
-// Waits for this much room, which the slots must leave. If they've changed too often, it's held.
-pub fn Shortage.wait_for(edit self, length: Ticks, taken: [Slot], now: Int) {
-  @length = length
-  @held_from = if @changes >= max_changes { slots.next_opening(taken, length, now) } else { none }
+// Waits for room for the longest item whose window has begun. If the slots have changed too often,
+// it's held, for the longest one that has an opening left before its window ends.
+pub fn Shortage.wait_for(edit self, needs: [Need], promises: Promises, now: Int) {
+  require openings.longest_at(needs, now) > 0
+  claim if @held_from is some(start) {
+    now <= start and every _, promise in promises { openings.spares(promise, start, @length) }
+  }
+
+  @length = openings.longest_at(needs, now)
+  @held_from = none
+  if @changes < max_changes { return }
+  for need in needs.filter(need => need.window.has(now)).sorted_by(need => -need.length) {
+    left = Need { ..need, window: need.window.left_at(now) }
+    if openings.next_opening(promises, left) is some(start) {
+      @length = need.length
+      @held_from = start
+      return
+    }
+  }
 }

@@ -64,17 +64,6 @@ pub fn Slot.leaves_free(self, start: Int, length: Ticks) -> Bool {
 // When the first round from `now` on starts.
 pub fn Slot.start_from(self, now: Int) -> Int { now + (@start - now).floor_mod(@period) }
 
-// Returns when the next opening of at least `length` ticks starts. There has to be one.
-pub fn next_opening(taken: [Slot], length: Ticks, now: Int) -> Int {
-  claim now <= result and every slot in taken { misses(slot, result, length) }
-
-  long_enough = openings(taken).filter(opening => opening.length >= length)
-  next = long_enough.min_by(opening => opening.start_from(now)) else panic("there is an opening")
-  start = next.start_from(now)
-  if not taken.all(slot => slot.leaves_free(start, length)) { panic("an opening overlaps a slot") }
-  start
-}
-
 // Returns the widest stretch that the slots leave free in every one of its rounds, if that has at
 // least `length` ticks.
 pub fn find_opening(taken: [Slot], length: Ticks) -> Slot? {

@@ -3,6 +3,7 @@
 // Searching for a place needs no proof. A place is only used once it's known to be clear and in
 // time, and the claims on Timetable hold every change to that.
 
+import ./openings { Need }
 import ./shortage { Shortage }
 import ./slots { Slot, Ticks }
 import ./windows { Window }
@@ -10,10 +11,21 @@ import ./windows { Window }
 // Each base that's tried makes a refusal slower, and reserves more of the channel than the last.
 const bases_to_try = 4
 
-// What was promised. The item has to start by `deadline`, and then at most `max_gap` apart.
+// What was promised. The item has to start by `deadline`, and then at most `max_gap` apart, for as
+// long as that's within its window.
 pub data Terms { length: Ticks, max_gap: Ticks, deadline: Int, window: Window = windows.all_time }
 
 pub data Promise { terms: Terms, slot: Slot }
+
+// A slot that would end past its window isn't used, and holds nothing up. It keeps its place, since
+// shorter content may fit there.
+pub fn Promise.has_slot(self) -> Bool { @terms.window.holds(@slot.start, @slot.length) }
+
+// The terms for a new length, which mustn't push a slot that's still to come out of the window.
+pub fn Promise.terms_for(self, length: Ticks) -> Terms {
+  if not @has_slot() or length <= @terms.length { return Terms { ..@terms, length } }
+  Terms { ..@terms, length, deadline: @terms.window.limit_start(@terms.deadline, length) }
+}
 
 pub type Timetable {
   pub readonly now: Int = 0,
@@ -21,46 +33,45 @@ pub type Timetable {
   pub readonly shortage: Shortage? = none,
 }
   // No promise has been missed, or is on course to be.
-  claim every _, promise in @promises { is_kept(promise.terms, promise.slot, @now) }
+  claim every _, promise in @promises { is_kept(promise, @now) }
   // No tick is reserved twice.
   claim every name, promise in @promises {
-    every other_name, other in @promises {
-      name == other_name or slots.never_meet(promise.slot, other.slot)
-    }
+    every other_name, other in @promises { name == other_name or are_apart(promise, other) }
   }
   // An opening that's held is still to come, and no slot covers it.
   claim if @shortage is some(shortage) and shortage.held_from is some(start) {
     @is_free(start, shortage.length)
   }
 
-pub spec fn is_kept(terms: Terms, slot: Slot, now: Int) -> Bool {
-  now <= slot.start <= terms.deadline
+pub spec fn is_kept(promise: Promise, now: Int) -> Bool {
+  Promise { terms, slot } = promise
+  (now <= slot.start or not promise.has_slot())
+    and terms.window.from <= slot.start <= terms.deadline
     and terms.length == slot.length
     and slot.length <= slot.period <= terms.max_gap < 2 * slot.period
+}
+
+pub spec fn are_apart(a: Promise, b: Promise) -> Bool {
+  not a.terms.window.overlaps(b.terms.window) or slots.never_meet(a.slot, b.slot)
 }
 
 pub spec fn Timetable.terms(self, name: Text) -> Terms? { @promises.get(name)?.terms }
 
 // Whether `length` ticks could start now, and end before any slot.
 pub spec fn Timetable.fits(self, length: Int) -> Bool {
-  every _, promise in @promises { @now + length <= promise.slot.start }
+  every _, promise in @promises {
+    if promise.has_slot() { @now + length <= promise.slot.start }
+  }
 }
 
-// Whether no slot ever covers any of a repeating stretch.
-pub spec fn Timetable.is_open(self, opening: Slot) -> Bool {
-  every _, promise in @promises { slots.never_meet(promise.slot, opening) }
-}
-
-// Whether `length` unreserved ticks in a row come round again and again.
-pub spec fn Timetable.leaves_opening(self, length: Int) -> Bool {
-  length == 0
-    or @promises.is_empty()
-    or any opening: Slot { length <= opening.length and @is_open(opening) }
+// Whether each need has an opening that comes round, for all that's left of its window.
+pub spec fn Timetable.meets(self, needs: [Need]) -> Bool {
+  openings.meets(@promises, needs, Window { from: @now })
 }
 
 // Whether the `length` ticks from `start` are still to come, and no slot covers any of them.
 pub spec fn Timetable.is_free(self, start: Int, length: Int) -> Bool {
-  @now <= start and every _, promise in @promises { slots.misses(promise.slot, start, length) }
+  @now <= start and every _, promise in @promises { openings.spares(promise, start, length) }
 }
 
 // The start of the opening that's held, if it has at least `length` ticks.
@@ -81,21 +92,25 @@ pub fn Timetable.new() -> Timetable { Timetable {} }
 
 // The name of the item whose slot comes first.
 pub fn Timetable.first(self) -> Text? {
-  claim (result is none) == @promises.is_empty()
+  claim (result is none) == every _, promise in @promises { not promise.has_slot() }
   claim if result is some(name) { @is_first(name) }
 
-  if @promises.is_empty() { return none }
-  var first = 0
+  var first: Size? = none, start = 0
   for at in 0..@promises.size {
-    if @promises.value_at(at).slot.start < @promises.value_at(first).slot.start { first = at }
+    promise = @promises.value_at(at)
+    if (first is none or promise.slot.start < start) and promise.has_slot() {
+      first = at
+      start = promise.slot.start
+    }
   }
 
-  @promises.key_at(first)
+  @promises.key_at(try first)
 }
 
 pub spec fn Timetable.is_first(self, name: Text) -> Bool {
-  @promises.get(name) is some(first)
-    and every _, promise in @promises { first.slot.start <= promise.slot.start }
+  @promises.get(name) is some(first) and first.has_slot() and every _, promise in @promises {
+    if promise.has_slot() { first.slot.start <= promise.slot.start }
+  }
 }
 
 // The free time before the first slot, which is unlimited if there are no slots.
@@ -114,17 +129,19 @@ pub fn Timetable.use_slot(edit self, name: Text) {
     }
   }
 
-  claim every opening: Slot {
-    if (old self).is_open(opening) { @is_open(opening) }
+  claim every length: Ticks, tick: Int {
+    if openings.leaves_opening(old @promises, length, tick) {
+      openings.leaves_opening(@promises, length, tick)
+    }
   }
 
   @end_shortage()
   Promise { terms, slot } = @promises[name]
   next = Slot { ..slot, start: slot.start + slot.period }
-  prove every other_name, other in @promises {
-    other_name == name or slots.never_meet(next, other.slot)
+  prove every other: Slot {
+    if slots.never_meet(slot, other) { slots.never_meet(next, other) }
   } by {
-    slots.next_round_stays_apart(slot, next, other.slot)
+    slots.next_round_stays_apart(slot, next, other)
   }
 
   prove every start: Int, length: Ticks {
@@ -166,11 +183,11 @@ fn Timetable.end_shortage(edit self) {
 }
 
 // Keeps a shortage going if an item has outgrown the room that has come.
-pub fn Timetable.extend_shortage(edit self, min_opening: Int) {
+pub fn Timetable.extend_shortage(edit self, needs: [Need]) {
   claim @now == old @now and identical(@promises, old @promises)
 
   var shortage = @shortage else return
-  if min_opening > @room() { shortage.wait_for(min_opening, @taken(), @now) }
+  if openings.longest_at(needs, @now) > @room() { shortage.wait_for(needs, @promises, @now) }
   @shortage = shortage
 }
 
@@ -190,74 +207,71 @@ pub fn Timetable.limit_shortage(edit self, longest: Size) {
 }
 
 // Counts a change that added, lengthened or moved a slot, and so may have put an opening off.
-fn Timetable.count_change(edit self, min_opening: Int) {
+fn Timetable.count_change(edit self, needs: [Need]) {
   claim @now == old @now and identical(@promises, old @promises)
-  claim @keeps_hold(old self, min_opening)
+  claim every need in needs { @keeps_hold(old self, need.length) }
 
-  if min_opening == 0 { return }
-  var shortage = @shortage else Shortage(min_opening, @now)
+  longest = openings.longest_at(needs, @now)
+  if longest == 0 { return }
+  var shortage = @shortage else Shortage(longest, @now)
   shortage.count_change(@now)
 
   // An opening that's held doesn't shrink with its item, which may be long again when it comes.
-  if shortage.held_from is none { shortage.wait_for(min_opening, @taken(), @now) }
+  if shortage.held_from is none { shortage.wait_for(needs, @promises, @now) }
   @shortage = shortage
 }
 
 pub fn Timetable.remove(edit self, name: Str) { @promises.swap_remove(name) }
 
 // Returns what an item's slot has to fit beside.
-fn Timetable.without(self, name: Str, min_opening: Int) -> Timetable {
+fn Timetable.without(self, name: Str, needs: [Need]) -> Timetable {
   var others = self
   others.remove(name)
-  if min_opening == 0 { others.shortage = none }
+  if needs.is_empty() { others.shortage = none }
   others
 }
 
-// Returns a timetable that also has this promise, and a recurring opening of `min_opening` ticks.
+// Returns a timetable that also has this promise, and a recurring opening for each need.
 // Other slots are only moved if there's no room beside them.
-pub fn Timetable.with_promise(self, name: Str, terms: Terms, min_opening: Int) -> Timetable? {
+pub fn Timetable.with_promise(self, name: Str, terms: Terms, needs: [Need]) -> Timetable? {
   claim if result is some(planned) {
     planned.now == @now and every other: Text {
       planned.terms(other) == if other == name { some(terms) } else { @terms(other) }
     }
   }
 
-  claim if result is some(planned) { planned.leaves_opening(min_opening) }
-  claim if result is some(planned) { planned.keeps_hold(self, min_opening) }
-
-  var planned = @without(name, min_opening)
-  if not planned.reserve(name, terms, planned.base() else terms.max_gap, min_opening) {
-    var wanted = @all_terms()
-    wanted[name] = terms
-    planned = try planned.plan(wanted, min_opening)
+  claim if result is some(planned) and @meets(needs) { planned.meets(needs) }
+  claim if result is some(planned) {
+    every need in needs { planned.keeps_hold(self, need.length) }
   }
 
-  planned.count_change(min_opening)
+  var planned = @without(name, needs)
+  if not planned.reserve(name, terms, planned.base(terms.window) else terms.max_gap, needs) {
+    var wanted = @all_terms()
+    wanted[name] = terms
+    planned = try planned.plan(wanted, needs)
+  }
+
+  planned.count_change(needs)
   planned
 }
 
 // Changes the length of a slot where it stands. Returns false if that would run into another slot,
-// or leave no opening of `min_opening` ticks.
-pub fn Timetable.resize(edit self, name: Str, length: Ticks, min_opening: Int) -> Bool {
+// or past its window, or leave some need no opening.
+pub fn Timetable.resize(edit self, name: Str, length: Ticks, needs: [Need]) -> Bool {
   require @promises.has(name)
-  claim @now == old @now and @keeps_hold(old self, min_opening)
-  claim every needed in 1..=min_opening {
-    if (old self).leaves_opening(needed) { @leaves_opening(needed) }
-  }
+  proved require @promises[name].terms.window.has_time_for(@promises[name].terms.length, @now)
+  claim @now == old @now and every need in needs { @keeps_hold(old self, need.length) }
+  claim if (old self).meets(needs) { @meets(needs) }
 
-  Promise { terms, slot } = @promises[name]
-  resized = Promise { terms: Terms { ..terms, length }, slot: Slot { ..slot, length } }
+  slot = @promises[name].slot
+  resized = Promise { terms: @promises[name].terms_for(length), slot: Slot { ..slot, length } }
   if length > slot.length {
-    others = @without(name, min_opening)
-    if not others.can_take(resized, min_opening) { return false }
+    others = @without(name, needs)
+    if not others.can_take(name, resized, needs) { return false }
     @shortage = others.shortage
     @promises[name] = resized
-    @count_change(min_opening)
-
-    // Without this step, the claim about openings takes a long search.
-    prove every opening: Slot {
-      if others.is_open(opening) and slots.never_meet(resized.slot, opening) { @is_open(opening) }
-    }
+    @count_change(needs)
   } else {
     prove every other: Slot {
       if slots.never_meet(slot, other) { slots.never_meet(resized.slot, other) }
@@ -269,32 +283,36 @@ pub fn Timetable.resize(edit self, name: Str, length: Ticks, min_opening: Int) -
     @promises[name] = resized
 
     // A shorter slot leaves every opening that there was.
-    prove every opening: Slot {
-      if (old self).is_open(opening) { @is_open(opening) }
+    prove every opening: Slot, tick: Int {
+      if openings.is_open(old @promises, opening, tick) {
+        openings.is_open(@promises, opening, tick)
+      }
     }
   }
 
   true
 }
 
-pub fn Timetable.has_opening(self, length: Ticks) -> Bool {
-  claim if result { @leaves_opening(length) }
+pub fn Timetable.has_openings(self, needs: [Need]) -> Bool {
+  claim if result { @meets(needs) }
 
-  has_opening(@taken(), length)
+  openings.first_shortfall(@promises, needs, Window { from: @now }) is none
 }
 
-// Returns a timetable with the same promises, and a recurring opening of `length` ticks.
-pub fn Timetable.with_opening(self, length: Ticks) -> Timetable? {
+// Returns a timetable with the same promises, and a recurring opening for each need.
+pub fn Timetable.with_openings(self, needs: [Need]) -> Timetable? {
   claim if result is some(planned) {
     planned.now == @now and every name: Text { planned.terms(name) == @terms(name) }
   }
 
-  claim if result is some(planned) { planned.leaves_opening(length) }
-  claim if result is some(planned) { planned.keeps_hold(self, length) }
+  claim if result is some(planned) { planned.meets(needs) }
+  claim if result is some(planned) {
+    every need in needs { planned.keeps_hold(self, need.length) }
+  }
 
-  if @has_opening(length) { return self }
-  var planned = try @plan(@all_terms(), length)
-  planned.count_change(length)
+  if @has_openings(needs) { return self }
+  var planned = try @plan(@all_terms(), needs)
+  planned.count_change(needs)
   planned
 }
 
@@ -308,22 +326,22 @@ fn Timetable.all_terms(self) -> Map<Text, Terms> {
 
 // Places every promise afresh. Deciding whether that's possible is as hard as bin packing, so this
 // only tries the likeliest ways.
-fn Timetable.plan(self, wanted: Map<Text, Terms>, min_opening: Int) -> Timetable? {
+fn Timetable.plan(self, wanted: Map<Text, Terms>, needs: [Need]) -> Timetable? {
   claim if result is some(planned) {
     planned.now == @now
       and planned.shortage == @shortage
       and every name: Text { planned.terms(name) == wanted.get(name) }
   }
 
-  claim if result is some(planned) { planned.leaves_opening(min_opening) }
+  claim if result is some(planned) { planned.meets(needs) }
 
   // Frequent items first packs best, but can push aside one that's about to be due.
   by_gap = wanted.keys().sorted_by(name => (wanted[name].max_gap, wanted[name].deadline))
   by_deadline = wanted.keys().sorted_by(name => wanted[name].deadline)
   for base in likely_bases(wanted.values()) {
-    if @plan_in_order(by_gap, wanted, base, min_opening) is some(planned) { return planned }
+    if @plan_in_order(by_gap, wanted, base, needs) is some(planned) { return planned }
 
-    if @plan_in_order(by_deadline, wanted, base, min_opening) is some(planned) { return planned }
+    if @plan_in_order(by_deadline, wanted, base, needs) is some(planned) { return planned }
   }
 
   none
@@ -334,7 +352,7 @@ fn Timetable.plan_in_order(
   order: [Text],
   wanted: Map<Text, Terms>,
   base: Ticks,
-  min_opening: Int,
+  needs: [Need],
 ) -> Timetable? {
   claim if result is some(planned) {
     planned.now == @now and planned.shortage == @shortage and every name: Text {
@@ -342,7 +360,7 @@ fn Timetable.plan_in_order(
     }
   }
 
-  claim if result is some(planned) { planned.leaves_opening(min_opening) }
+  claim if result is some(planned) { planned.meets(needs) }
 
   var planned = Timetable { now: @now, shortage: @shortage }
   for at, name in order {
@@ -350,7 +368,7 @@ fn Timetable.plan_in_order(
       planned.terms(other) == if order[..at].has(other) { wanted.get(other) } else { none }
     }
 
-    if not planned.reserve(name, wanted[name], base, min_opening) { return none }
+    if not planned.reserve(name, wanted[name], base, needs) { return none }
   }
 
   planned
@@ -377,25 +395,28 @@ fn reserved_fraction(wanted: [Terms], base: Ticks) -> F64 {
   })
 }
 
-// The shortest period that can be reached by halving those in use.
-fn Timetable.base(self) -> Ticks? {
-  if @promises.is_empty() { return none }
-  period = @promises.value_at(0).slot.period
-  period >> period.trailing_zeros()
+// The shortest period that can be reached by halving one that's in use during a window.
+fn Timetable.base(self, window: Window) -> Ticks? {
+  for _, promise in @promises {
+    period = promise.slot.period
+    if promise.terms.window.overlaps(window) { return period >> period.trailing_zeros() }
+  }
+
+  none
 }
 
 // Reserves the earliest slot that will do, and moves no other. Returns false if there's none.
-fn Timetable.reserve(edit self, name: Str, terms: Terms, base: Ticks, min_opening: Int) -> Bool {
+fn Timetable.reserve(edit self, name: Str, terms: Terms, base: Ticks, needs: [Need]) -> Bool {
   claim @now == old @now and @shortage == old @shortage
-  claim if result { @leaves_opening(min_opening) }
+  claim if (old self).meets(needs) { @meets(needs) }
   claim every other: Text {
     @terms(other) == if result and other == name { some(terms) } else { (old self).terms(other) }
   }
 
   period = slots.nested_period(base, terms.max_gap) else return false
-  for start in @starts_to_try(terms.length, period) {
+  for start in @starts_to_try(terms, period) {
     promise = Promise { terms, slot: Slot { start, length: terms.length, period } }
-    if @can_take(promise, min_opening) {
+    if @can_take(name, promise, needs) {
       @promises[name] = promise
       return true
     }
@@ -404,79 +425,99 @@ fn Timetable.reserve(edit self, name: Str, terms: Terms, base: Ticks, min_openin
   false
 }
 
-fn Timetable.taken(self) -> List<Slot> { @promises.map((_, promise) => promise.slot) }
-
-fn Timetable.can_take(self, promise: Promise, min_opening: Int) -> Bool {
-  claim if result and min_opening != 0 {
-    any opening: Slot {
-      min_opening <= opening.length
-        and @is_open(opening)
-        and slots.never_meet(promise.slot, opening)
-    }
-  }
-
+fn Timetable.can_take(self, name: Str, promise: Promise, needs: [Need]) -> Bool {
   Promise { terms, slot } = promise
-  @now <= slot.start <= terms.deadline
+  terms.window.left_at(@now).from <= slot.start <= terms.deadline
     and slot.length <= slot.period
-    and @spares_held_opening(slot)
-    and @promises.all((_, other) => slot.is_clear_of(other.slot))
-    and has_opening(@taken() + [slot], min_opening)
+    and @spares_held_opening(promise)
+    and @promises.all(
+      (_, other) => not terms.window.overlaps(other.terms.window) or slot.is_clear_of(other.slot)
+    )
+    and @spares_needs(name, promise, needs)
 }
 
-fn Timetable.spares_held_opening(self, slot: Slot) -> Bool {
+fn Timetable.spares_needs(self, name: Str, promise: Promise, needs: [Need]) -> Bool {
+  var promises = copy @promises
+  promises[name] = promise
+  openings.first_shortfall(promises, needs, promise.terms.window.left_at(@now)) is none
+}
+
+fn Timetable.spares_held_opening(self, promise: Promise) -> Bool {
   shortage = @shortage else return true
   start = shortage.held_from else return true
-  slot.leaves_free(start, shortage.length)
+  openings.leaves_free(promise, start, shortage.length)
 }
 
-// If an opening is held, the places just after it are tried too.
-fn Timetable.starts_to_try(self, length: Ticks, period: Ticks) -> List<Int> {
-  var starts = likely_starts(@taken(), length, period, @now)
+// The places behind other slots come first, and then the ends of the window. If an opening is held,
+// the places just after it are tried too.
+fn Timetable.starts_to_try(self, terms: Terms, period: Ticks) -> List<Int> {
+  length = terms.length
+  window = terms.window.left_at(@now)
+  var starts = List<Int>(), next = some(window.from)
+  while next is some(tick) and window.has(tick) {
+    starts += likely_starts(openings.slots_at(@promises, tick), length, period, window.from)
+    next = openings.next_promise(@promises, tick, opening: none)
+  }
+
+  if window.until is not none {
+    starts += [window.from, terms.deadline]
+  } else if not @promises.any((_, other) => other.terms.window.has(window.from)) {
+    starts.push(window.from)
+  }
+
   if @shortage is some(shortage) and shortage.held_from is some(held_from) {
     end = held_from + shortage.length
-    for start in likely_starts(@taken(), length, period, end) + [end] {
-      starts.push(Slot { start, length, period }.start_from(@now))
+    for start in likely_starts(openings.slots_at(@promises, end), length, period, end) + [end] {
+      starts.push(Slot { start, length, period }.start_from(window.from))
     }
   }
 
-  starts
+  Set.of(starts).keys()
 }
 
 // Returns the starts, in order, that put a new slot right behind another. A slot that fits anywhere
 // also fits at one of these, where it doesn't cut an opening in two.
 fn likely_starts(taken: [Slot], length: Ticks, period: Ticks, now: Int) -> List<Int> {
-  if taken.is_empty() { return [now] }
+  if taken.is_empty() { return [] }
   slots.openings(taken)
     .filter(opening => opening.length >= length)
     .map(opening => now + (opening.start - now).floor_mod(min(period, opening.period)))
     .sorted()
 }
 
-fn has_opening(taken: [Slot], length: Int) -> Bool {
-  length == 0 or taken.is_empty() or slots.find_opening(taken, length) is not none
-}
-
 pub proof fn opening_comes_soon(timetable: Timetable, length: Ticks, limit: Ticks) {
-  require timetable.leaves_opening(length)
+  require openings.leaves_opening(timetable.promises, length, timetable.now)
   require every _, promise in timetable.promises { promise.slot.period <= limit }
+  require every _, promise in timetable.promises {
+    not timetable.now < promise.terms.window.from < timetable.now + limit + length
+  }
+
   claim any start in timetable.now..timetable.now + limit { timetable.is_free(start, length) }
 
   now = timetable.now
-  if timetable.promises.values().max_by(promise => promise.slot.period) is some(slowest) {
+  in_force = timetable.promises.values().filter(promise => promise.terms.window.has(now))
+  if in_force.max_by(promise => promise.slot.period) is some(slowest) {
     cycle = slowest.slot.period
-    prove every _, promise in timetable.promises { cycle % promise.slot.period == 0 }
+    prove every _, promise in timetable.promises {
+      if promise.terms.window.has(now) { cycle % promise.slot.period == 0 }
+    }
+
     prove every opening: Slot {
-      if length <= opening.length and timetable.is_open(opening) {
+      if length <= opening.length and openings.is_open(timetable.promises, opening, now) {
         any start in now..now + limit { timetable.is_free(start, length) }
       }
     } by {
       start = now + (opening.start - now).floor_mod(cycle)
       prove every _, promise in timetable.promises {
-        slots.misses(promise.slot, start, length)
+        if promise.terms.window.has(now) { slots.misses(promise.slot, start, length) }
       } by {
         slots.opening_is_missed(promise.slot, opening, length)
         slots.misses_in_each_cycle(promise.slot, opening.start, length, now, cycle)
       }
+
+      prove timetable.is_free(start, length)
     }
+  } else {
+    prove timetable.is_free(now, length)
   }
 }

@@ -1,3 +1,9 @@
+fn opening_of(length: Int) -> List<Need> {
+  if length == 0 { [] } else { [Need { length }] }
+}
+
+fn Timetable.taken(self) -> List<Slot> { @promises.map((_, promise) => promise.slot) }
+
 fn Timetable.promise(
   edit self,
   name: Str,
@@ -6,7 +12,7 @@ fn Timetable.promise(
   min_opening: Int = 0,
 ) -> Bool {
   terms = Terms { length, max_gap, deadline: @now + max_gap }
-  self = @with_promise(name, terms, min_opening) else return false
+  self = @with_promise(name, terms, opening_of(min_opening)) else return false
   true
 }
 
@@ -97,8 +103,8 @@ test "slots are closed up to make an opening for a long item" {
   var timetable = Timetable.new()
   for name in ["a", "b", "c"] { expect timetable.promise(name, 5, 20) }
   timetable.remove("b")
-  expect timetable.with_opening(11) is none
-  timetable = timetable.with_opening(10) else panic("half of the channel is free")
+  expect timetable.with_openings(opening_of(11)) is none
+  timetable = timetable.with_openings(opening_of(10)) else panic("half of the channel is free")
   expect timetable.run(3) == "a0 c5 a20"
 }
 
@@ -151,7 +157,7 @@ fn with_held_opening() -> Timetable {
   expect timetable.run(2) == "a0 b1"
   for length in 21..29 {
     expect timetable.shortage?.held_from is none
-    expect timetable.resize("b", length, min_opening: 90)
+    expect timetable.resize("b", length, opening_of(90))
     timetable.use_free_time(1)
   }
 
@@ -173,6 +179,51 @@ test "closing the slots up for a long item counts as a change" {
   var timetable = Timetable.new()
   for name in ["a", "b", "c"] { expect timetable.promise(name, 5, 20) }
   timetable.remove("b")
-  expect timetable.with_opening(5)?.shortage is none
-  expect timetable.with_opening(10)?.shortage?.length == 10
+  expect timetable.with_openings(opening_of(5))?.shortage is none
+  expect timetable.with_openings(opening_of(10))?.shortage?.length == 10
+}
+
+fn Timetable.book(
+  edit self,
+  name: Str,
+  length: Ticks,
+  max_gap: Ticks,
+  from: Int,
+  until: Int,
+  needs: [Need] = [],
+) -> Bool {
+  window = Window { from, until }
+  terms = Terms { length, max_gap, deadline: window.limit_start(from + max_gap, length), window }
+  self = @with_promise(name, terms, needs) else return false
+  true
+}
+
+test "slots only compete where their windows overlap" {
+  var timetable = Timetable.new()
+  expect timetable.book("a", 20, 30, 100, 200) and timetable.book("b", 40, 47, 200, 300)
+  expect not timetable.book("c", 20, 30, 0, 101)
+  expect timetable.room() == 100
+  expect timetable.run(5) == "a100 a130 a160 b200 b247"
+  expect timetable.first() is none
+}
+
+test "a promise only leaves openings for the needs that it overlaps" {
+  var timetable = Timetable.new()
+  film = Need { length: 100, window: Window { from: 0, until: 100 } }
+  expect not timetable.book("a", 20, 30, 99, 200, [film])
+  expect timetable.book("a", 20, 30, 100, 200, [film])
+}
+
+test "a slot goes behind one that begins later, and doesn't split its opening" {
+  var timetable = Timetable.new()
+  expect timetable.book("a", 5, 30, 45, 100) and timetable.promise("b", 5, 30)
+  expect timetable.run(3) == "b20 a45 b50"
+}
+
+test "a slot that would end past its window comes back with shorter content" {
+  var timetable = Timetable.new()
+  expect timetable.book("a", 20, 30, 0, 45) and timetable.run(1) == "a0"
+  expect timetable.first() is none
+  expect timetable.resize("a", 15, []) and not timetable.resize("a", 16, [])
+  expect timetable.run(1) == "a30"
 }
