@@ -15,6 +15,8 @@ const bases_to_try = 4
 // long as that's within its window.
 pub data Terms { length: Ticks, max_gap: Ticks, deadline: Int, window: Window = windows.all_time }
 
+fn Terms.earliest(self, now: Int) -> Int { max(@window.from, now) }
+
 pub data Promise { terms: Terms, slot: Slot }
 
 // A slot that would end past its window isn't used, and holds nothing up. It keeps its place, since
@@ -249,7 +251,7 @@ pub fn Timetable.with_promise(self, name: Str, terms: Terms, needs: [Need]) -> T
   if not planned.reserve(name, terms, planned.base(terms.window) else terms.max_gap, needs) {
     var wanted = @all_terms()
     wanted[name] = terms
-    planned = try planned.plan(wanted, needs)
+    planned = try planned.rearranged(wanted, terms.window, needs)
   }
 
   planned.count_change(needs)
@@ -296,7 +298,15 @@ pub fn Timetable.resize(edit self, name: Str, length: Ticks, needs: [Need]) -> B
 pub fn Timetable.has_openings(self, needs: [Need]) -> Bool {
   claim if result { @meets(needs) }
 
-  openings.first_shortfall(@promises, needs, Window { from: @now }) is none
+  @first_crowded_time(needs) is none
+}
+
+// The first time at which the slots leave too little room for some need.
+pub fn Timetable.first_crowded_time(self, needs: [Need]) -> Window? {
+  claim if result is none { @meets(needs) }
+
+  tick = try openings.first_shortfall(@promises, needs, Window { from: @now })
+  Window { from: tick, until: tick + 1 }
 }
 
 // Returns a timetable with the same promises, and a recurring opening for each need.
@@ -311,7 +321,11 @@ pub fn Timetable.with_openings(self, needs: [Need]) -> Timetable? {
   }
 
   if @has_openings(needs) { return self }
-  var planned = try @plan(@all_terms(), needs)
+  var planned = self
+  while planned.first_crowded_time(needs) is some(crowded) {
+    planned = try planned.rearranged(@all_terms(), crowded, needs)
+  }
+
   planned.count_change(needs)
   planned
 }
@@ -324,27 +338,80 @@ fn Timetable.all_terms(self) -> Map<Text, Terms> {
   all
 }
 
-// Places every promise afresh. Deciding whether that's possible is as hard as bin packing, so this
-// only tries the likeliest ways.
+// Places the promises that overlap a window afresh. If those that they overlap in turn are in the
+// way, they're moved too. The rest stay, so that a crowded morning can't cost the evening anything.
+fn Timetable.rearranged(
+  self,
+  wanted: Map<Text, Terms>,
+  window: Window,
+  needs: [Need],
+) -> Timetable? {
+  near = overlapping(wanted, window)
+  if @plan(near, needs) is some(planned) { return planned }
+
+  linked = overlapping(wanted, window.reach(windows_of(wanted)))
+  if linked.size == near.size { return none }
+
+  // Most refusals have nothing to do with the others, and this finds those quickly.
+  _ = try Timetable { now: @now, shortage: @shortage }.plan(near, needs)
+  @plan(linked, needs)
+}
+
+fn overlapping(wanted: Map<Text, Terms>, window: Window) -> Map<Text, Terms> {
+  wanted.filter((_, terms) => terms.window.overlaps(window))
+}
+
+fn windows_of(wanted: Map<Text, Terms>) -> List<Window> { wanted.map((_, terms) => terms.window) }
+
+// Places these promises afresh. Each group that's linked by overlaps has periods of its own.
 fn Timetable.plan(self, wanted: Map<Text, Terms>, needs: [Need]) -> Timetable? {
-  claim if result is some(planned) {
-    planned.now == @now
-      and planned.shortage == @shortage
-      and every name: Text { planned.terms(name) == wanted.get(name) }
+  var planned = self, unplaced = copy wanted
+  planned.promises.retain((name, _) => not wanted.has(name))
+  while windows_of(unplaced).min_by(window => window.from) is some(first) {
+    span = first.reach(windows_of(unplaced))
+    group = overlapping(unplaced, span)
+    planned = try planned.plan_group(group, span, needs)
+    unplaced.retain((name, _) => not group.has(name))
   }
 
-  claim if result is some(planned) { planned.meets(needs) }
+  planned
+}
 
-  // Frequent items first packs best, but can push aside one that's about to be due.
-  by_gap = wanted.keys().sorted_by(name => (wanted[name].max_gap, wanted[name].deadline))
-  by_deadline = wanted.keys().sorted_by(name => wanted[name].deadline)
-  for base in likely_bases(wanted.values()) {
-    if @plan_in_order(by_gap, wanted, base, needs) is some(planned) { return planned }
+// Deciding whether a group can be placed is as hard as bin packing, so this only tries the
+// likeliest ways.
+fn Timetable.plan_group(self, wanted: Map<Text, Terms>, span: Window, needs: [Need]) -> Timetable? {
+  bases: List<Ticks> = if @base(span) is some(base) {
+    [base]
+  } else {
+    likely_bases(wanted.values())
+  }
 
-    if @plan_in_order(by_deadline, wanted, base, needs) is some(planned) { return planned }
+  orders = likely_orders(wanted, @now)
+  for base in bases {
+    for order in orders {
+      if @plan_in_order(order, wanted, base, needs) is some(planned) { return planned }
+    }
   }
 
   none
+}
+
+// Frequent items first packs best, but can push aside one that's about to be due, or has a short
+// window. Going by beginnings lines the later slots up with one that runs through them all.
+fn likely_orders(wanted: Map<Text, Terms>, now: Int) -> List<List<Text>> {
+  claim every order in result {
+    every name: Text { order.has(name) == wanted.has(name) }
+  }
+
+  by_gap = wanted.keys().sorted_by(name => (wanted[name].max_gap, wanted[name].deadline))
+  by_deadline = wanted.keys().sorted_by(name => wanted[name].deadline)
+  var orders: List<List<Text>> = [by_gap]
+  orders.push_unique(by_gap.sorted_by(name => wanted[name].earliest(now)))
+  orders.push_unique(by_deadline)
+  orders.push_unique(
+    by_deadline.sorted_by(name => wanted[name].deadline - wanted[name].earliest(now))
+  )
+  orders
 }
 
 fn Timetable.plan_in_order(
@@ -356,16 +423,16 @@ fn Timetable.plan_in_order(
 ) -> Timetable? {
   claim if result is some(planned) {
     planned.now == @now and planned.shortage == @shortage and every name: Text {
-      planned.terms(name) == if order.has(name) { wanted.get(name) } else { none }
+      planned.terms(name) == if order.has(name) { wanted.get(name) } else { @terms(name) }
     }
   }
 
-  claim if result is some(planned) { planned.meets(needs) }
+  claim if result is some(planned) and @meets(needs) { planned.meets(needs) }
 
-  var planned = Timetable { now: @now, shortage: @shortage }
+  var planned = self
   for at, name in order {
     invariant every other: Text {
-      planned.terms(other) == if order[..at].has(other) { wanted.get(other) } else { none }
+      planned.terms(other) == if order[..at].has(other) { wanted.get(other) } else { @terms(other) }
     }
 
     if not planned.reserve(name, wanted[name], base, needs) { return none }
@@ -427,7 +494,7 @@ fn Timetable.reserve(edit self, name: Str, terms: Terms, base: Ticks, needs: [Ne
 
 fn Timetable.can_take(self, name: Str, promise: Promise, needs: [Need]) -> Bool {
   Promise { terms, slot } = promise
-  terms.window.left_at(@now).from <= slot.start <= terms.deadline
+  terms.earliest(@now) <= slot.start <= terms.deadline
     and slot.length <= slot.period
     and @spares_held_opening(promise)
     and @promises.all(

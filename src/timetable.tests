@@ -227,3 +227,33 @@ test "a slot that would end past its window comes back with shorter content" {
   expect timetable.resize("a", 15, []) and not timetable.resize("a", 16, [])
   expect timetable.run(1) == "a30"
 }
+
+test "rearranging the evening leaves the morning alone" {
+  var timetable = Timetable.new()
+  expect timetable.book("morning", 47, 47, 0, 100)
+  expect timetable.book("a", 5, 97, 100, 300) and timetable.book("b", 5, 50, 100, 300)
+  expect timetable.run(5) == "morning0 morning47 b100 a105 b148"
+}
+
+test "an all-day promise brings the morning and the evening into step" {
+  var timetable = Timetable.new()
+  expect timetable.book("morning", 20, 30, 1000, 2000)
+  expect timetable.book("evening", 20, 37, each(2000..2030), 3000)
+  expect timetable.promise("exits", 5, each(30, 60, 5000))
+}
+
+test "slots are moved for a window that only holds one transmission" {
+  var timetable = Timetable.new()
+  from = each(100..130)
+  expect timetable.promise("exits", 5, 30) and timetable.book("late", 20, 30, 500, 600)
+  expect timetable.book("chime", 25, 30, from, from + 25)
+}
+
+test "each part of the day is closed up for a long item, with its own periods" {
+  var timetable = Timetable.new()
+  for name in ["a", "b", "c"] { expect timetable.book(name, 5, 20, 0, 30) }
+  for name in ["d", "e", "f"] { expect timetable.book(name, 8, 26, 30, 60) }
+  for name in ["b", "e"] { timetable.remove(name) }
+  timetable = timetable.with_openings(opening_of(10)) else panic("10 ticks of each period are free")
+  expect timetable.run(6) == "a0 c5 a20 c25 f30 d38"
+}

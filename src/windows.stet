@@ -42,3 +42,24 @@ pub fn Window.has_time_for(self, length: Ticks, now: Int) -> Bool {
 pub fn Window.limit_start(self, start: Int, length: Ticks) -> Int {
   if @until is some(until) { min(start, until - length) } else { start }
 }
+
+// Widens a window over all the others that it's linked to by a chain of overlaps. Those that are
+// less than `margin` apart count as overlapping.
+pub fn Window.reach(self, others: [Window], margin: Size = 0) -> Window {
+  var reach = self
+  loop {
+    before = reach
+    for other in others {
+      if reach.ends_after(other.from - margin) and other.ends_after(reach.from - margin) {
+        reach = reach.joined_with(other)
+      }
+    }
+
+    if reach == before { return reach }
+  }
+}
+
+fn Window.joined_with(self, other: Window) -> Window {
+  until = if @until is some(a) and other.until is some(b) { some(max(a, b)) } else { none }
+  Window { from: min(@from, other.from), until }
+}
