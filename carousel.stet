@@ -12,6 +12,7 @@ import ./src/rotation
 import ./src/schedule { Schedule, Turn }
 import ./src/slots
 import ./src/timetable
+import ./src/windows
 
 // A length of time, from 1 to 2^56.
 pub type Ticks = slots.Ticks
@@ -22,6 +23,9 @@ pub type Popularity = rotation.Popularity
 // Why a change wasn't made. A change that's refused leaves the carousel as it was.
 pub type Refusal = schedule.Refusal
 
+// An item's transmissions start at or after `from`, and end by `until` if there is one.
+pub type Window = windows.Window
+
 pub type Wait = forecast.Wait
 pub type Waits = forecast.Waits
 pub type TooFarAhead = forecast.TooFarAhead
@@ -30,16 +34,14 @@ pub type TooFarAhead = forecast.TooFarAhead
 pub data Transmission<Content: Owned> {
   name: Text,
   content: Frozen<Content>,
-  // The ticks to wait before starting. It's 0 unless no item fits before a reserved slot.
+  // The ticks to wait before starting. It's 0 unless nothing can be sent until then.
   pause: Int,
   start: Int,
   length: Ticks,
 }
 
 pub type Carousel<Content: Owned> { schedule: Schedule, contents: Map<Text, Frozen<Content>> }
-  claim every name: Text {
-    @contents.has(name) == (@schedule.rotation.length(name) is not none)
-  }
+  claim every name: Text { @contents.has(name) == (@schedule.length(name) is not none) }
   // After every call, each item has a reserved slot, or else an opening that it fits.
   claim every name: Text {
     if @contents.has(name) { @next_slot(name) is not none or @has_opening(name) }
@@ -59,11 +61,13 @@ pub fn Carousel.names(self) -> List<Text> {
 
 pub fn Carousel.content(self, name: Str) -> Frozen<Content>? { @contents.get(name) }
 
-pub fn Carousel.length(self, name: Str) -> Ticks? { @schedule.rotation.shares.get(name)?.length }
+pub fn Carousel.length(self, name: Str) -> Ticks? { @schedule.length(name) }
 
-pub fn Carousel.popularity(self, name: Str) -> Popularity? {
-  @schedule.rotation.shares.get(name)?.popularity
-}
+pub fn Carousel.popularity(self, name: Str) -> Popularity? { @schedule.popularity(name) }
+
+// The window that an item was booked for, if any. A `from` that was missing or past reads as the
+// tick at which the item was added.
+pub fn Carousel.window(self, name: Str) -> Window? { @schedule.bookings.windows.get(name) }
 
 // The gap that was promised for an item, if any.
 pub fn Carousel.max_gap(self, name: Str) -> Ticks? {
@@ -81,8 +85,11 @@ pub fn Carousel.period(self, name: Str) -> Ticks? {
   @schedule.timetable.promises.get(name)?.slot.period
 }
 
-// Adds an item. With a `max_gap`, it starts within that many ticks of `now`, and from then on its
-// starts are never further apart than that.
+// Adds an item. It's only sent between `from`, or now if that's missing or past, and `until`. Once
+// too little of that window is left to send it whole, it's gone.
+//
+// With a `max_gap`, it starts within that many ticks of the window's beginning, and then of each of
+// its starts, until a transmission one whole gap later would end past the window.
 pub fn Carousel.add(
   edit self,
   name: Str,
@@ -90,6 +97,8 @@ pub fn Carousel.add(
   length: Ticks,
   popularity: Popularity = 1,
   max_gap: Ticks? = none,
+  from: Int? = none,
+  until: Int? = none,
 ) fails Refusal {
   claim if fails { identical(self, old self) }
   claim if succeeds { @length(name) == length and @has_content(name, old content) }
@@ -107,7 +116,7 @@ pub fn Carousel.add(
   claim if max_gap is none { succeeds or fails :name_in_use or fails :too_long }
   claim if max_gap is not none { not fails :too_long and not fails :unknown_name }
 
-  @schedule.add(name, length, popularity, max_gap)
+  @schedule.add(name, length, popularity, max_gap, from, until)
   @contents[name] = Frozen.of(content)
 }
 
@@ -185,7 +194,9 @@ pub fn Carousel.remove(edit self, name: Str) -> Bool {
 }
 
 // Returns what `next` would, without moving on.
-pub fn Carousel.peek(self) -> Transmission<Content>? { @transmission(try @schedule.peek(), @now()) }
+pub fn Carousel.peek(self) -> Transmission<Content>? {
+  transmission(@contents, try @schedule.peek(), @now())
+}
 
 // Returns the next transmission, and moves the clock to its end. If the carousel is empty, it
 // returns none and the clock stands still.
@@ -256,8 +267,10 @@ pub fn Carousel.next(edit self) -> Transmission<Content>? {
   }
 
   free_from = @now()
-  turn = try @schedule.next()
-  @transmission(turn, free_from)
+  (turn, gone) = try @schedule.next()
+  sent = transmission(@contents, turn, free_from)
+  for name in gone { @contents.swap_remove(name) }
+  sent
 }
 
 // Moves the clock on without sending, so that an item which is added during a long pause can start
@@ -268,7 +281,7 @@ pub fn Carousel.idle_until(edit self, tick: Int) fails Refusal {
   claim succeeds or fails :past_next_start
   claim if fails or tick <= (old self).now() { identical(self, old self) } else { @now() == tick }
 
-  @schedule.idle_until(tick)
+  for name in @schedule.idle_until(tick) { @contents.swap_remove(name) }
 }
 
 // Returns the waits of those who tune in during the next `horizon` ticks, if nothing is changed.
@@ -278,9 +291,13 @@ pub fn Carousel.expected_waits(self, horizon: Ticks, max_turns: Size = 10_000_00
   forecast.waits(@schedule, horizon, max_turns)
 }
 
-fn Carousel.transmission(self, take turn: Turn, free_from: Int) -> Transmission<Content> {
+fn transmission<Content: Owned>(
+  contents: Map<Text, Frozen<Content>>,
+  take turn: Turn,
+  free_from: Int,
+) -> Transmission<Content> {
   Turn { name, start, length, .. } = take turn
-  Transmission { content: @contents[name], name, pause: start - free_from, start, length }
+  Transmission { content: contents[name], name, pause: start - free_from, start, length }
 }
 
 // The claims are written in terms of these definitions.

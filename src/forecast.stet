@@ -68,7 +68,7 @@ fn run_ahead(take schedule: Schedule, horizon: Ticks, max_turns: Size) -> Map<Te
   var unfinished = tallies.size
   for _ in 0..max_turns {
     if unfinished == 0 { break }
-    turn = schedule.next() else panic("a schedule with items always has a next turn")
+    (turn, _) = schedule.next() else panic("a schedule with items always has a next turn")
     edit tally = tallies[turn.name]
     if tally.last_start >= horizon { continue }
     tally.count_start(turn.start - origin, horizon)

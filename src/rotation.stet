@@ -80,7 +80,7 @@ pub spec fn keeps_order(before: [Text], sent: Text, after: [Text]) -> Bool {
 
 pub fn Rotation.new() -> Rotation { Rotation {} }
 
-fn ideal_spacing(length: Ticks, popularity: Popularity) -> F64 {
+pub fn ideal_spacing(length: Ticks, popularity: Popularity) -> F64 {
   (F64(length) / F64(popularity)).sqrt()
 }
 
@@ -106,7 +106,13 @@ pub fn Rotation.remove(edit self, name: Str) {
 
 // If it's the item's turn at this time and room, keeps that turn until the item is sent.
 pub fn Rotation.keep_turn(edit self, name: Str, now: Int, room: Int) {
-  if @pick(now, room) == name and not @has_had_share(name) { @waiting.push_unique(name) }
+  if @pick(now, room) == name and not @has_had_share(name) { @start_waiting(name) }
+}
+
+pub fn Rotation.start_waiting(edit self, name: Str) {
+  require @shares.has(name)
+
+  @waiting.push_unique(name)
 }
 
 fn Rotation.stop_waiting(edit self, name: Str) { @waiting.retain(other => other != name) }

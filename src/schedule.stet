@@ -1,10 +1,12 @@
 // Decides what is sent when, and which changes are accepted. It holds no content, so it's cheap to
 // copy and run ahead.
 
+import ./bookings { Bookings, Upcoming }
 import ./openings { Need }
 import ./rotation { Popularity, Rotation }
 import ./slots { Ticks }
 import ./timetable { Terms, Timetable }
+import ./windows { Window }
 
 pub type Refusal =
   | name_in_use
@@ -16,6 +18,8 @@ pub type Refusal =
   | crowds_out(Text)
   // The item has no promise, and doesn't fit between the reserved slots.
   | too_long
+  // What's left of the item's window can't hold one whole transmission.
+  | window_too_short
   // The clock can't be moved past the start of the next transmission.
   | past_next_start
 
@@ -27,6 +31,7 @@ pub Refusal is Shown {
       :no_room => "no slot was found that keeps the maximum gap"
       :crowds_out(name) => "the promise would leave no room for {name}"
       :too_long => "the item is too long to fit between the reserved slots"
+      :window_too_short => "too little of the item's window is left to send it whole"
       :past_next_start => "the next transmission starts before that tick"
     }
   }
@@ -34,21 +39,30 @@ pub Refusal is Shown {
 
 pub data Turn { name: Text, start: Int, length: Ticks, is_reserved: Bool }
 
-// Every item is in the rotation, and those with a promise are in the timetable too.
-pub type Schedule { pub readonly timetable: Timetable, pub readonly rotation: Rotation }
+// An item is in the rotation from when its window begins. One with a promise is in the timetable
+// from when it's booked.
+pub type Schedule {
+  pub readonly timetable: Timetable,
+  pub readonly rotation: Rotation,
+  pub readonly bookings: Bookings,
+}
   claim every name: Text {
-    if @timetable.terms(name) is some(terms) { @rotation.length(name) == terms.length }
+    if @timetable.terms(name) is some(terms) {
+      @bookings.length(@rotation, name) == terms.length and @bookings.window(name) == terms.window
+    }
   }
-  // An item without a slot always has an opening that it fits.
+  // An item without a slot has an opening that it fits, throughout its window.
   claim every name: Text {
-    if @rotation.length(name) is some(length) and not @timetable.promises.has(name) {
-      @timetable.meets([Need { length }])
+    if @bookings.length(@rotation, name) is some(length) and not @timetable.promises.has(name) {
+      @timetable.meets([Need { length, window: @bookings.window(name) }])
     }
   }
 
 pub spec fn Schedule.held_from(self, name: Text) -> Int? {
   if @timetable.promises.has(name) { return none }
-  @timetable.held_from(try @rotation.length(name))
+  length = try @rotation.length(name)
+  start = try @timetable.held_from(length)
+  if @bookings.window(name).holds(start, length) { start } else { none }
 }
 
 pub spec fn Schedule.keeps_hold(self, before: Schedule, name: Text) -> Bool {
@@ -59,18 +73,47 @@ pub spec fn Schedule.keeps_rank(self, before: Schedule, name: Text) -> Bool {
   identical(@rotation.standing(name), before.rotation.standing(name))
 }
 
-pub fn Schedule.new() -> Schedule { Schedule { timetable: Timetable(), rotation: Rotation() } }
+pub fn Schedule.new() -> Schedule {
+  Schedule { timetable: Timetable(), rotation: Rotation(), bookings: Bookings() }
+}
 
-pub fn Schedule.add(edit self, name: Str, length: Ticks, popularity: Popularity, max_gap: Ticks?)
-    fails Refusal {
-  if @rotation.shares.has(name) { fail :name_in_use }
+pub fn Schedule.names(self) -> List<Text> { @rotation.shares.keys() + @bookings.upcoming.keys() }
+
+pub fn Schedule.length(self, name: Str) -> Ticks? { @bookings.length(@rotation, name) }
+
+pub fn Schedule.popularity(self, name: Str) -> Popularity? {
+  @rotation.shares.get(name)?.popularity else @bookings.upcoming.get(name)?.popularity
+}
+
+pub fn Schedule.add(
+  edit self,
+  name: Str,
+  length: Ticks,
+  popularity: Popularity,
+  max_gap: Ticks?,
+  from: Int? = none,
+  until: Int? = none,
+) fails Refusal {
+  if @length(name) is not none { fail :name_in_use }
+  now = @timetable.now
+  window = Window { from: from else now, until }.left_at(now)
+  if not window.has_time_for(length, now) { fail :window_too_short }
+
+  has_window = from is not none or until is not none
+  booked = if has_window { window } else { windows.all_time }
   if max_gap is some(gap) {
-    @timetable = @plan_promise(name, Terms { length, max_gap: gap, deadline: @timetable.now + gap })
+    deadline = window.limit_start(window.from + gap, length)
+    @timetable = @plan_promise(name, Terms { length, max_gap: gap, deadline, window: booked })
   } else {
-    @make_opening(length)
+    @make_opening(Need { length, window: booked })
   }
 
-  @rotation.add(name, length, popularity, @timetable.now)
+  if has_window { @bookings.add(name, window) }
+  if window.from > now {
+    @bookings.upcoming[name] = Upcoming { length, popularity }
+  } else {
+    @rotation.add(name, length, popularity, now)
+  }
 }
 
 // Changes an item's length without losing its turn.
@@ -80,17 +123,28 @@ pub fn Schedule.resize(edit self, name: Str, length: Ticks) fails Refusal {
   claim every other: Text { other == name or @keeps_hold(old self, other) }
   claim every item: Text { @keeps_rank(old self, item) }
 
-  share = @rotation.shares.get(name) else fail :unknown_name
-  if length == share.length { return }
+  old_length = @length(name) else fail :unknown_name
+  if length == old_length { return }
+  window = @bookings.window(name)
+  if not window.has_time_for(length, @timetable.now) { fail :window_too_short }
+
   old_room = @timetable.room()
+  was_next = @is_next_on_arrival(name)
   if @timetable.promises.get(name) is some(promise) {
     if not @timetable.resize(name, length, @needs()) {
       // The slot has to move, and this deadline only lets it come sooner.
-      terms = Terms { ..promise.terms, length, deadline: promise.slot.start }
-      @timetable = @plan_promise(name, terms)
+      terms = promise.terms_for(length)
+      @timetable =
+        @plan_promise(name, Terms { ..terms, deadline: min(terms.deadline, promise.slot.start) })
     }
-  } else if length > share.length {
-    @make_opening(length)
+  } else if length > old_length {
+    @make_opening(Need { length, window })
+  }
+
+  if @bookings.upcoming.has(name) {
+    @bookings.upcoming[name].length = length
+    if was_next and not @is_next_on_arrival(name) { @bookings.upcoming[name].has_turn = true }
+    return
   }
 
   // The turn is at risk if the item no longer fits, or if a slot has moved and let longer ones in.
@@ -99,70 +153,95 @@ pub fn Schedule.resize(edit self, name: Str, length: Ticks) fails Refusal {
   @rotation.resize(name, length)
 }
 
+fn Schedule.is_next_on_arrival(self, name: Str) -> Bool {
+  @bookings.upcoming.has(name)
+    and @peek() is some(turn)
+    and turn.name == name
+    and not turn.is_reserved
+}
+
 // Returns a timetable that has this promise, and an opening for every item that has none.
 fn Schedule.plan_promise(self, name: Str, terms: Terms) -> Timetable fails Refusal {
   claim if succeeds { result.meets(@needs()) }
 
-  if @timetable.with_promise(name, terms, @needs()) is some(planned) { return planned }
-  if @longest_unpromised() is some(item) and @timetable.with_promise(name, terms, []) is not none {
-    fail :crowds_out(item)
-  }
-
-  fail :no_room
+  needs = @needs()
+  if @timetable.with_promise(name, terms, needs) is some(planned) { return planned }
+  if needs.is_empty() { fail :no_room }
+  regardless = @timetable.with_promise(name, terms, []) else fail :no_room
+  fail :crowds_out(@longest_unpromised(regardless.first_crowded_time(needs) else terms.window))
 }
 
-// Rearranges the slots, if they leave no opening for an item of this length.
-fn Schedule.make_opening(edit self, length: Ticks) fails Refusal {
-  claim if succeeds { @timetable.meets([Need { length }]) }
+// Rearranges the slots, if they leave no opening for this need.
+fn Schedule.make_opening(edit self, need: Need) fails Refusal {
+  claim if succeeds { @timetable.meets([need]) }
 
-  need = Need { length }
   if @timetable.has_openings([need]) { return }
   @timetable = @timetable.with_openings(@needs() + [need]) else fail :too_long
 }
 
-fn Schedule.needs(self) -> List<Need> {
-  name = @longest_unpromised() else return []
-  [Need { length: @rotation.shares[name].length }]
+fn Schedule.needs(self) -> List<Need> { @names().filter_map(name => @need(name)) }
+
+// The openings that an item needs, if it has no promise.
+fn Schedule.need(self, name: Str) -> Need? {
+  if @timetable.promises.has(name) { return none }
+  Need { length: try @length(name), window: @bookings.window(name) }
 }
 
-fn Schedule.longest_unpromised(self) -> Text? {
-  unpromised = @rotation.shares.keys().filter(name => not @timetable.promises.has(name))
-  unpromised.max_by(name => @rotation.shares[name].length)
+// The longest item without a promise. Those that overlap the window come before any other.
+fn Schedule.longest_unpromised(self, window: Window) -> Text {
+  unpromised = @names().filter_map(name => (name, try @need(name)))
+  longest = unpromised.max_by(((_, need)) => (need.window.overlaps(window), need.length))
+  longest?.0 else panic("some item has no promise")
 }
 
 pub fn Schedule.set_popularity(edit self, name: Str, popularity: Popularity) fails Refusal {
-  if not @rotation.shares.has(name) { fail :unknown_name }
-  @rotation.set_popularity(name, popularity)
+  if @rotation.shares.has(name) {
+    @rotation.set_popularity(name, popularity)
+  } else {
+    edit item = @bookings.upcoming.get(name) else fail :unknown_name
+    item.popularity = popularity
+  }
 }
 
 pub fn Schedule.remove(edit self, name: Str) {
   @timetable.remove(name)
   @rotation.remove(name)
-  if @timetable.shortage?.held_from is not none { @timetable.limit_shortage(@opening_to_hold()) }
+  @bookings.remove(name)
+  if @timetable.shortage?.held_from is some(start) {
+    @timetable.limit_shortage(@opening_to_hold(start))
+  }
 }
 
 // An item that has shrunk may be long again when its opening comes, so it counts at its peak.
-fn Schedule.opening_to_hold(self) -> Size {
+fn Schedule.opening_to_hold(self, start: Int) -> Size {
   claim every name: Text {
     if @rotation.length(name) is some(length) and not @timetable.promises.has(name) {
-      length <= result
+      length <= result or not @bookings.window(name).holds(start, length)
     }
   }
 
   var longest: Size = 0
   for name, share in @rotation.shares {
-    if not @timetable.promises.has(name) { longest = max(longest, share.peak_length) }
+    if not @timetable.promises.has(name) and @bookings.window(name).holds(start, share.length) {
+      longest = max(longest, share.peak_length)
+    }
   }
 
   longest
 }
 
 pub fn Schedule.peek(self) -> Turn? {
-  claim (result is none) == @rotation.shares.is_empty()
+  claim (result is none) == (@rotation.shares.is_empty() and @bookings.upcoming.is_empty())
 
   now = @timetable.now
-  if @rotation.pick(now, @timetable.room()) is some(name) {
+  room = @timetable.room()
+  if @rotation.pick(now, room) is some(name) {
     return Turn { name, start: now, length: @rotation.shares[name].length, is_reserved: false }
+  }
+
+  if @bookings.first_to_fit(now, room) is some(name) {
+    start = @bookings.window(name).from
+    return Turn { name, start, length: @bookings.upcoming[name].length, is_reserved: false }
   }
 
   name = try @timetable.first()
@@ -170,8 +249,17 @@ pub fn Schedule.peek(self) -> Turn? {
   Turn { name, start: slot.start, length: slot.length, is_reserved: true }
 }
 
-pub fn Schedule.next(edit self) -> Turn? {
+// Takes the next turn. Also returns the items that have gone by its end.
+pub fn Schedule.next(edit self) -> (Turn, List<Text>)? {
   turn = try @peek()
+  var gone = List<Text>()
+  if turn.start > @timetable.now { @pause_until(turn.start, edit gone) }
+  @send(turn)
+  @follow_windows(free_from: @timetable.now, gone: edit gone)
+  (turn, gone)
+}
+
+fn Schedule.send(edit self, turn: Turn) {
   if @timetable.has_awaited_room() { @timetable.extend_shortage(@needs()) }
   if turn.is_reserved {
     @rotation.count_slot(turn.name, turn.start)
@@ -180,13 +268,39 @@ pub fn Schedule.next(edit self) -> Turn? {
     @rotation.count_turn(turn.name, turn.start, @timetable.room())
     @timetable.use_free_time(turn.length)
   }
-
-  turn
 }
 
-pub fn Schedule.idle_until(edit self, tick: Int) fails Refusal {
-  if tick <= @timetable.now { return }
+// Moves the clock on without sending, and returns the items that have gone.
+pub fn Schedule.idle_until(edit self, tick: Int) -> List<Text> fails Refusal {
+  if tick <= @timetable.now { return [] }
   if @peek() is some(turn) and turn.start < tick { fail :past_next_start }
+  var gone = List<Text>()
+  @pause_until(tick, edit gone)
+  gone
+}
+
+fn Schedule.pause_until(edit self, tick: Int, edit gone: List<Text>) {
+  free_from = @timetable.now
   if @timetable.has_awaited_room() { @timetable.extend_shortage(@needs()) }
   @timetable.idle_until(tick)
+  @follow_windows(free_from, edit gone)
+}
+
+// Adds the items whose windows have begun, and removes those that have too little left. As with a
+// caller's changes, none takes effect before the channel is free.
+fn Schedule.follow_windows(edit self, free_from: Int, edit gone: List<Text>) {
+  while @bookings.next_to_arrive_or_leave(@rotation, @timetable.now) is some(name) {
+    if @bookings.upcoming.has(name) {
+      @admit(name, max(@bookings.window(name).from, free_from))
+    } else {
+      @remove(name)
+      gone.push(name)
+    }
+  }
+}
+
+fn Schedule.admit(edit self, name: Str, arrival: Int) {
+  item = @bookings.upcoming.swap_remove(name) else panic("the item is upcoming")
+  @rotation.add(name, item.length, item.popularity, arrival)
+  if item.has_turn { @rotation.start_waiting(name) }
 }

@@ -17,7 +17,7 @@ fn Watcher.send(edit self) {
   now = @schedule.timetable.now
   fitted = @schedule.rotation.shares.keys().filter(name => @fits(name))
   owed = @waiting.filter(name => fitted.has(name))
-  turn = @schedule.next() else return
+  (turn, _) = @schedule.next() else return
   was_shut_out = (@crowded_out.get(turn.name) else 0) >= 3
   if owed.first() is some(name) {
     expect turn.start == now and (turn.name == name or was_shut_out)

@@ -262,7 +262,7 @@ pub fn Timetable.with_promise(self, name: Str, terms: Terms, needs: [Need]) -> T
 // or past its window, or leave some need no opening.
 pub fn Timetable.resize(edit self, name: Str, length: Ticks, needs: [Need]) -> Bool {
   require @promises.has(name)
-  proved require @promises[name].terms.window.has_time_for(@promises[name].terms.length, @now)
+  require @promises[name].terms.window.has_time_for(@promises[name].terms.length, @now)
   claim @now == old @now and every need in needs { @keeps_hold(old self, need.length) }
   claim if (old self).meets(needs) { @meets(needs) }
 
