@@ -6,19 +6,21 @@
 import ./schedule { Schedule }
 import ./slots { Ticks }
 
-// The ticks from tuning in until an item next starts.
+// The ticks from tuning in until an item next starts. An item's stretch is the part of the horizon
+// from its window's beginning to its last start.
 pub data Wait {
   // For someone who tunes in now.
   next: Int,
-  // For someone who tunes in at a random moment of the horizon.
+  // For someone who tunes in at a random moment of the stretch.
   mean: F64,
   // For someone who tunes in at its worst moment.
   longest: Int,
 }
 
 pub data Waits {
+  // An item whose stretch is empty is left out.
   items: Map<Text, Wait>,
-  // The items' means, weighted by popularity. It's 0 if there are no items.
+  // The items' means, weighted by popularity times stretch. It's 0 if there are no items.
   mean: F64,
 }
 
@@ -32,7 +34,18 @@ pub TooFarAhead is Shown {
 }
 
 // Adds up one item's waits. Its times are counted from the start of the horizon.
-type Tally { first_start: Int? = none, last_start: Int = 0, total: F64 = 0.0, longest: Int = 0 }
+type Tally {
+  from: Int,
+  first_start: Int? = none,
+  // It's `from` until the item has started.
+  last_start: Int,
+  total: F64 = 0.0,
+  longest: Int = 0,
+}
+
+fn Tally.new(from: Int) -> Tally { Tally { from, last_start: from } }
+
+fn Tally.stretch(self, horizon: Ticks) -> Int { min(@last_start, horizon) - min(@from, horizon) }
 
 // Counts those who tuned in since the item last started, and before the horizon ended.
 fn Tally.count_start(edit self, start: Int, horizon: Ticks) {
@@ -45,34 +58,52 @@ fn Tally.count_start(edit self, start: Int, horizon: Ticks) {
 }
 
 pub fn waits(schedule: Schedule, horizon: Ticks, max_turns: Size) -> Waits fails TooFarAhead {
-  tallies = run_ahead(schedule, horizon, max_turns)
+  tallies = run_ahead(schedule, horizon, max_turns).filter((_, tally) => tally.stretch(horizon) > 0)
+
+  // Only the ratios of the stretches matter, and in their lowest terms equal ones add no rounding.
+  var unit = 0
+  for _, tally in tallies { unit = unit.gcd(tally.stretch(horizon)) }
+
   var items = Map<Text, Wait>(), weighted = 0.0, audience = 0.0
   for name, tally in tallies {
-    if tally.last_start < horizon { fail TooFarAhead { name, max_turns } }
     next = tally.first_start else panic("the item has started")
-    mean = tally.total / F64(horizon)
+    mean = tally.total / F64(tally.stretch(horizon))
     items[name] = Wait { next, mean, longest: tally.longest }
 
-    popularity = F64(schedule.rotation.shares[name].popularity)
-    weighted += popularity * mean
-    audience += popularity
+    popularity = schedule.popularity(name) else panic("the item is listed")
+    weight = F64(popularity) * F64(tally.stretch(horizon) / unit)
+    weighted += weight * mean
+    audience += weight
   }
 
   Waits { items, mean: if items.is_empty() { 0.0 } else { weighted / audience } }
 }
 
-// Runs until every item has started at or after the horizon, or for `max_turns`.
-fn run_ahead(take schedule: Schedule, horizon: Ticks, max_turns: Size) -> Map<Text, Tally> {
+// Runs until every item has started at or after the horizon, or has gone.
+fn run_ahead(take schedule: Schedule, horizon: Ticks, max_turns: Size) -> Map<Text, Tally>
+    fails TooFarAhead {
   origin = schedule.timetable.now
-  var tallies = Map.of(schedule.rotation.shares.keys(), name => (name, Tally {}))
-  var unfinished = tallies.size
+  var tallies = Map.of(schedule.names(), name => {
+    (name, Tally(schedule.bookings.window(name).left_at(origin).from - origin))
+  })
+
+  var unfinished = tallies.count((_, tally) => tally.from < horizon)
   for _ in 0..max_turns {
     if unfinished == 0 { break }
-    (turn, _) = schedule.next() else panic("a schedule with items always has a next turn")
+    (turn, gone) = schedule.next() else panic("a schedule with items always has a next turn")
     edit tally = tallies[turn.name]
-    if tally.last_start >= horizon { continue }
-    tally.count_start(turn.start - origin, horizon)
-    if tally.last_start >= horizon { unfinished -= 1 }
+    if tally.last_start < horizon {
+      tally.count_start(turn.start - origin, horizon)
+      if tally.last_start >= horizon { unfinished -= 1 }
+    }
+
+    unfinished -= gone.count(name => tallies[name].last_start < horizon)
+  }
+
+  for name, tally in tallies {
+    if tally.last_start < horizon and schedule.length(name) is not none {
+      fail TooFarAhead { name, max_turns }
+    }
   }
 
   tallies

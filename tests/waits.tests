@@ -87,3 +87,61 @@ test "with 50 items and no promises, the mean wait is within 2% of the least pos
   least = roots * roots / audience / 2.0
   expect least <= board.expected_waits(50_000).mean < 1.02 * least
 }
+
+test "a booked item's waits count those who tune in during its stretch" {
+  var board = Carousel<Text>.new()
+  board.add("sale", "", 10, from: 100, until: 135)
+  board.add("late", "", 20, from: 200, until: 300)
+  sale = Wait { next: 100, mean: 5.0, longest: 10 }
+  late = Wait { next: 200, mean: 10.0, longest: 20 }
+  both = Map<Text, Wait>.of_pairs([("sale", sale), ("late", late)])
+  expect board.expected_waits(1000) == Waits { items: both, mean: 9.0 }
+  expect board.expected_waits(150) == Waits { items: Map.of_pairs([("sale", sale)]), mean: 5.0 }
+  expect board.expected_waits(50, max_turns: 0) == Waits { items: Map(), mean: 0.0 }
+}
+
+test "the waits for bookings are those of a listener at each tick" (seed: Int) {
+  var rng = random.new(seed), board = Carousel<Text>.new()
+  for at in 0..6 {
+    from = rng.below(200)
+    max_gap = if rng.below(3) == 0 { some(8 + rng.below(60)) } else { none }
+    board.add(
+      "{at}",
+      "",
+      1 + rng.below(8),
+      1 + rng.below(99),
+      max_gap,
+      from,
+      from + rng.below(99),
+    ) catch _ {}
+  }
+
+  for _ in 0..rng.below(20) { _ = board.next() }
+  now = board.now()
+  horizon = 1 + rng.below(300)
+  waits = board.expected_waits(horizon)
+
+  var rehearsal = copy board, starts = Map<Text, List<Int>>()
+  while rehearsal.next() is some(sent) { starts.get_or_insert(sent.name, []).push(sent.start) }
+
+  var weighted = 0.0, audience = 0.0
+  for name in board.names() {
+    window = board.window(name) else panic("it was booked")
+    listeners = List.filled_by(horizon, at => now + at).filter(tick => tick >= window.from)
+    heard = listeners.filter_map(tick => {
+      start = try (try starts.get(name)).first_where(start => start > tick)
+      F64(start - tick) - 0.5
+    })
+
+    expect waits.items.has(name) == not heard.is_empty()
+    wait = waits.items.get(name) else continue
+    expect wait.next == starts[name][0] - now and heard.max() == F64(wait.longest) - 0.5
+    expect is_close(wait.mean, heard.sum() / F64(heard.size))
+
+    popularity = F64(board.popularity(name) else panic("it's there"))
+    weighted += popularity * heard.sum()
+    audience += popularity * F64(heard.size)
+  }
+
+  expect is_close(waits.mean, if audience == 0.0 { 0.0 } else { weighted / audience })
+}
