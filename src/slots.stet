@@ -29,6 +29,9 @@ pub fn nested_period(base: Ticks, gap: Ticks) -> Ticks? {
 
 pub fn Slot.end(self) -> Int { @start + @length }
 
+// The shortest period that can be reached by halving this one.
+pub fn Slot.base(self) -> Ticks { @period >> @period.trailing_zeros() }
+
 // Whether two slots stay apart, however many rounds each of them has moved on.
 pub spec fn never_meet(a: Slot, b: Slot) -> Bool {
   opaque

@@ -23,6 +23,12 @@ pub data Promise { terms: Terms, slot: Slot }
 // shorter content may fit there.
 pub fn Promise.has_slot(self) -> Bool { @terms.window.holds(@slot.start, @slot.length) }
 
+// Openings are only found among slots that have one base, so it isn't enough that 12 divides 36.
+fn Promise.fits_beside(self, other: Promise) -> Bool {
+  not @terms.window.overlaps(other.terms.window)
+    or (@slot.base() == other.slot.base() and @slot.is_clear_of(other.slot))
+}
+
 // The terms for a new length, which mustn't push a slot that's still to come out of the window.
 pub fn Promise.terms_for(self, length: Ticks) -> Terms {
   if not @has_slot() or length <= @terms.length { return Terms { ..@terms, length } }
@@ -462,11 +468,10 @@ fn reserved_fraction(wanted: [Terms], base: Ticks) -> F64 {
   })
 }
 
-// The shortest period that can be reached by halving one that's in use during a window.
+// The base of a period that's in use during a window.
 fn Timetable.base(self, window: Window) -> Ticks? {
   for _, promise in @promises {
-    period = promise.slot.period
-    if promise.terms.window.overlaps(window) { return period >> period.trailing_zeros() }
+    if promise.terms.window.overlaps(window) { return promise.slot.base() }
   }
 
   none
@@ -497,9 +502,7 @@ fn Timetable.can_take(self, name: Str, promise: Promise, needs: [Need]) -> Bool 
   terms.earliest(@now) <= slot.start <= terms.deadline
     and slot.length <= slot.period
     and @spares_held_opening(promise)
-    and @promises.all(
-      (_, other) => not terms.window.overlaps(other.terms.window) or slot.is_clear_of(other.slot)
-    )
+    and @promises.all((_, other) => promise.fits_beside(other))
     and @spares_needs(name, promise, needs)
 }
 

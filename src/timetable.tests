@@ -257,3 +257,10 @@ test "each part of the day is closed up for a long item, with its own periods" {
   timetable = timetable.with_openings(opening_of(10)) else panic("10 ticks of each period are free")
   expect timetable.run(6) == "a0 c5 a20 c25 f30 d38"
 }
+
+test "a promise that links periods of 12 and 36 gets them nested" {
+  var timetable = Timetable.new()
+  expect timetable.book("a", 1, 12, 0, 72) and timetable.book("b", 1, 36, 72, 144)
+  expect timetable.promise("c", 1, 12, min_opening: 1)
+  expect timetable.promises["b"].slot.period == 24
+}

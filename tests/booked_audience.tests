@@ -1,0 +1,176 @@
+// Watches a carousel from outside while items are booked and changed at random. What it expects is
+// worked out from the transmissions alone.
+
+import carousel { Carousel }
+import random
+
+const never_ends = 1 << 40
+
+data Listing { length: Int, max_gap: Int?, from: Int, until: Int, last_start: Int? = none }
+
+type Station { board: Carousel<Text>, listings: Map<Text, Listing> = Map(), clock: Int = 0 }
+
+// The tick by which a promised item has to start, unless its promise has run out.
+fn Listing.deadline(self) -> Int? {
+  gap = try @max_gap
+  latest = @last_start else return min(@from + gap, @until - @length)
+  if latest + gap + @length <= @until { latest + gap } else { none }
+}
+
+fn Listing.has_time(self, now: Int) -> Bool { max(@from, now) + @length <= @until }
+
+fn Station.move_clock(edit self, tick: Int) {
+  @clock = tick
+  for _, listing in @listings {
+    if listing.deadline() is some(deadline) { expect tick <= deadline }
+  }
+
+  @listings.retain((_, listing) => listing.has_time(tick))
+}
+
+fn Station.send(edit self) {
+  announced = @board.peek()
+  expect (announced is none) == @listings.is_empty()
+  sent = @board.next() else return
+  expect announced == sent and sent.pause >= 0 and sent.start == @clock + sent.pause
+
+  // Nothing could have been sent in the pause, which only ends for a slot or an arrival.
+  for _, listing in @listings {
+    expect max(listing.from, @clock) + listing.length > sent.start
+  }
+
+  @move_clock(sent.start)
+  edit listing = @listings[sent.name]
+  expect sent.pause == 0 or listing.max_gap is not none or sent.start == listing.from
+
+  expect sent.length == listing.length
+  expect listing.from <= sent.start and sent.start + sent.length <= listing.until
+  listing.last_start = sent.start
+  @move_clock(sent.start + sent.length)
+}
+
+fn coming(take board: Carousel<Text>) -> List<Text?> {
+  List.filled_by(8, _ => board.next().map(sent => "{sent.name}@{sent.start}"))
+}
+
+fn Station.idle(edit self, edit rng: random.Rng) {
+  limit = @board.peek()?.start else (@clock + 100)
+  tick = limit - rng.below(2) * rng.below(limit - @clock + 1)
+  expected = coming(@board)
+  expect @board.idle_until(tick) succeeds
+  expect coming(@board) == expected
+  @move_clock(tick)
+  if not @listings.is_empty() { expect @board.idle_until(limit + 1) fails :past_next_start }
+}
+
+fn Station.book(edit self, name: Str, length: Int, edit rng: random.Rng) {
+  // Round numbers make windows begin and end together.
+  begins = (@clock + rng.below(250) - 30) / 20 * 20
+  from = if rng.below(4) == 0 { none } else { some(begins) }
+  until = if rng.below(8) == 0 { none } else { some(begins + 5 * rng.below([8, 60][rng.below(2)])) }
+  max_gap = if rng.below(2) == 0 { some(10 + rng.below(90)) } else { none }
+  listing = Listing {
+    length,
+    max_gap,
+    from: max(from else 0, @clock),
+    until: until else never_ends,
+  }
+
+  @board.add(name, "", length, 1 << rng.below(6), max_gap, from, until) catch refusal {
+    expect (refusal is :name_in_use) == @listings.has(name)
+    if not @listings.has(name) { @expect_fair_refusal(name, listing, refusal) }
+    fail refusal
+  }
+
+  expect listing.has_time(@clock)
+  @listings[name] = listing
+}
+
+fn Station.replace(edit self, name: Str, length: Int) {
+  current = @listings.get(name) else return
+  listing = Listing { ..current, length }
+  @board.replace(name, "", length) catch refusal {
+    expect length > current.length
+    @expect_fair_refusal(name, listing, refusal)
+    fail refusal
+  }
+
+  expect listing.has_time(@clock)
+  @listings[name] = listing
+}
+
+// Only an item that overlaps can be in the way.
+fn Station.expect_fair_refusal(self, name: Str, listing: Listing, refusal: carousel.Refusal) {
+  expect (refusal is :window_too_short) == not listing.has_time(@clock)
+  rivals = @listings.filter((other_name, other) => {
+    other_name != name and other.from < listing.until and listing.from < other.until
+  })
+
+  meets_promise = rivals.any((_, rival) => rival.max_gap is not none)
+  match refusal {
+    :too_long => expect meets_promise
+    :no_room => expect meets_promise or (listing.max_gap is some(gap) and gap < listing.length)
+    // A promise that has to make way may crowd an item out anywhere in its own window.
+    :crowds_out(other) =>
+      expect @listings[other].max_gap is none and (rivals.has(other) or meets_promise)
+    else => expect refusal is :window_too_short
+  }
+}
+
+fn Station.attempt(edit self, edit rng: random.Rng, names: Int) {
+  name = "{rng.below(names)}"
+  length = 1 + rng.below([6, 40][rng.below(2)])
+  match rng.below(14) {
+    0..=3 => @book(name, length, edit rng)
+    4 => @replace(name, length)
+    5 => @replace(@board.peek()?.name else name, length)
+    6 => @board.set_popularity(name, 1 << rng.below(6))
+    7 => expect @board.remove(name) == (@listings.swap_remove(name) is not none)
+    8 | 9 => @idle(edit rng)
+    else => for _ in 0..rng.below(4) { @send() }
+  }
+}
+
+fn watch(seed: Int) {
+  var rng = random.new(seed), station = Station { board: Carousel<Text>.new() }
+  names = 2 + rng.below(10)
+  for _ in 0..300 {
+    before = copy station.board
+    station.attempt(edit rng, names) catch _ { expect station.board == before }
+    expect station.board.now() == station.clock
+    expect station.board.names().sorted() == station.listings.keys().sorted()
+  }
+}
+
+test "the rules for windows hold whatever is booked or changed" (seed: Int) { watch(seed) }
+
+test "a booked item shares the channel just as one that's added and removed by hand" (seed: Int) {
+  var rng = random.new(seed), booked = Carousel<Text>.new()
+  booked.add("exits", "", 3, max_gap: 40)
+  for at in 0..rng.below(4) { booked.add("{at}", "", 1 + rng.below(20), 1 + rng.below(99)) }
+
+  var by_hand = copy booked
+  from = rng.below(500)
+  guest = Listing {
+    length: 3 + rng.below(20),
+    max_gap: none,
+    from,
+    until: from + 30 + rng.below(500),
+  }
+
+  popularity = 1 + rng.below(999)
+  booked.add("guest", "", guest.length, popularity, from: from, until: guest.until)
+
+  // With a one-tick item there are no pauses, so the caller gets a chance at each moment.
+  booked.add("logo", "", 1)
+  by_hand.add("logo", "", 1)
+  while by_hand.now() < 1200 {
+    if not guest.has_time(by_hand.now()) {
+      _ = by_hand.remove("guest")
+    } else if by_hand.now() >= from and by_hand.length("guest") is none {
+      by_hand.add("guest", "", guest.length, popularity)
+    }
+
+    expect booked.next() == by_hand.next()
+  }
+}
