@@ -3,9 +3,9 @@
 ## Open questions
 - **May promises that are booked one after another shut an item out?** Each leaves it an opening, but
   can end before that comes. Taken as: no, by rule 5, and with the limit that a stream of new promises
-  has. An item that's there throughout eight such windows in a row has room to start by the end of
-  the eighth. Slots go round that room, and a change that can't is refused (`crowds_out` or
-  `too_long`), although those promises don't overlap each other.
+  has. If eight such windows in a row are still to begin, an item that lasts through them has room to
+  start by the end of the eighth. Slots go round that room, and a change that can't is refused
+  (`crowds_out` or `too_long`), although those promises don't overlap each other.
 - **May a slot cause a pause just before its window?** Taken as: yes, if nothing could be sent without
   running into that slot. Otherwise a promise couldn't be kept in a window that only just holds it.
 - **May a long promise tie two others together?** A promise has one period for its whole window, and

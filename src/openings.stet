@@ -134,7 +134,7 @@ pub fn leaves_free(promise: Promise, start: Int, length: Ticks) -> Bool {
   until <= from or promise.slot.leaves_free(from, until - from)
 }
 
-fn is_unreserved(promises: Promises, start: Int, length: Ticks) -> Bool {
+pub fn is_unreserved(promises: Promises, start: Int, length: Ticks) -> Bool {
   promises.all((_, promise) => leaves_free(promise, start, length))
 }
 

@@ -168,7 +168,9 @@ fn Schedule.plan_promise(self, name: Str, terms: Terms) -> Timetable fails Refus
   if @timetable.with_promise(name, terms, needs) is some(planned) { return planned }
   if needs.is_empty() { fail :no_room }
   regardless = @timetable.with_promise(name, terms, []) else fail :no_room
-  fail :crowds_out(@longest_unpromised(regardless.first_crowded_time(needs) else terms.window))
+  held = (@timetable.shortage?.held_from).map(start => Window.at(start))
+  crowded = (regardless.first_crowded_time(needs) else held) else terms.window
+  fail :crowds_out(@longest_unpromised(crowded))
 }
 
 // Rearranges the slots, if they leave no opening for this need.

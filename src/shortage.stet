@@ -7,7 +7,7 @@ import ./openings { Need, Promises }
 import ./slots { Ticks }
 
 // Any limit keeps an item from being shut out. A lower one would get in the way of more promises.
-const max_changes = 8
+pub const max_changes = 8
 
 pub type Shortage {
   // The room that's being waited for.

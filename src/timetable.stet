@@ -3,9 +3,10 @@
 // Searching for a place needs no proof. A place is only used once it's known to be clear and in
 // time, and the claims on Timetable hold every change to that.
 
-import ./openings { Need }
+import ./openings { Need, Promises }
 import ./shortage { Shortage }
 import ./slots { Slot, Ticks }
+import ./streams
 import ./windows { Window }
 
 // Each base that's tried makes a refusal slower, and reserves more of the channel than the last.
@@ -311,8 +312,16 @@ pub fn Timetable.has_openings(self, needs: [Need]) -> Bool {
 pub fn Timetable.first_crowded_time(self, needs: [Need]) -> Window? {
   claim if result is none { @meets(needs) }
 
-  tick = try openings.first_shortfall(@promises, needs, Window { from: @now })
-  Window { from: tick, until: tick + 1 }
+  crowded_time(@promises, needs, Window { from: @now }, @now)
+}
+
+fn crowded_time(promises: Promises, needs: [Need], window: Window, now: Int) -> Window? {
+  claim if result is none { openings.meets(promises, needs, window) }
+
+  if openings.first_shortfall(promises, needs, window) is some(tick) { return Window.at(tick) }
+  streams.near(window, promises, needs, now)
+    .first_where(stream => stream.find_opening(promises) is none)
+    ?.window()
 }
 
 // Returns a timetable with the same promises, and a recurring opening for each need.
@@ -327,7 +336,7 @@ pub fn Timetable.with_openings(self, needs: [Need]) -> Timetable? {
   }
 
   if @has_openings(needs) { return self }
-  var planned = self
+  var planned = copy self
   while planned.first_crowded_time(needs) is some(crowded) {
     planned = try planned.rearranged(@all_terms(), crowded, needs)
   }
@@ -355,12 +364,19 @@ fn Timetable.rearranged(
   near = overlapping(wanted, window)
   if @plan(near, needs) is some(planned) { return planned }
 
-  linked = overlapping(wanted, window.reach(windows_of(wanted)))
-  if linked.size == near.size { return none }
+  // Windows that only come close can still be in each other's way, as parts of a stream.
+  longest = needs.map(need => need.length).max() else 0
+  close = overlapping(wanted, window.reach(windows_of(wanted), margin: longest))
+  if close.size == near.size { return none }
 
   // Most refusals have nothing to do with the others, and this finds those quickly.
   _ = try Timetable { now: @now, shortage: @shortage }.plan(near, needs)
-  @plan(linked, needs)
+  linked = overlapping(wanted, window.reach(windows_of(wanted)))
+  if near.size < linked.size < close.size and @plan(linked, needs) is some(planned) {
+    return planned
+  }
+
+  @plan(close, needs)
 }
 
 fn overlapping(wanted: Map<Text, Terms>, window: Window) -> Map<Text, Terms> {
@@ -371,7 +387,7 @@ fn windows_of(wanted: Map<Text, Terms>) -> List<Window> { wanted.map((_, terms) 
 
 // Places these promises afresh. Each group that's linked by overlaps has periods of its own.
 fn Timetable.plan(self, wanted: Map<Text, Terms>, needs: [Need]) -> Timetable? {
-  var planned = self, unplaced = copy wanted
+  var planned = copy self, unplaced = copy wanted
   planned.promises.retain((name, _) => not wanted.has(name))
   while windows_of(unplaced).min_by(window => window.from) is some(first) {
     span = first.reach(windows_of(unplaced))
@@ -435,7 +451,7 @@ fn Timetable.plan_in_order(
 
   claim if result is some(planned) and @meets(needs) { planned.meets(needs) }
 
-  var planned = self
+  var planned = copy self
   for at, name in order {
     invariant every other: Text {
       planned.terms(other) == if order[..at].has(other) { wanted.get(other) } else { @terms(other) }
@@ -486,7 +502,7 @@ fn Timetable.reserve(edit self, name: Str, terms: Terms, base: Ticks, needs: [Ne
   }
 
   period = slots.nested_period(base, terms.max_gap) else return false
-  for start in @starts_to_try(terms, period) {
+  for start in @starts_to_try(terms, period, needs) {
     promise = Promise { terms, slot: Slot { start, length: terms.length, period } }
     if @can_take(name, promise, needs) {
       @promises[name] = promise
@@ -509,7 +525,7 @@ fn Timetable.can_take(self, name: Str, promise: Promise, needs: [Need]) -> Bool 
 fn Timetable.spares_needs(self, name: Str, promise: Promise, needs: [Need]) -> Bool {
   var promises = copy @promises
   promises[name] = promise
-  openings.first_shortfall(promises, needs, promise.terms.window.left_at(@now)) is none
+  crowded_time(promises, needs, promise.terms.window.left_at(@now), @now) is none
 }
 
 fn Timetable.spares_held_opening(self, promise: Promise) -> Bool {
@@ -518,9 +534,9 @@ fn Timetable.spares_held_opening(self, promise: Promise) -> Bool {
   openings.leaves_free(promise, start, shortage.length)
 }
 
-// The places behind other slots come first, and then the ends of the window. If an opening is held,
-// the places just after it are tried too.
-fn Timetable.starts_to_try(self, terms: Terms, period: Ticks) -> List<Int> {
+// The places behind other slots come first, then the ends of the window, and then the places just
+// after an opening that has to be kept.
+fn Timetable.starts_to_try(self, terms: Terms, period: Ticks, needs: [Need]) -> List<Int> {
   length = terms.length
   window = terms.window.left_at(@now)
   var starts = List<Int>(), next = some(window.from)
@@ -535,14 +551,24 @@ fn Timetable.starts_to_try(self, terms: Terms, period: Ticks) -> List<Int> {
     starts.push(window.from)
   }
 
-  if @shortage is some(shortage) and shortage.held_from is some(held_from) {
-    end = held_from + shortage.length
+  for end in @ends_of_kept_openings(window, needs) {
     for start in likely_starts(openings.slots_at(@promises, end), length, period, end) + [end] {
       starts.push(Slot { start, length, period }.start_from(window.from))
     }
   }
 
   Set.of(starts).keys()
+}
+
+// The openings that a slot may have to go round are one that's held, and those of any streams.
+fn Timetable.ends_of_kept_openings(self, window: Window, needs: [Need]) -> List<Int> {
+  var ends = streams.near(window, @promises, needs, @now)
+    .filter_map(stream => (try stream.find_opening(@promises)) + stream.length)
+  if @shortage is some(shortage) and shortage.held_from is some(start) {
+    ends.push(start + shortage.length)
+  }
+
+  ends.filter(end => end > window.from)
 }
 
 // Returns the starts, in order, that put a new slot right behind another. A slot that fits anywhere

@@ -8,6 +8,8 @@ pub data Window { from: Int, until: Int? = none }
 // Stands in for the window of an item that has none.
 pub const all_time = Window { from: 0 }
 
+pub fn Window.at(tick: Int) -> Window { Window { from: tick, until: tick + 1 } }
+
 pub fn Window.has(self, tick: Int) -> Bool { @from <= tick and @ends_after(tick) }
 
 pub fn Window.ends_after(self, tick: Int) -> Bool {
