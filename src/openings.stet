@@ -49,6 +49,20 @@ pub fn slots_at(promises: Promises, tick: Int) -> List<Slot> {
   taken
 }
 
+// Returns a tick for each largest set of promises that are in force together, during a window.
+pub fn peaks(promises: Promises, window: Window) -> List<Int> {
+  var found = List<Int>(), tick = window.from
+  while next_promise(promises, tick, opening: none) is some(next) and window.has(next) {
+    one_ends = promises.any(
+      (_, promise) => promise.terms.window.has(tick) and not promise.terms.window.has(next)
+    )
+    if one_ends { found.push(tick) }
+    tick = next
+  }
+
+  found + [tick]
+}
+
 // The longest need at a tick, or 0 if there's none.
 pub fn longest_at(needs: [Need], tick: Int) -> Size {
   var longest: Size = 0
@@ -82,7 +96,7 @@ pub fn first_shortfall(promises: Promises, needs: [Need], window: Window) -> Int
 }
 
 // When the next promise begins, apart from those that leave this opening alone.
-pub fn next_promise(promises: Promises, after: Int, opening: Slot?) -> Int? {
+fn next_promise(promises: Promises, after: Int, opening: Slot?) -> Int? {
   var next: Int? = none
   for _, promise in promises {
     if promise.terms.window.from <= after { continue }

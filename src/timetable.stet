@@ -539,10 +539,9 @@ fn Timetable.spares_held_opening(self, promise: Promise) -> Bool {
 fn Timetable.starts_to_try(self, terms: Terms, period: Ticks, needs: [Need]) -> List<Int> {
   length = terms.length
   window = terms.window.left_at(@now)
-  var starts = List<Int>(), next = some(window.from)
-  while next is some(tick) and window.has(tick) {
+  var starts = List<Int>()
+  for tick in openings.peaks(@promises, window) {
     starts += likely_starts(openings.slots_at(@promises, tick), length, period, window.from)
-    next = openings.next_promise(@promises, tick, opening: none)
   }
 
   if window.until is not none {
