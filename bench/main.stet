@@ -1,4 +1,4 @@
-// Times a carousel of 10,000 items, of which 1,000 have promises.
+// Times a carousel of 10,000 items, of which 1,000 have promises, and then a booked day.
 
 import carousel { Carousel }
 import random
@@ -7,6 +7,18 @@ fn timed<E>(label: Str, work: fn() fails E) fails E {
   began = Clock.monotonic()
   work()
   Console.print("{label}: {(Clock.monotonic() - began).ms()} ms")
+}
+
+fn book_and_play_day() {
+  var board = Carousel<Int>.new(), rng = random.new(1)
+  for number in 0..1000 {
+    from = rng.below(80_000)
+    until = from + 1000 + rng.below(5400)
+    max_gap = if number % 10 == 0 { some(120 + rng.below(600)) } else { none }
+    board.add("{number}", number, 1 + rng.below(15), 1 + rng.below(100), max_gap, from, until)
+  }
+
+  while board.next() is not none {}
 }
 
 fn main() {
@@ -54,4 +66,6 @@ fn main() {
       _ = board.next()
     }
   })
+
+  timed("book and play a day of 1,000 items, with 100 promises", () => book_and_play_day())
 }

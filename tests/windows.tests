@@ -1,6 +1,7 @@
 // Items that are booked for a window of time.
 
 import carousel { Carousel, Transmission, Window }
+import random
 
 fn send(edit board: Carousel<Text>) -> Transmission<Text> {
   board.next() else panic("there are items")
@@ -165,4 +166,34 @@ test "an item that's next before its window keeps its turn when it grows" {
     each((20, "sale@100 notice@120 page@125"), (21, "page@100 page@110 notice@120 sale@125"))
   board.replace("sale", "", length)
   expect listing(play(edit board, 126)) == order
+}
+
+test "a day of 1,000 bookings, with 100 promises among them, is booked and played" {
+  set_time_limit(120s)
+  var board = Carousel<Text>.new(), rng = random.new(1)
+  for at in 0..1000 {
+    from = rng.below(80_000)
+    max_gap = if at % 10 == 0 { some(120 + rng.below(600)) } else { none }
+    until = from + 1000 + rng.below(5400)
+    board.add("{at}", "", 1 + rng.below(15), 1 + rng.below(100), max_gap, from, until)
+  }
+
+  booked = copy board
+  var starts_by_name = Map<Text, List<Int>>()
+  for sent in play(edit board, 86_400) {
+    starts_by_name.get_or_insert(sent.name, []).push(sent.start)
+  }
+
+  expect board.names().is_empty()
+
+  for name in booked.names() {
+    some(Window { from, until: some(until) }) = booked.window(name) else panic("it was booked")
+    length = booked.length(name) else panic("it was booked")
+    heard = starts_by_name.get(name) else []
+    expect heard.all(start => from <= start <= until - length)
+    if booked.max_gap(name) is some(gap) {
+      expect not heard.is_empty()
+      expect_promise(heard, length, gap, from, until)
+    }
+  }
 }
