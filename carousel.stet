@@ -42,7 +42,10 @@ pub data Transmission<Content: Owned> {
 
 pub type Carousel<Content: Owned> { schedule: Schedule, contents: Map<Text, Frozen<Content>> }
   claim every name: Text { @contents.has(name) == (@schedule.length(name) is not none) }
-  // After every call, each item has a reserved slot, or else an opening that it fits.
+  // No item is late to arrive, or stays once too little of its window is left.
+  claim @schedule.is_up_to_date()
+  // After every call, each item has a promise, or else an opening that it fits throughout its
+  // window.
   claim every name: Text {
     if @contents.has(name) { @next_slot(name) is not none or @has_opening(name) }
   }
@@ -106,6 +109,17 @@ pub fn Carousel.add(
     @popularity(name) == popularity and @max_gap(name) == max_gap
   }
 
+  spec booked = Window { from: max(from else (old self).now(), (old self).now()), until }
+  claim if succeeds {
+    @window(name) == if from is none and until is none { none } else { some(booked) }
+  }
+
+  claim if succeeds and max_gap is some(gap) {
+    @deadline(name) is some(deadline)
+      and deadline <= booked.from + gap
+      and windows.is_inside(booked, deadline, length)
+  }
+
   claim @waiting() == (old self).waiting()
   claim @now() == (old self).now()
   claim every other: Text { other == name or @is_alike(old self, other) }
@@ -113,7 +127,13 @@ pub fn Carousel.add(
 
   // A refusal gives a reason that applies.
   claim (fails :name_in_use) == ((old self).length(name) is not none)
-  claim if max_gap is none { succeeds or fails :name_in_use or fails :too_long }
+  claim (fails :window_too_short)
+    == ((old self).length(name) is none and not windows.is_inside(booked, booked.from, length))
+  claim if max_gap is none {
+    succeeds or fails :name_in_use or fails :window_too_short or fails :too_long
+  }
+
+  claim never fails :past_next_start
   claim if max_gap is not none { not fails :too_long and not fails :unknown_name }
 
   @schedule.add(name, length, popularity, max_gap, from, until)
@@ -129,6 +149,7 @@ pub fn Carousel.replace(edit self, name: Str, take content: Content, length: Tic
   claim @now() == (old self).now()
   claim @popularity(name) == (old self).popularity(name)
   claim @max_gap(name) == (old self).max_gap(name)
+  claim @window(name) == (old self).window(name)
   claim every other: Text { other == name or @is_alike(old self, other) }
   claim every other: Text { other == name or @keeps_hold(old self, other) }
 
@@ -152,6 +173,10 @@ pub fn Carousel.replace(edit self, name: Str, take content: Content, length: Tic
     @deadline(name) is some(after) and after <= before
   }
 
+  // Nor is it pushed out of the window, now or by a later change.
+  claim if (old self).has_slot(name) { @has_slot(name) }
+  claim if (old self).is_owed(name) { @is_owed(name) }
+
   // An item whose turn has come waits if it no longer fits, and no waiting item loses its place.
   claim @waiting() == (old self).waiting() or @waiting() == (old self).waiting() + [name]
   claim if succeeds and (old self).is_due(name) and not @fits(name) { @waiting().has(name) }
@@ -159,7 +184,13 @@ pub fn Carousel.replace(edit self, name: Str, take content: Content, length: Tic
 
   // A refusal gives a reason that applies.
   claim (fails :unknown_name) == ((old self).length(name) is none)
-  claim if @max_gap(name) is none { succeeds or fails :unknown_name or fails :too_long }
+  claim (fails :window_too_short)
+    == ((old self).window(name) is some(window) and not window.has_time_for(length, @now()))
+  claim if @max_gap(name) is none {
+    succeeds or fails :unknown_name or fails :window_too_short or fails :too_long
+  }
+
+  claim never fails :past_next_start
   claim if @max_gap(name) is not none { not fails :too_long and not fails :name_in_use }
 
   @schedule.resize(name, length)
@@ -203,10 +234,14 @@ pub fn Carousel.peek(self) -> Transmission<Content>? {
 pub fn Carousel.next(edit self) -> Transmission<Content>? {
   claim (result is none) == old @contents.is_empty()
   claim identical(result, (old self).peek())
-  claim identical(@contents, old @contents)
-  claim every name: Text { @length(name) == (old self).length(name) }
-  claim every name: Text { @popularity(name) == (old self).popularity(name) }
-  claim every name: Text { @max_gap(name) == (old self).max_gap(name) }
+  claim every name: Text { @has_only_aged(old self, name) }
+  claim (old self).has_windows() or identical(@contents, old @contents)
+
+  // No item is sent outside its window, even in part.
+  claim if result is some(sent) and (old self).window(sent.name) is some(window) {
+    window.from <= sent.start
+      and if window.until is some(until) { sent.start + sent.length <= until } else { true }
+  }
 
   // The item is sent whole, and after the one before it has ended.
   claim if result is some(sent) {
@@ -222,13 +257,16 @@ pub fn Carousel.next(edit self) -> Transmission<Content>? {
   // The channel only pauses when no item fits.
   claim if result is some(sent) {
     every name: Text {
-      if @length(name) is some(length) { sent.pause < length }
+      if (old self).length(name) is some(length) {
+        sent.start < (old self).earliest_start(name) + length
+      }
     }
   }
 
   // A deadline is only extended by sending its item, and then by no more than the gap.
   claim every name: Text {
-    @deadline(name) == (old self).deadline(name)
+    @length(name) is none
+      or @deadline(name) == (old self).deadline(name)
       or (result is some(sent)
         and sent.name == name
         and @max_gap(name) is some(gap)
@@ -236,8 +274,14 @@ pub fn Carousel.next(edit self) -> Transmission<Content>? {
         and deadline == sent.start + gap)
   }
 
+  // No other item runs into a slot.
+  claim every name: Text {
+    if (old self).has_slot(name) and (old self).next_slot(name) is some(slot) {
+      result?.name == name or @now() <= slot
+    }
+  }
+
   // A slot stays where it is until its item is sent in it, and then comes again one period later.
-  claim every name: Text { @period(name) == (old self).period(name) }
   claim every name: Text {
     if (old self).next_slot(name) is some(slot) and @period(name) is some(period) {
       is_used = result is some(sent) and sent.name == name and sent.start == slot
@@ -259,17 +303,23 @@ pub fn Carousel.next(edit self) -> Transmission<Content>? {
 
   claim if result is some(sent) { not @waiting().has(sent.name) }
   claim if result is some(sent) {
-    every name in (old self).waiting() { name == sent.name or @waiting().has(name) }
+    every name in (old self).waiting() { name == sent.name or @keeps_place(old self, name) }
   }
 
-  claim if result is some(sent) {
+  claim if result is some(sent) and not (old self).has_windows() {
     rotation.keeps_order((old self).waiting(), sent.name, @waiting())
   }
 
   free_from = @now()
   (turn, gone) = try @schedule.next()
+
+  // Without these steps, the claims take a long search through the schedule's code.
+  prove (old @schedule).allows(turn)
+  prove @schedule.only_loses(old @schedule, gone)
+  prove @schedule.has_sent(turn, old @schedule)
+
   sent = transmission(@contents, turn, free_from)
-  for name in gone { @contents.swap_remove(name) }
+  drop_contents(edit @contents, gone)
   sent
 }
 
@@ -280,8 +330,22 @@ pub fn Carousel.idle_until(edit self, tick: Int) fails Refusal {
   claim fails == ((old self).peek() is some(due) and due.start < tick)
   claim succeeds or fails :past_next_start
   claim if fails or tick <= (old self).now() { identical(self, old self) } else { @now() == tick }
+  claim every name: Text {
+    if (old self).has_slot(name) { @has_slot(name) }
+  }
 
-  for name in @schedule.idle_until(tick) { @contents.swap_remove(name) }
+  claim every name: Text {
+    @has_only_aged(old self, name) and @keeps_place(old self, name)
+  }
+
+  claim every name: Text {
+    @length(name) is none or (@is_alike(old self, name) and @keeps_slots(old self, name))
+  }
+
+  claim every name: Text { (old self).fits(name) or @keeps_hold(old self, name) }
+
+  gone = @schedule.idle_until(tick)
+  drop_contents(edit @contents, gone)
 }
 
 // Returns the waits of those who tune in during the next `horizon` ticks, if nothing is changed.
@@ -300,16 +364,39 @@ fn transmission<Content: Owned>(
   Transmission { content: contents[name], name, pause: start - free_from, start, length }
 }
 
+fn drop_contents<Content: Owned>(edit contents: Map<Text, Frozen<Content>>, gone: [Text]) {
+  claim every name: Text {
+    if gone.has(name) {
+      not contents.has(name)
+    } else {
+      identical(contents.get(name), (old contents).get(name))
+    }
+  }
+
+  claim if gone.is_empty() { identical(contents, old contents) }
+
+  for at, name in gone {
+    invariant every other: Text {
+      if gone[..at].has(other) {
+        not contents.has(other)
+      } else {
+        identical(contents.get(other), (old contents).get(other))
+      }
+    }
+
+    contents.swap_remove(name)
+  }
+}
+
 // The claims are written in terms of these definitions.
 
 pub spec fn Carousel.has_content(self, name: Str, content: Content) -> Bool {
   @contents.get(name) is some(kept) and identical(kept.value, content)
 }
 
-// Whether an item has the same content, length, promise and popularity in both carousels.
+// Whether an item has the same content, length, window, promise and popularity in both carousels.
 pub spec fn Carousel.is_alike(self, other: Carousel<Content>, name: Text) -> Bool {
-  @is_alike_but_for_popularity(other, name)
-    and @schedule.rotation.popularity(name) == other.schedule.rotation.popularity(name)
+  @is_alike_but_for_popularity(other, name) and @popularity(name) == other.popularity(name)
 }
 
 pub spec fn Carousel.is_alike_but_for_popularity(
@@ -318,8 +405,36 @@ pub spec fn Carousel.is_alike_but_for_popularity(
   name: Text,
 ) -> Bool {
   identical(@contents.get(name), other.contents.get(name))
-    and @schedule.rotation.length(name) == other.schedule.rotation.length(name)
+    and @length(name) == other.length(name)
+    and @window(name) == other.window(name)
     and @schedule.timetable.terms(name) == other.schedule.timetable.terms(name)
+}
+
+// Whether an item has gone if the clock leaves too little of its window, and is otherwise the same.
+pub spec fn Carousel.has_only_aged(self, before: Carousel<Content>, name: Text) -> Bool {
+  if before.schedule.is_over_at(name, @now()) { return @length(name) is none }
+  identical(@contents.get(name), before.contents.get(name))
+    and @schedule.keeps_item(before.schedule, name)
+    and @max_gap(name) == before.max_gap(name)
+    and @period(name) == before.period(name)
+}
+
+pub spec fn Carousel.has_windows(self) -> Bool { not @schedule.bookings.windows.is_empty() }
+
+// The beginning of what's left of an item's window.
+pub spec fn Carousel.earliest_start(self, name: Str) -> Int {
+  if @window(name) is some(window) { max(window.from, @now()) } else { @now() }
+}
+
+// Whether a promised item's next slot is within its window, and so will be used.
+pub spec fn Carousel.has_slot(self, name: Str) -> Bool {
+  @schedule.timetable.promises.get(name) is some(promise) and promise.has_slot()
+}
+
+// Whether that would be so wherever the slot was moved to.
+pub spec fn Carousel.is_owed(self, name: Str) -> Bool {
+  @schedule.timetable.terms(name) is some(terms)
+    and windows.is_inside(terms.window, terms.deadline, terms.length)
 }
 
 // When a promised item's next slot starts.
@@ -339,19 +454,39 @@ pub spec fn Carousel.deadline(self, name: Str) -> Int? {
 // The items that are waiting for room, with the one that has waited longest first.
 pub spec fn Carousel.waiting(self) -> [Text] { @schedule.rotation.waiting }
 
-// Whether an item could start now, and end before the next slot.
-pub spec fn Carousel.fits(self, name: Text) -> Bool {
-  @schedule.rotation.length(name) is some(length) and @schedule.timetable.fits(length)
+// Whether an item that was waiting has gone, or else is waiting still, and hasn't been overtaken.
+pub spec fn Carousel.keeps_place(self, before: Carousel<Content>, name: Text) -> Bool {
+  @schedule.keeps_place(before.schedule, name)
 }
+
+// Whether an item could start now, and end before the next slot.
+pub spec fn Carousel.fits(self, name: Text) -> Bool { @schedule.fits(name) }
 
 // Whether unreserved time that's long enough for an item comes round again and again.
 pub spec fn Carousel.has_opening(self, name: Str) -> Bool {
-  @length(name) is some(length) and @schedule.timetable.meets([openings.Need { length }])
+  @length(name) is some(length) and @schedule.timetable.meets([
+    openings.Need { length, window: @schedule.bookings.window(name) },
+  ])
 }
 
-// Whether an item could start at a tick that's still to come, and meet no slot.
+// Whether an item whose window has begun could start at a tick that's still to come, and meet no
+// slot.
 pub spec fn Carousel.has_room_at(self, name: Str, start: Int) -> Bool {
-  @length(name) is some(length) and @schedule.timetable.is_free(start, length)
+  @length(name) is some(length)
+    and @earliest_start(name) == @now()
+    and @schedule.timetable.is_free(start, length)
+    and not @schedule.is_over_at(name, start)
+}
+
+// Whether an item could start at any of the next `ticks` as far as its window goes, and would be
+// over before any other promise began.
+pub spec fn Carousel.is_settled(self, name: Str, ticks: Ticks) -> Bool {
+  @length(name) is some(length)
+    and @earliest_start(name) == @now()
+    and not @schedule.is_over_at(name, @now() + ticks)
+    and every _, promise in @schedule.timetable.promises {
+      not @now() < promise.terms.window.from < @now() + ticks + length
+    }
 }
 
 // When the opening starts that's held for an item, if there is one.
@@ -371,12 +506,13 @@ pub spec fn Carousel.is_due(self, name: Str) -> Bool {
   @schedule.peek() is some(turn)
     and turn.name == name
     and not turn.is_reserved
+    and @schedule.rotation.shares.has(name)
     and not @schedule.rotation.has_had_share(name)
 }
 
 // An item without a promise has room within the longest period of those that have one.
 pub proof fn room_comes_soon<Content: Owned>(board: Carousel<Content>, name: Str, limit: Ticks) {
-  require board.length(name) is not none, board.max_gap(name) is none
+  require board.length(name) is not none, board.max_gap(name) is none, board.is_settled(name, limit)
   require every other: Text {
     if board.period(other) is some(period) { period <= limit }
   }

@@ -1,10 +1,11 @@
 // The rules that span a run of calls. This file is only here for its proofs.
 
-import ./carousel { Carousel, Popularity, Ticks }
+import ./carousel { Carousel, Popularity, Ticks, Transmission, Window }
 
 pub type Step =
   | send
-  | add(Text, Ticks, Popularity, Ticks?)
+  | idle_until(Int)
+  | add(Text, Ticks, Popularity, Ticks?, Int?, Int?)
   | replace(Text, Ticks)
   | set_popularity(Text, Popularity)
   | remove(Text)
@@ -26,6 +27,7 @@ pub fn longest_absence(
   for step in steps {
     invariant last_start <= board.now()
     invariant longest <= max_gap and board.max_gap(watched) == max_gap
+    invariant board.window(watched) is none
     invariant board.deadline(watched) is some(deadline) and deadline <= last_start + max_gap
 
     match step {
@@ -37,7 +39,16 @@ pub fn longest_absence(
 
         longest = max(longest, sent.start + sent.length - last_start)
       }
-      :add(name, ticks, demand, gap) => board.add(name, "", ticks, demand, gap) catch _ {}
+      :idle_until(tick) => board.idle_until(tick) catch _ {}
+      :add(name, ticks, demand, gap, begins, ends) => board.add(
+        name,
+        "",
+        ticks,
+        demand,
+        gap,
+        begins,
+        ends,
+      ) catch _ {}
       :replace(name, ticks) => board.replace(name, "", ticks) catch _ {}
       :set_popularity(name, demand) => board.set_popularity(name, demand) catch _ {}
       :remove(name) => {
@@ -50,6 +61,73 @@ pub fn longest_absence(
   longest
 }
 
+// Books a promise for a window, and then takes the steps until its item is removed or has gone.
+// Returns whether the window and the promise were kept, judged only by what a caller can see.
+pub fn keeps_booking(
+  edit board: Carousel<Text>,
+  watched: Str,
+  first_length: Ticks,
+  max_gap: Ticks,
+  popularity: Popularity,
+  from: Int?,
+  until: Int?,
+  steps: [Step],
+) -> Bool {
+  proved require from is not none or until is not none
+  claim result
+
+  board.add(watched, "", first_length, popularity, max_gap, from, until) catch _ { return true }
+  beginning = max(from else board.now(), board.now())
+  var due_by = beginning + max_gap, was_sent = false
+  for step in steps {
+    invariant board.window(watched) == Window { from: beginning, until }
+    invariant board.max_gap(watched) == max_gap and (was_sent or board.is_owed(watched))
+    invariant board.deadline(watched) is some(deadline) and deadline <= due_by
+    invariant due_by - max_gap <= max(beginning, board.now())
+
+    if step is :remove(name) and name == watched { break }
+    length = board.length(watched) else return false
+    spec was_owed = board.is_owed(watched)
+    prove length <= max_gap
+    prove if was_owed { board.has_slot(watched) }
+    prove was_owed or (until is some(end) and due_by + length > end)
+    if take_step(edit board, step) is some(sent) and sent.name == watched {
+      if sent.start < beginning or sent.start > due_by { return false }
+      if until is some(end) and sent.start + sent.length > end { return false }
+      due_by = sent.start + max_gap
+      was_sent = true
+    }
+
+    // The item can't go, or the gap pass, until the promise has run out.
+    has_run_out = was_sent and until is some(end) and due_by + length > end
+    if board.length(watched) is none { return has_run_out }
+    if board.now() > due_by { return false }
+  }
+
+  true
+}
+
+fn take_step(edit board: Carousel<Text>, step: Step) -> Transmission<Text>? {
+  match step {
+    :send => return board.next()
+    :idle_until(tick) => board.idle_until(tick) catch _ {}
+    :add(name, ticks, demand, gap, begins, ends) => board.add(
+      name,
+      "",
+      ticks,
+      demand,
+      gap,
+      begins,
+      ends,
+    ) catch _ {}
+    :replace(name, ticks) => board.replace(name, "", ticks) catch _ {}
+    :set_popularity(name, demand) => board.set_popularity(name, demand) catch _ {}
+    :remove(name) => { _ = board.remove(name) }
+  }
+
+  none
+}
+
 // Sends for as long as the longest period, and returns whether there was a moment at which the
 // channel was free and the watched item fitted.
 pub fn gets_room(
@@ -58,6 +136,7 @@ pub fn gets_room(
   longest_period: Ticks,
 ) -> ProofOnly<Bool> {
   proved require board.length(watched) is not none and board.max_gap(watched) is none
+  proved require board.is_settled(watched, longest_period)
   proved require every name: Text {
     if board.period(name) is some(period) { period <= longest_period }
   }
@@ -97,7 +176,16 @@ pub fn gets_held_room(
         spec had_room = had_room or (board.fits(watched) and board.now() <= start)
         _ = board.next()
       }
-      :add(name, ticks, demand, gap) => board.add(name, "", ticks, demand, gap) catch _ {}
+      :idle_until(tick) => board.idle_until(tick) catch _ {}
+      :add(name, ticks, demand, gap, begins, ends) => board.add(
+        name,
+        "",
+        ticks,
+        demand,
+        gap,
+        begins,
+        ends,
+      ) catch _ {}
       :set_popularity(name, demand) => board.set_popularity(name, demand) catch _ {}
       :replace(name, _) | :remove(name) if name == watched => break
       :replace(name, ticks) => board.replace(name, "", ticks) catch _ {}

@@ -33,16 +33,33 @@ pub fn Bookings.remove(edit self, name: Str) {
   @upcoming.swap_remove(name)
 }
 
-// Returns the first item to arrive that then fits in the `room` that there is from `now`. Of those
-// that arrive together, it's the one that the rotation would pick.
-pub fn Bookings.first_to_fit(self, now: Int, room: Int) -> Text? {
+// Returns the first item to arrive that then fits in the time that's free. Of those that arrive
+// together, it's the one that the rotation would pick.
+pub fn Bookings.first_to_fit(self, free: Window) -> Text? {
+  claim if result is some(name) { @windows.has(name) and @fits_on_arrival(name, free) }
+  claim every other, window in @windows {
+    if @fits_on_arrival(other, free) { result is some(name) and @window(name).from <= window.from }
+  }
+
   var first: Size? = none, first_rank = (0, 0.0)
   for at in 0..@windows.size {
+    invariant if first is some(best) {
+      best < at
+        and @fits_on_arrival(@windows.key_at(best), free)
+        and first_rank.0 == @windows.value_at(best).from
+    }
+
+    invariant every seen in 0..at {
+      if @fits_on_arrival(@windows.key_at(seen), free) {
+        first is not none and first_rank.0 <= @windows.value_at(seen).from
+      }
+    }
+
     from = @windows.value_at(at).from
-    if from <= now or from - now >= room { continue }
+    if from == free.from or not free.has(from) { continue }
     item = @upcoming[@windows.key_at(at)]
     rank = (from, if item.has_turn { 0.0 } else { ideal_spacing(item.length, item.popularity) })
-    if item.length <= room - (from - now) and (first is none or rank < first_rank) {
+    if free.holds(from, item.length) and (first is none or rank < first_rank) {
       first = at
       first_rank = rank
     }
@@ -51,9 +68,22 @@ pub fn Bookings.first_to_fit(self, now: Int, room: Int) -> Text? {
   @windows.key_at(try first)
 }
 
+pub spec fn Bookings.fits_on_arrival(self, name: Text, free: Window) -> Bool {
+  from = @window(name).from
+  @upcoming.get(name) is some(item)
+    and free.from < from
+    and windows.is_inside(free, from, item.length)
+}
+
 // Returns an item that should have arrived or left by `now`. They come in order of time, so that
 // the steps by which the clock moves make no difference. At one tick, those that leave come first.
 pub fn Bookings.next_to_arrive_or_leave(self, present: Rotation, now: Int) -> Text? {
+  claim if result is some(name) {
+    @windows.has(name) and @should_move(name, present, now)
+  } else {
+    every name, _ in @windows { not @should_move(name, present, now) }
+  }
+
   var first: Size? = none, first_rank = (0, false)
   for at in 0..@windows.size {
     window = @windows.value_at(at)
@@ -72,4 +102,9 @@ pub fn Bookings.next_to_arrive_or_leave(self, present: Rotation, now: Int) -> Te
   }
 
   @windows.key_at(try first)
+}
+
+pub spec fn Bookings.should_move(self, name: Text, present: Rotation, now: Int) -> Bool {
+  @window(name).from <= now
+    and not (present.length(name) is some(length) and windows.is_inside(@window(name), now, length))
 }

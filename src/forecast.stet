@@ -58,6 +58,8 @@ fn Tally.count_start(edit self, start: Int, horizon: Ticks) {
 }
 
 pub fn waits(schedule: Schedule, horizon: Ticks, max_turns: Size) -> Waits fails TooFarAhead {
+  proved require schedule.is_up_to_date()
+
   tallies = run_ahead(schedule, horizon, max_turns).filter((_, tally) => tally.stretch(horizon) > 0)
 
   // Only the ratios of the stretches matter, and in their lowest terms equal ones add no rounding.
@@ -82,6 +84,8 @@ pub fn waits(schedule: Schedule, horizon: Ticks, max_turns: Size) -> Waits fails
 // Runs until every item has started at or after the horizon, or has gone.
 fn run_ahead(take schedule: Schedule, horizon: Ticks, max_turns: Size) -> Map<Text, Tally>
     fails TooFarAhead {
+  proved require schedule.is_up_to_date()
+
   origin = schedule.timetable.now
   var tallies = Map.of(schedule.names(), name => {
     (name, Tally(schedule.bookings.window(name).left_at(origin).from - origin))
@@ -89,6 +93,8 @@ fn run_ahead(take schedule: Schedule, horizon: Ticks, max_turns: Size) -> Map<Te
 
   var unfinished = tallies.count((_, tally) => tally.from < horizon)
   for _ in 0..max_turns {
+    invariant schedule.is_up_to_date()
+
     if unfinished == 0 { break }
     (turn, gone) = schedule.next() else panic("a schedule with items always has a next turn")
     edit tally = tallies[turn.name]

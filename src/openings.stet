@@ -32,6 +32,21 @@ pub spec fn meets(promises: Promises, needs: [Need], window: Window) -> Bool {
   }
 }
 
+// Whether each need would have an opening beside one more promise, for what's left of its window.
+pub spec fn meets_with(added: Promise, promises: Promises, needs: [Need], now: Int) -> Bool {
+  every need in needs {
+    every tick: Int {
+      if now <= tick and added.terms.window.has(tick) and need.window.has(tick) {
+        any opening: Slot {
+          need.length <= opening.length
+            and is_open(promises, opening, tick)
+            and slots.never_meet(added.slot, opening)
+        }
+      }
+    }
+  }
+}
+
 pub spec fn spares(promise: Promise, start: Int, length: Int) -> Bool {
   window = promise.terms.window
   from = max(start, window.from)
@@ -41,6 +56,10 @@ pub spec fn spares(promise: Promise, start: Int, length: Int) -> Bool {
 
 // The slots of the promises that are in force at a tick.
 pub fn slots_at(promises: Promises, tick: Int) -> List<Slot> {
+  claim every _, promise in promises {
+    if promise.terms.window.has(tick) { result.has(promise.slot) }
+  }
+
   var taken = List<Slot>()
   for _, promise in promises {
     if promise.terms.window.has(tick) { taken.push(promise.slot) }
@@ -65,6 +84,10 @@ pub fn peaks(promises: Promises, window: Window) -> List<Int> {
 
 // The longest need at a tick, or 0 if there's none.
 pub fn longest_at(needs: [Need], tick: Int) -> Size {
+  claim every need in needs {
+    if need.window.has(tick) { need.length <= result }
+  }
+
   var longest: Size = 0
   for need in needs {
     if need.length > longest and need.window.has(tick) { longest = need.length }
@@ -79,6 +102,8 @@ pub fn first_shortfall(promises: Promises, needs: [Need], window: Window) -> Int
 
   var tick = window.from
   while window.ends_after(tick) {
+    invariant meets(promises, needs, Window { from: window.from, until: tick })
+
     taken = slots_at(promises, tick)
     longest = longest_at(needs, tick)
     if taken.is_empty() {
@@ -97,6 +122,12 @@ pub fn first_shortfall(promises: Promises, needs: [Need], window: Window) -> Int
 
 // When the next promise begins, apart from those that leave this opening alone.
 fn next_promise(promises: Promises, after: Int, opening: Slot?) -> Int? {
+  claim every _, promise in promises {
+    promise.terms.window.from <= after
+      or (opening is some(kept) and slots.never_meet(promise.slot, kept))
+      or (result is some(tick) and tick <= promise.terms.window.from)
+  }
+
   var next: Int? = none
   for _, promise in promises {
     if promise.terms.window.from <= after { continue }
@@ -108,6 +139,12 @@ fn next_promise(promises: Promises, after: Int, opening: Slot?) -> Int? {
 }
 
 fn next_need(needs: [Need], after: Int, longer_than: Int) -> Int? {
+  claim every need in needs {
+    need.length <= longer_than
+      or need.window.from <= after
+      or (result is some(tick) and tick <= need.window.from)
+  }
+
   var next: Int? = none
   for need in needs {
     if need.length > longer_than and need.window.from > after {

@@ -78,6 +78,41 @@ pub spec fn keeps_order(before: [Text], sent: Text, after: [Text]) -> Bool {
   rest.is_prefix_of(after) and after.size <= rest.size + 1
 }
 
+// Whether an item is in a queue, and another isn't in front of it.
+pub spec fn is_ahead(queue: [Text], name: Text, other: Text) -> Bool {
+  claim if result { queue.has(name) }
+  claim if name == other { result == queue.has(name) }
+
+  first = queue.first() else return false
+  first == name or (first != other and is_ahead(queue[1..], name, other))
+}
+
+proof fn stays_ahead_as_one_leaves(queue: [Text], leaver: Text, name: Text, other: Text) {
+  require is_ahead(queue, name, other), name != leaver
+  claim is_ahead(queue.filter(item => item != leaver), name, other)
+
+  if queue[0] != name { stays_ahead_as_one_leaves(queue[1..], leaver, name, other) }
+}
+
+proof fn stays_ahead_as_more_join(queue: [Text], longer: [Text], name: Text, other: Text) {
+  require is_ahead(queue, name, other), queue.is_prefix_of(longer)
+  claim is_ahead(longer, name, other)
+
+  if queue[0] != name {
+    stays_ahead_as_more_join(queue[1..], longer[1..], name, other)
+  }
+}
+
+pub proof fn nobody_overtakes(before: [Text], leaver: Text, after: [Text]) {
+  require keeps_order(before, leaver, after)
+  claim every name: Text, other: Text {
+    if name != leaver and is_ahead(before, name, other) { is_ahead(after, name, other) }
+  } by {
+    stays_ahead_as_one_leaves(before, leaver, name, other)
+    stays_ahead_as_more_join(before.filter(item => item != leaver), after, name, other)
+  }
+}
+
 pub fn Rotation.new() -> Rotation { Rotation {} }
 
 pub fn ideal_spacing(length: Ticks, popularity: Popularity) -> F64 {

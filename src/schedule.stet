@@ -57,21 +57,14 @@ pub type Schedule {
       @timetable.meets([Need { length, window: @bookings.window(name) }])
     }
   }
-
-pub spec fn Schedule.held_from(self, name: Text) -> Int? {
-  if @timetable.promises.has(name) { return none }
-  length = try @rotation.length(name)
-  start = try @timetable.held_from(length)
-  if @bookings.window(name).holds(start, length) { start } else { none }
-}
-
-pub spec fn Schedule.keeps_hold(self, before: Schedule, name: Text) -> Bool {
-  before.held_from(name) is none or @held_from(name) == before.held_from(name)
-}
-
-pub spec fn Schedule.keeps_rank(self, before: Schedule, name: Text) -> Bool {
-  identical(@rotation.standing(name), before.rotation.standing(name))
-}
+  claim every name, item in @bookings.upcoming {
+    not @rotation.shares.has(name)
+      and @bookings.windows.get(name) is some(window)
+      and windows.is_inside(window, window.from, item.length)
+  }
+  claim every name, window in @bookings.windows {
+    @bookings.upcoming.has(name) or (@rotation.shares.has(name) and window.from <= @timetable.now)
+  }
 
 pub fn Schedule.new() -> Schedule {
   Schedule { timetable: Timetable(), rotation: Rotation(), bookings: Bookings() }
@@ -94,6 +87,9 @@ pub fn Schedule.add(
   from: Int? = none,
   until: Int? = none,
 ) fails Refusal {
+  claim if (old self).is_up_to_date() { @is_up_to_date() }
+  claim every other: Text { other == name or @keeps_hold(old self, other) }
+
   if @length(name) is not none { fail :name_in_use }
   now = @timetable.now
   window = Window { from: from else now, until }.left_at(now)
@@ -122,6 +118,7 @@ pub fn Schedule.resize(edit self, name: Str, length: Ticks) fails Refusal {
   claim @timetable.terms(name)?.max_gap == (old @timetable).terms(name)?.max_gap
   claim every other: Text { other == name or @keeps_hold(old self, other) }
   claim every item: Text { @keeps_rank(old self, item) }
+  claim if (old self).is_up_to_date() { @is_up_to_date() }
 
   old_length = @length(name) else fail :unknown_name
   if length == old_length { return }
@@ -141,8 +138,20 @@ pub fn Schedule.resize(edit self, name: Str, length: Ticks) fails Refusal {
     @make_opening(Need { length, window })
   }
 
+  prove every other: Text {
+    other == name or @timetable.terms(other) == (old @timetable).terms(other)
+  }
+
+  prove if @timetable.terms(name) is some(terms) {
+    terms.length == length and terms.window == window
+  }
+
   if @bookings.upcoming.has(name) {
     @bookings.upcoming[name].length = length
+    prove every other: Text {
+      other == name or @bookings.length(@rotation, other) == (old self).length(other)
+    }
+
     if was_next and not @is_next_on_arrival(name) { @bookings.upcoming[name].has_turn = true }
     return
   }
@@ -163,6 +172,19 @@ fn Schedule.is_next_on_arrival(self, name: Str) -> Bool {
 // Returns a timetable that has this promise, and an opening for every item that has none.
 fn Schedule.plan_promise(self, name: Str, terms: Terms) -> Timetable fails Refusal {
   claim if succeeds { result.meets(@needs()) }
+  claim if succeeds {
+    every item: Text {
+      @held_from(item) is none or result.keeps_whole_hold(@timetable)
+    }
+  }
+
+  claim if succeeds {
+    result.now == @timetable.now and every item: Text {
+      result.terms(item) == if item == name { some(terms) } else { @timetable.terms(item) }
+    }
+  }
+
+  claim succeeds or fails :no_room or fails :crowds_out(_)
 
   needs = @needs()
   if @timetable.with_promise(name, terms, needs) is some(planned) { return planned }
@@ -176,12 +198,25 @@ fn Schedule.plan_promise(self, name: Str, terms: Terms) -> Timetable fails Refus
 // Rearranges the slots, if they leave no opening for this need.
 fn Schedule.make_opening(edit self, need: Need) fails Refusal {
   claim if succeeds { @timetable.meets([need]) }
+  claim @timetable.keeps_whole_hold(old @timetable)
 
   if @timetable.has_openings([need]) { return }
   @timetable = @timetable.with_openings(@needs() + [need]) else fail :too_long
 }
 
-fn Schedule.needs(self) -> List<Need> { @names().filter_map(name => @need(name)) }
+fn Schedule.needs(self) -> List<Need> {
+  claim every name: Text {
+    if @need(name) is some(need) { result.has(need) }
+  }
+
+  claim every name: Text {
+    @held_from(name) is none or (@need(name) is not none and not result.is_empty())
+  }
+
+  claim @timetable.meets(result)
+
+  @names().filter_map(name => @need(name))
+}
 
 // The openings that an item needs, if it has no promise.
 fn Schedule.need(self, name: Str) -> Need? {
@@ -206,9 +241,16 @@ pub fn Schedule.set_popularity(edit self, name: Str, popularity: Popularity) fai
 }
 
 pub fn Schedule.remove(edit self, name: Str) {
+  claim every other: Text {
+    other == name or (@keeps_item(old self, other) and @keeps_hold(old self, other))
+  }
+
+  claim every other: Text { @keeps_place(old self, other) }
+
   @timetable.remove(name)
   @rotation.remove(name)
   @bookings.remove(name)
+  proof rotation.nobody_overtakes(old @rotation.waiting, name, @rotation.waiting)
   if @timetable.shortage?.held_from is some(start) {
     @timetable.limit_shortage(@opening_to_hold(start))
   }
@@ -218,7 +260,7 @@ pub fn Schedule.remove(edit self, name: Str) {
 fn Schedule.opening_to_hold(self, start: Int) -> Size {
   claim every name: Text {
     if @rotation.length(name) is some(length) and not @timetable.promises.has(name) {
-      length <= result or not @bookings.window(name).holds(start, length)
+      length <= result or not windows.is_inside(@bookings.window(name), start, length)
     }
   }
 
@@ -233,15 +275,28 @@ fn Schedule.opening_to_hold(self, start: Int) -> Size {
 }
 
 pub fn Schedule.peek(self) -> Turn? {
-  claim (result is none) == (@rotation.shares.is_empty() and @bookings.upcoming.is_empty())
+  claim if @is_up_to_date() and result is some(turn) { @allows(turn) }
+
+  claim if @rotation.waiting.first_where(name => @fits(name)) is some(first) {
+    result is some(turn) and turn.name == first and turn.start == @timetable.now
+  }
+
+  // Nothing could have been sent whole before it.
+  claim if @is_up_to_date() {
+    every name: Text {
+      if @length(name) is some(length) {
+        result is some(turn)
+          and turn.start < max(@bookings.window(name).from, @timetable.now) + length
+      }
+    }
+  }
 
   now = @timetable.now
-  room = @timetable.room()
-  if @rotation.pick(now, room) is some(name) {
+  if @rotation.pick(now, @timetable.room()) is some(name) {
     return Turn { name, start: now, length: @rotation.shares[name].length, is_reserved: false }
   }
 
-  if @bookings.first_to_fit(now, room) is some(name) {
+  if @bookings.first_to_fit(Window { from: now, until: @timetable.first_start() }) is some(name) {
     start = @bookings.window(name).from
     return Turn { name, start, length: @bookings.upcoming[name].length, is_reserved: false }
   }
@@ -253,15 +308,42 @@ pub fn Schedule.peek(self) -> Turn? {
 
 // Takes the next turn. Also returns the items that have gone by its end.
 pub fn Schedule.next(edit self) -> (Turn, List<Text>)? {
+  proved require @is_up_to_date()
+  claim @is_up_to_date() and identical(result?.0, (old self).peek())
+  claim if result is some((_, gone)) {
+    @only_loses(old self, gone)
+  } else {
+    identical(self, old self)
+  }
+
+  claim if result is some((turn, _)) { @has_sent(turn, old self) }
+  claim if result is some((turn, gone)) and old @bookings.windows.is_empty() {
+    gone.is_empty() and rotation.keeps_order(old @rotation.waiting, turn.name, @rotation.waiting)
+  }
+
   turn = try @peek()
-  var gone = List<Text>()
-  if turn.start > @timetable.now { @pause_until(turn.start, edit gone) }
-  @send(turn)
-  @follow_windows(free_from: @timetable.now, gone: edit gone)
-  (turn, gone)
+  if turn.start == @timetable.now { return (turn, @send(turn)) }
+  gone = @pause_until(turn.start)
+  (turn, gone + @send(turn))
 }
 
-fn Schedule.send(edit self, turn: Turn) {
+fn Schedule.send(edit self, turn: Turn) -> List<Text> {
+  proved require @is_up_to_date() and @allows(turn) and turn.start == @timetable.now
+  claim @is_up_to_date() and @only_loses(old self, result) and @has_sent(turn, old self)
+  claim if old @bookings.windows.is_empty() {
+    result.is_empty() and rotation.keeps_order(old @rotation.waiting, turn.name, @rotation.waiting)
+  }
+
+  @use_channel(turn)
+  @follow_windows(free_from: @timetable.now)
+}
+
+fn Schedule.use_channel(edit self, turn: Turn) {
+  proved require @is_up_to_date() and @allows(turn) and turn.start == @timetable.now
+  claim @has_sent(turn, old self) and identical(@bookings, old @bookings)
+  claim every name: Text { @keeps_item(old self, name) }
+  claim rotation.keeps_order(old @rotation.waiting, turn.name, @rotation.waiting)
+
   if @timetable.has_awaited_room() { @timetable.extend_shortage(@needs()) }
   if turn.is_reserved {
     @rotation.count_slot(turn.name, turn.start)
@@ -270,28 +352,53 @@ fn Schedule.send(edit self, turn: Turn) {
     @rotation.count_turn(turn.name, turn.start, @timetable.room())
     @timetable.use_free_time(turn.length)
   }
+
+  proof rotation.nobody_overtakes(old @rotation.waiting, turn.name, @rotation.waiting)
 }
 
 // Moves the clock on without sending, and returns the items that have gone.
 pub fn Schedule.idle_until(edit self, tick: Int) -> List<Text> fails Refusal {
+  proved require @is_up_to_date()
+  claim if succeeds {
+    @is_up_to_date()
+      and @has_only_followed_windows(old self, result)
+      and @passes_no_opening(old self)
+  }
+
+  claim if fails { identical(self, old self) }
+
   if tick <= @timetable.now { return [] }
   if @peek() is some(turn) and turn.start < tick { fail :past_next_start }
-  var gone = List<Text>()
-  @pause_until(tick, edit gone)
-  gone
+  @pause_until(tick)
 }
 
-fn Schedule.pause_until(edit self, tick: Int, edit gone: List<Text>) {
+fn Schedule.pause_until(edit self, tick: Int) -> List<Text> {
+  proved require @timetable.now < tick and @timetable.fits(tick - @timetable.now)
+  claim @timetable.now == tick and @is_up_to_date() and @has_only_followed_windows(old self, result)
+  claim @passes_no_opening(old self)
+  claim every length: Ticks {
+    if @timetable.fits(length) { (old @timetable).fits(length) }
+  }
+
+  claim every name: Text {
+    if @fits(name) and (old @rotation).shares.has(name) { (old self).fits(name) }
+  }
+
   free_from = @timetable.now
   if @timetable.has_awaited_room() { @timetable.extend_shortage(@needs()) }
   @timetable.idle_until(tick)
-  @follow_windows(free_from, edit gone)
+  @follow_windows(free_from)
 }
 
 // Adds the items whose windows have begun, and removes those that have too little left. As with a
 // caller's changes, none takes effect before the channel is free.
-fn Schedule.follow_windows(edit self, free_from: Int, edit gone: List<Text>) {
+fn Schedule.follow_windows(edit self, free_from: Int) -> List<Text> {
+  claim @is_up_to_date() and @has_only_followed_windows(old self, result) and @keeps_room(old self)
+
+  var gone = List<Text>()
   while @bookings.next_to_arrive_or_leave(@rotation, @timetable.now) is some(name) {
+    invariant @has_only_followed_windows(old self, gone) and @keeps_room(old self)
+
     if @bookings.upcoming.has(name) {
       @admit(name, max(@bookings.window(name).from, free_from))
     } else {
@@ -299,10 +406,155 @@ fn Schedule.follow_windows(edit self, free_from: Int, edit gone: List<Text>) {
       gone.push(name)
     }
   }
+
+  gone
 }
 
 fn Schedule.admit(edit self, name: Str, arrival: Int) {
+  proved require @bookings.window(name).from <= @timetable.now
+  claim every other: Text {
+    @keeps_item(old self, other) and @keeps_place(old self, other)
+  }
+
   item = @bookings.upcoming.swap_remove(name) else panic("the item is upcoming")
   @rotation.add(name, item.length, item.popularity, arrival)
   if item.has_turn { @rotation.start_waiting(name) }
+  proof rotation.nobody_overtakes(old @rotation.waiting, name, @rotation.waiting)
+}
+
+// The claims are written in terms of these definitions.
+
+// Whether every item that should have arrived or left has done so.
+pub spec fn Schedule.is_up_to_date(self) -> Bool {
+  every name, _ in @bookings.windows { not @bookings.should_move(name, @rotation, @timetable.now) }
+}
+
+// Whether an item has arrived, and could start now and end before the next slot.
+pub spec fn Schedule.fits(self, name: Text) -> Bool {
+  @rotation.length(name) is some(length) and @timetable.fits(length)
+}
+
+// Whether an item has the same length, popularity and window.
+pub spec fn Schedule.keeps_item(self, before: Schedule, name: Text) -> Bool {
+  @length(name) == before.length(name)
+    and @popularity(name) == before.popularity(name)
+    and @bookings.windows.get(name) == before.bookings.windows.get(name)
+}
+
+// Whether these items have gone for want of time, and the rest are as they were.
+pub spec fn Schedule.only_loses(self, before: Schedule, gone: [Text]) -> Bool {
+  every name: Text {
+    if gone.has(name) {
+      @length(name) is none and before.is_over_at(name, @timetable.now)
+    } else {
+      @keeps_item(before, name)
+    }
+  }
+}
+
+// Whether too little of an item's window is left at a tick to send it whole.
+pub spec fn Schedule.is_over_at(self, name: Text, tick: Int) -> Bool {
+  @length(name) is some(length)
+    and @bookings.window(name).until is some(until)
+    and until < tick + length
+}
+
+pub spec fn Schedule.keeps_promises(self, before: Schedule) -> Bool {
+  every name: Text {
+    @length(name) is none or @timetable.promises.get(name) == before.timetable.promises.get(name)
+  }
+}
+
+// Whether an item that was waiting has gone, or else is waiting still, and hasn't been overtaken.
+pub spec fn Schedule.keeps_place(self, before: Schedule, name: Text) -> Bool {
+  @length(name) is none or every other: Text {
+    if rotation.is_ahead(before.rotation.waiting, name, other) {
+      rotation.is_ahead(@rotation.waiting, name, other)
+    }
+  }
+}
+
+// Whether each opening is still to come, and still held if it was, unless there was room already.
+pub spec fn Schedule.passes_no_opening(self, before: Schedule) -> Bool {
+  (every name: Text { before.fits(name) or @keeps_hold(before, name) })
+    and every start: Int, length: Ticks {
+      if before.timetable.is_free(start, length) {
+        before.timetable.fits(length) or @timetable.is_free(start, length)
+      }
+    }
+}
+
+// Whether a turn is for a whole item, within its window, and in its own slot or clear of them all.
+pub spec fn Schedule.allows(self, turn: Turn) -> Bool {
+  @length(turn.name) == turn.length
+    and @timetable.now <= turn.start
+    and windows.is_inside(@bookings.window(turn.name), turn.start, turn.length)
+    and if turn.is_reserved {
+      @timetable.is_first(turn.name)
+        and @timetable.promises.get(turn.name)?.slot.start == turn.start
+    } else {
+      @timetable.fits(turn.start + turn.length - @timetable.now)
+    }
+}
+
+pub spec fn Schedule.held_from(self, name: Text) -> Int? {
+  if @timetable.promises.has(name) { return none }
+  length = try @rotation.length(name)
+  start = try @timetable.held_from(length)
+  if windows.is_inside(@bookings.window(name), start, length) { start } else { none }
+}
+
+pub spec fn Schedule.keeps_hold(self, before: Schedule, name: Text) -> Bool {
+  before.held_from(name) is none or @held_from(name) == before.held_from(name)
+}
+
+pub spec fn Schedule.keeps_rank(self, before: Schedule, name: Text) -> Bool {
+  identical(@rotation.standing(name), before.rotation.standing(name))
+}
+
+// Whether the clock, the slots and the queue are as a turn should leave them.
+pub spec fn Schedule.has_sent(self, turn: Turn, before: Schedule) -> Bool {
+  @timetable.now == turn.start + turn.length
+    and @passes_no_opening(before)
+    and not @rotation.waiting.has(turn.name)
+    and (every name: Text { name == turn.name or @keeps_place(before, name) })
+    and every name: Text { @length(name) is none or @moves_slot_on(turn, before, name) }
+}
+
+// Whether an item's slot has moved on by one round if the turn was in it, and otherwise not at all.
+pub spec fn Schedule.moves_slot_on(self, turn: Turn, before: Schedule, name: Text) -> Bool {
+  if not turn.is_reserved or name != turn.name {
+    return @timetable.promises.get(name) == before.timetable.promises.get(name)
+  }
+
+  before.timetable.promises.get(name) is some(used)
+    and @timetable.promises.get(name) is some(next)
+    and next.slot.start == turn.start + used.slot.period
+    and next.slot.period == used.slot.period
+    and next.terms.deadline == turn.start + used.terms.max_gap
+    and next.terms.max_gap == used.terms.max_gap
+}
+
+// Whether the only changes to the items are that some have arrived, and these have gone.
+pub spec fn Schedule.has_only_followed_windows(self, before: Schedule, gone: [Text]) -> Bool {
+  @only_loses(before, gone)
+    and @keeps_promises(before)
+    and (every name: Text { @keeps_place(before, name) })
+    and (every name in @rotation.waiting {
+      before.rotation.waiting.has(name) or before.bookings.upcoming.has(name)
+    })
+    and (every name, _ in @bookings.upcoming { before.bookings.upcoming.has(name) })
+    and (not before.bookings.windows.is_empty()
+      or (gone.is_empty()
+        and @bookings.windows.is_empty()
+        and identical(@rotation.waiting, before.rotation.waiting)))
+}
+
+// Whether all the time that was free or held still is.
+spec fn Schedule.keeps_room(self, before: Schedule) -> Bool {
+  @timetable.now == before.timetable.now
+    and (every name: Text { @keeps_hold(before, name) })
+    and every start: Int, length: Ticks {
+      if before.timetable.is_free(start, length) { @timetable.is_free(start, length) }
+    }
 }

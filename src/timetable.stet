@@ -41,6 +41,7 @@ pub type Timetable {
   pub readonly promises: Map<Text, Promise> = Map(),
   pub readonly shortage: Shortage? = none,
 }
+  claim @now >= 0
   // No promise has been missed, or is on course to be.
   claim every _, promise in @promises { is_kept(promise, @now) }
   // No tick is reserved twice.
@@ -97,6 +98,10 @@ pub spec fn Timetable.keeps_hold(self, before: Timetable, longest: Int) -> Bool 
   }
 }
 
+pub spec fn Timetable.keeps_whole_hold(self, before: Timetable) -> Bool {
+  @keeps_hold(before, Int.max_value())
+}
+
 pub fn Timetable.new() -> Timetable { Timetable {} }
 
 // The name of the item whose slot comes first.
@@ -106,6 +111,18 @@ pub fn Timetable.first(self) -> Text? {
 
   var first: Size? = none, start = 0
   for at in 0..@promises.size {
+    invariant if first is some(best) {
+      best < at
+        and @promises.value_at(best).has_slot()
+        and @promises.value_at(best).slot.start == start
+    }
+
+    invariant every seen in 0..at {
+      if @promises.value_at(seen).has_slot() {
+        first is not none and start <= @promises.value_at(seen).slot.start
+      }
+    }
+
     promise = @promises.value_at(at)
     if (first is none or promise.slot.start < start) and promise.has_slot() {
       first = at
@@ -122,11 +139,13 @@ pub spec fn Timetable.is_first(self, name: Text) -> Bool {
   }
 }
 
+pub fn Timetable.first_start(self) -> Int? { @promises[try @first()].slot.start }
+
 // The free time before the first slot, which is unlimited if there are no slots.
 pub fn Timetable.room(self) -> Int {
-  claim every length: Ticks { (length <= result) == @fits(length) }
+  claim every length: Int { (length <= result) == @fits(length) }
 
-  if @first() is some(name) { @promises[name].slot.start - @now } else { Int.max_value() }
+  if @first_start() is some(start) { start - @now } else { Int.max_value() }
 }
 
 // Moves the clock to the end of the first slot, and that slot on to its next round.
@@ -218,7 +237,7 @@ pub fn Timetable.limit_shortage(edit self, longest: Size) {
 // Counts a change that added, lengthened or moved a slot, and so may have put an opening off.
 fn Timetable.count_change(edit self, needs: [Need]) {
   claim @now == old @now and identical(@promises, old @promises)
-  claim every need in needs { @keeps_hold(old self, need.length) }
+  claim @keeps_whole_hold(old self)
 
   longest = openings.longest_at(needs, @now)
   if longest == 0 { return }
@@ -243,6 +262,7 @@ fn Timetable.without(self, name: Str, needs: [Need]) -> Timetable {
 // Returns a timetable that also has this promise, and a recurring opening for each need.
 // Other slots are only moved if there's no room beside them.
 pub fn Timetable.with_promise(self, name: Str, terms: Terms, needs: [Need]) -> Timetable? {
+  require terms.window.has_time_for(terms.length, @now)
   claim if result is some(planned) {
     planned.now == @now and every other: Text {
       planned.terms(other) == if other == name { some(terms) } else { @terms(other) }
@@ -250,9 +270,7 @@ pub fn Timetable.with_promise(self, name: Str, terms: Terms, needs: [Need]) -> T
   }
 
   claim if result is some(planned) and @meets(needs) { planned.meets(needs) }
-  claim if result is some(planned) {
-    every need in needs { planned.keeps_hold(self, need.length) }
-  }
+  claim if result is some(planned) { needs.is_empty() or planned.keeps_whole_hold(self) }
 
   var planned = @without(name, needs)
   if not planned.reserve(name, terms, planned.base(terms.window) else terms.max_gap, needs) {
@@ -270,8 +288,17 @@ pub fn Timetable.with_promise(self, name: Str, terms: Terms, needs: [Need]) -> T
 pub fn Timetable.resize(edit self, name: Str, length: Ticks, needs: [Need]) -> Bool {
   require @promises.has(name)
   require @promises[name].terms.window.has_time_for(@promises[name].terms.length, @now)
-  claim @now == old @now and every need in needs { @keeps_hold(old self, need.length) }
+  claim @now == old @now and (needs.is_empty() or @keeps_whole_hold(old self))
   claim if (old self).meets(needs) { @meets(needs) }
+  claim every other: Text {
+    other == name or @promises.get(other) == (old @promises).get(other)
+  }
+
+  claim if result {
+    @terms(name) == (old @promises)[name].terms_for(length)
+  } else {
+    identical(self, old self)
+  }
 
   slot = @promises[name].slot
   resized = Promise { terms: @promises[name].terms_for(length), slot: Slot { ..slot, length } }
@@ -331,9 +358,7 @@ pub fn Timetable.with_openings(self, needs: [Need]) -> Timetable? {
   }
 
   claim if result is some(planned) { planned.meets(needs) }
-  claim if result is some(planned) {
-    every need in needs { planned.keeps_hold(self, need.length) }
-  }
+  claim if result is some(planned) { needs.is_empty() or planned.keeps_whole_hold(self) }
 
   if @has_openings(needs) { return self }
   var planned = copy self
@@ -353,6 +378,15 @@ fn Timetable.all_terms(self) -> Map<Text, Terms> {
   all
 }
 
+// What every way of placing slots leaves as it was.
+spec fn Timetable.follows_on_from(self, before: Timetable, needs: [Need]) -> Bool {
+  @now == before.now and @shortage == before.shortage and (@meets(needs) or not before.meets(needs))
+}
+
+spec fn Timetable.has_placed(self, wanted: Map<Text, Terms>, before: Timetable) -> Bool {
+  every name: Text { @terms(name) == (wanted.get(name) else before.terms(name)) }
+}
+
 // Places the promises that overlap a window afresh. If those that they overlap in turn are in the
 // way, they're moved too. The rest stay, so that a crowded morning can't cost the evening anything.
 fn Timetable.rearranged(
@@ -361,6 +395,18 @@ fn Timetable.rearranged(
   window: Window,
   needs: [Need],
 ) -> Timetable? {
+  claim if result is some(planned) { planned.follows_on_from(self, needs) }
+  claim if result is some(planned) {
+    every name: Text {
+      if wanted.get(name) is some(terms) {
+        planned.terms(name) == terms
+          or (planned.terms(name) == @terms(name) and not terms.window.overlaps(window))
+      } else {
+        planned.terms(name) == @terms(name)
+      }
+    }
+  }
+
   near = overlapping(wanted, window)
   if @plan(near, needs) is some(planned) { return planned }
 
@@ -380,6 +426,15 @@ fn Timetable.rearranged(
 }
 
 fn overlapping(wanted: Map<Text, Terms>, window: Window) -> Map<Text, Terms> {
+  claim every name: Text {
+    result.get(name)
+      == if wanted.get(name) is some(terms) and terms.window.overlaps(window) {
+        some(terms)
+      } else {
+        none
+      }
+  }
+
   wanted.filter((_, terms) => terms.window.overlaps(window))
 }
 
@@ -387,9 +442,22 @@ fn windows_of(wanted: Map<Text, Terms>) -> List<Window> { wanted.map((_, terms) 
 
 // Places these promises afresh. Each group that's linked by overlaps has periods of its own.
 fn Timetable.plan(self, wanted: Map<Text, Terms>, needs: [Need]) -> Timetable? {
+  claim if result is some(planned) {
+    planned.follows_on_from(self, needs) and planned.has_placed(wanted, self)
+  }
+
   var planned = copy self, unplaced = copy wanted
   planned.promises.retain((name, _) => not wanted.has(name))
   while windows_of(unplaced).min_by(window => window.from) is some(first) {
+    invariant planned.follows_on_from(self, needs)
+    invariant every name: Text {
+      if unplaced.has(name) {
+        unplaced.get(name) == wanted.get(name)
+      } else {
+        planned.terms(name) == (wanted.get(name) else @terms(name))
+      }
+    }
+
     span = first.reach(windows_of(unplaced))
     group = overlapping(unplaced, span)
     planned = try planned.plan_group(group, span, needs)
@@ -402,6 +470,10 @@ fn Timetable.plan(self, wanted: Map<Text, Terms>, needs: [Need]) -> Timetable? {
 // Deciding whether a group can be placed is as hard as bin packing, so this only tries the
 // likeliest ways.
 fn Timetable.plan_group(self, wanted: Map<Text, Terms>, span: Window, needs: [Need]) -> Timetable? {
+  claim if result is some(planned) {
+    planned.follows_on_from(self, needs) and planned.has_placed(wanted, self)
+  }
+
   bases: List<Ticks> = if @base(span) is some(base) {
     [base]
   } else {
@@ -427,12 +499,15 @@ fn likely_orders(wanted: Map<Text, Terms>, now: Int) -> List<List<Text>> {
 
   by_gap = wanted.keys().sorted_by(name => (wanted[name].max_gap, wanted[name].deadline))
   by_deadline = wanted.keys().sorted_by(name => wanted[name].deadline)
-  var orders: List<List<Text>> = [by_gap]
-  orders.push_unique(by_gap.sorted_by(name => wanted[name].earliest(now)))
-  orders.push_unique(by_deadline)
-  orders.push_unique(
-    by_deadline.sorted_by(name => wanted[name].deadline - wanted[name].earliest(now))
-  )
+  by_beginning = by_gap.sorted_by(name => wanted[name].earliest(now))
+  by_leeway = by_deadline.sorted_by(name => wanted[name].deadline - wanted[name].earliest(now))
+  var orders = List<List<Text>>()
+  for order in [by_gap, by_beginning, by_deadline, by_leeway] {
+    invariant every kept in orders { is_permutation(kept, wanted.keys()) }
+
+    orders.push_unique(order)
+  }
+
   orders
 }
 
@@ -453,6 +528,7 @@ fn Timetable.plan_in_order(
 
   var planned = copy self
   for at, name in order {
+    invariant planned.follows_on_from(self, needs)
     invariant every other: Text {
       planned.terms(other) == if order[..at].has(other) { wanted.get(other) } else { @terms(other) }
     }
@@ -514,6 +590,9 @@ fn Timetable.reserve(edit self, name: Str, terms: Terms, base: Ticks, needs: [Ne
 }
 
 fn Timetable.can_take(self, name: Str, promise: Promise, needs: [Need]) -> Bool {
+  require not @promises.has(name)
+  claim if result { openings.meets_with(promise, @promises, needs, @now) }
+
   Promise { terms, slot } = promise
   terms.earliest(@now) <= slot.start <= terms.deadline
     and slot.length <= slot.period
@@ -523,6 +602,9 @@ fn Timetable.can_take(self, name: Str, promise: Promise, needs: [Need]) -> Bool 
 }
 
 fn Timetable.spares_needs(self, name: Str, promise: Promise, needs: [Need]) -> Bool {
+  proved require not @promises.has(name)
+  claim if result { openings.meets_with(promise, @promises, needs, @now) }
+
   var promises = copy @promises
   promises[name] = promise
   crowded_time(promises, needs, promise.terms.window.left_at(@now), @now) is none

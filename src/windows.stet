@@ -48,10 +48,16 @@ pub fn Window.limit_start(self, start: Int, length: Ticks) -> Int {
 // Widens a window over all the others that it's linked to by a chain of overlaps. Those that are
 // less than `margin` apart count as overlapping.
 pub fn Window.reach(self, others: [Window], margin: Size = 0) -> Window {
+  claim result.includes(self)
+
   var reach = self
   loop {
+    invariant reach.includes(self)
+
     before = reach
     for other in others {
+      invariant reach.includes(self)
+
       if reach.ends_after(other.from - margin) and other.ends_after(reach.from - margin) {
         reach = reach.joined_with(other)
       }
@@ -64,4 +70,9 @@ pub fn Window.reach(self, others: [Window], margin: Size = 0) -> Window {
 fn Window.joined_with(self, other: Window) -> Window {
   until = if @until is some(a) and other.until is some(b) { some(max(a, b)) } else { none }
   Window { from: min(@from, other.from), until }
+}
+
+pub spec fn Window.includes(self, other: Window) -> Bool {
+  @from <= other.from
+    and (@until is none or (other.until is some(end) and is_inside(self, @from, end - @from)))
 }
