@@ -186,3 +186,16 @@ test "promises are kept at any scale" (items: [(Ticks, Popularity, Ticks?, Ticks
     }
   }
 }
+
+// A `from` near 2^63 is left out, since planning past that tick panics, as README.md says.
+test "windows are kept at any scale" (items: [(Ticks, Ticks?, Ticks?, Int?, Ticks); 12]) {
+  var board = Carousel<Text>.new()
+  for at, (length, max_gap, from, until, new_length) in items {
+    board.add("{at}", "", length, 1, max_gap, from, until) catch _ {}
+    board.replace("{at / 2}", "", new_length) catch _ {}
+    due = board.peek() else continue
+    window = board.window(due.name) else windows.all_time
+    expect board.send() == due
+    expect window.from <= due.start and board.now() <= (window.until else Int.max_value())
+  }
+}

@@ -224,7 +224,7 @@ fn opening_starts(taken: [Slot], length: Ticks, steady: Window) -> List<Int> {
   for opening in slots.openings(taken) {
     if opening.length >= length { starts.push(opening.start_from(steady.from)) }
     if steady.until is some(edge) and not opening.leaves_free(edge - 1, 1) {
-      starts.push(opening.start_from(edge) - opening.period)
+      starts.push(opening.start_from(edge - opening.period))
     }
   }
 

@@ -87,3 +87,13 @@ test "an opening isn't held past the end of its item's window" {
 
   expect board.add("chime", "", 1, max_gap: 60, from: 89, until: 90) succeeds
 }
+
+test "an opening is held among alerts that last until the largest tick" {
+  var board = Carousel<Text>.new()
+  board.add("film", "", 50, until: Int.max_value())
+  for turn in 0..45 {
+    _ = board.remove("alert")
+    board.add("alert", "", 5, max_gap: 60, until: Int.max_value())
+    expect (board.next()?.name == "film") == (turn % 9 == 8)
+  }
+}
