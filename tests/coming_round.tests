@@ -14,7 +14,23 @@ const settling_turns = 1000
 // long search can find a habit that's slower than this (see the open questions in NOTES.md).
 const max_turns_away = 32 * 770
 
-type Change = reweigh | resize_page | swap_guest | resize_notice | swap_alert
+type Change =
+  | reweigh
+  | resize_page
+  | swap_guest
+  | resize_notice
+  | swap_alert
+  | book_guest
+  | book_alert
+  | idle
+
+const immediate_changes: List<Change> = [
+  :reweigh,
+  :resize_page,
+  :swap_guest,
+  :resize_notice,
+  :swap_alert,
+]
 
 fn draw_length(edit rng: random.Rng) -> Int { 1 + rng.below([6, 50][rng.below(2)]) }
 
@@ -63,6 +79,14 @@ fn attempt(edit board: Carousel<Text>, change: Change, edit rng: random.Rng) {
         board.add(alert, "", length, popularity, 10 + rng.below(100))
       }
     }
+    :book_guest | :book_alert => {
+      name = "{change.name} {rng.below(4)}"
+      if rng.below(2) == 0 { _ = board.remove(name) }
+      max_gap = if change is :book_alert { some(10 + rng.below(100)) } else { none }
+      from = board.now() + rng.below(100)
+      board.add(name, "", length, popularity, max_gap, from, from + length + rng.below(100))
+    }
+    :idle => board.idle_until(board.now() + rng.below(5))
   }
 }
 
@@ -90,7 +114,12 @@ fn follow_habit(seed: Int, changes: [Change]) {
 }
 
 test "every item keeps coming round under a habit of changes" (seed: Int) {
+  follow_habit(seed, immediate_changes)
+}
+
+test "every item keeps coming round under a habit that includes bookings" (seed: Int) {
   follow_habit(seed, Change.all)
+  follow_habit(seed, [:book_guest, :book_alert, :idle])
 }
 
 test "every item keeps coming round under a habit of one kind of change" (
@@ -105,6 +134,6 @@ test "habits that once shut an item out" {
   for seed in [5315, 22_956, 122_138] { follow_habit(seed, [:reweigh, :resize_page]) }
   for seed in [8686, 17_559, 28_190, 48_659] { follow_habit(seed, [:reweigh, :swap_guest]) }
   for seed in [16_466, 17_088, 17_447, 18_551] { follow_habit(seed, [:resize_page, :swap_alert]) }
-  for seed in [1479, 8521, 14_043] { follow_habit(seed, Change.all) }
+  for seed in [1479, 8521, 14_043] { follow_habit(seed, immediate_changes) }
   follow_habit(32_255, [:resize_page, :resize_notice, :swap_alert])
 }
