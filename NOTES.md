@@ -79,8 +79,8 @@
   may be repeated to fill such time, which doesn't count against its share.
 - The clock stands still while the carousel is empty, unless the caller moves it on.
 - A period is always more than half of its gap. It can change when the slots are rearranged.
-- Slots are placed back to back, to leave the widest openings for long items, or else straight after
-  an opening that's held.
+- Slots are placed back to back, to leave the widest openings for long items, or else as early or as
+  late as their window allows, or straight after an opening that's held.
 - A held opening doesn't shrink when its item does. A removal cuts it down to what the items without
   a promise still need, counting each at its longest from its last turn on. If an item has outgrown
   the opening when it comes, the next one that's long enough is held.
