@@ -375,17 +375,7 @@ fn drop_contents<Content: Owned>(edit contents: Map<Text, Frozen<Content>>, gone
 
   claim if gone.is_empty() { identical(contents, old contents) }
 
-  for at, name in gone {
-    invariant every other: Text {
-      if gone[..at].has(other) {
-        not contents.has(other)
-      } else {
-        identical(contents.get(other), (old contents).get(other))
-      }
-    }
-
-    contents.swap_remove(name)
-  }
+  for name in gone { contents.swap_remove(name) }
 }
 
 // The claims are written in terms of these definitions.

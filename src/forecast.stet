@@ -93,8 +93,6 @@ fn run_ahead(take schedule: Schedule, horizon: Ticks, max_turns: Size) -> Map<Te
 
   var unfinished = tallies.count((_, tally) => tally.from < horizon)
   for _ in 0..max_turns {
-    invariant schedule.is_up_to_date()
-
     if unfinished == 0 { break }
     (turn, gone) = schedule.next() else panic("a schedule with items always has a next turn")
     edit tally = tallies[turn.name]

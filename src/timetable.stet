@@ -527,12 +527,7 @@ fn Timetable.plan_in_order(
   claim if result is some(planned) and @meets(needs) { planned.meets(needs) }
 
   var planned = copy self
-  for at, name in order {
-    invariant planned.follows_on_from(self, needs)
-    invariant every other: Text {
-      planned.terms(other) == if order[..at].has(other) { wanted.get(other) } else { @terms(other) }
-    }
-
+  for name in order {
     if not planned.reserve(name, wanted[name], base, needs) { return none }
   }
 

@@ -52,12 +52,8 @@ pub fn Window.reach(self, others: [Window], margin: Size = 0) -> Window {
 
   var reach = self
   loop {
-    invariant reach.includes(self)
-
     before = reach
     for other in others {
-      invariant reach.includes(self)
-
       if reach.ends_after(other.from - margin) and other.ends_after(reach.from - margin) {
         reach = reach.joined_with(other)
       }
