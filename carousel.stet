@@ -313,10 +313,8 @@ pub fn Carousel.next(edit self) -> Transmission<Content>? {
   free_from = @now()
   (turn, gone) = try @schedule.next()
 
-  // Without these steps, the claims take a long search through the schedule's code.
-  prove (old @schedule).allows(turn)
-  prove @schedule.only_loses(old @schedule, gone)
-  prove @schedule.has_sent(turn, old @schedule)
+  // Without this step, the claims take a long search through the schedule's code.
+  proof schedule.what_a_turn_leaves(old @schedule, turn, gone, @schedule)
 
   sent = transmission(@contents, turn, free_from)
   drop_contents(edit @contents, gone)

@@ -275,6 +275,8 @@ fn Schedule.opening_to_hold(self, start: Int) -> Size {
 }
 
 pub fn Schedule.peek(self) -> Turn? {
+  claim (result is none) == (@rotation.shares.is_empty() and @bookings.upcoming.is_empty())
+    or not @is_up_to_date()
   claim if @is_up_to_date() and result is some(turn) { @allows(turn) }
 
   claim if @rotation.waiting.first_where(name => @fits(name)) is some(first) {
@@ -310,6 +312,10 @@ pub fn Schedule.peek(self) -> Turn? {
 pub fn Schedule.next(edit self) -> (Turn, List<Text>)? {
   proved require @is_up_to_date()
   claim @is_up_to_date() and identical(result?.0, (old self).peek())
+  claim if result is none {
+    every name: Text { @length(name) is none }
+  }
+
   claim if result is some((_, gone)) {
     @only_loses(old self, gone)
   } else {
@@ -557,4 +563,22 @@ spec fn Schedule.keeps_room(self, before: Schedule) -> Bool {
     and every start: Int, length: Ticks {
       if before.timetable.is_free(start, length) { @timetable.is_free(start, length) }
     }
+}
+
+pub proof fn what_a_turn_leaves(before: Schedule, turn: Turn, gone: [Text], after: Schedule) {
+  require before.allows(turn), after.is_up_to_date()
+  require after.only_loses(before, gone), after.has_sent(turn, before)
+  claim every name: Text {
+    if before.is_over_at(name, after.timetable.now) {
+      gone.has(name) and after.length(name) is none
+    } else {
+      not gone.has(name)
+        and after.keeps_item(before, name)
+        and after.moves_slot_on(turn, before, name)
+    }
+  }
+
+  claim every name, promise in before.timetable.promises {
+    if promise.has_slot() and name != turn.name { after.timetable.now <= promise.slot.start }
+  }
 }
