@@ -26,11 +26,14 @@ pub fn near(window: Window, promises: Promises, needs: [Need], now: Int) -> List
     promises.filter_map((_, promise) => (promise.terms.window.from, try promise.terms.window.until))
   booked.retain(((from, _)) => from >= now)
   booked.sort_by_int(((_, until)) => until)
+  if booked.size < max_changes { return [] }
 
+  longest = needs.max_by(need => need.length)?.length else return []
   var found = List<Stream>()
-  for (from, _) in booked {
-    until = end_of_stream(from, booked) else continue
+  for at, (from, _) in booked {
     if not window.ends_after(from) { continue }
+    until = end_of_stream(from, booked[at..]) else continue
+    if until <= window.from - longest { continue }
     length = Ticks.of(longest_throughout(needs, from, until)) else continue
     stream = Stream { from, until, length }
     if stream.window().overlaps(window) { found.push(stream) }
