@@ -1,22 +1,20 @@
 # Notes
 
 ## Open questions
-- **May promises that are booked one after another shut an item out?** Each leaves it an opening, but
-  can end before that comes. Taken as: no, by rule 5, and with the limit that a stream of new promises
-  has. If eight such windows in a row are still to begin, an item that lasts through them has room to
-  start by the end of the eighth. Slots go round that room, and a change that can't is refused
-  (`crowds_out` or `too_long`), although those promises don't overlap each other.
-- **May a slot cause a pause just before its window?** Taken as: yes, if nothing could be sent without
-  running into that slot. Otherwise a promise couldn't be kept in a window that only just holds it.
-- **May a long promise tie two others together?** A promise has one period for its whole window, and
-  periods nest wherever windows overlap. So a morning and an evening promise that both overlap an
-  all-day one have to nest with it, and one may be refused that would fit without the other. Taken
-  as: yes, since the search needn't be exhaustive. The other choice is a period that changes mid-window.
+- **May a new end be refused for want of room?** The ticket only names an unknown name and a window
+  that's too short. Taken as: yes, where rule 1, 2 or 5 would break otherwise, with the refusals that
+  `add` gives. That's mostly a later end, which meets other bookings. A sooner one is only refused for
+  a promise that hasn't been sent yet: if no slot is left for its one transmission, or if it would
+  become one of eight windows in a row that leave an item no room.
+- **Is a slot that has to move extra share?** A later end can run into a booking that can't make way,
+  and then the promise is only kept if its slot comes sooner, or its period changes. Taken as: no, as
+  when a new promise moves it. The other choice is to refuse such an end.
 
 ## Rules that must always hold
 1. An accepted promise is kept throughout its window, whatever else begins, ends or changes. Its gap
    counts from the window's beginning, and its item is sent at least once. It only runs out when a
-   transmission one whole gap after the latest start would end past the window.
+   transmission one whole gap after the latest start would end past the window. A new end doesn't
+   start the count of its gap again, and a later one brings back a promise that had run out.
 2. A promise that can't be placed is refused up front, and a refusal changes nothing.
 3. One item is sent at a time, whole. No change interrupts a transmission.
 4. Replacing an item's content keeps its turn, and an item that's waiting for room never makes a
@@ -27,8 +25,12 @@
    popularities in force while it's spent. Changing one, however often, earns no more and no less.
    An item earns nothing before its window.
 7. The next item and the waits that are reported are what then happens, if nothing is changed.
-8. No item is sent outside its window, even in part, or reserves any time outside it.
-9. Windows and idle time change no answer for a caller who uses neither.
+8. No item is sent outside the window that it has at the time, even in part, or reserves any time
+   outside it.
+9. Windows and idle time change no answer for a caller who uses neither, and nor does `set_until` for
+   one who never changes an end.
+10. Changing an end keeps the item's turn and what it has earned. However often it's done, it wins the
+    item no extra share.
 
 ## Other rules
 
@@ -37,6 +39,10 @@
   before eight transmissions, with no room in between for the longest item without a promise, its next
   opening is held. New slots go round it, and a change that can't is refused (`crowds_out` or
   `too_long`) until that room has come.
+- Nor can promises that are booked one after another. If eight such windows in a row are still to
+  begin, an item that lasts through them has room to start by the end of the eighth. Slots go round
+  that room, and a change that can't is refused (`crowds_out` or `too_long`), although those promises
+  don't overlap each other.
 - There's no limit on how long an item is away while changes keep coming, since a held opening isn't
   given to its item outright. In 400,000 generated habits that renew promises at nearly every
   transmission, every item came round, but in two one was away for 17,000 to 23,000 transmissions.
@@ -67,6 +73,25 @@
 - An opening is only held for an item whose window has begun, and inside that window.
 - Moving the clock on changes no later transmission, and doesn't count as one toward a held opening.
 - An item whose stretch is empty is left out of the list of waits, as well as the audience's mean.
+- A slot may cause a pause just before its window, but only if nothing could be sent without running
+  into that slot.
+- A promise has one period for its whole window, and periods nest wherever windows overlap. So a
+  morning and an evening promise that both overlap an all-day one have to nest with it, and one may be
+  refused that would fit without the other.
+
+### Changing an end
+- An item that was given an end keeps its `from` when that end is taken away again.
+- A promise's slots stay where they are if they can. If a later end runs into promises that begin after
+  the old one, those make way first. Failing that, its own slot comes as little sooner as it can, and
+  only then are all the slots rearranged.
+- A slot that's the next transmission isn't put off once its window has begun. The end is refused
+  instead. An item that was next for unreserved time waits for room, as it does when it's replaced.
+- A later end that moves no slot doesn't count as a change toward a held opening.
+- An end that cuts into a held opening gives up the item's part in it. If a later end then brings an
+  opening back into its window, one is held again, and no end gives that up before it has come or the
+  item has gone. That bends rule 8, but ends that went to and fro could otherwise break rule 5.
+- An item whose end is always moved on, but never as far as its next opening, may miss them all, as
+  it may miss a short window.
 
 ### The rest
 - Promised items share the unreserved time too, and their slots count toward their shares.
