@@ -1,5 +1,6 @@
 // A caller who uses neither windows nor idle time gets the answers that were given before those
-// existed. The digests were recorded then.
+// existed, and one who never changes an end gets those from before that was possible. The digests
+// were recorded then.
 
 import carousel { Carousel }
 import random
@@ -31,12 +32,46 @@ fn answer(edit board: Carousel<Text>, edit rng: random.Rng, is_restless: Bool) -
   "{board.names().map(item => (item, board.period(item) else 0))}"
 }
 
-fn digest(first_seed: Int) -> u64 {
+fn booked_answer(edit board: Carousel<Text>, edit rng: random.Rng, is_restless: Bool) -> Text {
+  name = "{rng.below(20)}"
+  from = board.now() + rng.below(300) - 30
+  match rng.below(6) {
+    0 => board.idle_until(board.now() + rng.below(10))
+    1 | 2 => {
+      max_gap = if rng.below(2) == 0 { some(10 + rng.below(200)) } else { none }
+      board.add(
+        name,
+        "",
+        1 + rng.below(20),
+        1 + rng.below(200),
+        max_gap,
+        from,
+        from + rng.below(300),
+      )
+    }
+    else => return answer(edit board, edit rng, is_restless)
+  }
+
+  "{board.now()} {board.names()} {board.period(name) else 0}"
+}
+
+fn digest(first_seed: Int) -> u64 { digest_of(first_seed, has_bookings: false) }
+
+fn booked_digest(first_seed: Int) -> u64 { digest_of(first_seed, has_bookings: true) }
+
+fn digest_of(first_seed: Int, has_bookings: Bool) -> u64 {
   var hash: u64 = 0
   for seed in first_seed..first_seed + 10 {
     var board = Carousel<Text>.new(), rng = random.new(seed)
     for _ in 0..1000 {
-      said = answer(edit board, edit rng, is_restless: seed % 2 == 0) catch refusal { "{refusal}" }
+      said = (if has_bookings {
+        booked_answer(edit board, edit rng, is_restless: seed % 2 == 0)
+      } else {
+        answer(edit board, edit rng, is_restless: seed % 2 == 0)
+      }) catch refusal {
+        "{refusal}"
+      }
+
       for byte in said.bytes { hash = hash *% 1_000_003 +% u64(byte) }
     }
   }
@@ -49,4 +84,11 @@ test digest {
   10 => 16377464926236350805
   20 => 9771290077967555804
   30 => 7623199132713075175
+}
+
+test booked_digest {
+  0  => 3870758417464362165
+  10 => 941417731693221696
+  20 => 8042723318526103142
+  30 => 11623437055624409177
 }
