@@ -69,7 +69,7 @@ pub fn Carousel.length(self, name: Str) -> Ticks? { @schedule.length(name) }
 pub fn Carousel.popularity(self, name: Str) -> Popularity? { @schedule.popularity(name) }
 
 // The window that an item was booked for, if any. A `from` that was missing or past reads as the
-// tick at which the item was added.
+// tick at which the item was added, or at which one that had no window was given an end.
 pub fn Carousel.window(self, name: Str) -> Window? { @schedule.bookings.windows.get(name) }
 
 // The gap that was promised for an item, if any.
@@ -195,6 +195,13 @@ pub fn Carousel.replace(edit self, name: Str, take content: Content, length: Tic
 
   @schedule.resize(name, length)
   @contents[name] = Frozen.of(content)
+}
+
+// Changes when an item ends. With none, it runs until it's removed. It keeps its turn, what it has
+// earned of its share, and its promise, whose gap still counts from its latest start. Like a new
+// booking, an end is refused if there's no room for it.
+pub fn Carousel.set_until(edit self, name: Str, until: Int?) fails Refusal {
+  @schedule.set_until(name, until)
 }
 
 // Follows a change in demand. It's only refused if there's no such item.

@@ -26,7 +26,7 @@ pub fn Bookings.length(self, present: Rotation, name: Str) -> Ticks? {
   present.shares.get(name)?.length else @upcoming.get(name)?.length
 }
 
-pub fn Bookings.add(edit self, name: Str, window: Window) { @windows[name] = window }
+pub fn Bookings.set_window(edit self, name: Str, window: Window) { @windows[name] = window }
 
 pub fn Bookings.remove(edit self, name: Str) {
   @windows.retain((other, _) => other != name)

@@ -5,7 +5,7 @@ import ./bookings { Bookings, Upcoming }
 import ./openings { Need }
 import ./rotation { Popularity, Rotation }
 import ./slots { Ticks }
-import ./timetable { Terms, Timetable }
+import ./timetable { Promise, Terms, Timetable }
 import ./windows { Window }
 
 pub type Refusal =
@@ -45,6 +45,9 @@ pub type Schedule {
   pub readonly timetable: Timetable,
   pub readonly rotation: Rotation,
   pub readonly bookings: Bookings,
+  // For each promised item that has never been sent, when its gap runs out. Its deadline is sooner
+  // if its window ends first, but that end can change.
+  pub readonly first_due: Map<Text, Int> = Map(),
 }
   claim every name: Text {
     if @timetable.terms(name) is some(terms) {
@@ -100,11 +103,12 @@ pub fn Schedule.add(
   if max_gap is some(gap) {
     deadline = window.limit_start(window.from + gap, length)
     @timetable = @plan_promise(name, Terms { length, max_gap: gap, deadline, window: booked })
+    @first_due[name] = window.from + gap
   } else {
     @make_opening(Need { length, window: booked })
   }
 
-  if has_window { @bookings.add(name, window) }
+  if has_window { @bookings.set_window(name, window) }
   if window.from > now {
     @bookings.upcoming[name] = Upcoming { length, popularity }
   } else {
@@ -156,10 +160,65 @@ pub fn Schedule.resize(edit self, name: Str, length: Ticks) fails Refusal {
     return
   }
 
-  // The turn is at risk if the item no longer fits, or if a slot has moved and let longer ones in.
-  room = @timetable.room()
-  if length > room or room > old_room { @rotation.keep_turn(name, @timetable.now, old_room) }
+  if is_turn_at_risk(length, @timetable.room(), old_room) {
+    @rotation.keep_turn(name, @timetable.now, old_room)
+  }
+
   @rotation.resize(name, length)
+}
+
+// Changes when an item ends. It stays in the rotation, and so keeps what it has earned.
+pub fn Schedule.set_until(edit self, name: Str, until: Int?) fails Refusal {
+  length = @length(name) else fail :unknown_name
+  old_window = @bookings.window(name)
+  if until == old_window.until { return }
+  now = @timetable.now
+  window = Window { from: @bookings.windows.get(name)?.from else now, until }
+  if not window.has_time_for(length, now) { fail :window_too_short }
+
+  old_room = @timetable.room()
+  was_next = @is_next_on_arrival(name)
+  if @timetable.promises.has(name) {
+    @timetable = @plan_end(name, window)
+  } else if window.outlasts(old_window) {
+    @make_opening(Need { length, window })
+  }
+
+  @bookings.set_window(name, window)
+  if not @bookings.upcoming.has(name) {
+    if is_turn_at_risk(length, @timetable.room(), old_room) {
+      @rotation.keep_turn(name, now, old_room)
+    }
+  } else if was_next and not @is_next_on_arrival(name) {
+    @bookings.upcoming[name].has_turn = true
+  }
+}
+
+// Returns a timetable in which a promise has this window. Its gap isn't counted afresh.
+fn Schedule.plan_end(self, name: Str, window: Window) -> Timetable fails Refusal {
+  Promise { terms: before, slot } = @timetable.promises[name]
+  var terms = Terms { ..before, window }
+  if @first_due.get(name) is some(due) {
+    terms.deadline = window.limit_start(due, terms.length)
+  } else if not window.outlasts(before.window) {
+    return @timetable.ending_sooner(name, window)
+  }
+
+  if @timetable.with_slot(name, Promise { terms, slot }, @needs()) is some(planned) {
+    return planned
+  }
+
+  if @is_next_in_slot(name) { terms.deadline = min(terms.deadline, slot.start) }
+  @plan_promise(name, terms)
+}
+
+fn Schedule.is_next_in_slot(self, name: Str) -> Bool {
+  @rotation.shares.has(name) and @peek() is some(turn) and turn.name == name and turn.is_reserved
+}
+
+// A turn is at risk if its item no longer fits, or if a slot has moved and let longer ones in.
+fn is_turn_at_risk(length: Ticks, room: Int, old_room: Int) -> Bool {
+  length > room or room > old_room
 }
 
 fn Schedule.is_next_on_arrival(self, name: Str) -> Bool {
@@ -250,6 +309,7 @@ pub fn Schedule.remove(edit self, name: Str) {
   @timetable.remove(name)
   @rotation.remove(name)
   @bookings.remove(name)
+  @first_due.swap_remove(name)
   proof rotation.nobody_overtakes(old @rotation.waiting, name, @rotation.waiting)
   if @timetable.shortage?.held_from is some(start) {
     @timetable.limit_shortage(@opening_to_hold(start))
@@ -351,6 +411,7 @@ fn Schedule.use_channel(edit self, turn: Turn) {
   claim rotation.keeps_order(old @rotation.waiting, turn.name, @rotation.waiting)
 
   if @timetable.has_awaited_room() { @timetable.extend_shortage(@needs()) }
+  @first_due.swap_remove(turn.name)
   if turn.is_reserved {
     @rotation.count_slot(turn.name, turn.start)
     @timetable.use_slot(turn.name)

@@ -103,3 +103,52 @@ test "the next item stays next if its new length fits, wherever the slots move" 
 test "slots that move behind a held opening don't let a longer item take the turn" {
   lengthen_alerts(each(515, 3120, 4016))
 }
+
+// Changes the end of the item that's next, among promises that may have to move for it.
+fn change_next_ends(seed: Int) {
+  var rng = random.new(seed), schedule = Schedule()
+  for _ in 0..200 {
+    from = schedule.timetable.now + rng.below(2) * rng.below(150)
+    max_gap = if rng.below(2) == 0 { some(40 + 10 * rng.below(8)) } else { none }
+    length = 1 + rng.below([8, 40][rng.below(2)])
+    popularity = 1 + rng.below(99)
+    schedule.add("{rng.below(6)}", length, popularity, max_gap, from, from + 200) catch _ {}
+    due = schedule.peek() else continue
+    until = due.start + due.length + rng.below([20, 300][rng.below(2)])
+    expect_turn_kept(edit schedule, due, until)
+    _ = schedule.next()
+  }
+}
+
+fn expect_turn_kept(edit schedule: Schedule, due: Turn, until: Int) {
+  has_begun = schedule.rotation.shares.has(due.name)
+  fills_scrap = has_begun and schedule.rotation.has_had_share(due.name)
+  is_first = schedule.rotation.waiting.is_empty() and not fills_scrap
+  schedule.set_until(due.name, until) catch _ { return }
+  next = schedule.peek() else panic("the item is still listed")
+  if due.is_reserved {
+    if due.start == schedule.timetable.now and has_begun { expect next == due }
+  } else if not has_begun {
+    expect next.name == due.name or schedule.bookings.upcoming[due.name].has_turn
+  } else if is_first and due.length <= schedule.timetable.room() {
+    expect next == due
+  } else if is_first {
+    expect schedule.rotation.waiting == [due.name]
+  }
+}
+
+test "the next item keeps its turn when its end changes, wherever the slots move" (seed: Int) {
+  change_next_ends(seed)
+}
+
+test "an item that's next before its window keeps its turn when its end brings a slot forward" {
+  var schedule = Schedule()
+  schedule.add("draft", 40, 1, 60, from: 100)
+  schedule.add("exits", 5, 1, 60, from: 100)
+  schedule.remove("draft")
+  schedule.add("sale", 40, 100, none, from: 100, until: 150)
+  schedule.add("alarm", 5, 1, 60, from: 230, until: 235)
+  expect schedule.peek()?.name == "sale"
+  schedule.set_until("sale", 1000)
+  expect schedule.peek()?.name == "exits" and schedule.bookings.upcoming["sale"].has_turn
+}

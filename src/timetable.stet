@@ -329,6 +329,22 @@ pub fn Timetable.resize(edit self, name: Str, length: Ticks, needs: [Need]) -> B
   true
 }
 
+// Returns a timetable in which a promise has less of its window. No slot moves.
+pub fn Timetable.ending_sooner(self, name: Str, window: Window) -> Timetable {
+  var planned = copy self
+  planned.promises[name].terms.window = window
+  planned
+}
+
+// Returns a timetable in which an item has this promise and slot, if they fit beside the others.
+pub fn Timetable.with_slot(self, name: Str, promise: Promise, needs: [Need]) -> Timetable? {
+  others = @without(name, needs)
+  if not others.can_take(name, promise, needs) { return none }
+  var planned = Timetable { ..self, shortage: others.shortage }
+  planned.promises[name] = promise
+  planned
+}
+
 pub fn Timetable.has_openings(self, needs: [Need]) -> Bool {
   claim if result { @meets(needs) }
 

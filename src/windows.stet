@@ -16,6 +16,10 @@ pub fn Window.ends_after(self, tick: Int) -> Bool {
   if @until is some(until) { tick < until } else { true }
 }
 
+pub fn Window.outlasts(self, other: Window) -> Bool {
+  other.until is some(end) and @ends_after(end)
+}
+
 pub fn Window.overlaps(self, other: Window) -> Bool {
   @ends_after(other.from) and other.ends_after(@from)
 }

@@ -3,26 +3,26 @@
 import carousel { Carousel, Transmission, Window }
 import random
 
-fn send(edit board: Carousel<Text>) -> Transmission<Text> {
+pub fn send(edit board: Carousel<Text>) -> Transmission<Text> {
   board.next() else panic("there are items")
 }
 
 // Sends until the clock has reached a tick, or nothing is left.
-fn play(edit board: Carousel<Text>, until: Int) -> List<Transmission<Text>> {
+pub fn play(edit board: Carousel<Text>, until: Int) -> List<Transmission<Text>> {
   var played = List<Transmission<Text>>()
   while board.now() < until and board.next() is some(sent) { played.push(sent) }
   played
 }
 
-fn starts(played: [Transmission<Text>], name: Str) -> List<Int> {
+pub fn starts(played: [Transmission<Text>], name: Str) -> List<Int> {
   played.filter(sent => sent.name == name).map(sent => sent.start)
 }
 
-fn listing(played: [Transmission<Text>]) -> Text {
+pub fn listing(played: [Transmission<Text>]) -> Text {
   played.map(sent => "{sent.name}@{sent.start}").join(" ")
 }
 
-fn expect_promise(starts: [Int], length: Int, gap: Int, from: Int, until: Int) {
+pub fn expect_promise(starts: [Int], length: Int, gap: Int, from: Int, until: Int) {
   var latest = from
   for start in starts {
     expect latest <= start <= latest + gap
