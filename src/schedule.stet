@@ -204,9 +204,7 @@ fn Schedule.plan_end(self, name: Str, window: Window) -> Timetable fails Refusal
     return @timetable.ending_sooner(name, window)
   }
 
-  if @timetable.with_slot(name, Promise { terms, slot }, @needs()) is some(planned) {
-    return planned
-  }
+  if @timetable.with_end(name, terms, @needs()) is some(planned) { return planned }
 
   if @is_next_in_slot(name) { terms.deadline = min(terms.deadline, slot.start) }
   @plan_promise(name, terms)

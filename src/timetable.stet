@@ -336,13 +336,58 @@ pub fn Timetable.ending_sooner(self, name: Str, window: Window) -> Timetable {
   planned
 }
 
+// Returns a timetable in which a promise has a new end, and the same period. A slot that comes
+// sooner gives its item more of the channel, so that's tried last, and by as little as will do.
+pub fn Timetable.with_end(self, name: Str, terms: Terms, needs: [Need]) -> Timetable? {
+  Promise { terms: before, slot } = @promises[name]
+  if @with_slot(name, Promise { terms, slot }, needs) is some(planned) { return planned }
+
+  var newly_met = overlapping(@all_terms(), terms.window)
+  newly_met.retain((_, other) => not other.window.overlaps(before.window))
+  var planned = try (@making_way(name, Promise { terms, slot }, newly_met, needs)
+    else @with_sooner_slot(name, Promise { terms, slot }, needs))
+  planned.count_change(needs)
+  planned
+}
+
 // Returns a timetable in which an item has this promise and slot, if they fit beside the others.
-pub fn Timetable.with_slot(self, name: Str, promise: Promise, needs: [Need]) -> Timetable? {
+fn Timetable.with_slot(self, name: Str, promise: Promise, needs: [Need]) -> Timetable? {
   others = @without(name, needs)
   if not others.can_take(name, promise, needs) { return none }
   var planned = Timetable { ..self, shortage: others.shortage }
   planned.promises[name] = promise
   planned
+}
+
+// The same, but with some of the others placed afresh around it.
+fn Timetable.making_way(
+  self,
+  name: Str,
+  promise: Promise,
+  movable: Map<Text, Terms>,
+  needs: [Need],
+) -> Timetable? {
+  var rest = copy self
+  rest.promises.retain((other, _) => not movable.has(other))
+  (try rest.with_slot(name, promise, needs)).plan(movable, needs)
+}
+
+// The same, but with the slot brought forward until it's just in time, or just before another.
+fn Timetable.with_sooner_slot(self, name: Str, promise: Promise, needs: [Need]) -> Timetable? {
+  Promise { terms, slot } = promise
+  others = @without(name, needs).promises
+  latest = Slot { ..slot, start: min(slot.start, terms.deadline) }
+  var starts: List<Int> = [latest.start]
+  for tick in openings.peaks(others, terms.window.left_at(@now)) {
+    starts += last_starts(openings.slots_at(others, tick), latest)
+  }
+
+  for start in Set.of(starts).keys().sorted().reversed() {
+    moved = Promise { terms, slot: Slot { ..slot, start } }
+    if @with_slot(name, moved, needs) is some(planned) { return planned }
+  }
+
+  none
 }
 
 pub fn Timetable.has_openings(self, needs: [Need]) -> Bool {
@@ -671,6 +716,14 @@ fn likely_starts(taken: [Slot], length: Ticks, period: Ticks, now: Int) -> List<
     .filter(opening => opening.length >= length)
     .map(opening => now + (opening.start - now).floor_mod(min(period, opening.period)))
     .sorted()
+}
+
+// Returns the starts that put a slot right in front of another, and no later than it is.
+fn last_starts(taken: [Slot], slot: Slot) -> List<Int> {
+  if taken.is_empty() { return [] }
+  slots.openings(taken).filter(opening => opening.length >= slot.length).map(opening => {
+    slot.start - (slot.end() - opening.end()).floor_mod(min(slot.period, opening.period))
+  })
 }
 
 pub proof fn opening_comes_soon(timetable: Timetable, length: Ticks, limit: Ticks) {

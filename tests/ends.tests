@@ -1,6 +1,6 @@
 // Changing when an item ends.
 
-import carousel { Carousel, Wait, Window }
+import carousel { Carousel, Transmission, Wait, Window }
 import ./windows { expect_promise, listing, play, send, starts }
 
 test "an item runs to a later end, and is then unknown" {
@@ -156,4 +156,41 @@ test "a later end gives a first slot the whole of its gap to move in" {
   played = play(edit board, 1000)
   expect_promise(starts(played, "train"), 10, gap: 60, from: 100, until: 1000)
   expect starts(played, "alarm") == [160]
+}
+
+// The train is sent far more than its share, so any slot that comes sooner is a gain.
+fn platform() -> Carousel<Text> {
+  var board = Carousel<Text>.new()
+  board.add("train", "", 10, max_gap: 100, until: 200)
+  board.add("page", "", 1, popularity: 1_000_000)
+  board
+}
+
+test "promises that begin after the old end make way for a later one" {
+  var board = platform()
+  board.add("evening", "", 10, max_gap: each(100, 70), from: 500, until: 1000)
+  _ = play(edit board, 120)
+  board.set_until("train", 1000)
+  expect starts(play(edit board, 1000), "train") == List.filled_by(8, at => 200 + 100 * at)
+}
+
+test "a slot that has to move comes as little sooner as it can" {
+  var board = platform()
+  board.add("alarm", "", 10, max_gap: 100, from: 505, until: 515)
+  _ = play(edit board, 120)
+  board.set_until("train", 600)
+  expect starts(play(edit board, 1000), "train") == [195, 295, 395, 495]
+}
+
+test "a promise wins no slots by ending just before each booking, and then running on" {
+  var board = platform(), played = List<Transmission<Text>>()
+  for round in 1..=100 {
+    end = 100 * round + 100
+    board.set_until("train", end)
+    board.add("guest {round}", "", 10, max_gap: 100, from: end, until: end + 50)
+    board.set_until("train", end + 100)
+    played += play(edit board, 100 * round - 50)
+  }
+
+  expect starts(played, "train") == List.filled_by(100, at => 100 * at)
 }
