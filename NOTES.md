@@ -87,9 +87,10 @@
 - A slot that's the next transmission isn't put off once its window has begun. The end is refused
   instead. An item that was next for unreserved time waits for room, as it does when it's replaced.
 - A later end that moves no slot doesn't count as a change toward a held opening.
-- An end that cuts into a held opening gives up the item's part in it. If a later end then brings an
-  opening back into its window, one is held again, and no end gives that up before it has come or the
-  item has gone. That bends rule 8, but ends that went to and fro could otherwise break rule 5.
+- An end that cuts into a held opening gives up the item's part in it. But once a later end has brought
+  an opening back into an item's window, while changes keep putting its room off, no end gives up the
+  opening that's then held. That bends rule 8 until the opening has come or the item has gone, but
+  ends that went to and fro could otherwise break rule 5.
 - An item whose end is always moved on, but never as far as its next opening, may miss them all, as
   it may miss a short window.
 

@@ -185,6 +185,7 @@ pub fn Schedule.set_until(edit self, name: Str, until: Int?) fails Refusal {
   }
 
   @bookings.set_window(name, window)
+  @follow_end_in_shortage(name, old_window)
   if not @bookings.upcoming.has(name) {
     if is_turn_at_risk(length, @timetable.room(), old_room) {
       @rotation.keep_turn(name, now, old_room)
@@ -208,6 +209,22 @@ fn Schedule.plan_end(self, name: Str, window: Window) -> Timetable fails Refusal
 
   if @is_next_in_slot(name) { terms.deadline = min(terms.deadline, slot.start) }
   @plan_promise(name, terms)
+}
+
+// An end that cuts into a held opening gives it up, and one that brings an opening back into its
+// item's window gets one held.
+fn Schedule.follow_end_in_shortage(edit self, name: Str, old_window: Window) {
+  shortage = @timetable.shortage else return
+  Need { length, window } = @need(name) else return
+  if @bookings.upcoming.has(name) { return }
+  if window.outlasts(old_window) {
+    before = Need { length, window: old_window.left_at(@timetable.now) }
+    if openings.next_opening(@timetable.promises, before) is none {
+      @timetable.hold_firmly(@needs())
+    }
+  } else if shortage.held_from is some(start) and not shortage.is_firm {
+    if not window.holds(start, shortage.length) { @timetable.give_up_hold(@opening_to_hold(start)) }
+  }
 }
 
 fn Schedule.is_next_in_slot(self, name: Str) -> Bool {
@@ -314,7 +331,8 @@ pub fn Schedule.remove(edit self, name: Str) {
   }
 }
 
-// An item that has shrunk may be long again when its opening comes, so it counts at its peak.
+// An item that has shrunk may be long again when its opening comes, so it counts at its peak. Once
+// the shortage is firm, its end may have moved by then too.
 fn Schedule.opening_to_hold(self, start: Int) -> Size {
   claim every name: Text {
     if @rotation.length(name) is some(length) and not @timetable.promises.has(name) {
@@ -322,9 +340,11 @@ fn Schedule.opening_to_hold(self, start: Int) -> Size {
     }
   }
 
+  is_firm = @timetable.shortage?.is_firm else false
   var longest: Size = 0
   for name, share in @rotation.shares {
-    if not @timetable.promises.has(name) and @bookings.window(name).holds(start, share.length) {
+    if @timetable.promises.has(name) { continue }
+    if is_firm or @bookings.window(name).holds(start, share.length) {
       longest = max(longest, share.peak_length)
     }
   }

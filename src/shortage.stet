@@ -14,6 +14,9 @@ pub type Shortage {
   pub readonly length: Ticks,
   // The start of the `length` ticks that no slot may cover, once they're held.
   pub readonly held_from: Int? = none,
+  // Whether an item's end has hidden its opening and then been put off. That could go on forever,
+  // so from then on no end gives an opening up.
+  pub readonly is_firm: Bool = false,
   // All the changes between two transmissions count as one.
   changes: Int = 1,
   changed_at: Int,
@@ -32,6 +35,11 @@ pub fn Shortage.idle(edit self, from: Int, until: Int) {
 }
 
 pub fn Shortage.limit(edit self, longest: Ticks) { @length = min(@length, longest) }
+
+// The changes still count, so the next one gets an opening held again.
+pub fn Shortage.release(edit self) { @held_from = none }
+
+pub fn Shortage.make_firm(edit self) { @is_firm = true }
 
 // Waits for room for the longest item whose window has begun. If the slots have changed too often,
 // it's held, for the longest one that has an opening left before its window ends.

@@ -234,6 +234,21 @@ pub fn Timetable.limit_shortage(edit self, longest: Size) {
   @shortage = shortage
 }
 
+// Holds no more than `longest` ticks, which is 0 if the opening is past the end of every item.
+pub fn Timetable.give_up_hold(edit self, longest: Size) {
+  var shortage = @shortage else return
+  if longest == 0 { shortage.release() } else { shortage.limit(longest) }
+  @shortage = shortage
+}
+
+// Holds an opening if the slots have changed too often, and lets no end give it up from now on.
+pub fn Timetable.hold_firmly(edit self, needs: [Need]) {
+  var shortage = @shortage else return
+  shortage.make_firm()
+  if shortage.held_from is none { shortage.wait_for(needs, @promises, @now) }
+  @shortage = shortage
+}
+
 // Counts a change that added, lengthened or moved a slot, and so may have put an opening off.
 fn Timetable.count_change(edit self, needs: [Need]) {
   claim @now == old @now and identical(@promises, old @promises)

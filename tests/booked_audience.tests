@@ -1,12 +1,21 @@
 // Watches a carousel from outside while items are booked and changed at random. What it expects is
 // worked out from the transmissions alone.
 
-import carousel { Carousel }
+import carousel { Carousel, Window }
 import random
 
 const never_ends = 1 << 40
 
-data Listing { length: Int, max_gap: Int?, from: Int, until: Int, last_start: Int? = none }
+data Listing {
+  length: Int,
+  max_gap: Int?,
+  from: Int,
+  until: Int,
+  last_start: Int? = none,
+  // When an item that was added with no window is given an end, its window begins afresh. Its gap
+  // still counts from `from`.
+  window_from: Int? = none,
+}
 
 type Station { board: Carousel<Text>, listings: Map<Text, Listing> = Map(), clock: Int = 0 }
 
@@ -74,6 +83,7 @@ fn Station.book(edit self, name: Str, length: Int, edit rng: random.Rng) {
     max_gap,
     from: max(from else 0, @clock),
     until: until else never_ends,
+    window_from: if from is none and until is none { none } else { some(max(from else 0, @clock)) },
   }
 
   @board.add(name, "", length, 1 << rng.below(6), max_gap, from, until) catch refusal {
@@ -99,6 +109,28 @@ fn Station.replace(edit self, name: Str, length: Int) {
   @listings[name] = listing
 }
 
+fn Station.set_until(edit self, name: Str, edit rng: random.Rng) {
+  current = @listings.get(name) else {
+    expect @board.set_until(name, @clock + 100) fails :unknown_name
+    return
+  }
+
+  near = max(current.from, @clock) + current.length - 2 + rng.below([10, 300][rng.below(2)])
+  until = if rng.below(6) == 0 { none } else { some(near) }
+  var listing = Listing { ..current, until: until else never_ends }
+  if until is not none { listing.window_from = current.window_from else @clock }
+  @board.set_until(name, until) catch refusal {
+    is_owed_a_start = current.max_gap is not none and current.last_start is none
+    expect listing.until > current.until or is_owed_a_start or refusal is :window_too_short
+    @expect_fair_refusal(name, listing, refusal)
+    fail refusal
+  }
+
+  expect listing.has_time(@clock)
+  expect @board.window(name) == listing.window_from.map(from => Window { from, until })
+  @listings[name] = listing
+}
+
 // Only an item that overlaps can be in the way.
 fn Station.expect_fair_refusal(self, name: Str, listing: Listing, refusal: carousel.Refusal) {
   expect (refusal is :window_too_short) == not listing.has_time(@clock)
@@ -117,32 +149,36 @@ fn Station.expect_fair_refusal(self, name: Str, listing: Listing, refusal: carou
   }
 }
 
-fn Station.attempt(edit self, edit rng: random.Rng, names: Int) {
+fn Station.attempt(edit self, edit rng: random.Rng, names: Int, changes_ends: Bool) {
   name = "{rng.below(names)}"
   length = 1 + rng.below([6, 40][rng.below(2)])
-  match rng.below(14) {
+  match rng.below(if changes_ends { 20 } else { 14 }) {
     0..=3 => @book(name, length, edit rng)
     4 => @replace(name, length)
     5 => @replace(@board.peek()?.name else name, length)
     6 => @board.set_popularity(name, 1 << rng.below(6))
     7 => expect @board.remove(name) == (@listings.swap_remove(name) is not none)
     8 | 9 => @idle(edit rng)
+    14..=17 => @set_until(name, edit rng)
+    18 => @set_until(@board.peek()?.name else name, edit rng)
     else => for _ in 0..rng.below(4) { @send() }
   }
 }
 
-fn watch(seed: Int) {
+fn watch(seed: Int, changes_ends: Bool = false) {
   var rng = random.new(seed), station = Station { board: Carousel<Text>.new() }
   names = 2 + rng.below(10)
   for _ in 0..300 {
     before = copy station.board
-    station.attempt(edit rng, names) catch _ { expect station.board == before }
+    station.attempt(edit rng, names, changes_ends) catch _ { expect station.board == before }
     expect station.board.now() == station.clock
     expect station.board.names().sorted() == station.listings.keys().sorted()
   }
 }
 
 test "the rules for windows hold whatever is booked or changed" (seed: Int) { watch(seed) }
+
+test "they hold too while ends are changed" (seed: Int) { watch(seed, changes_ends: true) }
 
 test "a booked item shares the channel just as one that's added and removed by hand" (seed: Int) {
   var rng = random.new(seed), booked = Carousel<Text>.new()
@@ -172,5 +208,24 @@ test "a booked item shares the channel just as one that's added and removed by h
     }
 
     expect booked.next() == by_hand.next()
+  }
+}
+
+test "ends that stay out of reach change no answer, however often they're set" (seed: Int) {
+  var rng = random.new(seed), left_alone = Carousel<Text>.new()
+  for at in 0..2 + rng.below(6) {
+    max_gap = if rng.below(2) == 0 { some(30 + rng.below(100)) } else { none }
+    from = if rng.below(2) == 0 { some(rng.below(300)) } else { none }
+    left_alone.add("{at}", "", 1 + rng.below(20), 1 + rng.below(99), max_gap, from) catch _ {}
+  }
+
+  var changed = copy left_alone
+  for _ in 0..300 {
+    for name in left_alone.names() {
+      until = [none, some(100_000), some(100_000 + rng.below(1000))][rng.below(3)]
+      if rng.below(2) == 0 { changed.set_until(name, until) }
+    }
+
+    expect changed.next() == left_alone.next()
   }
 }

@@ -23,6 +23,8 @@ type Change =
   | book_guest
   | book_alert
   | idle
+  | hide_end
+  | move_end
 
 const immediate_changes: List<Change> = [
   :reweigh,
@@ -31,6 +33,8 @@ const immediate_changes: List<Change> = [
   :resize_notice,
   :swap_alert,
 ]
+
+const booking_changes: List<Change> = [:book_guest, :book_alert, :idle]
 
 fn draw_length(edit rng: random.Rng) -> Int { 1 + rng.below([6, 50][rng.below(2)]) }
 
@@ -87,6 +91,19 @@ fn attempt(edit board: Carousel<Text>, change: Change, edit rng: random.Rng) {
       board.add(name, "", length, popularity, max_gap, from, from + length + rng.below(100))
     }
     :idle => board.idle_until(board.now() + rng.below(5))
+    :hide_end => {
+      board.set_until(page, board.now() + (board.length(page) else 0) + rng.below(10))
+      attempt(edit board, :swap_alert, edit rng) catch _ {}
+      board.set_until(page, none) catch _ {
+        // The page would have to go, so the alerts that took its time do instead.
+        for name in board.names().filter(name => name.contains("alert")) { _ = board.remove(name) }
+        board.set_until(page, none)
+      }
+    }
+    :move_end => {
+      name = "{["alert", "book_alert", "book_guest"][rng.below(3)]} {rng.below(2)}"
+      board.set_until(name, board.now() + rng.below(200))
+    }
   }
 }
 
@@ -118,8 +135,13 @@ test "every item keeps coming round under a habit of changes" (seed: Int) {
 }
 
 test "every item keeps coming round under a habit that includes bookings" (seed: Int) {
+  follow_habit(seed, immediate_changes + booking_changes)
+  follow_habit(seed, booking_changes)
+}
+
+test "every item keeps coming round under a habit that includes new ends" (seed: Int) {
   follow_habit(seed, Change.all)
-  follow_habit(seed, [:book_guest, :book_alert, :idle])
+  follow_habit(seed, [:hide_end, :move_end, :swap_alert, :book_alert])
 }
 
 test "every item keeps coming round under a habit of one kind of change" (

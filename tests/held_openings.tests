@@ -138,3 +138,66 @@ test "after any removals, a lone promise is accepted just when the items that ar
   expect board.add("fire", "", 5, max_gap: longest + 4) fails :crowds_out(_)
   board.add("fire", "", 5, max_gap: longest + 5)
 }
+
+// The clock reads 35, and the film's opening is held from 40 to 90.
+fn with_a_held_opening() -> Carousel<Text> {
+  var board = film_after_alerts(7)
+  renew_alert(edit board)
+  board
+}
+
+fn book_chime(edit board: Carousel<Text>) {
+  board.add("chime", "", 1, max_gap: 60, from: 89, until: 90)
+}
+
+test "an opening stays held just while it's within its item's new end" {
+  var board = with_a_held_opening()
+  if each(true, false) { board.add("logo", "", 1) }
+  for end in [1000, 90, 2000, 90] { board.set_until("film", end) }
+  expect book_chime(edit board) fails :crowds_out("film")
+  board.set_until("film", 89)
+  expect book_chime(edit board) succeeds
+}
+
+test "a promise's later end leaves a held opening alone" {
+  var board = film_after_alerts(7)
+  expect board.remove("alert")
+  board.add("alert", "", 5, max_gap: 60, until: 40)
+  board.add("chime", "", 1, max_gap: 60, from: 90, until: 91)
+  board.set_until("alert", none)
+  expect send(edit board) == "alert@35" and send(edit board) == "film@40"
+}
+
+type EndHabit = left_alone | put_back_at_once | put_back_after_alerts
+
+// Returns the most transmissions that the film misses while two alerts are renewed before each.
+fn longest_away(habit: EndHabit, has_logo: Bool, has_guest: Bool) -> Int {
+  var board = film_after_alerts(0), last_film = 0, longest = 0
+  if has_logo { board.add("logo", "", 1) }
+  for turn in 0..500 {
+    if habit != :left_alone { board.set_until("film", board.now() + 50) }
+    if habit == :put_back_at_once { board.set_until("film", none) }
+    if has_guest { board.add("guest", "", 1) }
+    for name in ["alert", "siren"] { _ = board.remove(name) }
+    for name in ["alert", "siren"] {
+      board.add(name, "", 5, max_gap: 60) catch _ {}
+    }
+
+    _ = board.remove("guest")
+    board.set_until("film", none)
+    if send(edit board).starts_with("film") { last_film = turn }
+    longest = max(longest, turn - last_film)
+  }
+
+  longest
+}
+
+test "a film whose end keeps hiding its opening still comes round" {
+  (has_logo, has_guest) = (each(true, false), each(true, false))
+  left_alone = longest_away(:left_alone, has_logo, has_guest)
+  expect left_alone <= 100
+
+  // An opening that's only held once the end is put back comes after both alerts, and not between
+  // them. The guest's may have been held by then, and that has to come first.
+  expect longest_away(each(EndHabit.all), has_logo, has_guest) <= left_alone + 2
+}
