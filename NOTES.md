@@ -8,7 +8,8 @@
   become one of eight windows in a row that leave an item no room.
 - **Is a slot that has to move extra share?** A later end can run into a booking that can't make way,
   and then the promise is only kept if its slot comes sooner, or its period changes. Taken as: no, as
-  when a new promise moves it. The other choice is to refuse such an end.
+  when a new promise moves it, so long as it can't go on forever (see "Changing an end"). The other
+  choice is to refuse every such end, although there's room for it.
 
 ## Rules that must always hold
 1. An accepted promise is kept throughout its window, whatever else begins, ends or changes. Its gap
@@ -84,6 +85,9 @@
 - A promise's slots stay where they are if they can. If a later end runs into promises that begin after
   the old one, those make way first. Failing that, its own slot comes as little sooner as it can, and
   only then are all the slots rearranged.
+- Ends that go to and fro can't keep winning slots that way. Once new ends have brought a running
+  promise's slot forward at eight different ticks, one that would do so again is refused (`no_room` or
+  `too_long`) until some promised item has been sent for the first time.
 - A slot that's the next transmission isn't put off once its window has begun. The end is refused
   instead. An item that was next for unreserved time waits for room, as it does when it's replaced.
 - A later end that moves no slot doesn't count as a change toward a held opening.

@@ -8,6 +8,10 @@ import ./slots { Ticks }
 import ./timetable { Promise, Terms, Timetable }
 import ./windows { Window }
 
+// Any limit keeps ends that go to and fro from winning slots for good. A lower one would refuse
+// more of the ends that are only changed once.
+const max_times_hurried = 8
+
 pub type Refusal =
   | name_in_use
   | unknown_name
@@ -48,6 +52,8 @@ pub type Schedule {
   // For each promised item that has never been sent, when its gap runs out. Its deadline is sooner
   // if its window ends first, but that end can change.
   pub readonly first_due: Map<Text, Int> = Map(),
+  // The ticks at which new ends have brought slots forward, since a promise was last first sent.
+  hurried_at: List<Int> = [],
 }
   claim every name: Text {
     if @timetable.terms(name) is some(terms) {
@@ -178,10 +184,15 @@ pub fn Schedule.set_until(edit self, name: Str, until: Int?) fails Refusal {
 
   old_room = @timetable.room()
   was_next = @is_next_on_arrival(name)
+  need = Need { length, window }
   if @timetable.promises.has(name) {
-    @timetable = @plan_end(name, window)
-  } else if window.outlasts(old_window) {
-    @make_opening(Need { length, window })
+    planned = @plan_end(name, window)
+    if not @count_hurried_slots(planned) { fail :no_room }
+    @timetable = planned
+  } else if window.outlasts(old_window) and not @timetable.has_openings([need]) {
+    planned = @timetable.with_openings(@needs() + [need]) else fail :too_long
+    if not @count_hurried_slots(planned) { fail :too_long }
+    @timetable = planned
   }
 
   @bookings.set_window(name, window)
@@ -206,9 +217,21 @@ fn Schedule.plan_end(self, name: Str, window: Window) -> Timetable fails Refusal
   }
 
   if @timetable.with_end(name, terms, @needs()) is some(planned) { return planned }
-
   if @is_next_in_slot(name) { terms.deadline = min(terms.deadline, slot.start) }
   @plan_promise(name, terms)
+}
+
+// Two ends can each need the slots where the other can't have them, and by turns they would bring
+// those slots forward again and again. Returns false if this plan would do so once too often.
+fn Schedule.count_hurried_slots(edit self, planned: Timetable) -> Bool {
+  is_hurried = planned.promises.any((name, promise) => {
+    promise.slot.start < @timetable.promises[name].slot.start and not @first_due.has(name)
+  })
+
+  if not is_hurried or @hurried_at.has(@timetable.now) { return true }
+  if @hurried_at.size >= max_times_hurried { return false }
+  @hurried_at.push(@timetable.now)
+  true
 }
 
 // An end that cuts into a held opening gives it up, and one that brings an opening back into its
@@ -429,7 +452,7 @@ fn Schedule.use_channel(edit self, turn: Turn) {
   claim rotation.keeps_order(old @rotation.waiting, turn.name, @rotation.waiting)
 
   if @timetable.has_awaited_room() { @timetable.extend_shortage(@needs()) }
-  @first_due.swap_remove(turn.name)
+  if @first_due.swap_remove(turn.name) is not none { @hurried_at.clear() }
   if turn.is_reserved {
     @rotation.count_slot(turn.name, turn.start)
     @timetable.use_slot(turn.name)
