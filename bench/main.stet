@@ -9,7 +9,7 @@ fn timed<E>(label: Str, work: fn() fails E) fails E {
   Console.print("{label}: {(Clock.monotonic() - began).ms()} ms")
 }
 
-fn book_and_play_day() {
+fn book_day() -> Carousel<Int> {
   var board = Carousel<Int>.new(), rng = random.new(1)
   for number in 0..1000 {
     from = rng.below(80_000)
@@ -18,7 +18,18 @@ fn book_and_play_day() {
     board.add("{number}", number, 1 + rng.below(15), 1 + rng.below(100), max_gap, from, until)
   }
 
+  board
+}
+
+fn play_out(take board: Carousel<Int>) {
   while board.next() is not none {}
+}
+
+fn run_late(edit board: Carousel<Int>) {
+  for name in board.names() {
+    until = board.window(name)?.until else panic("it was booked")
+    board.set_until(name, until + 600)
+  }
 }
 
 fn main() {
@@ -67,5 +78,14 @@ fn main() {
     }
   })
 
-  timed("book and play a day of 1,000 items, with 100 promises", () => book_and_play_day())
+  for (kind, until) in [("page", 1_000_000), ("notice", 1_000_000), ("notice", 2_000_000)] {
+    timed("end 999 of the {kind}s at {until}", () => {
+      for number in 1..1000 { board.set_until("{kind} {number}", until) }
+    })
+  }
+
+  timed("book and play a day of 1,000 items, with 100 promises", () => play_out(book_day()))
+
+  var day = book_day()
+  timed("make every booking of that day end later", () => run_late(edit day))
 }

@@ -45,6 +45,18 @@ test "the ninth alert in a row is refused if it can't leave the film room" {
   board.add("film", "", 50, until: 159)
 }
 
+test "a new end is held to the limit of eight windows in a row" {
+  var board = Carousel<Text>.new()
+  for at in 0..9 { book_alert(edit board, at, span: 20) }
+  board.add("film", "", 35, until: 159)
+  expect board.set_until("film", 160) fails :too_long
+
+  // The first alert now overlaps the second, so the eighth in a row is the last of all.
+  board.set_until("alert 0", 25)
+  board.set_until("film", none)
+  expect board.set_until("alert 0", 20) fails :crowds_out("film")
+}
+
 test "alerts that are always booked a little ahead don't shut the film out" {
   var board = Carousel<Text>.new(), booked = 0, last_film = 0
   (span, ahead) = (each(20, 35, 50), each(0, 60, 200, 500))
