@@ -120,6 +120,7 @@ pub fn Carousel.add(
       and windows.is_inside(booked, deadline, length)
   }
 
+  claim if succeeds and max_gap is some(gap) { @first_due(name) == booked.from + gap }
   claim @waiting() == (old self).waiting()
   claim @now() == (old self).now()
   claim every other: Text { other == name or @is_alike(old self, other) }
@@ -150,6 +151,7 @@ pub fn Carousel.replace(edit self, name: Str, take content: Content, length: Tic
   claim @popularity(name) == (old self).popularity(name)
   claim @max_gap(name) == (old self).max_gap(name)
   claim @window(name) == (old self).window(name)
+  claim @first_due(name) == (old self).first_due(name)
   claim every other: Text { other == name or @is_alike(old self, other) }
   claim every other: Text { other == name or @keeps_hold(old self, other) }
 
@@ -201,6 +203,53 @@ pub fn Carousel.replace(edit self, name: Str, take content: Content, length: Tic
 // earned of its share, and its promise, whose gap still counts from its latest start. Like a new
 // booking, an end is refused if there's no room for it.
 pub fn Carousel.set_until(edit self, name: Str, until: Int?) fails Refusal {
+  claim if fails { identical(self, old self) }
+  claim @now() == (old self).now()
+  claim every other: Text { other == name or @is_alike(old self, other) }
+  claim every other: Text { other == name or @keeps_hold(old self, other) }
+
+  // The end that the item already has changes nothing, and any other can be read back.
+  spec is_same = until == (old self).window(name)?.until
+  spec wanted = Window { from: (old self).window(name)?.from else (old self).now(), until }
+  claim if is_same { identical(self, old self) } else if succeeds { @window(name) == wanted }
+
+  // The item is otherwise as it was.
+  claim identical(@content(name), (old self).content(name))
+  claim @length(name) == (old self).length(name) and @max_gap(name) == (old self).max_gap(name)
+  claim @popularity(name) == (old self).popularity(name)
+
+  // No item gains or loses any of what it has earned, or its place in the queue.
+  claim identical(@schedule.rotation.shares, old @schedule.rotation.shares)
+  claim @waiting() == (old self).waiting() or @waiting() == (old self).waiting() + [name]
+  claim if succeeds and (old self).is_due(name) and not @fits(name) { @waiting().has(name) }
+  claim if not (old self).is_due(name) { @waiting() == (old self).waiting() }
+
+  // The gap isn't counted afresh.
+  claim @first_due(name) == (old self).first_due(name)
+  claim if (old self).deadline(name) is some(before) {
+    @deadline(name) is some(after) and after <= (@first_due(name) else before)
+  }
+
+  // A refusal gives a reason that applies.
+  claim (fails :unknown_name) == ((old self).length(name) is none)
+  claim (fails :window_too_short)
+    == ((old self).length(name) is some(length)
+      and until is some(end)
+      and end < (old self).earliest_start(name) + length)
+  claim if @max_gap(name) is none {
+    succeeds or fails :unknown_name or fails :window_too_short or fails :too_long
+  }
+
+  claim never fails :past_next_start
+  claim if @max_gap(name) is not none { not fails :too_long and not fails :name_in_use }
+
+  // A sooner end needs no room, and moves no slot, unless a promised item is yet to be sent.
+  claim if not wanted.outlasts((old self).schedule.bookings.window(name))
+      and (old self).first_due(name) is none {
+    (succeeds or fails :unknown_name or fails :window_too_short)
+      and every item: Text { @keeps_slots(old self, item) }
+  }
+
   @schedule.set_until(name, until)
 }
 
@@ -281,11 +330,21 @@ pub fn Carousel.next(edit self) -> Transmission<Content>? {
         and deadline == sent.start + gap)
   }
 
+  claim every name: Text {
+    @length(name) is none
+      or @first_due(name) == if result?.name == name { none } else { (old self).first_due(name) }
+  }
+
   // No other item runs into a slot.
   claim every name: Text {
     if (old self).has_slot(name) and (old self).next_slot(name) is some(slot) {
       result?.name == name or @now() <= slot
     }
+  }
+
+  // Nor does a promised item start later than its slot.
+  claim if result is some(sent) and (old self).has_slot(sent.name) {
+    (old self).next_slot(sent.name) is some(slot) and sent.start <= slot
   }
 
   // A slot stays where it is until its item is sent in it, and then comes again one period later.
@@ -403,6 +462,7 @@ pub spec fn Carousel.is_alike_but_for_popularity(
     and @length(name) == other.length(name)
     and @window(name) == other.window(name)
     and @schedule.timetable.terms(name) == other.schedule.timetable.terms(name)
+    and @first_due(name) == other.first_due(name)
 }
 
 // Whether an item has gone if the clock leaves too little of its window, and is otherwise the same.
@@ -445,6 +505,9 @@ pub spec fn Carousel.keeps_slots(self, before: Carousel<Content>, name: Text) ->
 pub spec fn Carousel.deadline(self, name: Str) -> Int? {
   @schedule.timetable.promises.get(name)?.terms.deadline
 }
+
+// When the gap of a promised item runs out, if it has never been sent.
+pub spec fn Carousel.first_due(self, name: Str) -> Int? { @schedule.first_due.get(name) }
 
 // The items that are waiting for room, with the one that has waited longest first.
 pub spec fn Carousel.waiting(self) -> [Text] { @schedule.rotation.waiting }

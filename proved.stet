@@ -8,10 +8,11 @@ pub type Step =
   | add(Text, Ticks, Popularity, Ticks?, Int?, Int?)
   | replace(Text, Ticks)
   | set_popularity(Text, Popularity)
+  | set_until(Text, Int?)
   | remove(Text)
 
-// Asks for a promise, and then takes the steps until its item is removed. Returns the longest that
-// the channel went without starting that item, judged only by the transmissions.
+// Asks for a promise, and then takes the steps until its item is removed or given an end. Returns
+// the longest that the channel went without starting that item, judged only by the transmissions.
 pub fn longest_absence(
   edit board: Carousel<Text>,
   watched: Str,
@@ -51,6 +52,10 @@ pub fn longest_absence(
       ) catch _ {}
       :replace(name, ticks) => board.replace(name, "", ticks) catch _ {}
       :set_popularity(name, demand) => board.set_popularity(name, demand) catch _ {}
+      :set_until(name, end) => {
+        if name == watched and end is not none { break }
+        board.set_until(name, end) catch _ {}
+      }
       :remove(name) => {
         if name == watched { break }
         _ = board.remove(name)
@@ -61,8 +66,9 @@ pub fn longest_absence(
   longest
 }
 
-// Books a promise for a window, and then takes the steps until its item is removed or has gone.
-// Returns whether the window and the promise were kept, judged only by what a caller can see.
+// Books a promise, with a window or without, and then takes the steps until its item is removed or
+// has gone. Returns whether the promise was kept, up to whatever end the item had at the time,
+// judged only by what a caller can see.
 pub fn keeps_booking(
   edit board: Carousel<Text>,
   watched: Str,
@@ -70,28 +76,41 @@ pub fn keeps_booking(
   max_gap: Ticks,
   popularity: Popularity,
   from: Int?,
-  until: Int?,
+  first_until: Int?,
   steps: [Step],
 ) -> Bool {
-  proved require from is not none or until is not none
   claim result
 
-  board.add(watched, "", first_length, popularity, max_gap, from, until) catch _ { return true }
+  board.add(watched, "", first_length, popularity, max_gap, from, first_until) catch _ {
+    return true
+  }
+
   beginning = max(from else board.now(), board.now())
-  var due_by = beginning + max_gap, was_sent = false
+  var due_by = beginning + max_gap, was_sent = false, until = first_until
   for step in steps {
-    invariant board.window(watched) == Window { from: beginning, until }
-    invariant board.max_gap(watched) == max_gap and (was_sent or board.is_owed(watched))
+    invariant board.window(watched)?.until == until and beginning <= board.earliest_start(watched)
+    invariant board.max_gap(watched) == max_gap
+    invariant board.first_due(watched) == if was_sent { none } else { some(due_by) }
     invariant board.deadline(watched) is some(deadline) and deadline <= due_by
     invariant due_by - max_gap <= max(beginning, board.now())
 
     if step is :remove(name) and name == watched { break }
+    if step is :set_until(name, end) and name == watched {
+      board.set_until(name, end) catch _ { continue }
+      until = end
+      continue
+    }
+
     length = board.length(watched) else return false
     spec was_owed = board.is_owed(watched)
     prove length <= max_gap
     prove if was_owed { board.has_slot(watched) }
-    prove was_owed or (until is some(end) and due_by + length > end)
+    prove was_owed or (was_sent and until is some(end) and due_by + length > end)
+    spec earliest = board.earliest_start(watched)
     if take_step(edit board, step) is some(sent) and sent.name == watched {
+      prove earliest <= sent.start
+      prove if was_owed { sent.start <= due_by }
+      prove if until is some(end) { sent.start + length <= end }
       if sent.start < beginning or sent.start > due_by { return false }
       if until is some(end) and sent.start + sent.length > end { return false }
       due_by = sent.start + max_gap
@@ -108,6 +127,28 @@ pub fn keeps_booking(
 }
 
 fn take_step(edit board: Carousel<Text>, step: Step) -> Transmission<Text>? {
+  // Without these, `keeps_booking` takes a long search through each kind of step.
+  claim board.now() >= (old board).now()
+  claim every name: Text {
+    if is_kept_listed(old board, step, board, name) {
+      board.window(name) == (old board).window(name)
+        and board.max_gap(name) == (old board).max_gap(name)
+        and board.first_due(name)
+          == if result?.name == name { none } else { (old board).first_due(name) }
+    }
+  }
+
+  claim every name: Text {
+    if is_kept_listed(old board, step, board, name) and (old board).deadline(name) is some(before) {
+      board.deadline(name) is some(after)
+        and (after <= before
+          or (result is some(sent)
+            and sent.name == name
+            and board.max_gap(name) is some(gap)
+            and after == sent.start + gap))
+    }
+  }
+
   match step {
     :send => return board.next()
     :idle_until(tick) => board.idle_until(tick) catch _ {}
@@ -122,10 +163,23 @@ fn take_step(edit board: Carousel<Text>, step: Step) -> Transmission<Text>? {
     ) catch _ {}
     :replace(name, ticks) => board.replace(name, "", ticks) catch _ {}
     :set_popularity(name, demand) => board.set_popularity(name, demand) catch _ {}
+    :set_until(name, end) => board.set_until(name, end) catch _ {}
     :remove(name) => { _ = board.remove(name) }
   }
 
   none
+}
+
+// Whether an item is listed before and after a step that doesn't change its end.
+spec fn is_kept_listed(
+  before: Carousel<Text>,
+  step: Step,
+  after: Carousel<Text>,
+  name: Text,
+) -> Bool {
+  before.length(name) is not none
+    and after.length(name) is not none
+    and not (step is :set_until(changed, _) and changed == name)
 }
 
 // Sends for as long as the longest period, and returns whether there was a moment at which the
@@ -156,8 +210,8 @@ pub fn gets_room(
   proof_only(had_room)
 }
 
-// Takes the steps until the watched item is replaced or removed. Returns whether it has had room,
-// or else the opening that was held for it is still to come.
+// Takes the steps until the watched item is replaced, removed or given a new end. Returns whether
+// it has had room, or else the opening that was held for it is still to come.
 pub fn gets_held_room(
   edit board: Carousel<Text>,
   watched: Str,
@@ -187,7 +241,8 @@ pub fn gets_held_room(
         ends,
       ) catch _ {}
       :set_popularity(name, demand) => board.set_popularity(name, demand) catch _ {}
-      :replace(name, _) | :remove(name) if name == watched => break
+      :replace(name, _) | :set_until(name, _) | :remove(name) if name == watched => break
+      :set_until(name, end) => board.set_until(name, end) catch _ {}
       :replace(name, ticks) => board.replace(name, "", ticks) catch _ {}
       :remove(name) => { _ = board.remove(name) }
     }

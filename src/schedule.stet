@@ -60,6 +60,12 @@ pub type Schedule {
       @bookings.length(@rotation, name) == terms.length and @bookings.window(name) == terms.window
     }
   }
+  // A promised item that has never been sent is owed a slot, within its gap and its window.
+  claim every name, due in @first_due {
+    @timetable.terms(name) is some(terms)
+      and terms.deadline <= due
+      and windows.is_inside(terms.window, terms.deadline, terms.length)
+  }
   // An item without a slot has an opening that it fits, throughout its window.
   claim every name: Text {
     if @bookings.length(@rotation, name) is some(length) and not @timetable.promises.has(name) {
@@ -175,6 +181,10 @@ pub fn Schedule.resize(edit self, name: Str, length: Ticks) fails Refusal {
 
 // Changes when an item ends. It stays in the rotation, and so keeps what it has earned.
 pub fn Schedule.set_until(edit self, name: Str, until: Int?) fails Refusal {
+  claim if fails { identical(self, old self) }
+  claim if (old self).is_up_to_date() { @is_up_to_date() }
+  claim every other: Text { other == name or @keeps_hold(old self, other) }
+
   length = @length(name) else fail :unknown_name
   old_window = @bookings.window(name)
   if until == old_window.until { return }
@@ -208,6 +218,35 @@ pub fn Schedule.set_until(edit self, name: Str, until: Int?) fails Refusal {
 
 // Returns a timetable in which a promise has this window. Its gap isn't counted afresh.
 fn Schedule.plan_end(self, name: Str, window: Window) -> Timetable fails Refusal {
+  proved require @timetable.terms(name) is some(terms)
+    and window.has_time_for(terms.length, @timetable.now)
+    and terms.window.from <= window.from <= max(terms.window.from, @timetable.now)
+  proved require window.from == @bookings.window(name).from or @bookings.window(name).until is none
+  claim if succeeds { result.now == @timetable.now and result.meets(@needs()) }
+  claim if succeeds {
+    every item: Text {
+      @held_from(item) is none or result.keeps_whole_hold(@timetable)
+    }
+  }
+
+  claim if succeeds {
+    every other: Text {
+      other == name or result.terms(other) == @timetable.terms(other)
+    }
+  }
+
+  claim if succeeds and @timetable.terms(name) is some(before) {
+    result.terms(name) is some(after)
+      and after == Terms { ..before, window, deadline: after.deadline }
+      and if @first_due.get(name) is some(due) {
+        after.deadline <= due and windows.is_inside(window, after.deadline, after.length)
+      } else {
+        after.deadline <= before.deadline
+      }
+  }
+
+  claim succeeds or fails :no_room or fails :crowds_out(_)
+
   Promise { terms: before, slot } = @timetable.promises[name]
   var terms = Terms { ..before, window }
   if @first_due.get(name) is some(due) {
@@ -237,6 +276,11 @@ fn Schedule.count_hurried_slots(edit self, planned: Timetable) -> Bool {
 // An end that cuts into a held opening gives it up, and one that brings an opening back into its
 // item's window gets one held.
 fn Schedule.follow_end_in_shortage(edit self, name: Str, old_window: Window) {
+  claim identical(self, Schedule { ..old self, timetable: @timetable })
+  claim @timetable.now == old @timetable.now
+  claim identical(@timetable.promises, old @timetable.promises)
+  claim every other: Text { @keeps_hold(old self, other) }
+
   shortage = @timetable.shortage else return
   Need { length, window } = @need(name) else return
   if @bookings.upcoming.has(name) { return }
@@ -341,6 +385,9 @@ pub fn Schedule.remove(edit self, name: Str) {
   claim every other: Text {
     other == name or (@keeps_item(old self, other) and @keeps_hold(old self, other))
   }
+
+  claim @length(name) is none and @keeps_promises(old self)
+  claim every other: Text { @keeps_first_due(old self, other) }
 
   claim every other: Text { @keeps_place(old self, other) }
 
@@ -474,6 +521,7 @@ pub fn Schedule.idle_until(edit self, tick: Int) -> List<Text> fails Refusal {
   }
 
   claim if fails { identical(self, old self) }
+  claim every name: Text { @keeps_first_due(old self, name) }
 
   if tick <= @timetable.now { return [] }
   if @peek() is some(turn) and turn.start < tick { fail :past_next_start }
@@ -484,6 +532,7 @@ fn Schedule.pause_until(edit self, tick: Int) -> List<Text> {
   proved require @timetable.now < tick and @timetable.fits(tick - @timetable.now)
   claim @timetable.now == tick and @is_up_to_date() and @has_only_followed_windows(old self, result)
   claim @passes_no_opening(old self)
+  claim every name: Text { @keeps_first_due(old self, name) }
   claim every length: Ticks {
     if @timetable.fits(length) { (old @timetable).fits(length) }
   }
@@ -502,17 +551,27 @@ fn Schedule.pause_until(edit self, tick: Int) -> List<Text> {
 // caller's changes, none takes effect before the channel is free.
 fn Schedule.follow_windows(edit self, free_from: Int) -> List<Text> {
   claim @is_up_to_date() and @has_only_followed_windows(old self, result) and @keeps_room(old self)
+  claim every name: Text { @keeps_first_due(old self, name) }
 
   var gone = List<Text>()
   while @bookings.next_to_arrive_or_leave(@rotation, @timetable.now) is some(name) {
     invariant @has_only_followed_windows(old self, gone) and @keeps_room(old self)
+    invariant every item: Text { @keeps_first_due(old self, item) }
 
+    spec before = self
     if @bookings.upcoming.has(name) {
       @admit(name, max(@bookings.window(name).from, free_from))
+      prove @keeps_room(before)
     } else {
+      prove @is_over_at(name, @timetable.now)
       @remove(name)
       gone.push(name)
+      prove @keeps_room(before)
     }
+
+    prove @keeps_room(old self)
+    prove @only_loses(old self, gone)
+    prove @keeps_promises(old self)
   }
 
   gone
@@ -573,6 +632,11 @@ pub spec fn Schedule.keeps_promises(self, before: Schedule) -> Bool {
   }
 }
 
+// Whether a promised item that had never been sent has gone, or else is due as it was.
+pub spec fn Schedule.keeps_first_due(self, before: Schedule, name: Text) -> Bool {
+  @length(name) is none or @first_due.get(name) == before.first_due.get(name)
+}
+
 // Whether an item that was waiting has gone, or else is waiting still, and hasn't been overtaken.
 pub spec fn Schedule.keeps_place(self, before: Schedule, name: Text) -> Bool {
   @length(name) is none or every other: Text {
@@ -625,6 +689,8 @@ pub spec fn Schedule.has_sent(self, turn: Turn, before: Schedule) -> Bool {
   @timetable.now == turn.start + turn.length
     and @passes_no_opening(before)
     and not @rotation.waiting.has(turn.name)
+    and not @first_due.has(turn.name)
+    and (every name: Text { name == turn.name or @keeps_first_due(before, name) })
     and (every name: Text { name == turn.name or @keeps_place(before, name) })
     and every name: Text { @length(name) is none or @moves_slot_on(turn, before, name) }
 }

@@ -57,8 +57,13 @@ pub spec fn is_kept(promise: Promise, now: Int) -> Bool {
   Promise { terms, slot } = promise
   (now <= slot.start or not promise.has_slot())
     and terms.window.from <= slot.start <= terms.deadline
-    and terms.length == slot.length
-    and slot.length <= slot.period <= terms.max_gap < 2 * slot.period
+    and slot.length <= slot.period
+    and suits(slot, terms)
+}
+
+// Whether a slot has the length and the period that some terms call for.
+pub spec fn suits(slot: Slot, terms: Terms) -> Bool {
+  terms.length == slot.length and slot.period <= terms.max_gap < 2 * slot.period
 }
 
 pub spec fn are_apart(a: Promise, b: Promise) -> Bool {
@@ -236,6 +241,9 @@ pub fn Timetable.limit_shortage(edit self, longest: Size) {
 
 // Holds no more than `longest` ticks, which is 0 if the opening is past the end of every item.
 pub fn Timetable.give_up_hold(edit self, longest: Size) {
+  claim @now == old @now and identical(@promises, old @promises)
+  claim @keeps_hold(old self, longest)
+
   var shortage = @shortage else return
   if longest == 0 { shortage.release() } else { shortage.limit(longest) }
   @shortage = shortage
@@ -243,6 +251,9 @@ pub fn Timetable.give_up_hold(edit self, longest: Size) {
 
 // Holds an opening if the slots have changed too often, and lets no end give it up from now on.
 pub fn Timetable.hold_firmly(edit self, needs: [Need]) {
+  claim @now == old @now and identical(@promises, old @promises)
+  claim @keeps_whole_hold(old self)
+
   var shortage = @shortage else return
   shortage.make_firm()
   if shortage.held_from is none { shortage.wait_for(needs, @promises, @now) }
@@ -346,6 +357,16 @@ pub fn Timetable.resize(edit self, name: Str, length: Ticks, needs: [Need]) -> B
 
 // Returns a timetable in which a promise has less of its window. No slot moves.
 pub fn Timetable.ending_sooner(self, name: Str, window: Window) -> Timetable {
+  proved require @promises.get(name) is some(promise)
+    and promise.terms.window.includes(window)
+    and window.from <= promise.slot.start
+  claim result.now == @now and result.shortage == @shortage
+  claim every length: Int, tick: Int {
+    if openings.leaves_opening(@promises, length, tick) {
+      openings.leaves_opening(result.promises, length, tick)
+    }
+  }
+
   var planned = copy self
   planned.promises[name].terms.window = window
   planned
@@ -354,11 +375,14 @@ pub fn Timetable.ending_sooner(self, name: Str, window: Window) -> Timetable {
 // Returns a timetable in which a promise has a new end, and the same period. A slot that comes
 // sooner gives its item more of the channel, so that's tried last, and by as little as will do.
 pub fn Timetable.with_end(self, name: Str, terms: Terms, needs: [Need]) -> Timetable? {
+  proved require @promises.get(name) is some(promise) and suits(promise.slot, terms)
+  claim if result is some(planned) { planned.has_changed_only(name, terms, self, needs) }
+
   Promise { terms: before, slot } = @promises[name]
   if @with_slot(name, Promise { terms, slot }, needs) is some(planned) { return planned }
 
   var newly_met = overlapping(@all_terms(), terms.window)
-  newly_met.retain((_, other) => not other.window.overlaps(before.window))
+  newly_met.retain((other, met) => other != name and not met.window.overlaps(before.window))
   var planned = try (@making_way(name, Promise { terms, slot }, newly_met, needs)
     else @with_sooner_slot(name, Promise { terms, slot }, needs))
   planned.count_change(needs)
@@ -367,6 +391,9 @@ pub fn Timetable.with_end(self, name: Str, terms: Terms, needs: [Need]) -> Timet
 
 // Returns a timetable in which an item has this promise and slot, if they fit beside the others.
 fn Timetable.with_slot(self, name: Str, promise: Promise, needs: [Need]) -> Timetable? {
+  proved require suits(promise.slot, promise.terms)
+  claim if result is some(planned) { planned.has_changed_only(name, promise.terms, self, needs) }
+
   others = @without(name, needs)
   if not others.can_take(name, promise, needs) { return none }
   var planned = Timetable { ..self, shortage: others.shortage }
@@ -382,13 +409,26 @@ fn Timetable.making_way(
   movable: Map<Text, Terms>,
   needs: [Need],
 ) -> Timetable? {
+  proved require every other, terms in movable { other != name and @terms(other) == terms }
+  proved require suits(promise.slot, promise.terms)
+  claim if result is some(planned) { planned.has_changed_only(name, promise.terms, self, needs) }
+
   var rest = copy self
   rest.promises.retain((other, _) => not movable.has(other))
-  (try rest.with_slot(name, promise, needs)).plan(movable, needs)
+
+  // Fewer slots leave every opening that there was.
+  prove if @meets(needs) { rest.meets(needs) }
+
+  placed = try rest.with_slot(name, promise, needs)
+  prove if @meets(needs) { placed.meets(needs) }
+  placed.plan(movable, needs)
 }
 
 // The same, but with the slot brought forward until it's just in time, or just before another.
 fn Timetable.with_sooner_slot(self, name: Str, promise: Promise, needs: [Need]) -> Timetable? {
+  proved require suits(promise.slot, promise.terms)
+  claim if result is some(planned) { planned.has_changed_only(name, promise.terms, self, needs) }
+
   Promise { terms, slot } = promise
   others = @without(name, needs).promises
   latest = Slot { ..slot, start: min(slot.start, terms.deadline) }
@@ -457,6 +497,22 @@ fn Timetable.all_terms(self) -> Map<Text, Terms> {
 // What every way of placing slots leaves as it was.
 spec fn Timetable.follows_on_from(self, before: Timetable, needs: [Need]) -> Bool {
   @now == before.now and @shortage == before.shortage and (@meets(needs) or not before.meets(needs))
+}
+
+// Whether one promise has these terms, the others have theirs, and no opening has been lost.
+pub spec fn Timetable.has_changed_only(
+  self,
+  name: Text,
+  terms: Terms,
+  before: Timetable,
+  needs: [Need],
+) -> Bool {
+  @now == before.now
+    and (@meets(needs) or not before.meets(needs))
+    and (needs.is_empty() or @keeps_whole_hold(before))
+    and every other: Text {
+      @terms(other) == if other == name { some(terms) } else { before.terms(other) }
+    }
 }
 
 spec fn Timetable.has_placed(self, wanted: Map<Text, Terms>, before: Timetable) -> Bool {
