@@ -244,8 +244,8 @@ pub fn Carousel.set_until(edit self, name: Str, until: Int?) fails Refusal {
   claim if @max_gap(name) is not none { not fails :too_long and not fails :name_in_use }
 
   // A sooner end needs no room, and moves no slot, unless a promised item is yet to be sent.
-  claim if not wanted.outlasts((old self).schedule.bookings.window(name))
-      and (old self).first_due(name) is none {
+  spec is_sooner = until is some(end) and end <= ((old self).window(name)?.until else end)
+  claim if is_sooner and (old self).first_due(name) is none {
     (succeeds or fails :unknown_name or fails :window_too_short)
       and every item: Text { @keeps_slots(old self, item) }
   }

@@ -199,3 +199,18 @@ test "windows are kept at any scale" (items: [(Ticks, Ticks?, Ticks?, Int?, Tick
     expect window.from <= due.start and board.now() <= (window.until else Int.max_value())
   }
 }
+
+test "ends can be changed at any scale" (items: [(Ticks, Ticks?, Ticks?, Ticks?, Int?); 12]) {
+  var board = Carousel<Text>.new()
+  for at, (length, max_gap, from, until, new_until) in items {
+    board.add("{at}", "", length, 1, max_gap, from, until) catch _ {}
+    for name in board.names() {
+      board.set_until(name, new_until) catch _ {}
+    }
+
+    due = board.peek() else continue
+    window = board.window(due.name) else windows.all_time
+    expect board.send() == due
+    expect window.from <= due.start and board.now() <= (window.until else Int.max_value())
+  }
+}

@@ -119,6 +119,8 @@ pub fn keeps_booking(
 
     // The item can't go, or the gap pass, until the promise has run out.
     has_run_out = was_sent and until is some(end) and due_by + length > end
+    prove board.length(watched) is not none or (until is some(end) and board.now() + length > end)
+    prove if not was_sent and until is some(end) { board.now() + length <= end }
     if board.length(watched) is none { return has_run_out }
     if board.now() > due_by { return false }
   }
