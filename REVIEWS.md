@@ -68,3 +68,64 @@ All of it was through callers that aren't committed.
   milliseconds. The slowest call took 2.2 s.
 - An end that's always moved on, which NOTES.md says may miss every opening. In both habits that I
   tried, the item was sent. I didn't measure the settled limits of rules 4 to 6 again.
+
+## 2027-01-08, second review: shares, bookings and refusals
+
+Three more bugs, numbered on from those above. None uses `set_until`, breaks a promised gap or sends an
+item outside its window. Each input begins with a new carousel, and popularity is 1 unless it's given.
+
+### Bugs, worst first
+
+**4. Renewing a long promise bends the other items' shares for good, although no popularity changes.**
+- Input: add news (length 10, popularity 10,000), advert (length 10, popularity 100) and show (length
+  280, gap 300). Send until the clock reads 300,000. At every multiple of 300, remove show and add it
+  again on the same terms.
+- Right answer: about 1,818 of news and 182 of advert. Rule 6 gives them ten to one, and they're the
+  same length, so there are no scraps. With `replace` in place of the renewal they get 1,813 and 187.
+  NOTES.md only excuses removals that come "in step with an item's changes of popularity".
+- What it did: 1,000 each. With a show of length 840 every 900 ticks, it's 5,000 and 1,000.
+- A day that's booked ahead and then left alone goes wrong too, the other way. Add news (length 5,
+  popularity 900), advert (length 5, popularity 100) and video (length 30, popularity 10,000). For i
+  from 0 to 143, add si (length 240, gap 600, from 600i, for 300 ticks) and ti (length 280, gap 1,800,
+  from 600i, for 900 ticks), both of popularity 100. By 86,400, news has gone 499 times and advert 75.
+  Three to one would give advert about 143 of those turns.
+
+**5. Two booked items that are replaced while they're next swap places, and one may never be sent.**
+- Input: add notice (length 5, gap 60, from 110, until 115), advert (length 10, from 100) and sale
+  (length 10, popularity 100, from 100, until 150). `peek` gives sale, so replace it with length 20.
+  `peek` then gives advert, so replace that with length 20. Then send.
+- Right answer: notice at 110, sale at 115 and advert at 135. NOTES.md says that an item which is next
+  before its window keeps that turn, and that the one that has waited longest goes first. That's what
+  happens if `idle_until(100)` is called before the replacements.
+- What it did: notice at 110, and advert at 115. Sale was then gone, without ever being sent.
+
+**6. `crowds_out` can name an item that isn't in the way.**
+- Input: add safety (length 5, gap 100), logo (length 10) and film (length 50, from 1,000, until 2,000).
+  Then add alert (length 20, gap 30).
+- Right answer: `crowds_out("film")`. README.md says that the promise would leave the named item nowhere
+  to fit. If film alone is removed, alert is accepted, and logo is sent 50 times in 3,000 ticks.
+- What it did: `crowds_out("logo")`. A caller who removes logo to make room is refused again, for film.
+
+### Gaps for the owner to decide
+
+- **A promise that has run out still refuses others until its item goes.** Add page (length 5,
+  popularity 1,000,000) and talk (length 60, gap 3,600, until 3,600). Talk is sent at 0, and has no slot
+  left. Yet an alert (length 5, gap 60) is `no_room` after every transmission until tick 3,545, with
+  nothing reserved. The ticket on windows allows it, as the windows overlap.
+- **A forecast can take far longer than README.md's 1 to 2 s, however short its horizon.** Add 10,000
+  items of length 10, with popularities 1 to 10,000. `expected_waits(60)` took 35 s, and 100 s if each
+  had an end at 10^9. With the benchmark's popularities, 1,000,000 / i, and no ends, it took 1.2 s.
+
+### What was tried
+
+All of it was through callers that aren't committed.
+- 51,000 habits of bookings, renewals, lengths and popularities, beside two pages of one length that
+  were never changed, and 8,600 days booked ahead. In 66 the two pages' ratio was off by over a fifth,
+  which led to bug 4. Every habit's pages were back at their shares once the other items were removed.
+- Steady carousels beside long slots, with many ties. Over a long run, pages of one length kept their
+  ratio. Over the first day it can be five to one in place of ten, beside a slot of 1,740 in 1,800.
+- 154,000 random runs of bookings, replacements and removals, with the largest popularity and end. None
+  panicked or hung. Trying each refusal again without the item that it named found bug 6. A few sets
+  of tight windows, even pairs, are only accepted in another order, which README.md allows.
+- Replacing the next item before its window, and after idling up to it (bug 5).
+- Adding a film or an all-day promise to six different days of 1,000 promises. Each took under 1 s.
