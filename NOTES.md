@@ -1,15 +1,7 @@
 # Notes
 
 ## Open questions
-- **May a new end be refused for want of room?** The ticket only names an unknown name and a window
-  that's too short. Taken as: yes, where rule 1, 2 or 5 would break otherwise, with the refusals that
-  `add` gives. That's mostly a later end, which meets other bookings. A sooner one is only refused for
-  a promise that hasn't been sent yet: if no slot is left for its one transmission, or if it would
-  become one of eight windows in a row that leave an item no room.
-- **Is a slot that has to move extra share?** A later end can run into a booking that can't make way,
-  and then the promise is only kept if its slot comes sooner, or its period changes. Taken as: no, as
-  when a new promise moves it, so long as it can't go on forever (see "Changing an end"). The other
-  choice is to refuse every such end, although there's room for it.
+None.
 
 ## Rules that must always hold
 1. An accepted promise is kept throughout its window, whatever else begins, ends or changes. Its gap
@@ -81,6 +73,12 @@
   refused that would fit without the other.
 
 ### Changing an end
+- A new end is refused for want of room where rule 1, 2 or 5 would break otherwise, with the refusals
+  that `add` gives. That's mostly a later end, which meets other bookings. A sooner one is only refused
+  for a promise that hasn't been sent yet: if no slot is left for its one transmission, or if it would
+  become one of eight windows in a row that leave an item no room.
+- A slot that has to come sooner for a later end, or a period that has to change, isn't extra share,
+  within the limits below.
 - An item that was given an end keeps its `from` when that end is taken away again.
 - A promise's slots stay where they are if they can. If a later end runs into promises that begin after
   the old one, those make way first. Failing that, its own slot comes as little sooner as it can, and
