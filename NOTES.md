@@ -16,7 +16,8 @@ None.
    window altogether.
 6. The time that isn't reserved is shared by the square root of popularity over length, at the
    popularities in force while it's spent. Changing one, however often, earns no more and no less.
-   An item earns nothing before its window.
+   An item earns nothing before its window. Items that are left alone keep their shares relative to
+   each other, however promises come and go beside them.
 7. The next item and the waits that are reported are what then happens, if nothing is changed.
 8. No item is sent outside the window that it has at the time, even in part, or reserves any time
    outside it.
@@ -124,8 +125,11 @@ None.
   number of ticks as before.
 - An item that becomes popular is sent more often at once.
 - When an item that has had more than its share is removed, the others are no longer owed that time.
-  The same goes for content that's cut short, if it's next sent in a slot or a scrap. That leaves no
-  item, even a new one, more than two turns ahead of its share.
+  The same goes for content that's cut short, if it's next sent in a slot or a scrap. The items that have
+  been there unchanged since it last started give that time up in their exact proportions, so one that
+  had turns early then waits for the rest. They end no more than two turns each ahead on average.
+  An item that's new or changed, or that has a slot for every 16 turns of its share or fewer, is never
+  put more than two turns ahead.
 - An item that falls out of favor while it's more than a turn behind is only owed what its new share
   would have earned. The rest goes to the other items, and is owed again if its popularity comes
   back. Both are judged in powers of two, so a fall from 1,000 to 600 sets nothing aside, and what a
@@ -133,6 +137,7 @@ None.
   been removed isn't restored.
 - An item that has been away for 16 of its ideal intervals, and is then passed over for 16 more in
   openings that it fits, stops counting as ahead of its share, and any kept turn that goes before it
-  counts as an opening lost.
+  counts as an opening lost. Openings don't count if they go to an item that's only catching up with
+  it: one with no promise, that's at least as long, when neither has changed since its last turn.
 - `expected_waits` fails with `TooFarAhead` if it would have to rehearse more than `max_turns`
   transmissions, which is 10 million unless the caller says otherwise.

@@ -14,11 +14,14 @@ const negligible_turns = 1e-9
 const max_openings_lost = 3
 
 // How far ahead an item can be put when time is taken back. With a lower limit, frequent removals
-// would bend the proportions of the items that stay.
+// would bend the proportions of the items whose popularities change.
 const max_turns_ahead = 2.0
 
-// An item is never really this far ahead, even with backlogs set aside.
+// An item is seldom really this far ahead, even with backlogs set aside.
 const overdue_turns = 16.0
+
+// An item whose share is this many turns for each of its slots owes little of its lead to them.
+const many_turns_per_slot = 16.0
 
 // A count or a weight. Only its ratio to the others matters.
 pub type Popularity = Int where it >= 1
@@ -38,6 +41,10 @@ pub type Share {
   // How often a kept turn has crowded the item out, since it was last sent.
   openings_lost: u8 = 0,
   has_slots: Bool = false,
+  // Whether the slots are a large part of the item's share, or more than all of it.
+  lives_on_slots: Bool = false,
+  // Every transmission from this tick on has counted at the item's present spacing.
+  steady_since: Int,
 }
   claim @length <= @peak_length
 
@@ -51,6 +58,8 @@ pub type Rotation {
   // The time that won't be repaid, because the content that had it was removed or cut short. The
   // next transmission takes it off what the items are owed.
   ticks_gone: F64 = 0.0,
+  // When that content last started. If there's more than one, it's the earliest.
+  gone_start: Int? = none,
   // The items that have been away far too long, and the turns that each has earned since that was
   // seen.
   overdue: Map<Text, F64> = Map(),
@@ -128,15 +137,24 @@ pub fn Rotation.add(edit self, name: Str, length: Ticks, popularity: Popularity,
     last_start: now,
     spacing,
     spaced_length: length,
+    steady_since: now,
   }
 }
 
 pub fn Rotation.remove(edit self, name: Str) {
   @stop_waiting(name)
-  if @shares.swap_remove(name) is some(share) { @ticks_gone -= share.ticks_behind() }
+  if @shares.swap_remove(name) is some(share) {
+    @count_gone(-share.ticks_behind(), share.last_start)
+  }
+
   @backlogs.remove(name)
   @last_in_force.swap_remove(name)
   @overdue.swap_remove(name)
+}
+
+fn Rotation.count_gone(edit self, ticks: F64, last_start: Int) {
+  @ticks_gone += ticks
+  if ticks > 0.0 { @gone_start = min(@gone_start else last_start, last_start) }
 }
 
 // If it's the item's turn at this time and room, keeps that turn until the item is sent.
@@ -186,11 +204,16 @@ pub fn Rotation.set_popularity(edit self, name: Str, popularity: Popularity) {
 
 // Sets aside the backlogs of items that have fallen, and restores those of items that have risen.
 // This waits for a transmission, so that a popularity which is in force for no time has no effect.
-fn Rotation.settle_backlogs(edit self) {
+fn Rotation.settle_backlogs(edit self, now: Int) {
   claim every other: Text { @length(other) == (old self).length(other) }
   claim every other: Text { @popularity(other) == (old self).popularity(other) }
 
   var changed = replace(edit @last_in_force, Map())
+  for name, before in changed {
+    edit share = @shares[name]
+    if before != share.popularity { share.steady_since = now }
+  }
+
   changed.retain((name, before) => level(before) != level(@shares[name].popularity))
   if changed.is_empty() { return }
 
@@ -296,13 +319,15 @@ pub fn Rotation.count_turn(edit self, name: Str, now: Int, room: Int) {
       if max(share.length, share.spaced_length) <= room or other == name { share.lead -= lead }
     }
 
-    if @shares[name].spaced_length > room { @ticks_gone += lead * @shares[name].weight() }
+    if @shares[name].spaced_length > room {
+      @count_gone(lead * @shares[name].weight(), @shares[name].last_start)
+    }
   }
 
-  @settle_backlogs()
-  @shares[name].take_up_length()
+  @settle_backlogs(now)
+  @shares[name].take_up_length(now)
   @stop_waiting(name)
-  @charge(name, now, room)
+  _ = @charge(name, now, room)
 }
 
 // A kept turn may leave no room for the item that would have gone instead. Replacements could do
@@ -327,7 +352,7 @@ fn Rotation.count_lost_opening(edit self, kept: Str, now: Int, room: Int) {
 }
 
 // Counts a reserved slot toward its item's share.
-pub fn Rotation.count_slot(edit self, name: Str, start: Int) {
+pub fn Rotation.count_slot(edit self, name: Str, start: Int, period: Ticks) {
   require @shares.has(name)
   claim every other: Text { @length(other) == (old self).length(other) }
   claim every other: Text { @popularity(other) == (old self).popularity(other) }
@@ -335,24 +360,29 @@ pub fn Rotation.count_slot(edit self, name: Str, start: Int) {
   claim every other in old @waiting { other == name or @waiting.has(other) }
   claim keeps_order(old @waiting, name, @waiting)
 
-  @settle_backlogs()
+  @settle_backlogs(start)
 
-  // Slots that come more often than the rule asks for don't run up a debt either.
+  // Slots that come more often than the rule asks for don't run up a debt either. But nor does a
+  // slot let an item off turns that it had early.
   edit share = @shares[name]
   was_cut_short = share.length < share.spaced_length
-  share.take_up_length()
-  if was_cut_short {
-    @ticks_gone += max(share.lead - share.spacing, 0.0) * share.weight()
-  }
-
-  share.lead = min(share.lead, share.spacing)
+  share.take_up_length(start)
+  excess = max(share.lead - share.spacing, 0.0)
+  ticks = excess * share.weight()
+  is_early = excess > share.spacing and share.has_slots and not share.lives_on_slots
+  share.lead = if is_early and not was_cut_short { excess } else { min(share.lead, share.spacing) }
   share.has_slots = true
+  if was_cut_short { @count_gone(ticks, @shares[name].last_start) }
+
   @stop_waiting(name)
-  @charge(name, start, room: 0)
+  total_weight = @charge(name, start, room: 0)
+  interval = @shares[name].spacing * total_weight
+  @shares[name].lives_on_slots = F64(period) < many_turns_per_slot * interval
 }
 
 // Charges an item for a transmission, which any item no longer than `room` could have had.
-fn Rotation.charge(edit self, name: Str, start: Int, room: Int) {
+// Returns the total weight.
+fn Rotation.charge(edit self, name: Str, start: Int, room: Int) -> F64 {
   claim every other: Text { @length(other) == (old self).length(other) }
   claim every other: Text { @popularity(other) == (old self).popularity(other) }
   claim @waiting == old @waiting
@@ -362,7 +392,8 @@ fn Rotation.charge(edit self, name: Str, start: Int, room: Int) {
   total_weight = @center_leads()
   @overdue.swap_remove(name)
   @look_for_overdue(start, total_weight)
-  @release_overdue(@shares[name].length, room, total_weight)
+  @release_overdue(@shares[name], room, total_weight)
+  total_weight
 }
 
 // Takes back the time that won't be repaid, as far as the items are still owed it.
@@ -371,32 +402,58 @@ fn Rotation.write_off_ticks_gone(edit self) {
   claim every other: Text { @popularity(other) == (old self).popularity(other) }
 
   var ticks = replace(edit @ticks_gone, 0.0)
+  gone_start = @gone_start.take() else return
   if ticks <= 0.0 { return }
+  limits = @lead_limits(gone_start)
   (average, total_weight) = @weigh_leads()
   ticks = min(ticks, -average * total_weight)
 
   // A pass only leaves something over if another item has reached its limit.
   for _ in 0..@shares.size {
     if ticks <= 0.0 { break }
-    ticks = @take_back(ticks)
+    ticks = @take_back(ticks, limits)
   }
 }
 
-// Takes time from the items by their shares. One that's new, or newly popular, was never given its
-// part, and would fall silent while it repaid it. So there's a limit, and this returns the rest.
-fn Rotation.take_back(edit self, ticks: F64) -> F64 {
+// How far ahead each item can be put. One that's new, or newly popular, was never given its part of
+// the time, and would fall silent while it repaid it. The steady items were given theirs, and to
+// let one of them off would bend their proportions. So they all reach their limits together.
+fn Rotation.lead_limits(self, gone_start: Int) -> List<F64> {
+  var steady_ticks = 0.0, steady_weight = 0.0
+  for _, share in @shares {
+    if not share.is_steady_since(gone_start) { continue }
+    steady_ticks += (share.max_lead() - share.lead) * share.weight()
+    steady_weight += share.weight()
+  }
+
+  @shares.map((_, share) => {
+    if share.is_steady_since(gone_start) {
+      share.lead + steady_ticks / steady_weight
+    } else {
+      share.max_lead()
+    }
+  })
+}
+
+// Whether the item's lead has followed only its turns and its share, from a tick on.
+fn Share.is_steady_since(self, tick: Int) -> Bool { @steady_since <= tick and not @lives_on_slots }
+
+// Takes time from the items by their shares, up to their limits, and returns the rest.
+fn Rotation.take_back(edit self, ticks: F64, limits: [F64]) -> F64 {
   claim every other: Text { @length(other) == (old self).length(other) }
   claim every other: Text { @popularity(other) == (old self).popularity(other) }
 
   var paying_weight = 0.0, ticks_left = 0.0
-  for _, share in @shares {
-    if share.lead < share.max_lead() { paying_weight += share.weight() }
+  for at, limit in limits {
+    share = @shares.value_at(at)
+    if share.lead < limit { paying_weight += share.weight() }
   }
 
-  for _, edit share in @shares {
-    if share.lead >= share.max_lead() { continue }
+  for at, limit in limits {
+    edit share = @shares.value_at(at)
+    if share.lead >= limit { continue }
     lead = share.lead + ticks / paying_weight
-    share.lead = min(lead, share.max_lead())
+    share.lead = min(lead, limit)
     ticks_left += (lead - share.lead) * share.weight()
   }
 
@@ -418,14 +475,14 @@ fn Rotation.look_for_overdue(edit self, now: Int, total_weight: F64) {
 // Time that's taken back falls on the items by their popularities at that moment, so one that's
 // always popular just then would stay ahead for good. This writes its lead off. Only openings that
 // it fitted count, since slots and scraps can rightly keep an item away for long.
-fn Rotation.release_overdue(edit self, sent_length: Ticks, room: Int, total_weight: F64) {
+fn Rotation.release_overdue(edit self, sent: Share, room: Int, total_weight: F64) {
   claim every other: Text { @length(other) == (old self).length(other) }
   claim every other: Text { @popularity(other) == (old self).popularity(other) }
 
   for name, edit turns in @overdue {
     edit share = @shares[name]
-    if share.length <= room {
-      ticks_lost = if share.length <= room - sent_length { sent_length } else { room }
+    if share.length <= room and not sent.is_catching_up_with(share) {
+      ticks_lost = if share.length <= room - sent.length { sent.length } else { room }
       turns += F64(ticks_lost) / (share.spacing * total_weight)
     }
 
@@ -433,10 +490,20 @@ fn Rotation.release_overdue(edit self, sent_length: Ticks, room: Int, total_weig
   }
 }
 
+// Whether an item that was sent is only getting back turns that another had early. It can't be let
+// off anything that the other isn't, so that comes to an end.
+fn Share.is_catching_up_with(self, other: Share) -> Bool {
+  other.lead > 0.0
+    and @length >= other.length
+    and not @has_slots
+    and max(@steady_since, other.steady_since) <= other.last_start
+}
+
 // The item stays the same number of ticks ahead or behind, as it does when its popularity changes.
 // If either change made up time, the two by turns could do so without limit.
-fn Share.take_up_length(edit self) {
+fn Share.take_up_length(edit self, now: Int) {
   spacing = ideal_spacing(@length, @popularity)
+  if @length != @spaced_length { @steady_since = now }
   @lead *= @spacing / spacing
   @spacing = spacing
   @spaced_length = @length

@@ -63,7 +63,7 @@ test "filling short openings follows the rule, and costs no turns afterward" {
 
 test "slots beyond an item's share don't silence it once they stop" {
   var rotation = rotation_of([(1, 1), (1, 1)]), now = 1000
-  for start in 0..1000 { rotation.count_slot("0", start) }
+  for start in 0..1000 { rotation.count_slot("0", start, period: 1) }
 
   // It's at most two turns above the average, which leaves the other two below.
   expect rotation.run(edit now, 5) == [1, 1, 1, 1, 0]
@@ -71,9 +71,9 @@ test "slots beyond an item's share don't silence it once they stop" {
 
 test "a slot takes up a new length, and leaves its item about two of the new turns ahead" {
   var rotation = rotation_of([(100, 1), (1, 1_000_000)]), now = 300
-  for start in [0, 100] { rotation.count_slot("0", start) }
+  for start in [0, 100] { rotation.count_slot("0", start, period: 100) }
   rotation.resize("0", 1)
-  rotation.count_slot("0", 200)
+  rotation.count_slot("0", 200, period: 100)
 
   // It now has one turn in 1,000, and the other item is still owed the two long slots.
   expect rotation.run(edit now, 2300).find(0) is some(at) and 2100 < at

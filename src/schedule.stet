@@ -501,7 +501,7 @@ fn Schedule.use_channel(edit self, turn: Turn) {
   if @timetable.has_awaited_room() { @timetable.extend_shortage(@needs()) }
   if @first_due.swap_remove(turn.name) is not none { @hurried_at.clear() }
   if turn.is_reserved {
-    @rotation.count_slot(turn.name, turn.start)
+    @rotation.count_slot(turn.name, turn.start, @timetable.promises[turn.name].slot.period)
     @timetable.use_slot(turn.name)
   } else {
     @rotation.count_turn(turn.name, turn.start, @timetable.room())

@@ -1,6 +1,7 @@
 // A caller who uses neither windows nor idle time gets the answers that were given before those
 // existed, and one who never changes an end gets those from before that was possible. The digests
-// were recorded then.
+// were recorded then, apart from two in which the time of content that has gone is now taken back
+// evenly.
 
 import carousel { Carousel }
 import random
@@ -82,8 +83,8 @@ fn digest_of(first_seed: Int, has_bookings: Bool) -> u64 {
 test digest {
   0  => 1160068898371056396
   10 => 16377464926236350805
-  20 => 9771290077967555804
-  30 => 7623199132713075175
+  20 => 5364286716404843963
+  30 => 13916856451964187042
 }
 
 test booked_digest {
