@@ -197,3 +197,20 @@ test "a day of 1,000 bookings, with 100 promises among them, is booked and playe
     }
   }
 }
+
+test "two booked items that are replaced while they're next wait in that order" {
+  var board = Carousel<Text>.new()
+  board.add("notice", "", 5, max_gap: 60, from: 110, until: 115)
+  board.add("advert", "", 10, from: 100)
+  board.add("sale", "", 10, popularity: 100, from: 100, until: 150)
+  board.idle_until(each(0, 100))
+  for name in ["sale", "advert"] {
+    expect board.peek()?.name == name
+    board.replace(name, "", 20)
+  }
+
+  waits = board.expected_waits(200)
+  expect board.now() + waits.items["sale"].next == 115
+  expect board.now() + waits.items["advert"].next == 135
+  expect listing(play(edit board, 136)) == "notice@110 sale@115 advert@135"
+}
