@@ -256,3 +256,36 @@ test "an end that's brought as near as it can be, and put back, wins nothing" (s
     was_sent.add(sent.name)
   }
 }
+
+// Gives each length to the item that's then next. Returns the first transmission of each of those
+// items, in order.
+fn order_after_replacing(take board: Carousel<Text>, lengths: [Int]) -> List<Text> {
+  var replaced = Set<Text>(), order = List<Text>()
+  for length in lengths {
+    name = board.peek()?.name else panic("there are items")
+    if name != "notice" { board.replace(name, "", length) }
+    replaced.add(name)
+  }
+
+  for _ in 0..20 {
+    sent = board.next() else panic("there are items")
+    if replaced.has(sent.name) { order.push("{sent.name}@{sent.start}") }
+    replaced.swap_remove(sent.name)
+  }
+
+  order
+}
+
+test "turns are kept in the same order before a window as once it has begun" (seed: Int) {
+  var rng = random.new(seed), early = Carousel<Text>.new()
+  early.add("notice", "", 5, max_gap: 200, from: 110)
+  for at in 0..2 + rng.below(5) {
+    early.add("{at}", "", 1 + rng.below(10), 1 + rng.below(99), from: 100)
+  }
+
+  // None of these fits before the notice.
+  lengths = List.filled_by(1 + rng.below(6), _ => 11 + rng.below(20))
+  var on_time = copy early
+  on_time.idle_until(100)
+  expect order_after_replacing(early, lengths) == order_after_replacing(on_time, lengths)
+}
