@@ -63,7 +63,9 @@ None.
   never costs an item its next slot: if that would end past the window, it comes sooner, or the
   content is refused.
 - An item that's next before its window begins keeps that turn when it's replaced, and waits for room
-  if it has to. Any other arrives as if it had been booked with its latest content.
+  if it has to. It joins the queue when its window begins, and those that begin together join in the
+  order in which their turns were kept. Any other arrives as if it had been booked with its latest
+  content.
 - An opening is only held for an item whose window has begun, and inside that window.
 - Moving the clock on changes no later transmission, and doesn't count as one toward a held opening.
 - An item whose stretch is empty is left out of the list of waits, as well as the audience's mean.

@@ -8,8 +8,8 @@ import ./windows { Window, all_time }
 pub data Upcoming {
   length: Ticks,
   popularity: Popularity,
-  // Whether it was next until its content was replaced, and so arrives with a turn to keep.
-  has_turn: Bool = false,
+  // If it was next until it was changed, it arrives with a turn to keep. The lowest was kept first.
+  kept_turn: Int? = none,
 }
 
 pub type Bookings {
@@ -33,6 +33,15 @@ pub fn Bookings.remove(edit self, name: Str) {
   @upcoming.swap_remove(name)
 }
 
+// Has an item arrive with a turn to keep, behind those that have one already.
+pub fn Bookings.keep_turn(edit self, name: Str) {
+  require @upcoming.has(name)
+
+  latest = @upcoming.filter_map((_, item) => item.kept_turn).max() else 0
+  edit item = @upcoming[name]
+  item.kept_turn = item.kept_turn else (latest + 1)
+}
+
 // Returns the first item to arrive that then fits in the time that's free. Of those that arrive
 // together, it's the one that the rotation would pick.
 pub fn Bookings.first_to_fit(self, free: Window) -> Text? {
@@ -41,7 +50,7 @@ pub fn Bookings.first_to_fit(self, free: Window) -> Text? {
     if @fits_on_arrival(other, free) { result is some(name) and @window(name).from <= window.from }
   }
 
-  var first: Size? = none, first_rank = (0, 0.0)
+  var first: Size? = none, first_rank = (0, 0, 0.0)
   for at in 0..@windows.size {
     invariant if first is some(best) {
       best < at
@@ -58,7 +67,7 @@ pub fn Bookings.first_to_fit(self, free: Window) -> Text? {
     from = @windows.value_at(at).from
     if from == free.from or not free.has(from) { continue }
     item = @upcoming[@windows.key_at(at)]
-    rank = (from, if item.has_turn { 0.0 } else { ideal_spacing(item.length, item.popularity) })
+    rank = (from, item.kept_turn else Int.max_value(), ideal_spacing(item.length, item.popularity))
     if free.holds(from, item.length) and (first is none or rank < first_rank) {
       first = at
       first_rank = rank
@@ -76,7 +85,8 @@ pub spec fn Bookings.fits_on_arrival(self, name: Text, free: Window) -> Bool {
 }
 
 // Returns an item that should have arrived or left by `now`. They come in order of time, so that
-// the steps by which the clock moves make no difference. At one tick, those that leave come first.
+// the steps by which the clock moves make no difference. At one tick, those that leave come first,
+// and those with turns to keep come last, in the order in which they're to wait.
 pub fn Bookings.next_to_arrive_or_leave(self, present: Rotation, now: Int) -> Text? {
   claim if result is some(name) {
     @windows.has(name) and @should_move(name, present, now)
@@ -84,15 +94,17 @@ pub fn Bookings.next_to_arrive_or_leave(self, present: Rotation, now: Int) -> Te
     every name, _ in @windows { not @should_move(name, present, now) }
   }
 
-  var first: Size? = none, first_rank = (0, false)
+  var first: Size? = none, first_rank = (0, false, 0)
   for at in 0..@windows.size {
     window = @windows.value_at(at)
     if window.from > now { continue }
-    var rank = (window.from, true)
+    var rank = (window.from, true, 0)
     if present.shares.get(@windows.key_at(at)) is some(share) {
       last_start = window.limit_start(now, share.length)
       if last_start == now { continue }
-      rank = (last_start + 1, false)
+      rank = (last_start + 1, false, 0)
+    } else if @upcoming.get(@windows.key_at(at))?.kept_turn is some(turn) {
+      rank = (window.from, true, turn)
     }
 
     if first is none or rank < first_rank {

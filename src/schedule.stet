@@ -168,7 +168,7 @@ pub fn Schedule.resize(edit self, name: Str, length: Ticks) fails Refusal {
       other == name or @bookings.length(@rotation, other) == (old self).length(other)
     }
 
-    if was_next and not @is_next_on_arrival(name) { @bookings.upcoming[name].has_turn = true }
+    if was_next and not @is_next_on_arrival(name) { @bookings.keep_turn(name) }
     return
   }
 
@@ -212,7 +212,7 @@ pub fn Schedule.set_until(edit self, name: Str, until: Int?) fails Refusal {
       @rotation.keep_turn(name, now, old_room)
     }
   } else if was_next and not @is_next_on_arrival(name) {
-    @bookings.upcoming[name].has_turn = true
+    @bookings.keep_turn(name)
   }
 }
 
@@ -585,7 +585,7 @@ fn Schedule.admit(edit self, name: Str, arrival: Int) {
 
   item = @bookings.upcoming.swap_remove(name) else panic("the item is upcoming")
   @rotation.add(name, item.length, item.popularity, arrival)
-  if item.has_turn { @rotation.start_waiting(name) }
+  if item.kept_turn is not none { @rotation.start_waiting(name) }
   proof rotation.nobody_overtakes(old @rotation.waiting, name, @rotation.waiting)
 }
 

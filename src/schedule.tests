@@ -129,7 +129,7 @@ fn expect_turn_kept(edit schedule: Schedule, due: Turn, until: Int) {
   if due.is_reserved {
     if due.start == schedule.timetable.now and has_begun { expect next == due }
   } else if not has_begun {
-    expect next.name == due.name or schedule.bookings.upcoming[due.name].has_turn
+    expect next.name == due.name or schedule.bookings.upcoming[due.name].kept_turn is not none
   } else if is_first and due.length <= schedule.timetable.room() {
     expect next == due
   } else if is_first {
@@ -150,5 +150,6 @@ test "an item that's next before its window keeps its turn when its end brings a
   schedule.add("alarm", 5, 1, 60, from: 230, until: 235)
   expect schedule.peek()?.name == "sale"
   schedule.set_until("sale", 1000)
-  expect schedule.peek()?.name == "exits" and schedule.bookings.upcoming["sale"].has_turn
+  expect schedule.peek()?.name == "exits"
+    and schedule.bookings.upcoming["sale"].kept_turn is not none
 }
