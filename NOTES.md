@@ -103,6 +103,8 @@ None.
 - Promised items share the unreserved time too, and their slots count toward their shares.
 - New content that can't be fitted without putting off its slot or breaking a promise is refused,
   and the old content stays.
+- `crowds_out` names an item that's really in the way: with some of the others or none, the promise has
+  a place without that item and none beside it. If several are, it may name any of them.
 - Popularity is a whole number from 1 up, and is 1 if it's left out. Lengths, gaps and horizons are
   from 1 to 2^56 ticks. A number outside those is the caller's mistake, and panics, so check one
   from outside with `Popularity.of` or `Ticks.of`.

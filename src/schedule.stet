@@ -43,6 +43,9 @@ pub Refusal is Shown {
 
 pub data Turn { name: Text, start: Int, length: Ticks, is_reserved: Bool }
 
+// An item without a promise, and how much of a held opening is kept for its sake.
+data Suspect { name: Text, need: Need, held: Size }
+
 // An item is in the rotation from when its window begins. One with a promise is in the timetable
 // from when it's booked.
 pub type Schedule {
@@ -333,7 +336,7 @@ fn Schedule.plan_promise(self, name: Str, terms: Terms) -> Timetable fails Refus
   regardless = @timetable.with_promise(name, terms, []) else fail :no_room
   held = (@timetable.shortage?.held_from).map(start => Window.at(start))
   crowded = (regardless.first_crowded_time(needs) else held) else terms.window
-  fail :crowds_out(@longest_unpromised(crowded))
+  fail :crowds_out(@item_in_the_way(name, terms, @suspects(crowded)))
 }
 
 // Rearranges the slots, if they leave no opening for this need.
@@ -365,11 +368,53 @@ fn Schedule.need(self, name: Str) -> Need? {
   Need { length: try @length(name), window: @bookings.window(name) }
 }
 
-// The longest item without a promise. Those that overlap the window come before any other.
-fn Schedule.longest_unpromised(self, window: Window) -> Text {
-  unpromised = @names().filter_map(name => (name, try @need(name)))
-  longest = unpromised.max_by(((_, need)) => (need.window.overlaps(window), need.length))
-  longest?.0 else panic("some item has no promise")
+// The items that could be in a promise's way, longest first. Those that overlap the window come
+// before any other.
+fn Schedule.suspects(self, window: Window) -> List<Suspect> {
+  held_from = @timetable.shortage?.held_from
+  var unpromised = @names().filter_map(name => {
+    held = if held_from is some(start) { @held_length(name, start) } else { 0 }
+    Suspect { name, need: try @need(name), held }
+  })
+
+  unpromised.sort_by(item => (not item.need.window.overlaps(window), -item.need.length))
+  unpromised
+}
+
+fn Suspect.needs_all_of(self, other: Suspect) -> Bool {
+  @need.length >= other.need.length
+    and @held >= other.held
+    and @need.window.from <= other.need.window.from
+    and not other.need.window.outlasts(@need.window)
+}
+
+// Returns a suspect that makes the difference to a promise, which has a place without any of them,
+// and none beside them all. Each try can be slow, so this makes few.
+fn Schedule.item_in_the_way(self, name: Str, terms: Terms, suspects: [Suspect]) -> Text {
+  var neediest = List<Suspect>()
+  for item in suspects {
+    if not neediest.any(other => other.needs_all_of(item)) { neediest.push(item) }
+  }
+
+  var placed = 0, refused = neediest.size
+  while placed + 1 < refused {
+    count = min(2 * placed + 1, (placed + refused) / 2)
+    if @has_place_beside(neediest[..count], name, terms) { placed = count } else { refused = count }
+  }
+
+  // The first may be in the way too, along with that one, and it's the best to name if it will do.
+  if placed > 0 and @has_place_beside(suspects[1..], name, terms) { return suspects[0].name }
+  neediest[placed].name
+}
+
+// Whether a promise would have a place if every other item without one were removed.
+fn Schedule.has_place_beside(self, kept: [Suspect], name: Str, terms: Terms) -> Bool {
+  var trial = copy @timetable
+  if trial.shortage?.held_from is not none {
+    trial.limit_shortage(kept.map(item => item.held).max() else 0)
+  }
+
+  trial.has_place_for(name, terms, kept.map(item => item.need))
 }
 
 pub fn Schedule.set_popularity(edit self, name: Str, popularity: Popularity) fails Refusal {
@@ -401,8 +446,6 @@ pub fn Schedule.remove(edit self, name: Str) {
   }
 }
 
-// An item that has shrunk may be long again when its opening comes, so it counts at its peak. Once
-// the shortage is firm, its end may have moved by then too.
 fn Schedule.opening_to_hold(self, start: Int) -> Size {
   claim every name: Text {
     if @rotation.length(name) is some(length) and not @timetable.promises.has(name) {
@@ -410,16 +453,18 @@ fn Schedule.opening_to_hold(self, start: Int) -> Size {
     }
   }
 
-  is_firm = @timetable.shortage?.is_firm else false
   var longest: Size = 0
-  for name, share in @rotation.shares {
-    if @timetable.promises.has(name) { continue }
-    if is_firm or @bookings.window(name).holds(start, share.length) {
-      longest = max(longest, share.peak_length)
-    }
-  }
-
+  for name, _ in @rotation.shares { longest = max(longest, @held_length(name, start)) }
   longest
+}
+
+// An item that has shrunk may be long again when its opening comes, so it counts at its peak. Once
+// the shortage is firm, its end may have moved by then too.
+fn Schedule.held_length(self, name: Str, start: Int) -> Size {
+  if @timetable.promises.has(name) { return 0 }
+  share = @rotation.shares.get(name) else return 0
+  is_firm = @timetable.shortage?.is_firm else false
+  if is_firm or @bookings.window(name).holds(start, share.length) { share.peak_length } else { 0 }
 }
 
 pub fn Schedule.peek(self) -> Turn? {

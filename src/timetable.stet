@@ -445,6 +445,23 @@ fn Timetable.with_sooner_slot(self, name: Str, promise: Promise, needs: [Need]) 
   none
 }
 
+// Whether a promise would be placed. One that's already here has a new length or a new end.
+pub fn Timetable.has_place_for(self, name: Str, terms: Terms, needs: [Need]) -> Bool {
+  require terms.window.has_time_for(terms.length, @now)
+
+  if @promises.get(name)?.terms is some(before) {
+    if terms.length == before.length {
+      ended = Terms { ..before, window: terms.window, deadline: terms.deadline }
+      if @with_end(name, ended, needs) is not none { return true }
+    } else {
+      var resized = copy self
+      if resized.resize(name, terms.length, needs) { return true }
+    }
+  }
+
+  @with_promise(name, terms, needs) is not none
+}
+
 pub fn Timetable.has_openings(self, needs: [Need]) -> Bool {
   claim if result { @meets(needs) }
 

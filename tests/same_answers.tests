@@ -1,7 +1,7 @@
 // A caller who uses neither windows nor idle time gets the answers that were given before those
 // existed, and one who never changes an end gets those from before that was possible. The digests
-// were recorded then, apart from two in which the time of content that has gone is now taken back
-// evenly.
+// were recorded then, and again where the shares after a removal, or the item that a refusal names,
+// have since been mended.
 
 import carousel { Carousel }
 import random
@@ -88,8 +88,8 @@ test digest {
 }
 
 test booked_digest {
-  0  => 3870758417464362165
-  10 => 941417731693221696
-  20 => 8042723318526103142
-  30 => 11623437055624409177
+  0  => 790760991073869251
+  10 => 2776044894385523795
+  20 => 13103222308500503725
+  30 => 747053157015676054
 }
