@@ -1,6 +1,7 @@
 // Ends that are changed by mistake, and corrected.
 
 import carousel { Carousel }
+import random
 import ./windows { expect_promise, play, send, starts }
 
 // The train's period is 100, and has to be 60 if it's to run on into the show.
@@ -36,4 +37,92 @@ test "an end that's left taken away keeps both promises" {
   played = play(edit board, 102_000)
   expect_promise(starts(played, "train"), 10, gap: 100, from: 0, until: 102_010)
   expect_promise(starts(played, "show"), 45, gap: 60, from: 100_000, until: 101_000)
+}
+
+// Some items that have been running for a while, and a few that are booked for after their ends.
+fn draw_day(edit rng: random.Rng) -> Carousel<Text> {
+  var board = Carousel<Text>.new()
+  for at in 0..2 + rng.below(6) {
+    max_gap = if rng.below(3) > 0 { some(40 + rng.below(160)) } else { none }
+    length = 1 + rng.below(if max_gap is none { 40 } else { 12 })
+    board.add(
+      "{at}",
+      "",
+      length,
+      1 + rng.below(999),
+      max_gap,
+      until: 2000 + rng.below(500),
+    ) catch _ {}
+  }
+
+  for at in 0..1 + rng.below(3) {
+    from = 3000 + rng.below(500)
+    max_gap = 40 + rng.below(100)
+    until = from + 30 + rng.below(300)
+    board.add("late {at}", "", 1 + rng.below(30), 1, max_gap, from, until) catch _ {}
+  }
+
+  _ = play(edit board, rng.below(400))
+  board
+}
+
+// Gives a drawn item another end, and returns its name and the end that it had.
+fn mistake(edit board: Carousel<Text>, edit rng: random.Rng) -> (Text, Int?)? {
+  name = try rng.choice(board.names())
+  window = board.window(name) else panic("it was booked")
+  near = max(window.from, board.now()) + rng.below(60)
+  board.set_until(name, [none, some(near), some(3000 + rng.below(900))][rng.below(3)]) catch _ {
+    return none
+  }
+
+  (name, window.until)
+}
+
+test "any end that's put straight back leaves the same answers to come" (seed: Int) {
+  var rng = random.new(seed), left_alone = draw_day(edit rng)
+  var corrected = copy left_alone
+  for turn in 0..100 {
+    for _ in 0..3 {
+      (name, until) = mistake(edit corrected, edit rng) else continue
+      corrected.set_until(name, until)
+    }
+
+    // Other changes find the same room too, and these get openings held.
+    if turn % 20 < 10 {
+      answers = [left_alone, corrected].map(board => with_new_alert(board))
+      left_alone = answers[0]
+      corrected = answers[1]
+    }
+
+    expect corrected.next() == left_alone.next()
+  }
+}
+
+fn with_new_alert(take board: Carousel<Text>) -> Carousel<Text> {
+  _ = board.remove("alert")
+  board.add("alert", "", 3, max_gap: 80, until: board.now() + 100) catch _ {}
+  board
+}
+
+fn periods(board: Carousel<Text>) -> Map<Text, Int?> {
+  Map.of(board.names(), name => (name, board.period(name)))
+}
+
+// Returns whether every period is as it was, if an end changed any before it was put back.
+fn gives_periods_back(seed: Int) -> Bool? {
+  var rng = random.new(seed), board = draw_day(edit rng)
+  usual = periods(board)
+  (name, until) = try mistake(edit board, edit rng)
+  if periods(board) == usual { return none }
+  _ = play(edit board, board.now() + 1 + rng.below(500))
+  board.set_until(name, until) catch _ { return none }
+  periods(board).all((item, period) => usual[item] == period)
+}
+
+// Slots that are about to be due can't move far, so now and then there's no way back.
+test "an end that's put back after some transmissions nearly always gives every period back" {
+  set_time_limit(120s)
+  answers = List.filled_by(2000, seed => gives_periods_back(seed)).filter_map(answer => answer)
+  expect answers.size >= 300
+  expect answers.count(is_back => not is_back) <= answers.size / 100
 }
