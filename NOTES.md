@@ -24,7 +24,7 @@ None.
 9. Windows and idle time change no answer for a caller who uses neither, and nor does `set_until` for
    one who never changes an end.
 10. Changing an end keeps the item's turn and what it has earned. However often it's done, it wins the
-    item no extra share.
+    item no extra share, and an end that's put straight back wins it nothing.
 
 ## Other rules
 
@@ -86,6 +86,9 @@ None.
 - A promise's slots stay where they are if they can. If a later end runs into promises that begin after
   the old one, those make way first. Failing that, its own slot comes as little sooner as it can, and
   only then are all the slots rearranged.
+- An end that's put straight back undoes all that it moved: slots, periods, the queue, a held opening
+  and the count below. Straight back means with no transmission, idle time or other change in between,
+  apart from other ends for that item which move nothing.
 - Ends that go to and fro can't keep winning slots that way. Once new ends have brought a running
   promise's slot forward at eight different ticks, one that would do so again is refused (`no_room` or
   `too_long`) until some promised item has been sent for the first time.

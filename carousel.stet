@@ -40,7 +40,15 @@ pub data Transmission<Content: Owned> {
   length: Ticks,
 }
 
-pub type Carousel<Content: Owned> { schedule: Schedule, contents: Map<Text, Frozen<Content>> }
+// The schedule from before a new end for this item moved anything.
+data Undo { name: Text, schedule: Schedule }
+
+pub type Carousel<Content: Owned> {
+  schedule: Schedule,
+  contents: Map<Text, Frozen<Content>>,
+  // It's only kept while that item's end is all that has changed.
+  undo: Undo? = none,
+}
   claim every name: Text { @contents.has(name) == (@schedule.length(name) is not none) }
   // No item is late to arrive, or stays once too little of its window is left.
   claim @schedule.is_up_to_date()
@@ -139,6 +147,7 @@ pub fn Carousel.add(
 
   @schedule.add(name, length, popularity, max_gap, from, until)
   @contents[name] = Frozen.of(content)
+  @undo = none
 }
 
 // Gives an item new content, which is sent from its next turn on. The item keeps its promise and
@@ -197,6 +206,7 @@ pub fn Carousel.replace(edit self, name: Str, take content: Content, length: Tic
 
   @schedule.resize(name, length)
   @contents[name] = Frozen.of(content)
+  @undo = none
 }
 
 // Changes when an item ends. With none, it runs until it's removed. It keeps its turn, what it has
@@ -250,7 +260,17 @@ pub fn Carousel.set_until(edit self, name: Str, until: Int?) fails Refusal {
       and every item: Text { @keeps_slots(old self, item) }
   }
 
-  @schedule.set_until(name, until)
+  if until == @window(name)?.until and @contents.has(name) { return }
+  if @undo is some(undo)
+      and undo.name == name
+      and undo.schedule.bookings.window(name).until == until {
+    @schedule = undo.schedule
+    @undo = none
+  } else if @schedule.set_until(name, until) is some(earlier) {
+    @undo = Undo { name, schedule: earlier }
+  } else if @undo?.name != name {
+    @undo = none
+  }
 }
 
 // Follows a change in demand. It's only refused if there's no such item.
@@ -264,6 +284,7 @@ pub fn Carousel.set_popularity(edit self, name: Str, popularity: Popularity) fai
   claim every item: Text { @keeps_hold(old self, item) and @keeps_slots(old self, item) }
 
   @schedule.set_popularity(name, popularity)
+  @undo = none
 }
 
 // Removes an item and its promise. Returns false if there's no such item.
@@ -277,6 +298,7 @@ pub fn Carousel.remove(edit self, name: Str) -> Bool {
   claim every other: Text { other == name or @keeps_slots(old self, other) }
 
   @schedule.remove(name)
+  @undo = none
   @contents.swap_remove(name) is not none
 }
 
@@ -377,6 +399,7 @@ pub fn Carousel.next(edit self) -> Transmission<Content>? {
   }
 
   free_from = @now()
+  @undo = none
   (turn, gone) = try @schedule.next()
 
   // Without this step, the claims take a long search through the schedule's code.
@@ -408,7 +431,9 @@ pub fn Carousel.idle_until(edit self, tick: Int) fails Refusal {
 
   claim every name: Text { (old self).fits(name) or @keeps_hold(old self, name) }
 
+  if tick <= @now() { return }
   gone = @schedule.idle_until(tick)
+  @undo = none
   drop_contents(edit @contents, gone)
 }
 

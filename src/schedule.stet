@@ -182,32 +182,61 @@ pub fn Schedule.resize(edit self, name: Str, length: Ticks) fails Refusal {
   @rotation.resize(name, length)
 }
 
-// Changes when an item ends. It stays in the rotation, and so keeps what it has earned.
-pub fn Schedule.set_until(edit self, name: Str, until: Int?) fails Refusal {
+// Changes when an item ends. It stays in the rotation, and so keeps what it has earned. If that
+// moves anything, this returns the schedule as it was, for putting the end straight back.
+pub fn Schedule.set_until(edit self, name: Str, until: Int?) -> Schedule? fails Refusal {
   claim if fails { identical(self, old self) }
   claim if (old self).is_up_to_date() { @is_up_to_date() }
   claim every other: Text { other == name or @keeps_hold(old self, other) }
 
   length = @length(name) else fail :unknown_name
   old_window = @bookings.window(name)
-  if until == old_window.until { return }
-  now = @timetable.now
-  window = Window { from: @bookings.windows.get(name)?.from else now, until }
-  if not window.has_time_for(length, now) { fail :window_too_short }
+  if until == old_window.until { return none }
+  window = Window { from: @bookings.windows.get(name)?.from else @timetable.now, until }
+  if not window.has_time_for(length, @timetable.now) { fail :window_too_short }
 
-  old_room = @timetable.room()
-  was_next = @is_next_on_arrival(name)
   need = Need { length, window }
-  if @timetable.promises.has(name) {
-    planned = @plan_end(name, window)
-    if not @count_hurried_slots(planned) { fail :no_room }
-    @timetable = planned
+  planned = if @timetable.promises.has(name) {
+    @plan_end(name, window)
   } else if window.outlasts(old_window) and not @timetable.has_openings([need]) {
-    planned = @timetable.with_openings(@needs() + [need]) else fail :too_long
-    if not @count_hurried_slots(planned) { fail :too_long }
-    @timetable = planned
+    @timetable.with_openings(@needs() + [need]) else fail :too_long
+  } else {
+    @timetable
   }
 
+  if not @may_hurry_slots(planned) {
+    fail if @timetable.promises.has(name) { :no_room } else { :too_long }
+  }
+
+  // A large schedule is slow to copy, and most ends move nothing.
+  var earlier: Schedule? = none
+  if not planned.has_same_room(@timetable) or @timetable.shortage?.held_from is not none {
+    earlier = @with_window(name)
+  }
+
+  @follow_end(name, window, planned)
+  earlier
+}
+
+// The same schedule, but if an item has no window it's given one that begins now and never ends.
+fn Schedule.with_window(self, name: Str) -> Schedule {
+  if @bookings.windows.has(name) { return self }
+  var windowed = copy self
+  window = Window { from: @timetable.now }
+  if @timetable.promises.has(name) { windowed.timetable = @timetable.ending_sooner(name, window) }
+  windowed.bookings.set_window(name, window)
+  windowed
+}
+
+// Gives an item a new window, with the slots that were planned for it.
+fn Schedule.follow_end(edit self, name: Str, window: Window, take planned: Timetable) {
+  length = @length(name) else panic("the item is listed")
+  old_window = @bookings.window(name)
+  now = @timetable.now
+  old_room = @timetable.room()
+  was_next = @is_next_on_arrival(name)
+  if @hurries_slots(planned) { @hurried_at.push_unique(now) }
+  @timetable = planned
   @bookings.set_window(name, window)
   @follow_end_in_shortage(name, old_window)
   if not @bookings.upcoming.has(name) {
@@ -259,21 +288,23 @@ fn Schedule.plan_end(self, name: Str, window: Window) -> Timetable fails Refusal
   }
 
   if @timetable.with_end(name, terms, @needs()) is some(planned) { return planned }
-  if @is_next_in_slot(name) { terms.deadline = min(terms.deadline, slot.start) }
-  @plan_promise(name, terms)
+  if not @is_next_in_slot(name) { return @plan_promise(name, terms) }
+  @plan_promise(name, Terms { ..terms, deadline: min(terms.deadline, slot.start) })
+    .with_deadline(name, terms.deadline)
+}
+
+fn Schedule.hurries_slots(self, planned: Timetable) -> Bool {
+  planned.promises.any((name, promise) => {
+    promise.slot.start < @timetable.promises[name].slot.start and not @first_due.has(name)
+  })
 }
 
 // Two ends can each need the slots where the other can't have them, and by turns they would bring
 // those slots forward again and again. Returns false if this plan would do so once too often.
-fn Schedule.count_hurried_slots(edit self, planned: Timetable) -> Bool {
-  is_hurried = planned.promises.any((name, promise) => {
-    promise.slot.start < @timetable.promises[name].slot.start and not @first_due.has(name)
-  })
-
-  if not is_hurried or @hurried_at.has(@timetable.now) { return true }
-  if @hurried_at.size >= max_times_hurried { return false }
-  @hurried_at.push(@timetable.now)
-  true
+fn Schedule.may_hurry_slots(self, planned: Timetable) -> Bool {
+  @hurried_at.size < max_times_hurried
+    or @hurried_at.has(@timetable.now)
+    or not @hurries_slots(planned)
 }
 
 // An end that cuts into a held opening gives it up, and one that brings an opening back into its

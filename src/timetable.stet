@@ -372,6 +372,27 @@ pub fn Timetable.ending_sooner(self, name: Str, window: Window) -> Timetable {
   planned
 }
 
+// Returns a timetable in which a promise has another deadline, which its slot meets already.
+pub fn Timetable.with_deadline(self, name: Str, deadline: Int) -> Timetable {
+  proved require @promises.get(name) is some(promise) and promise.slot.start <= deadline
+  claim result.now == @now and result.shortage == @shortage
+  claim every length: Int, tick: Int {
+    if openings.leaves_opening(@promises, length, tick) {
+      openings.leaves_opening(result.promises, length, tick)
+    }
+  }
+
+  var planned = copy self
+  planned.promises[name].terms.deadline = deadline
+  planned
+}
+
+// Whether each slot is where it is in another timetable, and the first leaves as much room.
+pub fn Timetable.has_same_room(self, other: Timetable) -> Bool {
+  @room() == other.room()
+    and @promises.all((name, promise) => other.promises.get(name)?.slot == promise.slot)
+}
+
 // Returns a timetable in which a promise has a new end, and the same period. A slot that comes
 // sooner gives its item more of the channel, so that's tried last, and by as little as will do.
 pub fn Timetable.with_end(self, name: Str, terms: Terms, needs: [Need]) -> Timetable? {
