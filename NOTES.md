@@ -89,9 +89,13 @@ None.
 - An end that's put straight back undoes all that it moved: slots, periods, the queue, a held opening
   and the count below. Straight back means with no transmission, idle time or other change in between,
   apart from other ends for that item which move nothing.
-- Ends that go to and fro can't keep winning slots that way. Once new ends have brought a running
-  promise's slot forward at eight different ticks, one that would do so again is refused (`no_room` or
-  `too_long`) until some promised item has been sent for the first time.
+- When an end is taken back later, wholly or in part, every period that it changed is given back, if
+  slots can be found for them all at that moment. Those slots come as late as they can. If none are
+  found, the end is still accepted, and the next one that goes further back tries again.
+- Ends that go to and fro can't keep winning slots. Once new ends have brought a running promise's slot
+  forward, or changed its period, at eight different ticks, one that would do so again is refused
+  (`no_room` or `too_long`) until some promised item has been sent for the first time. Giving a period
+  back doesn't count, and is never refused.
 - A slot that's the next transmission isn't put off once its window has begun. The end is refused
   instead. An item that was next for unreserved time waits for room, as it does when it's replaced.
 - A later end that moves no slot doesn't count as a change toward a held opening.

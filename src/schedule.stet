@@ -2,6 +2,7 @@
 // copy and run ahead.
 
 import ./bookings { Bookings, Upcoming }
+import ./detours { Detour, Detours }
 import ./openings { Need }
 import ./rotation { Popularity, Rotation }
 import ./slots { Ticks }
@@ -57,6 +58,7 @@ pub type Schedule {
   pub readonly first_due: Map<Text, Int> = Map(),
   // The ticks at which new ends have brought slots forward, since a promise was last first sent.
   hurried_at: List<Int> = [],
+  detours: Detours = Detours(),
 }
   claim every name: Text {
     if @timetable.terms(name) is some(terms) {
@@ -210,12 +212,14 @@ pub fn Schedule.set_until(edit self, name: Str, until: Int?) -> Schedule? fails 
 
   // A large schedule is slow to copy, and most ends move nothing.
   var earlier: Schedule? = none
-  if not planned.has_same_room(@timetable) or @timetable.shortage?.held_from is not none {
+  is_held = @timetable.shortage?.held_from is not none
+  is_on_way_back = @detours.way_back(name, window.outlasts(old_window)) is not none
+  if is_held or is_on_way_back or not planned.has_same_room(@timetable) {
     earlier = @with_window(name)
   }
 
   @follow_end(name, window, planned)
-  earlier
+  if is_held or not @timetable.has_same_room((try earlier).timetable) { earlier } else { none }
 }
 
 // The same schedule, but if an item has no window it's given one that begins now and never ends.
@@ -236,8 +240,14 @@ fn Schedule.follow_end(edit self, name: Str, window: Window, take planned: Timet
   old_room = @timetable.room()
   was_next = @is_next_on_arrival(name)
   if @hurries_slots(planned) { @hurried_at.push_unique(now) }
+  detour = Detour {
+    is_later: window.outlasts(old_window),
+    periods: @timetable.periods_changed_in(planned),
+  }
+
   @timetable = planned
   @bookings.set_window(name, window)
+  if not @give_periods_back(name, detour.is_later) { @detours.add(name, detour) }
   @follow_end_in_shortage(name, old_window)
   if not @bookings.upcoming.has(name) {
     if is_turn_at_risk(length, @timetable.room(), old_room) {
@@ -293,9 +303,33 @@ fn Schedule.plan_end(self, name: Str, window: Window) -> Timetable fails Refusal
     .with_deadline(name, terms.deadline)
 }
 
+// Gives back the periods that an item's end has changed, as far as it has been taken back and there
+// are slots. Returns whether any were.
+fn Schedule.give_periods_back(edit self, name: Str, is_later: Bool) -> Bool {
+  var has_given = false
+  while @detours.way_back(name, is_later) is some(periods) {
+    @timetable = @plan_periods(name, periods) else break
+    @detours.drop_latest(name)
+    has_given = true
+  }
+
+  has_given
+}
+
+// Returns a timetable with these periods, in which the item's slot isn't put off if it's next.
+fn Schedule.plan_periods(self, name: Str, periods: Map<Text, Ticks>) -> Timetable? {
+  if not @is_next_in_slot(name) { return @timetable.with_periods(periods, @needs()) }
+  Promise { terms, slot } = @timetable.promises[name]
+  planned = try @timetable.with_deadline(name, slot.start).with_periods(periods, @needs())
+  planned.with_deadline(name, terms.deadline)
+}
+
+// A new period counts too, since giving the old one back may bring its slot forward.
 fn Schedule.hurries_slots(self, planned: Timetable) -> Bool {
   planned.promises.any((name, promise) => {
-    promise.slot.start < @timetable.promises[name].slot.start and not @first_due.has(name)
+    before = @timetable.promises[name].slot
+    (promise.slot.start < before.start or promise.slot.period != before.period)
+      and not @first_due.has(name)
   })
 }
 
@@ -471,6 +505,7 @@ pub fn Schedule.remove(edit self, name: Str) {
   @rotation.remove(name)
   @bookings.remove(name)
   @first_due.swap_remove(name)
+  @detours.remove(name)
   proof rotation.nobody_overtakes(old @rotation.waiting, name, @rotation.waiting)
   if @timetable.shortage?.held_from is some(start) {
     @timetable.limit_shortage(@opening_to_hold(start))

@@ -466,6 +466,77 @@ fn Timetable.with_sooner_slot(self, name: Str, promise: Promise, needs: [Need]) 
   none
 }
 
+// This timetable's periods, for the promises that have others in a plan.
+pub fn Timetable.periods_changed_in(self, planned: Timetable) -> Map<Text, Ticks> {
+  var periods = Map<Text, Ticks>()
+  for name, promise in @promises {
+    if planned.promises.get(name)?.slot.period != promise.slot.period {
+      periods[name] = promise.slot.period
+    }
+  }
+
+  periods
+}
+
+// Returns a timetable in which some promises have other periods, which their gaps must allow. A
+// slot that comes sooner gives its item more of the channel, so they're first tried as late as can
+// be.
+pub fn Timetable.with_periods(self, periods: Map<Text, Ticks>, needs: [Need]) -> Timetable? {
+  claim if result is some(planned) {
+    planned.now == @now and every name: Text { planned.terms(name) == @terms(name) }
+  }
+
+  claim if result is some(planned) and @meets(needs) { planned.meets(needs) }
+  claim if result is some(planned) { needs.is_empty() or planned.keeps_whole_hold(self) }
+
+  wanted = @all_terms().filter((name, _) => periods.has(name))
+  var rest = copy self
+  rest.promises.retain((name, _) => not wanted.has(name))
+  for is_late in [true, false] {
+    for order in likely_orders(wanted, @now) {
+      var planned = rest.plan_periods(order, wanted, periods, is_late, needs) else continue
+      planned.count_change(needs)
+      return planned
+    }
+  }
+
+  none
+}
+
+fn Timetable.plan_periods(
+  self,
+  order: [Text],
+  wanted: Map<Text, Terms>,
+  periods: Map<Text, Ticks>,
+  is_late: Bool,
+  needs: [Need],
+) -> Timetable? {
+  claim if result is some(planned) {
+    planned.now == @now and every name: Text {
+      planned.terms(name) == if order.has(name) { wanted.get(name) } else { @terms(name) }
+    }
+  }
+
+  claim if result is some(planned) and @meets(needs) { planned.meets(needs) }
+  claim if result is some(planned) { needs.is_empty() or planned.keeps_whole_hold(self) }
+
+  var planned = copy self
+  for name in order {
+    terms = wanted[name]
+
+    // One that hasn't begun has nothing to gain, and shouldn't be kept waiting.
+    if is_late and terms.window.from <= @now {
+      period = try slots.nested_period(periods[name], terms.max_gap)
+      slot = Slot { start: terms.deadline, length: terms.length, period }
+      planned = try planned.with_sooner_slot(name, Promise { terms, slot }, needs)
+    } else if not planned.reserve(name, terms, periods[name], needs) {
+      return none
+    }
+  }
+
+  planned
+}
+
 // Whether a promise would be placed. One that's already here has a new length or a new end.
 pub fn Timetable.has_place_for(self, name: Str, terms: Terms, needs: [Need]) -> Bool {
   require terms.window.has_time_for(terms.length, @now)

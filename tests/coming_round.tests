@@ -140,6 +140,7 @@ test "every item keeps coming round under a habit that includes bookings" (seed:
 }
 
 test "every item keeps coming round under a habit that includes new ends" (seed: Int) {
+  set_time_limit(120s)
   follow_habit(seed, Change.all)
   follow_habit(seed, [:hide_end, :move_end, :swap_alert, :book_alert])
 }

@@ -25,10 +25,11 @@ test "an end that's put back after some transmissions gives the period back" {
   var board = station()
   board.set_until("train", none)
   var played = play(edit board, each(11, 25, 30, 1000))
-  board.set_until("train", each(50_000, 49_990))
+  until = each(50_000, 49_990)
+  board.set_until("train", until)
   expect board.period("train") == 100
-  played += play(edit board, 49_900)
-  expect_promise(starts(played, "train"), 10, gap: 100, from: 0, until: 49_910)
+  played += play(edit board, until)
+  expect_promise(starts(played, "train"), 10, gap: 100, from: 0, until: until)
 }
 
 test "an end that's left taken away keeps both promises" {
