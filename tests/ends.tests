@@ -264,3 +264,28 @@ test "the ninth end to bring a slot forward is refused until a new promise has b
   expect send(edit board).name == "chime"
   expect board.set_until("train", none) succeeds
 }
+
+// The clock reads 54, and the train is next, in its slot at 60.
+fn before_the_train() -> Carousel<Text> {
+  var board = Carousel<Text>.new()
+  board.add("train", "", 10, max_gap: 60, until: 1000)
+  board.add("news", "", 11, popularity: 1000)
+  for _ in 0..5 { _ = send(edit board) }
+  expect board.now() == 54 and board.peek() is some(Transmission { name: "train", start: 60, .. })
+  board
+}
+
+test "the item that's next makes its last call before a sooner end" {
+  var board = before_the_train()
+  (end, start) = each((69, 54), (64, 54), (70, 60))
+  board.set_until("train", end)
+  expect send(edit board) is Transmission { name: "train", start: sent_at, .. } and sent_at == start
+  expect board.names() == ["news"]
+}
+
+test "an end that leaves no time for that call is refused, and one that's put back wins nothing" {
+  var board = before_the_train()
+  expect board.set_until("train", 63) fails :window_too_short
+  for end in [69, 64, 1000] { board.set_until("train", end) }
+  expect board == before_the_train()
+}
