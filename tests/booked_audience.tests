@@ -289,3 +289,23 @@ test "turns are kept in the same order before a window as once it has begun" (se
   on_time.idle_until(100)
   expect order_after_replacing(early, lengths) == order_after_replacing(on_time, lengths)
 }
+
+// Longer content keeps some items waiting for room, and short ones fill scraps.
+test "the item that's next stays next under any sooner end that leaves it time" (seed: Int) {
+  var rng = random.new(seed), station = Station { board: Carousel<Text>.new() }
+  for _ in 0..300 {
+    station.attempt(edit rng, names: 6, changes_ends: true) catch _ {}
+    due = station.board.peek() else continue
+    listing = station.listings[due.name]
+    until = max(listing.from, station.clock) + listing.length + rng.below(12)
+
+    // A promised item that has never been sent is owed a slot, and other slots may have to move.
+    if until >= listing.until or (listing.max_gap is not none and listing.last_start is none) {
+      continue
+    }
+
+    var cut_short = copy station.board
+    cut_short.set_until(due.name, until)
+    expect cut_short.next() is some(sent) and sent.name == due.name and sent.start <= due.start
+  }
+}

@@ -160,3 +160,19 @@ test "habits that once shut an item out" {
   for seed in [1479, 8521, 14_043] { follow_habit(seed, immediate_changes) }
   follow_habit(32_255, [:resize_page, :resize_notice, :swap_alert])
 }
+
+// Each chime has the channel up to its slot, and is then ended while it's still next.
+test "last calls don't shut a long item out" {
+  var board = Carousel<Text>.new(), last_film = 0
+  board.add("film", "", 50, popularity: 1_000_000)
+  for turn in 0..5000 {
+    _ = board.remove("chime")
+    board.add("draft", "", 10, max_gap: 100)
+    board.add("chime", "", 1, max_gap: 100)
+    expect board.remove("draft")
+    if board.next()?.name == "film" { last_film = turn }
+    board.set_until("chime", board.now() + 1)
+    if board.next()?.name == "film" { last_film = turn }
+    expect turn - last_film <= 2000
+  }
+}
