@@ -98,6 +98,9 @@ None.
   back doesn't count, and is never refused.
 - A slot that's the next transmission isn't put off once its window has begun. The end is refused
   instead. An item that was next for unreserved time waits for room, as it does when it's replaced.
+- An item that was next, and fits once its end has changed, is still next. So one whose slot is past its
+  new end makes a last call at once, in unreserved time. It goes ahead of the items that are waiting,
+  unless one that fits has been overtaken like that three times in its wait, since rule 5 comes first.
 - A later end that moves no slot doesn't count as a change toward a held opening.
 - An end that cuts into a held opening gives up the item's part in it. But once a later end has brought
   an opening back into an item's window, while changes keep putting its room off, no end gives up the

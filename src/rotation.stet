@@ -52,6 +52,8 @@ pub type Rotation {
   pub readonly shares: Map<Text, Share> = Map(),
   // The items whose turn has come, but which are waiting for room. The first has waited longest.
   pub readonly waiting: List<Text> = [],
+  // How often each of those has fitted, but had an item put in front of it.
+  times_overtaken: Map<Text, Int> = Map(),
   backlogs: Backlogs = Backlogs(),
   // For each item whose popularity has been set since the last transmission, what it was then.
   last_in_force: Map<Text, Popularity> = Map(),
@@ -168,7 +170,28 @@ pub fn Rotation.start_waiting(edit self, name: Str) {
   @waiting.push_unique(name)
 }
 
-fn Rotation.stop_waiting(edit self, name: Str) { @waiting.retain(other => other != name) }
+// Puts an item at the front of the queue. That could go on forever, so it joins at the back instead
+// if one that fits has been overtaken too often.
+pub fn Rotation.go_first(edit self, name: Str, room: Int) {
+  require @shares.has(name)
+  claim identical(@shares, old @shares) and @waiting.has(name)
+  claim @waiting.filter(other => other != name) == (old @waiting).filter(other => other != name)
+
+  others = @waiting.filter(other => other != name)
+  overtaken = others.filter(other => @shares[other].length <= room)
+  if overtaken.any(other => @times_overtaken.get(other) == max_openings_lost) {
+    @start_waiting(name)
+    return
+  }
+
+  for other in overtaken { @times_overtaken.increment(other) }
+  @waiting = [name] + others
+}
+
+fn Rotation.stop_waiting(edit self, name: Str) {
+  @waiting.retain(other => other != name)
+  @times_overtaken.swap_remove(name)
+}
 
 // An item that has had its share is only picked to fill time that's too short for the others.
 pub fn Rotation.has_had_share(self, name: Str) -> Bool {

@@ -238,7 +238,8 @@ fn Schedule.follow_end(edit self, name: Str, window: Window, take planned: Timet
   old_window = @bookings.window(name)
   now = @timetable.now
   old_room = @timetable.room()
-  was_next = @is_next_on_arrival(name)
+  was_next = @peek()?.name == name
+  was_next_on_arrival = @is_next_on_arrival(name)
   if @hurries_slots(planned) { @hurried_at.push_unique(now) }
   detour = Detour {
     is_later: window.outlasts(old_window),
@@ -247,14 +248,19 @@ fn Schedule.follow_end(edit self, name: Str, window: Window, take planned: Timet
 
   @timetable = planned
   @bookings.set_window(name, window)
-  if not @give_periods_back(name, detour.is_later) { @detours.add(name, detour) }
+  if not @give_periods_back(name, detour.is_later, was_next) { @detours.add(name, detour) }
   @follow_end_in_shortage(name, old_window)
-  if not @bookings.upcoming.has(name) {
-    if is_turn_at_risk(length, @timetable.room(), old_room) {
-      @rotation.keep_turn(name, now, old_room)
-    }
-  } else if was_next and not @is_next_on_arrival(name) {
-    @bookings.keep_turn(name)
+  if @bookings.upcoming.has(name) {
+    if was_next_on_arrival and not @is_next_on_arrival(name) { @bookings.keep_turn(name) }
+    return
+  }
+
+  room = @timetable.room()
+  if is_turn_at_risk(length, room, old_room) { @rotation.keep_turn(name, now, old_room) }
+
+  // If its slot has moved or is past the new end, that lets in items that didn't fit before.
+  if was_next and length <= room and @rotation.pick(now, room) != name {
+    @rotation.go_first(name, room)
   }
 }
 
@@ -305,10 +311,12 @@ fn Schedule.plan_end(self, name: Str, window: Window) -> Timetable fails Refusal
 
 // Gives back the periods that an item's end has changed, as far as it has been taken back and there
 // are slots. Returns whether any were.
-fn Schedule.give_periods_back(edit self, name: Str, is_later: Bool) -> Bool {
+fn Schedule.give_periods_back(edit self, name: Str, is_later: Bool, is_next: Bool) -> Bool {
   var has_given = false
   while @detours.way_back(name, is_later) is some(periods) {
-    @timetable = @plan_periods(name, periods) else break
+    planned = @plan_periods(name, periods) else break
+    if is_next and @loses_last_opening(name, planned) { break }
+    @timetable = planned
     @detours.drop_latest(name)
     has_given = true
   }
@@ -322,6 +330,14 @@ fn Schedule.plan_periods(self, name: Str, periods: Map<Text, Ticks>) -> Timetabl
   Promise { terms, slot } = @timetable.promises[name]
   planned = try @timetable.with_deadline(name, slot.start).with_periods(periods, @needs())
   planned.with_deadline(name, terms.deadline)
+}
+
+// Whether an item fits now, but a plan would leave it no unreserved time before its end.
+fn Schedule.loses_last_opening(self, name: Str, planned: Timetable) -> Bool {
+  length = @length(name) else panic("the item is listed")
+  need = Need { length, window: @bookings.window(name).left_at(@timetable.now) }
+  planned.room() < length <= @timetable.room()
+    and openings.next_opening(planned.promises, need) is none
 }
 
 // A new period counts too, since giving the old one back may bring its slot forward.
