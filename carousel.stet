@@ -57,6 +57,11 @@ pub type Carousel<Content: Owned> {
   claim every name: Text {
     if @contents.has(name) { @next_slot(name) is not none or @has_opening(name) }
   }
+  claim if @undo is some(undo) {
+    undo.schedule.is_up_to_date()
+      and undo.schedule.bookings.windows.has(undo.name)
+      and @schedule.differs_by_end(undo.schedule, undo.name)
+  }
 
 pub fn Carousel.new() -> Carousel<Content> { Carousel { schedule: Schedule(), contents: Map() } }
 
@@ -230,9 +235,16 @@ pub fn Carousel.set_until(edit self, name: Str, until: Int?) fails Refusal {
 
   // No item gains or loses any of what it has earned, or its place in the queue.
   claim identical(@schedule.rotation.shares, old @schedule.rotation.shares)
-  claim @waiting() == (old self).waiting() or @waiting() == (old self).waiting() + [name]
-  claim if succeeds and (old self).is_due(name) and not @fits(name) { @waiting().has(name) }
-  claim if not (old self).is_due(name) { @waiting() == (old self).waiting() }
+  claim @waiting().filter(other => other != name)
+    == (old self).waiting().filter(other => other != name)
+
+  // Only the item that's next can move up, and it waits if its turn has come and it no longer fits.
+  spec is_undone = (old self).is_put_back(name, until)
+  claim is_undone or (old @schedule).peek()?.name == name or @waiting() == (old self).waiting()
+  claim if (old self).waiting().has(name) { is_undone or @waiting().has(name) }
+  claim if succeeds and (old self).is_due(name) and not @fits(name) {
+    is_undone or @waiting().has(name)
+  }
 
   // The gap isn't counted afresh.
   claim @first_due(name) == (old self).first_due(name)
@@ -253,17 +265,20 @@ pub fn Carousel.set_until(edit self, name: Str, until: Int?) fails Refusal {
   claim never fails :past_next_start
   claim if @max_gap(name) is not none { not fails :too_long and not fails :name_in_use }
 
-  // A sooner end needs no room, and moves no slot, unless a promised item is yet to be sent.
+  // A sooner end needs no room, unless a promised item is yet to be sent. It only moves slots to
+  // take back what an earlier end did.
   spec is_sooner = until is some(end) and end <= ((old self).window(name)?.until else end)
   claim if is_sooner and (old self).first_due(name) is none {
-    (succeeds or fails :unknown_name or fails :window_too_short)
-      and every item: Text { @keeps_slots(old self, item) }
+    succeeds or fails :unknown_name or fails :window_too_short
+  }
+
+  spec takes_back = is_undone or (old @schedule).has_periods_to_give_back(name, is_later: false)
+  claim if is_sooner and (old self).first_due(name) is none and not takes_back {
+    every item: Text { @keeps_slots(old self, item) }
   }
 
   if until == @window(name)?.until and @contents.has(name) { return }
-  if @undo is some(undo)
-      and undo.name == name
-      and undo.schedule.bookings.window(name).until == until {
+  if @is_put_back(name, until) and @undo is some(undo) {
     @schedule = undo.schedule
     @undo = none
   } else if @schedule.set_until(name, until) is some(earlier) {
@@ -271,6 +286,10 @@ pub fn Carousel.set_until(edit self, name: Str, until: Int?) fails Refusal {
   } else if @undo?.name != name {
     @undo = none
   }
+}
+
+fn Carousel.is_put_back(self, name: Str, until: Int?) -> Bool {
+  @undo is some(undo) and undo.name == name and undo.schedule.bookings.window(name).until == until
 }
 
 // Follows a change in demand. It's only refused if there's no such item.
@@ -572,12 +591,16 @@ pub spec fn Carousel.is_settled(self, name: Str, ticks: Ticks) -> Bool {
     }
 }
 
-// When the opening starts that's held for an item, if there is one.
-pub spec fn Carousel.held_from(self, name: Text) -> Int? { @schedule.held_from(name) }
+// When the opening starts that's held for an item, if there is one. One that a new end has just got
+// held doesn't count while that end can be put straight back.
+pub spec fn Carousel.held_from(self, name: Text) -> Int? {
+  start = try @schedule.held_from(name)
+  if @undo is some(undo) and undo.schedule.held_from(name) != start { none } else { start }
+}
 
 // Whether an opening that was held for an item still is.
 pub spec fn Carousel.keeps_hold(self, before: Carousel<Content>, name: Text) -> Bool {
-  @schedule.keeps_hold(before.schedule, name)
+  before.held_from(name) is none or @held_from(name) == before.held_from(name)
 }
 
 pub spec fn Carousel.keeps_rank(self, before: Carousel<Content>, name: Text) -> Bool {
@@ -585,13 +608,7 @@ pub spec fn Carousel.keeps_rank(self, before: Carousel<Content>, name: Text) -> 
 }
 
 // Whether an item is next in the unreserved time, and isn't just filling a scrap of it.
-pub spec fn Carousel.is_due(self, name: Str) -> Bool {
-  @schedule.peek() is some(turn)
-    and turn.name == name
-    and not turn.is_reserved
-    and @schedule.rotation.shares.has(name)
-    and not @schedule.rotation.has_had_share(name)
-}
+pub spec fn Carousel.is_due(self, name: Str) -> Bool { @schedule.is_due(name) }
 
 // An item without a promise has room within the longest period of those that have one.
 pub proof fn room_comes_soon<Content: Owned>(board: Carousel<Content>, name: Str, limit: Ticks) {

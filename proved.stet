@@ -121,6 +121,8 @@ pub fn keeps_booking(
     has_run_out = was_sent and until is some(end) and due_by + length > end
     prove board.length(watched) is not none or (until is some(end) and board.now() + length > end)
     prove if not was_sent and until is some(end) { board.now() + length <= end }
+    prove has_run_out or board.now() <= due_by
+    prove has_run_out or board.length(watched) is not none
     if board.length(watched) is none { return has_run_out }
     if board.now() > due_by { return false }
   }
@@ -131,6 +133,12 @@ pub fn keeps_booking(
 fn take_step(edit board: Carousel<Text>, step: Step) -> Transmission<Text>? {
   // Without these, `keeps_booking` takes a long search through each kind of step.
   claim board.now() >= (old board).now()
+  claim every name: Text {
+    if (old board).has_slot(name) and (old board).deadline(name) is some(deadline) {
+      result?.name == name or board.now() <= deadline
+    }
+  }
+
   claim every name: Text {
     if is_kept_listed(old board, step, board, name) {
       board.window(name) == (old board).window(name)

@@ -161,6 +161,9 @@ fn Rotation.count_gone(edit self, ticks: F64, last_start: Int) {
 
 // If it's the item's turn at this time and room, keeps that turn until the item is sent.
 pub fn Rotation.keep_turn(edit self, name: Str, now: Int, room: Int) {
+  claim identical(@shares, old @shares)
+  claim @waiting.filter(other => other != name) == (old @waiting).filter(other => other != name)
+
   if @pick(now, room) == name and not @has_had_share(name) { @start_waiting(name) }
 }
 

@@ -187,43 +187,97 @@ pub fn Schedule.resize(edit self, name: Str, length: Ticks) fails Refusal {
 // Changes when an item ends. It stays in the rotation, and so keeps what it has earned. If that
 // moves anything, this returns the schedule as it was, for putting the end straight back.
 pub fn Schedule.set_until(edit self, name: Str, until: Int?) -> Schedule? fails Refusal {
+  proved require @is_up_to_date()
   claim if fails { identical(self, old self) }
-  claim if (old self).is_up_to_date() { @is_up_to_date() }
+  claim @is_up_to_date()
   claim every other: Text { other == name or @keeps_hold(old self, other) }
+  claim @keeps_turn(old self, name)
+
+  spec old_until = (old self).bookings.window(name).until
+  spec from = (old self).beginning(name)
+  claim if until == old_until {
+    identical(self, old self) and (fails or result is none)
+  } else if succeeds {
+    @bookings.windows.get(name) == Window { from, until }
+  }
+
+  claim @differs_by_end(old self, name)
+  claim if succeeds and result is some(earlier) { earlier.stands_for(old self, name) }
+
+  claim (fails :unknown_name) == ((old self).length(name) is none)
+  claim (fails :window_too_short)
+    == ((old self).length(name) is some(length)
+      and until != old_until
+      and until is some(end)
+      and end < max(from, (old self).timetable.now) + length)
+  claim never fails :past_next_start
+  claim never fails :name_in_use
+  claim if (old self).timetable.promises.has(name) {
+    never fails :too_long
+  } else {
+    not fails :no_room and not fails :crowds_out(_)
+  }
+
+  spec is_sooner =
+    until is some(end) and end <= (old_until else end) and not (old @first_due).has(name)
+  claim if is_sooner { succeeds or fails :unknown_name or fails :window_too_short }
+  claim if is_sooner and not (old self).has_periods_to_give_back(name, is_later: false) {
+    @timetable.keeps_slots(old @timetable)
+  }
 
   length = @length(name) else fail :unknown_name
   old_window = @bookings.window(name)
   if until == old_window.until { return none }
-  window = Window { from: @bookings.windows.get(name)?.from else @timetable.now, until }
+  window = Window { from: @beginning(name), until }
   if not window.has_time_for(length, @timetable.now) { fail :window_too_short }
 
-  need = Need { length, window }
-  planned = if @timetable.promises.has(name) {
+  has_promise = @timetable.promises.has(name)
+  planned = if has_promise {
     @plan_end(name, window)
-  } else if window.outlasts(old_window) and not @timetable.has_openings([need]) {
-    @timetable.with_openings(@needs() + [need]) else fail :too_long
   } else {
-    @timetable
+    @plan_openings(name, Need { length, window })
   }
 
   if not @may_hurry_slots(planned) {
-    fail if @timetable.promises.has(name) { :no_room } else { :too_long }
+    fail if has_promise { :no_room } else { :too_long }
   }
 
   // A large schedule is slow to copy, and most ends move nothing.
-  var earlier: Schedule? = none
   is_held = @timetable.shortage?.held_from is not none
-  is_on_way_back = @detours.way_back(name, window.outlasts(old_window)) is not none
-  if is_held or is_on_way_back or not planned.has_same_room(@timetable) {
-    earlier = @with_window(name)
-  }
-
+  may_move = @has_periods_to_give_back(name, window.outlasts(old_window))
+    or not planned.has_same_room(@timetable)
+  earlier = if is_held or may_move { some(@with_window(name)) } else { none }
   @follow_end(name, window, planned)
   if is_held or not @timetable.has_same_room((try earlier).timetable) { earlier } else { none }
 }
 
+// When an item's window begins, or would if it were given an end now.
+fn Schedule.beginning(self, name: Str) -> Int {
+  @bookings.windows.get(name)?.from else @timetable.now
+}
+
+// Returns a timetable with openings for an item that has no promise, and a new end.
+fn Schedule.plan_openings(self, name: Str, need: Need) -> Timetable fails Refusal {
+  proved require @need(name) is some(before)
+    and before.length == need.length
+    and before.window.from <= need.window.from
+  claim if succeeds { @is_plan_for_end(name, need.window, result) }
+  claim succeeds or fails :too_long
+  claim need.window.outlasts(@bookings.window(name)) or (succeeds and identical(result, @timetable))
+
+  if not need.window.outlasts(@bookings.window(name)) or @timetable.has_openings([need]) {
+    return @timetable
+  }
+
+  @timetable.with_openings(@needs() + [need]) else fail :too_long
+}
+
 // The same schedule, but if an item has no window it's given one that begins now and never ends.
-fn Schedule.with_window(self, name: Str) -> Schedule {
+pub fn Schedule.with_window(self, name: Str) -> Schedule {
+  proved require @length(name) is some(length)
+    and @bookings.window(name).has_time_for(length, @timetable.now)
+  claim result.stands_for(self, name)
+
   if @bookings.windows.has(name) { return self }
   var windowed = copy self
   window = Window { from: @timetable.now }
@@ -232,29 +286,22 @@ fn Schedule.with_window(self, name: Str) -> Schedule {
   windowed
 }
 
-// Gives an item a new window, with the slots that were planned for it.
+// Gives an item a new window, with the slots that were planned for it, and keeps its turn.
 fn Schedule.follow_end(edit self, name: Str, window: Window, take planned: Timetable) {
+  proved require @is_new_window(name, window) and @is_plan_for_end(name, window, planned)
+  claim @has_new_window(old self, name, window, old planned) and @keeps_turn(old self, name)
+
   length = @length(name) else panic("the item is listed")
-  old_window = @bookings.window(name)
-  now = @timetable.now
   old_room = @timetable.room()
   was_next = @peek()?.name == name
   was_next_on_arrival = @is_next_on_arrival(name)
-  if @hurries_slots(planned) { @hurried_at.push_unique(now) }
-  detour = Detour {
-    is_later: window.outlasts(old_window),
-    periods: @timetable.periods_changed_in(planned),
-  }
-
-  @timetable = planned
-  @bookings.set_window(name, window)
-  if not @give_periods_back(name, detour.is_later, was_next) { @detours.add(name, detour) }
-  @follow_end_in_shortage(name, old_window)
+  @adopt_plan(name, window, planned, was_next)
   if @bookings.upcoming.has(name) {
     if was_next_on_arrival and not @is_next_on_arrival(name) { @bookings.keep_turn(name) }
     return
   }
 
+  now = @timetable.now
   room = @timetable.room()
   if is_turn_at_risk(length, room, old_room) { @rotation.keep_turn(name, now, old_room) }
 
@@ -264,33 +311,40 @@ fn Schedule.follow_end(edit self, name: Str, window: Window, take planned: Timet
   }
 }
 
+fn Schedule.adopt_plan(
+  edit self,
+  name: Str,
+  window: Window,
+  take planned: Timetable,
+  is_next: Bool,
+) {
+  proved require @is_new_window(name, window) and @is_plan_for_end(name, window, planned)
+  claim @has_new_window(old self, name, window, old planned)
+  claim identical(@rotation, old @rotation)
+    and identical(@bookings.upcoming, old @bookings.upcoming)
+
+  old_window = @bookings.window(name)
+  is_later = window.outlasts(old_window)
+  periods = @timetable.periods_changed_in(planned)
+  if @hurries_slots(planned) { @hurried_at.push_unique(@timetable.now) }
+  @timetable = planned
+  @bookings.set_window(name, window)
+  if not @give_periods_back(name, is_later, is_next) {
+    @detours.add(name, Detour { is_later, periods })
+  }
+
+  @follow_end_in_shortage(name, old_window)
+}
+
 // Returns a timetable in which a promise has this window. Its gap isn't counted afresh.
 fn Schedule.plan_end(self, name: Str, window: Window) -> Timetable fails Refusal {
   proved require @timetable.terms(name) is some(terms)
     and window.has_time_for(terms.length, @timetable.now)
     and terms.window.from <= window.from <= max(terms.window.from, @timetable.now)
   proved require window.from == @bookings.window(name).from or @bookings.window(name).until is none
-  claim if succeeds { result.now == @timetable.now and result.meets(@needs()) }
-  claim if succeeds {
-    every item: Text {
-      @held_from(item) is none or result.keeps_whole_hold(@timetable)
-    }
-  }
-
-  claim if succeeds {
-    every other: Text {
-      other == name or result.terms(other) == @timetable.terms(other)
-    }
-  }
-
-  claim if succeeds and @timetable.terms(name) is some(before) {
-    result.terms(name) is some(after)
-      and after == Terms { ..before, window, deadline: after.deadline }
-      and if @first_due.get(name) is some(due) {
-        after.deadline <= due and windows.is_inside(window, after.deadline, after.length)
-      } else {
-        after.deadline <= before.deadline
-      }
+  claim if succeeds { @is_plan_for_end(name, window, result) }
+  claim if not window.outlasts(@bookings.window(name)) and not @first_due.has(name) {
+    succeeds and result.keeps_slots(@timetable)
   }
 
   claim succeeds or fails :no_room or fails :crowds_out(_)
@@ -309,11 +363,24 @@ fn Schedule.plan_end(self, name: Str, window: Window) -> Timetable fails Refusal
     .with_deadline(name, terms.deadline)
 }
 
+pub fn Schedule.has_periods_to_give_back(self, name: Str, is_later: Bool) -> Bool {
+  @detours.way_back(name, is_later) is not none
+}
+
 // Gives back the periods that an item's end has changed, as far as it has been taken back and there
 // are slots. Returns whether any were.
 fn Schedule.give_periods_back(edit self, name: Str, is_later: Bool, is_next: Bool) -> Bool {
+  require @length(name) is not none
+  claim identical(self, Schedule { ..old self, timetable: @timetable, detours: @detours })
+  claim @has_same_terms(old @timetable) and every item: Text { @keeps_hold(old self, item) }
+  claim (old self).has_periods_to_give_back(name, is_later) or identical(self, old self)
+
   var has_given = false
   while @detours.way_back(name, is_later) is some(periods) {
+    invariant identical(self, Schedule { ..old self, timetable: @timetable, detours: @detours })
+    invariant @has_same_terms(old @timetable) and every item: Text { @keeps_hold(old self, item) }
+    invariant (old self).has_periods_to_give_back(name, is_later) or identical(self, old self)
+
     planned = @plan_periods(name, periods) else break
     if is_next and @loses_last_opening(name, planned) { break }
     @timetable = planned
@@ -326,6 +393,13 @@ fn Schedule.give_periods_back(edit self, name: Str, is_later: Bool, is_next: Boo
 
 // Returns a timetable with these periods, in which the item's slot isn't put off if it's next.
 fn Schedule.plan_periods(self, name: Str, periods: Map<Text, Ticks>) -> Timetable? {
+  claim if result is some(planned) { @has_same_terms(planned) and planned.meets(@needs()) }
+  claim if result is some(planned) {
+    every item: Text {
+      @held_from(item) is none or planned.keeps_whole_hold(@timetable)
+    }
+  }
+
   if not @is_next_in_slot(name) { return @timetable.with_periods(periods, @needs()) }
   Promise { terms, slot } = @timetable.promises[name]
   planned = try @timetable.with_deadline(name, slot.start).with_periods(periods, @needs())
@@ -733,6 +807,102 @@ pub spec fn Schedule.keeps_item(self, before: Schedule, name: Text) -> Bool {
   @length(name) == before.length(name)
     and @popularity(name) == before.popularity(name)
     and @bookings.windows.get(name) == before.bookings.windows.get(name)
+}
+
+// Whether an item is next in the unreserved time, and isn't just filling a scrap of it.
+pub spec fn Schedule.is_due(self, name: Str) -> Bool {
+  @peek() is some(turn)
+    and turn.name == name
+    and not turn.is_reserved
+    and @rotation.shares.has(name)
+    and not @rotation.has_had_share(name)
+}
+
+// Whether an item has only moved up the queue if it was next, is in it still if it was, and has
+// joined it if its turn had come and it no longer fits.
+pub spec fn Schedule.keeps_turn(self, before: Schedule, name: Text) -> Bool {
+  (before.peek()?.name == name or @rotation.waiting == before.rotation.waiting)
+    and (@rotation.waiting.has(name)
+      or not (before.rotation.waiting.has(name) or (before.is_due(name) and not @fits(name))))
+}
+
+spec fn Schedule.has_same_terms(self, other: Timetable) -> Bool {
+  other.now == @timetable.now and every name: Text { other.terms(name) == @timetable.terms(name) }
+}
+
+spec fn Schedule.is_new_window(self, name: Text, window: Window) -> Bool {
+  window.from == @beginning(name)
+    and @length(name) is some(length)
+    and windows.is_inside(window, max(window.from, @timetable.now), length)
+}
+
+// Whether an item has this window, with the slots that were planned unless periods were given back.
+spec fn Schedule.has_new_window(
+  self,
+  before: Schedule,
+  name: Text,
+  window: Window,
+  planned: Timetable,
+) -> Bool {
+  @bookings.windows.get(name) == window
+    and @differs_by_end(before, name)
+    and (@is_up_to_date() or not before.is_up_to_date())
+    and (every other: Text { other == name or @keeps_hold(before, other) })
+    and (@timetable.keeps_slots(planned)
+      or before.has_periods_to_give_back(name, window.outlasts(before.bookings.window(name))))
+}
+
+// Whether a schedule is as good as another for going back to, and has a window for an item.
+pub spec fn Schedule.stands_for(self, other: Schedule, name: Text) -> Bool {
+  @bookings.windows.has(name)
+    and @differs_by_end(other, name)
+    and (@is_up_to_date() or not other.is_up_to_date())
+    and every item: Text { item == name or @keeps_hold(other, item) }
+}
+
+// Whether a timetable has room for an item's new window, and keeps every promise and held opening.
+spec fn Schedule.is_plan_for_end(self, name: Text, window: Window, planned: Timetable) -> Bool {
+  planned.now == @timetable.now
+    and planned.meets(@needs())
+    and (every item: Text {
+      @held_from(item) is none or planned.keeps_whole_hold(@timetable)
+    })
+    and (every other: Text {
+      other == name or planned.terms(other) == @timetable.terms(other)
+    })
+    and if @timetable.terms(name) is some(before) {
+      planned.terms(name) is some(after)
+        and after == Terms { ..before, window, deadline: after.deadline }
+        and if @first_due.get(name) is some(due) {
+          after.deadline <= due and windows.is_inside(window, after.deadline, after.length)
+        } else {
+          after.deadline == before.deadline
+        }
+    } else {
+      planned.terms(name) is none
+        and @length(name) is some(length)
+        and planned.meets([Need { length, window }])
+    }
+}
+
+// Whether two schedules have the same items, on the same terms, apart from when one of them ends.
+pub spec fn Schedule.differs_by_end(self, other: Schedule, name: Text) -> Bool {
+  @timetable.now == other.timetable.now
+    and identical(@rotation.shares, other.rotation.shares)
+    and identical(@first_due, other.first_due)
+    and @rotation.waiting.filter(item => item != name)
+      == other.rotation.waiting.filter(item => item != name)
+    and (every item: Text {
+      @length(item) == other.length(item) and @popularity(item) == other.popularity(item)
+    })
+    and (every item: Text {
+      item == name
+        or (@keeps_item(other, item) and @timetable.terms(item) == other.timetable.terms(item))
+    })
+    and @beginning(name) == other.beginning(name)
+    and @timetable.terms(name)?.max_gap == other.timetable.terms(name)?.max_gap
+    and (@first_due.has(name)
+      or @timetable.terms(name)?.deadline == other.timetable.terms(name)?.deadline)
 }
 
 // Whether these items have gone for want of time, and the rest are as they were.

@@ -107,6 +107,10 @@ pub spec fn Timetable.keeps_whole_hold(self, before: Timetable) -> Bool {
   @keeps_hold(before, Int.max_value())
 }
 
+pub spec fn Timetable.keeps_slots(self, before: Timetable) -> Bool {
+  every name: Text { @promises.get(name)?.slot == before.promises.get(name)?.slot }
+}
+
 pub fn Timetable.new() -> Timetable { Timetable {} }
 
 // The name of the item whose slot comes first.
@@ -279,7 +283,7 @@ pub fn Timetable.remove(edit self, name: Str) { @promises.swap_remove(name) }
 
 // Returns what an item's slot has to fit beside.
 fn Timetable.without(self, name: Str, needs: [Need]) -> Timetable {
-  var others = self
+  var others = copy self
   others.remove(name)
   if needs.is_empty() { others.shortage = none }
   others
@@ -417,7 +421,7 @@ fn Timetable.with_slot(self, name: Str, promise: Promise, needs: [Need]) -> Time
 
   others = @without(name, needs)
   if not others.can_take(name, promise, needs) { return none }
-  var planned = Timetable { ..self, shortage: others.shortage }
+  var planned = Timetable { ..copy self, shortage: others.shortage }
   planned.promises[name] = promise
   planned
 }
