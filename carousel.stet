@@ -272,7 +272,7 @@ pub fn Carousel.set_until(edit self, name: Str, until: Int?) fails Refusal {
     succeeds or fails :unknown_name or fails :window_too_short
   }
 
-  spec takes_back = is_undone or (old @schedule).has_periods_to_give_back(name, is_later: false)
+  spec takes_back = is_undone or (old @schedule).has_periods_to_give_back(name, wanted)
   claim if is_sooner and (old self).first_due(name) is none and not takes_back {
     every item: Text { @keeps_slots(old self, item) }
   }

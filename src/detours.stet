@@ -4,9 +4,15 @@
 // it's given back when that end is taken back, if slots can be found.
 
 import ./slots { Ticks }
+import ./windows { Window }
 
-// `is_later` says which way the end moved.
-pub data Detour { is_later: Bool, periods: Map<Text, Ticks> }
+pub data Detour {
+  // Which way the end moved.
+  is_later: Bool,
+  // The window that needed the new periods, or the last one for which the old couldn't be placed.
+  window: Window,
+  periods: Map<Text, Ticks>,
+}
 
 // An item's list ends with its latest.
 pub type Detours { by_name: Map<Text, List<Detour>> = Map() }
@@ -17,10 +23,23 @@ pub fn Detours.add(edit self, name: Str, take detour: Detour) {
   if not detour.periods.is_empty() { @by_name.get_or_insert(name, []).push(detour) }
 }
 
-// The periods to give back, if an item's end is moving back from its latest detour.
-pub fn Detours.way_back(self, name: Str, is_later: Bool) -> Map<Text, Ticks>? {
+// The periods to give back, if an item's new window goes back on its latest detour.
+pub fn Detours.way_back(self, name: Str, window: Window) -> Map<Text, Ticks>? {
   latest = try @by_name.get(name)?.last()
-  if latest.is_later != is_later { latest.periods } else { none }
+  goes_back = if latest.is_later {
+    latest.window.outlasts(window)
+  } else {
+    window.outlasts(latest.window)
+  }
+
+  if goes_back { latest.periods } else { none }
+}
+
+// Keeps an item's latest detour until its end goes further back than this window's.
+pub fn Detours.put_off(edit self, name: Str, window: Window) {
+  edit detours = @by_name.get(name) else return
+  edit latest = detours.last() else return
+  latest.window = window
 }
 
 pub fn Detours.drop_latest(edit self, name: Str) {

@@ -221,7 +221,7 @@ pub fn Schedule.set_until(edit self, name: Str, until: Int?) -> Schedule? fails 
   spec is_sooner =
     until is some(end) and end <= (old_until else end) and not (old @first_due).has(name)
   claim if is_sooner { succeeds or fails :unknown_name or fails :window_too_short }
-  claim if is_sooner and not (old self).has_periods_to_give_back(name, is_later: false) {
+  claim if is_sooner and not (old self).has_periods_to_give_back(name, Window { from, until }) {
     @timetable.keeps_slots(old @timetable)
   }
 
@@ -244,8 +244,7 @@ pub fn Schedule.set_until(edit self, name: Str, until: Int?) -> Schedule? fails 
 
   // A large schedule is slow to copy, and most ends move nothing.
   is_held = @timetable.shortage?.held_from is not none
-  may_move = @has_periods_to_give_back(name, window.outlasts(old_window))
-    or not planned.has_same_room(@timetable)
+  may_move = @has_periods_to_give_back(name, window) or not planned.has_same_room(@timetable)
   earlier = if is_held or may_move { some(@with_window(name)) } else { none }
   @follow_end(name, window, planned)
   if is_held or not @timetable.has_same_room((try earlier).timetable) { earlier } else { none }
@@ -324,13 +323,12 @@ fn Schedule.adopt_plan(
     and identical(@bookings.upcoming, old @bookings.upcoming)
 
   old_window = @bookings.window(name)
-  is_later = window.outlasts(old_window)
   periods = @timetable.periods_changed_in(planned)
   if @hurries_slots(planned) { @hurried_at.push_unique(@timetable.now) }
   @timetable = planned
   @bookings.set_window(name, window)
-  if not @give_periods_back(name, is_later, is_next) {
-    @detours.add(name, Detour { is_later, periods })
+  if not @give_periods_back(name, window, is_next) {
+    @detours.add(name, Detour { is_later: window.outlasts(old_window), window, periods })
   }
 
   @follow_end_in_shortage(name, old_window)
@@ -363,29 +361,32 @@ fn Schedule.plan_end(self, name: Str, window: Window) -> Timetable fails Refusal
     .with_deadline(name, terms.deadline)
 }
 
-pub fn Schedule.has_periods_to_give_back(self, name: Str, is_later: Bool) -> Bool {
-  @detours.way_back(name, is_later) is not none
+pub fn Schedule.has_periods_to_give_back(self, name: Str, window: Window) -> Bool {
+  @detours.way_back(name, window) is not none
 }
 
 // Gives back the periods that an item's end has changed, as far as it has been taken back and there
 // are slots. Returns whether any were.
-fn Schedule.give_periods_back(edit self, name: Str, is_later: Bool, is_next: Bool) -> Bool {
+fn Schedule.give_periods_back(edit self, name: Str, window: Window, is_next: Bool) -> Bool {
   require @length(name) is not none
   claim identical(self, Schedule { ..old self, timetable: @timetable, detours: @detours })
   claim @has_same_terms(old @timetable) and every item: Text { @keeps_hold(old self, item) }
-  claim (old self).has_periods_to_give_back(name, is_later) or identical(self, old self)
+  claim (old self).has_periods_to_give_back(name, window) or identical(self, old self)
 
   var has_given = false
-  while @detours.way_back(name, is_later) is some(periods) {
+  while @detours.way_back(name, window) is some(periods) {
     invariant identical(self, Schedule { ..old self, timetable: @timetable, detours: @detours })
     invariant @has_same_terms(old @timetable) and every item: Text { @keeps_hold(old self, item) }
-    invariant (old self).has_periods_to_give_back(name, is_later) or identical(self, old self)
+    invariant (old self).has_periods_to_give_back(name, window) or identical(self, old self)
 
-    planned = @plan_periods(name, periods) else break
-    if is_next and @loses_last_opening(name, planned) { break }
-    @timetable = planned
-    @detours.drop_latest(name)
-    has_given = true
+    if @plan_periods(name, periods) is some(planned)
+        and not (is_next and @loses_last_opening(name, planned)) {
+      @timetable = planned
+      @detours.drop_latest(name)
+      has_given = true
+    } else {
+      @detours.put_off(name, window)
+    }
   }
 
   has_given
@@ -848,8 +849,7 @@ spec fn Schedule.has_new_window(
     and @differs_by_end(before, name)
     and (@is_up_to_date() or not before.is_up_to_date())
     and (every other: Text { other == name or @keeps_hold(before, other) })
-    and (@timetable.keeps_slots(planned)
-      or before.has_periods_to_give_back(name, window.outlasts(before.bookings.window(name))))
+    and (@timetable.keeps_slots(planned) or before.has_periods_to_give_back(name, window))
 }
 
 // Whether a schedule is as good as another for going back to, and has a window for an item.

@@ -81,6 +81,8 @@ fn mistake(edit board: Carousel<Text>, edit rng: random.Rng) -> (Text, Int?)? {
 
 test "any end that's put straight back leaves the same answers to come" (seed: Int) {
   var rng = random.new(seed), left_alone = draw_day(edit rng)
+  for _ in 0..each(0, 3) { _ = mistake(edit left_alone, edit rng) }
+  _ = left_alone.next()
   var corrected = copy left_alone
   for turn in 0..100 {
     for _ in 0..3 {
@@ -126,4 +128,13 @@ test "an end that's put back after some transmissions nearly always gives every 
   answers = List.filled_by(2000, seed => gives_periods_back(seed)).filter_map(answer => answer)
   expect answers.size >= 300
   expect answers.count(is_back => not is_back) <= answers.size / 100
+}
+
+test "an end that's put back doesn't take back an earlier one" {
+  var board = station()
+  board.set_until("train", 100_500)
+  expect board.remove("show")
+  var left_alone = copy board
+  for end in [200_000, 100_500] { board.set_until("train", end) }
+  expect play(edit board, 500) == play(edit left_alone, 500)
 }
