@@ -176,3 +176,7 @@ test "last calls don't shut a long item out" {
     expect turn - last_film <= 2000
   }
 }
+
+test "an end that cuts a held opening down, and is put back, doesn't shut its item out" {
+  follow_habit(7848, [:hide_end, :move_end, :swap_alert, :book_alert])
+}
