@@ -104,8 +104,9 @@ None.
 - A later end that moves no slot doesn't count as a change toward a held opening.
 - An end that cuts into a held opening gives up the item's part in it. But once a later end has brought
   an opening back into an item's window, while changes keep putting its room off, no end gives up the
-  opening that's then held. That bends rule 8 until the opening has come or the item has gone, but
-  ends that went to and fro could otherwise break rule 5.
+  opening that's then held. The same goes after a later end for an item that's too long for the held
+  opening. That bends rule 8 until the opening has come or the item has gone, but ends that went to and
+  fro could otherwise break rule 5.
 - An item whose end is always moved on, but never as far as its next opening, may miss them all, as
   it may miss a short window.
 

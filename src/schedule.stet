@@ -433,7 +433,7 @@ fn Schedule.may_hurry_slots(self, planned: Timetable) -> Bool {
 }
 
 // An end that cuts into a held opening gives it up, and one that brings an opening back into its
-// item's window gets one held.
+// item's window gets one held. If one is held that's too short for the item, the next will be.
 fn Schedule.follow_end_in_shortage(edit self, name: Str, old_window: Window) {
   claim identical(self, Schedule { ..old self, timetable: @timetable })
   claim @timetable.now == old @timetable.now
@@ -445,7 +445,8 @@ fn Schedule.follow_end_in_shortage(edit self, name: Str, old_window: Window) {
   if @bookings.upcoming.has(name) { return }
   if window.outlasts(old_window) {
     before = Need { length, window: old_window.left_at(@timetable.now) }
-    if openings.next_opening(@timetable.promises, before) is none {
+    is_held_short = shortage.held_from is not none and shortage.length < length
+    if is_held_short or openings.next_opening(@timetable.promises, before) is none {
       @timetable.hold_firmly(@needs())
     }
   } else if shortage.held_from is some(start) and not shortage.is_firm {
