@@ -247,7 +247,10 @@ pub fn Schedule.set_until(edit self, name: Str, until: Int?) -> Schedule? fails 
   may_move = @has_periods_to_give_back(name, window) or not planned.has_same_room(@timetable)
   earlier = if is_held or may_move { some(@with_window(name)) } else { none }
   @follow_end(name, window, planned)
-  if is_held or not @timetable.has_same_room((try earlier).timetable) { earlier } else { none }
+  before = try earlier
+  is_unmoved =
+    @timetable.has_same_room(before.timetable) and @timetable.shortage == before.timetable.shortage
+  if is_unmoved { none } else { before }
 }
 
 // When an item's window begins, or would if it were given an end now.

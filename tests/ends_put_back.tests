@@ -138,3 +138,9 @@ test "an end that's put back doesn't take back an earlier one" {
   for end in [200_000, 100_500] { board.set_until("train", end) }
   expect play(edit board, 500) == play(edit left_alone, 500)
 }
+
+test "ends that move nothing don't stop an earlier one from being put straight back" {
+  var board = station()
+  for end in [none, some(200_000), some(100_500), some(50_000)] { board.set_until("train", end) }
+  expect board == station()
+}
