@@ -1,7 +1,11 @@
 # Notes
 
 ## Open questions
-None.
+- **Should a promised item's slot be brought forward at every renewal of another promise?** If each
+  renewal needs the slots rearranged, an item that's left alone can get a slot each time. In 1,000
+  generated habits, four bent its share by over a fifth, and one gave it seven times its due. Taken as:
+  a limit, since a slot that has to move isn't extra share. Placing moved slots as late as they can be
+  would change many other answers.
 
 ## Rules that must always hold
 1. An accepted promise is kept throughout its window, whatever else begins, ends or changes. Its gap

@@ -1,5 +1,7 @@
 # Reviews
 
+Bugs 1 to 6 have since been fixed. README.md gives the limits that remain.
+
 ## 2027-01-08, after `set_until`
 
 Three bugs, all in changing an end. None breaks a promised gap or sends an item outside its window.
