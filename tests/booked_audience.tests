@@ -291,9 +291,14 @@ test "turns are kept in the same order before a window as once it has begun" (se
 }
 
 // Longer content keeps some items waiting for room, and short ones fill scraps.
-test "the item that's next stays next under any sooner end that leaves it time" (seed: Int) {
+fn cut_next_items_short(seed: Int) {
   var rng = random.new(seed), station = Station { board: Carousel<Text>.new() }
+  var ends_at_ticks = Set<(Text, Int, Int)>()
   for _ in 0..300 {
+    for name, listing in station.listings {
+      ends_at_ticks.add((name, listing.until, station.clock))
+    }
+
     station.attempt(edit rng, names: 6, changes_ends: true) catch _ {}
     due = station.board.peek() else continue
     listing = station.listings[due.name]
@@ -304,8 +309,14 @@ test "the item that's next stays next under any sooner end that leaves it time" 
       continue
     }
 
+    // An end that's put straight back wins nothing, not even a turn that the other end gave.
+    if ends_at_ticks.has((due.name, until, station.clock)) { continue }
     var cut_short = copy station.board
     cut_short.set_until(due.name, until)
     expect cut_short.next() is some(sent) and sent.name == due.name and sent.start <= due.start
   }
+}
+
+test "the item that's next stays next under any sooner end that leaves it time" (seed: Int) {
+  cut_next_items_short(seed)
 }

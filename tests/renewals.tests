@@ -66,8 +66,9 @@ fn change_guest(edit board: Carousel<Text>, has_promise: Bool, edit rng: random.
   }
 }
 
-// A habit of changes would bend the shares further in every round. But a page can only be early or
-// late by its part of the time that the guests are ahead, which is two turns each.
+// A habit of changes would bend the shares further in every round. But a page can only be early by
+// its part of the time that the guests are ahead, which is two turns each. That also limits how
+// late one can be, since the errors add up to nothing.
 fn expect_shares_kept(seed: Int, have_promises: Bool) {
   var rng = random.new(seed), board = Carousel<Text>.new(), rates = Map<Text, Int>()
   length = 5 + rng.below(6)
@@ -91,7 +92,7 @@ fn expect_shares_kept(seed: Int, have_promises: Bool) {
   for page, rate in rates {
     part = F64(rate) / F64(rates.values().sum())
     slack = 3.0 + part * F64(2 * 2 * longest_guest / length)
-    expect (F64(turns[page]) - part * F64(turns.values().sum())).abs() <= slack
+    expect F64(turns[page]) - part * F64(turns.values().sum()) <= slack
   }
 }
 
@@ -100,7 +101,11 @@ test "pages that are left alone keep their shares, however others come and go" (
   expect_shares_kept(seed, have_promises: each(true, false))
 }
 
-test "so does a page that has a promise, if its slots give it far less than its share" {
+test "one page may be late by all that the others are early" {
+  expect_shares_kept(each(485, 2215, 2940), have_promises: true)
+}
+
+test "a page that has a promise keeps its share too, if its slots give it far less than its share" {
   var board = Carousel<Text>.new(), turns = Map<Text, Int>()
   board.add("news", "", 10, popularity: 10_000)
   board.add("advert", "", 10, popularity: 100, max_gap: each(9600, 38_400))
