@@ -1,22 +1,10 @@
-fn Carousel.send(edit self) -> Transmission<Content> { @next() else panic("the carousel is empty") }
-
-// Sends a few items, and returns their names and when they started.
-fn Carousel.run(edit self, count: Size) -> Text {
-  List.filled_by(count, _ => @send()).map(sent => "{sent.name}{sent.start}").join(" ")
-}
-
-// Counts each item's transmissions up to a tick.
-fn Carousel.tally(edit self, until: Int) -> List<Int> {
-  var counts = Map<Text, Int>()
-  while @now() < until { counts.increment(@send().name) }
-  @names().map(name => counts.get(name) else 0)
-}
+import ./tests/helpers { listing, run, send, tally }
 
 test "an empty carousel sends nothing" {
   var board = Carousel<Text>.new()
   expect board.peek() is none and board.next() is none and board.now() == 0
   board.add("a", "", 3)
-  expect board.run(2) == "a0 a3"
+  expect run(edit board, 2) == "a@0 a@3"
   expect board.remove("a") and not board.remove("a")
   expect board.next() is none and board.now() == 6
 }
@@ -25,15 +13,15 @@ test "other items fill the time between a promised item's slots" {
   var board = Carousel<Text>.new()
   board.add("ad", "", 4, popularity: 100)
   board.add("exit", "", 2, max_gap: 10)
-  expect board.run(7) == "exit0 ad2 ad6 exit10 ad12 ad16 exit20"
+  expect run(edit board, 7) == "exit@0 ad@2 ad@6 exit@10 ad@12 ad@16 exit@20"
   expect board.period("exit") == 10 and board.period("ad") is none
 }
 
 test "the channel pauses when nothing fits before a slot" {
   var board = Carousel<Text>.new()
   board.add("a", "", 4, max_gap: 10)
-  expect board.run(2) == "a0 a4"
-  expect board.send() is Transmission { pause: 2, start: 10, length: 4, .. }
+  expect run(edit board, 2) == "a@0 a@4"
+  expect send(edit board) is Transmission { pause: 2, start: 10, length: 4, .. }
 }
 
 test "a promise doesn't change the share of an item that's popular enough to keep it" {
@@ -41,7 +29,7 @@ test "a promise doesn't change the share of an item that's popular enough to kee
   board.add("promised", "", 1, popularity: 4, max_gap: 16)
   board.add("plain", "", 1, popularity: 4)
   board.add("rare", "", 1, popularity: 1)
-  expect board.tally(until: 1000) == [400, 400, 200]
+  expect tally(edit board, until: 1000) == [400, 400, 200]
 }
 
 test "long items keep their proportions while a short one fills the scraps" {
@@ -52,8 +40,8 @@ test "long items keep their proportions while a short one fills the scraps" {
   board.add("logo", "", 1)
 
   // An item can be a turn ahead of its share, but that doesn't grow.
-  expect board.tally(until: 38 * 40) == [40, 89, 31, 120]
-  expect board.tally(until: 38 * 440) == [400, 900, 300, 1200]
+  expect tally(edit board, until: 38 * 40) == [40, 89, 31, 120]
+  expect tally(edit board, until: 38 * 440) == [400, 900, 300, 1200]
 }
 
 test "each refusal says why, and changes nothing" {
@@ -79,7 +67,7 @@ test "the largest numbers can be mixed with the smallest" {
   board.add("a", "", 1 << 55, popularity: Int.max_value(), max_gap: 1 << 56)
   board.add("b", "", 1, max_gap: 1 << 56)
   expect board.add("c", "", 1, max_gap: 2) fails :no_room
-  expect board.run(2) == "a0 b{1 << 55}"
+  expect run(edit board, 2) == "a@0 b@{1 << 55}"
 }
 
 fn lobby() -> Carousel<Text> {
@@ -93,21 +81,21 @@ fn lobby() -> Carousel<Text> {
 
 test "new content takes the old content's turns" {
   var board = lobby()
-  _ = board.run(each(0..12))
+  _ = run(edit board, each(0..12))
   name = each("exit", "time", "news", "ad")
   var untouched = copy board
   board.replace(name, "new", board.length(name) else panic("it's there"))
   for _ in 0..30 {
-    sent = board.send()
+    sent = send(edit board)
     expect sent.content.value == if sent.name == name { "new" } else { "old" }
-    expect "{sent.name}{sent.start}" == untouched.run(1)
+    expect listing([sent]) == run(edit untouched, 1)
   }
 }
 
 test "a transmission outlives a change to its item" {
   var board = Carousel<Text>.new()
   board.add("news", "old", 10)
-  on_air = board.send()
+  on_air = send(edit board)
   board.replace("news", "new", 2)
   expect board.peek() is some(sent) and sent.start == 10 and sent.content.value == "new"
   expect board.remove("news")
@@ -117,24 +105,24 @@ test "a transmission outlives a change to its item" {
 test "the item that's next is still next when its length changes" {
   var board = Carousel<Text>.new()
   for at, name in ["a", "b", "c"] { board.add(name, "old", 10, popularity: at * at + 1) }
-  _ = board.run(each(0..12))
+  _ = run(edit board, each(0..12))
   due = board.peek() else panic("there are items")
   board.replace(due.name, "new", each(1, 1000))
-  expect board.send().name == due.name
+  expect send(edit board).name == due.name
 }
 
 test "a slot stays where it is if it can" {
   var board = lobby()
   board.replace("exit", "new", 1)
   board.replace("time", "new", 18)
-  expect board.run(4) == "exit0 exit1 time2 exit20"
+  expect run(edit board, 4) == "exit@0 exit@1 time@2 exit@20"
 }
 
 test "a slot that can't grow where it is comes sooner" {
   var board = lobby()
-  expect board.run(2) == "exit0 time2"
+  expect run(edit board, 2) == "exit@0 time@2"
   board.replace("exit", "new", 4)
-  expect board.run(1) == "exit5" and board.period("exit") == 20
+  expect run(edit board, 1) == "exit@5" and board.period("exit") == 20
 }
 
 test "content that can't be fitted is refused, and the old content stays" {
@@ -150,12 +138,12 @@ test "an item that becomes popular is sent more often at once" {
   var board = Carousel<Text>.new()
   board.add("a", "", 1, popularity: 1_000_000)
   board.add("b", "", 1)
-  expect board.tally(until: 10) == [9, 1]
+  expect tally(edit board, until: 10) == [9, 1]
   board.set_popularity("b", 9_000_000)
 
   // That's 1 to 3, apart from the one turn that b was ahead.
-  expect board.tally(until: 50) == [11, 29]
-  expect board.tally(until: 90) == [10, 30]
+  expect tally(edit board, until: 50) == [11, 29]
+  expect tally(edit board, until: 90) == [10, 30]
   expect board.set_popularity("c", 1) fails :unknown_name
 }
 
@@ -163,11 +151,11 @@ test "an item that stops being popular isn't still owed its old turns" {
   var board = Carousel<Text>.new()
   board.add("ticker", "", 1, popularity: 10_000)
   board.add("film", "", 100)
-  expect board.run(2) == "ticker0 film1"
+  expect run(edit board, 2) == "ticker@0 film@1"
 
   // The ticker had 1,000 turns to each of the film's, and now has 10.
   board.set_popularity("ticker", 1)
-  expect board.tally(until: 200) == [10, 1]
+  expect tally(edit board, until: 200) == [10, 1]
 }
 
 test "promises are kept at any scale" (items: [(Ticks, Popularity, Ticks?, Ticks); 6]) {
@@ -177,7 +165,7 @@ test "promises are kept at any scale" (items: [(Ticks, Popularity, Ticks?, Ticks
     last_starts["{at}"] = board.now()
     board.replace("{at / 2}", "", new_length) catch _ {}
     for _ in 0..5 {
-      sent = board.send()
+      sent = send(edit board)
       for name, last_start in last_starts {
         if board.max_gap(name) is some(gap) { expect sent.start - last_start <= gap }
       }
@@ -195,7 +183,7 @@ test "windows are kept at any scale" (items: [(Ticks, Ticks?, Ticks?, Int?, Tick
     board.replace("{at / 2}", "", new_length) catch _ {}
     due = board.peek() else continue
     window = board.window(due.name) else windows.all_time
-    expect board.send() == due
+    expect send(edit board) == due
     expect window.from <= due.start and board.now() <= (window.until else Int.max_value())
   }
 }
@@ -210,7 +198,7 @@ test "ends can be changed at any scale" (items: [(Ticks, Ticks?, Ticks?, Ticks?,
 
     due = board.peek() else continue
     window = board.window(due.name) else windows.all_time
-    expect board.send() == due
+    expect send(edit board) == due
     expect window.from <= due.start and board.now() <= (window.until else Int.max_value())
   }
 }

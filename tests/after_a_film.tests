@@ -2,8 +2,7 @@
 
 import carousel { Carousel }
 import random
-
-fn send(edit board: Carousel<Text>) -> Text { board.next()?.name else panic("there are items") }
+import ./helpers { send }
 
 // The news earns a turn in every 17 ticks.
 fn longest_wait_for_news(board: Carousel<Text>) -> Int {
@@ -14,7 +13,7 @@ fn station_after_film(film_gap: Int? = none) -> Carousel<Text> {
   var board = Carousel<Text>.new()
   for name in ["trains", "weather"] { board.add(name, "", 10, popularity: 100) }
   board.add("film", "", 600, max_gap: film_gap)
-  while send(edit board) != "film" {}
+  while send(edit board).name != "film" {}
   board
 }
 
@@ -37,7 +36,7 @@ test "a film's time isn't taken back twice when an item falls as it goes" {
   for name in ["ticker", "clock"] { board.add(name, "", 1, popularity: 10_000) }
   board.add("logo", "", 1)
   board.add("film", "", 1000)
-  while send(edit board) != "film" {}
+  while send(edit board).name != "film" {}
   expect board.remove("film")
   board.set_popularity("ticker", 1)
 
@@ -54,8 +53,8 @@ test "pages keep their proportions while films are shown once and removed" (seed
   between = 1 + rng.below(4)
   for _ in 0..1000 {
     board.add("film", "", length, max_gap: 5000)
-    expect send(edit board) == "film" and board.remove("film")
-    for _ in 0..between { turns.increment(send(edit board)) }
+    expect send(edit board).name == "film" and board.remove("film")
+    for _ in 0..between { turns.increment(send(edit board).name) }
   }
 
   expect (turns["rare"] - turns["popular"] / times).abs() <= 2
@@ -92,7 +91,7 @@ test "whatever happens after a film, no page misses more than a few of its turns
   for at in 0..2 + rng.below(4) { board.add("page {at}", "", 10, 1 + rng.below(100)) }
   length = 100 + rng.below(3000)
   board.add("film", "", length, max_gap: if has_promise { some(length + 50) } else { none })
-  while send(edit board) != "film" {}
+  while send(edit board).name != "film" {}
 
   var events = Event.all.map(event => event)
   rng.shuffle(edit events)
@@ -102,7 +101,7 @@ test "whatever happens after a film, no page misses more than a few of its turns
   total_rate = pages.sum(page => rate(board, page))
   var turns_away = Map.of(pages, page => (page, 0))
   for _ in 0..1000 {
-    sent = send(edit board)
+    sent = send(edit board).name
     if not turns_away.has(sent) { continue }
     for page, edit away in turns_away {
       away = if page == sent { 0 } else { away + 1 }

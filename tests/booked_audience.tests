@@ -1,8 +1,9 @@
 // Watches a carousel from outside while items are booked and changed at random. What it expects is
 // worked out from the transmissions alone.
 
-import carousel { Carousel, Window }
+import carousel { Carousel, Transmission, Window }
 import random
+import ./helpers { listing, send, upcoming }
 
 const never_ends = 1 << 40
 
@@ -58,16 +59,12 @@ fn Station.send(edit self) {
   @move_clock(sent.start + sent.length)
 }
 
-fn coming(take board: Carousel<Text>) -> List<Text?> {
-  List.filled_by(8, _ => board.next().map(sent => "{sent.name}@{sent.start}"))
-}
-
 fn Station.idle(edit self, edit rng: random.Rng) {
   limit = @board.peek()?.start else (@clock + 100)
   tick = limit - rng.below(2) * rng.below(limit - @clock + 1)
-  expected = coming(@board)
+  expected = upcoming(@board, 8)
   expect @board.idle_until(tick) succeeds
-  expect coming(@board) == expected
+  expect upcoming(@board, 8) == expected
   @move_clock(tick)
   if not @listings.is_empty() { expect @board.idle_until(limit + 1) fails :past_next_start }
 }
@@ -259,8 +256,8 @@ test "an end that's brought as near as it can be, and put back, wins nothing" (s
 
 // Gives each length to the item that's then next. Returns the first transmission of each of those
 // items, in order.
-fn order_after_replacing(take board: Carousel<Text>, lengths: [Int]) -> List<Text> {
-  var replaced = Set<Text>(), order = List<Text>()
+fn order_after_replacing(take board: Carousel<Text>, lengths: [Int]) -> Text {
+  var replaced = Set<Text>(), order = List<Transmission<Text>>()
   for length in lengths {
     name = board.peek()?.name else panic("there are items")
     if name != "notice" { board.replace(name, "", length) }
@@ -268,12 +265,12 @@ fn order_after_replacing(take board: Carousel<Text>, lengths: [Int]) -> List<Tex
   }
 
   for _ in 0..20 {
-    sent = board.next() else panic("there are items")
-    if replaced.has(sent.name) { order.push("{sent.name}@{sent.start}") }
+    sent = send(edit board)
+    if replaced.has(sent.name) { order.push(sent) }
     replaced.swap_remove(sent.name)
   }
 
-  order
+  listing(order)
 }
 
 test "turns are kept in the same order before a window as once it has begun" (seed: Int) {

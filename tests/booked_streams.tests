@@ -1,6 +1,7 @@
 // Promises that are booked ahead can't shut an item out, any more than new ones can.
 
 import carousel { Carousel }
+import ./helpers { book_chime, renew_alert }
 
 fn film_starts(take board: Carousel<Text>, until: Int) -> List<Int> {
   var starts = List<Int>()
@@ -74,17 +75,12 @@ test "alerts that are always booked a little ahead don't shut the film out" {
   }
 }
 
-fn renew_alert(edit board: Carousel<Text>) {
-  _ = board.remove("alert")
-  board.add("alert", "", 5, max_gap: 60, until: board.now() + 100)
-}
-
 test "an opening is held for the film, and not for a longer item that's outside its window" {
   var board = Carousel<Text>.new()
   board.add("film", "", 50)
   board.add("epic", "", 500, from: 10_000)
   for turn in 0..45 {
-    renew_alert(edit board)
+    renew_alert(edit board, until: board.now() + 100)
     expect (board.next()?.name == "film") == (turn % 9 == 8)
   }
 }
@@ -94,18 +90,17 @@ test "an opening isn't held past the end of its item's window" {
   board.add("film", "", 50, until: 89)
   for turn in 0..8 {
     if turn > 0 { _ = board.next() }
-    renew_alert(edit board)
+    renew_alert(edit board, until: board.now() + 100)
   }
 
-  expect board.add("chime", "", 1, max_gap: 60, from: 89, until: 90) succeeds
+  expect book_chime(edit board) succeeds
 }
 
 test "an opening is held among alerts that last until the largest tick" {
   var board = Carousel<Text>.new()
   board.add("film", "", 50, until: Int.max_value())
   for turn in 0..45 {
-    _ = board.remove("alert")
-    board.add("alert", "", 5, max_gap: 60, until: Int.max_value())
+    renew_alert(edit board, until: Int.max_value())
     expect (board.next()?.name == "film") == (turn % 9 == 8)
   }
 }

@@ -2,6 +2,7 @@
 
 import carousel { Carousel }
 import random
+import ./helpers { send }
 
 // Returns how many of 5,000 turns go to c, whose popularity is set to some values before each.
 fn turns_of_c(popularities: fn(Int) -> List<Int>) -> Int {
@@ -47,7 +48,7 @@ fn Auditor.set_popularity(edit self, item: Int, popularity: Int) {
 }
 
 fn Auditor.send(edit self) {
-  sent = @board.next() else panic("there are items")
+  sent = send(edit @board)
   total = @accounts.sum(account => (F64(account.length) * F64(account.popularity)).sqrt())
   for edit account in @accounts {
     rate = (F64(account.popularity) / F64(account.length)).sqrt() / total
@@ -276,9 +277,7 @@ test "items keep their proportions when slots make all of them wait a long time"
 
   // The others can each be behind by two of the film's slots, so it takes time for that to settle.
   for _ in 0..10_000 { _ = board.next() }
-  for _ in 0..2000 {
-    counts.increment(board.next()?.name else panic("there are items"))
-  }
+  for _ in 0..2000 { counts.increment(send(edit board).name) }
 
   expect [counts["a"], counts["b"], counts["c"]] == [100, 200, 700]
 }

@@ -1,7 +1,7 @@
 // Changing when an item ends.
 
 import carousel { Carousel, Transmission, Wait, Window }
-import ./windows { expect_promise, listing, play, send, starts }
+import ./helpers { expect_promise, listing, play, send, starts }
 
 test "an item runs to a later end, and is then unknown" {
   var board = Carousel<Text>.new()

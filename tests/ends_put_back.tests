@@ -2,7 +2,7 @@
 
 import carousel { Carousel }
 import random
-import ./windows { expect_promise, play, send, starts }
+import ./helpers { expect_promise, play, send, starts }
 
 // The train's period is 100, and has to be 60 if it's to run on into the show.
 fn station() -> Carousel<Text> {

@@ -2,48 +2,27 @@
 
 import carousel { Carousel }
 import random
-
-fn send(edit board: Carousel<Text>) -> Text {
-  sent = board.next() else panic("there are items")
-  "{sent.name}@{sent.start}"
-}
-
-fn renew_alert(edit board: Carousel<Text>) {
-  _ = board.remove("alert")
-  board.add("alert", "", 5, max_gap: 60)
-}
-
-// Each alert is sent at once, and then gives way to a new one.
-fn film_after_alerts(alerts: Int) -> Carousel<Text> {
-  var board = Carousel<Text>.new()
-  board.add("film", "", 50)
-  for at in 0..alerts {
-    renew_alert(edit board)
-    expect send(edit board) == "alert@{5 * at}"
-  }
-
-  board
-}
+import ./helpers { book_chime, film_after_alerts, renew_alert, run, send, with_a_held_opening }
 
 test "a stream of alerts is accepted, and doesn't shut the film out" {
   var board = film_after_alerts(0)
   for turn in 0..90 {
     renew_alert(edit board)
-    expect send(edit board).starts_with("film") == (turn % 9 == 8)
+    expect (send(edit board).name == "film") == (turn % 9 == 8)
   }
 }
 
 test "any number of changes between two transmissions count as one" {
   var board = film_after_alerts(1)
   for _ in 0..20 { renew_alert(edit board) }
-  expect send(edit board) == "alert@5"
+  expect run(edit board, 1) == "alert@5"
 }
 
 test "an opening isn't held for an item that has gone" {
   var board = film_after_alerts(8)
   expect board.remove("film")
   renew_alert(edit board)
-  expect send(edit board) == "alert@40"
+  expect run(edit board, 1) == "alert@40"
 }
 
 test "a film that's only short while the alert is renewed isn't shut out" {
@@ -52,7 +31,7 @@ test "a film that's only short while the alert is renewed isn't shut out" {
     board.replace("film", "", 20)
     renew_alert(edit board)
     board.replace("film", "", 50)
-    if send(edit board).starts_with("film") { last_film = turn }
+    if send(edit board).name == "film" { last_film = turn }
     expect turn - last_film <= 20
   }
 }
@@ -63,7 +42,7 @@ test "a longer item that comes and goes doesn't cost the film its held opening" 
   renew_alert(edit board)
   expect board.remove("epic")
   renew_alert(edit board)
-  expect send(edit board) == "film@40"
+  expect run(edit board, 1) == "film@40"
 }
 
 test "a film that's only short while a longer item is removed isn't shut out" {
@@ -75,7 +54,7 @@ test "a film that's only short while a longer item is removed isn't shut out" {
     renew_alert(edit board)
     board.add("epic", "", 55)
     board.replace("film", "", 50)
-    if send(edit board).starts_with("film") { last_film = turn }
+    if send(edit board).name == "film" { last_film = turn }
     expect turn - last_film <= 20
   }
 }
@@ -84,16 +63,16 @@ test "a slot can't grow into a held opening, but can once that has been used" {
   var board = film_after_alerts(7)
   renew_alert(edit board)
   expect board.replace("alert", "", 6) fails :crowds_out("film")
-  expect send(edit board) == "alert@35" and send(edit board) == "film@40"
+  expect run(edit board, 2) == "alert@35 film@40"
   board.replace("alert", "", 6)
 }
 
 test "changes stop counting once the film has had room" {
   var board = film_after_alerts(7)
-  expect send(edit board) == "film@35"
+  expect run(edit board, 1) == "film@35"
   for _ in 0..8 {
     renew_alert(edit board)
-    expect send(edit board).starts_with("alert")
+    expect send(edit board).name == "alert"
   }
 }
 
@@ -108,7 +87,7 @@ test "an opening isn't held for a length that an item had before its last turn" 
   var board = Carousel<Text>.new()
   board.add("logo", "", 50)
   board.replace("logo", "", 1)
-  expect send(edit board) == "logo@0"
+  expect run(edit board, 1) == "logo@0"
   board.add("film", "", 50)
   for _ in 0..8 {
     renew_alert(edit board)
@@ -139,17 +118,6 @@ test "after any removals, a lone promise is accepted just when the items that ar
   board.add("fire", "", 5, max_gap: longest + 5)
 }
 
-// The clock reads 35, and the film's opening is held from 40 to 90.
-fn with_a_held_opening() -> Carousel<Text> {
-  var board = film_after_alerts(7)
-  renew_alert(edit board)
-  board
-}
-
-fn book_chime(edit board: Carousel<Text>) {
-  board.add("chime", "", 1, max_gap: 60, from: 89, until: 90)
-}
-
 test "an opening stays held just while it's within its item's new end" {
   var board = with_a_held_opening()
   if each(true, false) { board.add("logo", "", 1) }
@@ -165,7 +133,7 @@ test "a promise's later end leaves a held opening alone" {
   board.add("alert", "", 5, max_gap: 60, until: 40)
   board.add("chime", "", 1, max_gap: 60, from: 90, until: 91)
   board.set_until("alert", none)
-  expect send(edit board) == "alert@35" and send(edit board) == "film@40"
+  expect run(edit board, 2) == "alert@35 film@40"
 }
 
 type EndHabit = left_alone | put_back_at_once | put_back_after_alerts
@@ -185,7 +153,7 @@ fn longest_away(habit: EndHabit, has_logo: Bool, has_guest: Bool) -> Int {
 
     _ = board.remove("guest")
     board.set_until("film", none)
-    if send(edit board).starts_with("film") { last_film = turn }
+    if send(edit board).name == "film" { last_film = turn }
     longest = max(longest, turn - last_film)
   }
 

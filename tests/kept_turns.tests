@@ -1,22 +1,13 @@
 // What happens to the item that's next when its new content doesn't fit before a slot.
 
 import carousel { Carousel }
-
-// Sends a few items, and returns their names and when they started.
-fn run(edit board: Carousel<Text>, count: Size) -> Text {
-  List
-    .filled_by(count, _ => board.next() else panic("there are items"))
-    .map(sent => "{sent.name}@{sent.start}")
-    .join(" ")
-}
-
-fn upcoming(take board: Carousel<Text>, count: Size) -> Text { run(edit board, count) }
+import ./helpers { run, send, upcoming }
 
 // When an item next starts, and with what content.
 fn next_showing(take board: Carousel<Text>, name: Str) -> (Int, Text) {
   expect board.names().has(name)
   loop {
-    sent = board.next() else panic("there are items")
+    sent = send(edit board)
     if sent.name == name { return (sent.start, sent.content.value) }
   }
 }
@@ -141,7 +132,7 @@ test "a kept turn counts toward the item's share" {
     is_last = board.now() % 101 == 91
     if is_last and board.peek()?.name == "a" { kept += 1 }
     board.replace("a", "new", if is_last { 11 } else { 10 })
-    counts.increment(board.next()?.name else panic("there are items"))
+    counts.increment(send(edit board).name)
   }
 
   expect kept > 0 and counts["a"] <= counts["b"] + 1
@@ -180,7 +171,7 @@ test "turns that are kept again and again don't shut a long item out" {
   while board.now() < 6000 {
     due = board.peek() else panic("there are items")
     if pages.has(due.name) and due.start % 60 >= 40 { board.replace(due.name, "long", 11) }
-    sent = board.next() else panic("there are items")
+    sent = send(edit board)
     if pages.has(sent.name) { board.replace(sent.name, "short", 2) }
     expect sent.start - last_film <= 5 * 60
     if sent.name == "film" { last_film = sent.start }

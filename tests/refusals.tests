@@ -2,7 +2,7 @@
 
 import carousel { Carousel }
 import random
-import ./windows { play, starts }
+import ./helpers { book_chime, play, starts, with_a_held_opening }
 
 fn add_alert(edit board: Carousel<Text>) { board.add("alert", "", 20, max_gap: 30) }
 
@@ -88,15 +88,8 @@ fn check_refusals(seed: Int) {
 test "the item that a refusal names is really in the way" (seed: Int) { check_refusals(seed) }
 
 test "a held opening is in the way for its own item, even while that's short" {
-  var board = Carousel<Text>.new()
-  board.add("film", "", 50)
-  for turn in 0..8 {
-    if turn > 0 { _ = board.next() }
-    _ = board.remove("alert")
-    board.add("alert", "", 5, max_gap: 60)
-  }
-
+  var board = with_a_held_opening()
   board.replace("film", "", 5)
   board.add("logo", "", 10)
-  expect board.add("chime", "", 1, max_gap: 60, from: 89, until: 90) fails :crowds_out("film")
+  expect book_chime(edit board) fails :crowds_out("film")
 }

@@ -2,7 +2,7 @@
 
 import carousel { Carousel }
 import random
-import ./windows { play, starts }
+import ./helpers { play, starts }
 
 // Returns the turns of news, advert and a show that's removed and added again once in each gap.
 fn turns_beside_show(length: Int, gap: Int) -> [Int; 3] {

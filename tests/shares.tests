@@ -2,6 +2,7 @@
 
 import carousel { Carousel }
 import random
+import ./helpers { send }
 
 data Item { length: Int, popularity: Int, period: Int?, starts: Set<Int> = Set() }
 
@@ -134,7 +135,7 @@ test "a popularity that swings in step with the slots earns between its low and 
   var turns = Map.of(board.names(), name => (name, 0))
   for _ in 0..5000 {
     board.set_popularity("swinging", popularities[board.now() % period])
-    turns.increment(board.next()?.name else panic("there are items"))
+    turns.increment(send(edit board).name)
   }
 
   slack = 2 * turns.size

@@ -1,5 +1,6 @@
 import carousel { Carousel, TooFarAhead, Wait, Waits }
 import random
+import ./helpers { send }
 
 test "nobody waits for an empty carousel" {
   expect Carousel<Text>.new().expected_waits(100) == Waits { items: Map(), mean: 0.0 }
@@ -66,7 +67,7 @@ test "the waits are those of a listener at each tick" (items: [Drawn; 5], sent: 
 fn starts_past(take board: Carousel<Text>, name: Str, tick: Int) -> List<Int> {
   var starts = List<Int>()
   loop {
-    sent = board.next() else panic("there are items")
+    sent = send(edit board)
     if sent.name != name { continue }
     starts.push(sent.start)
     if sent.start > tick { return starts }

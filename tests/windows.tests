@@ -2,35 +2,7 @@
 
 import carousel { Carousel, Transmission, Window }
 import random
-
-pub fn send(edit board: Carousel<Text>) -> Transmission<Text> {
-  board.next() else panic("there are items")
-}
-
-// Sends until the clock has reached a tick, or nothing is left.
-pub fn play(edit board: Carousel<Text>, until: Int) -> List<Transmission<Text>> {
-  var played = List<Transmission<Text>>()
-  while board.now() < until and board.next() is some(sent) { played.push(sent) }
-  played
-}
-
-pub fn starts(played: [Transmission<Text>], name: Str) -> List<Int> {
-  played.filter(sent => sent.name == name).map(sent => sent.start)
-}
-
-pub fn listing(played: [Transmission<Text>]) -> Text {
-  played.map(sent => "{sent.name}@{sent.start}").join(" ")
-}
-
-pub fn expect_promise(starts: [Int], length: Int, gap: Int, from: Int, until: Int) {
-  var latest = from
-  for start in starts {
-    expect latest <= start <= latest + gap
-    latest = start
-  }
-
-  expect until - gap < latest + length <= until
-}
+import ./helpers { expect_promise, listing, play, send, starts }
 
 test "an item is sent within its window, and is then gone" {
   var board = Carousel<Text>.new()
