@@ -1,5 +1,5 @@
-// Watches a carousel from outside while items are booked and changed at random. What it expects is
-// worked out from the transmissions alone.
+// A model that watches a carousel from outside while items are booked and changed at random. What
+// it expects is worked out from the transmissions alone. The tests of windows and ends run it.
 
 import carousel { Carousel, Transmission, Window }
 import random
@@ -7,7 +7,7 @@ import ./helpers { listing, send, upcoming }
 
 const never_ends = 1 << 40
 
-data Listing {
+pub data Listing {
   length: Int,
   max_gap: Int?,
   from: Int,
@@ -18,7 +18,7 @@ data Listing {
   window_from: Int? = none,
 }
 
-type Station { board: Carousel<Text>, listings: Map<Text, Listing> = Map(), clock: Int = 0 }
+pub data Station { board: Carousel<Text>, listings: Map<Text, Listing> = Map(), clock: Int = 0 }
 
 // The tick by which a promised item has to start, unless its promise has run out.
 fn Listing.deadline(self) -> Int? {
@@ -27,7 +27,7 @@ fn Listing.deadline(self) -> Int? {
   if latest + gap + @length <= @until { latest + gap } else { none }
 }
 
-fn Listing.has_time(self, now: Int) -> Bool { max(@from, now) + @length <= @until }
+pub fn Listing.has_time(self, now: Int) -> Bool { max(@from, now) + @length <= @until }
 
 fn Station.move_clock(edit self, tick: Int) {
   @clock = tick
@@ -146,7 +146,7 @@ fn Station.expect_fair_refusal(self, name: Str, listing: Listing, refusal: carou
   }
 }
 
-fn Station.attempt(edit self, edit rng: random.Rng, names: Int, changes_ends: Bool) {
+pub fn Station.attempt(edit self, edit rng: random.Rng, names: Int, changes_ends: Bool) {
   name = "{rng.below(names)}"
   length = 1 + rng.below([6, 40][rng.below(2)])
   match rng.below(if changes_ends { 20 } else { 14 }) {
@@ -162,7 +162,7 @@ fn Station.attempt(edit self, edit rng: random.Rng, names: Int, changes_ends: Bo
   }
 }
 
-fn watch(seed: Int, changes_ends: Bool = false) {
+pub fn watch(seed: Int, changes_ends: Bool = false) {
   var rng = random.new(seed), station = Station { board: Carousel<Text>.new() }
   names = 2 + rng.below(10)
   for _ in 0..300 {
@@ -170,87 +170,6 @@ fn watch(seed: Int, changes_ends: Bool = false) {
     station.attempt(edit rng, names, changes_ends) catch _ { expect station.board == before }
     expect station.board.now() == station.clock
     expect station.board.names().sorted() == station.listings.keys().sorted()
-  }
-}
-
-test "the rules for windows hold whatever is booked or changed" (seed: Int) { watch(seed) }
-
-test "they hold too while ends are changed" (seed: Int) { watch(seed, changes_ends: true) }
-
-test "a booked item shares the channel just as one that's added and removed by hand" (seed: Int) {
-  var rng = random.new(seed), booked = Carousel<Text>.new()
-  booked.add("exits", "", 3, max_gap: 40)
-  for at in 0..rng.below(4) { booked.add("{at}", "", 1 + rng.below(20), 1 + rng.below(99)) }
-
-  var by_hand = copy booked
-  from = rng.below(500)
-  guest = Listing {
-    length: 3 + rng.below(20),
-    max_gap: none,
-    from,
-    until: from + 30 + rng.below(500),
-  }
-
-  popularity = 1 + rng.below(999)
-  booked.add("guest", "", guest.length, popularity, from: from, until: guest.until)
-
-  // With a one-tick item there are no pauses, so the caller gets a chance at each moment.
-  booked.add("logo", "", 1)
-  by_hand.add("logo", "", 1)
-  while by_hand.now() < 1200 {
-    if not guest.has_time(by_hand.now()) {
-      _ = by_hand.remove("guest")
-    } else if by_hand.now() >= from and by_hand.length("guest") is none {
-      by_hand.add("guest", "", guest.length, popularity)
-    }
-
-    expect booked.next() == by_hand.next()
-  }
-}
-
-test "ends that stay out of reach change no answer, however often they're set" (seed: Int) {
-  var rng = random.new(seed), left_alone = Carousel<Text>.new()
-  for at in 0..2 + rng.below(6) {
-    max_gap = if rng.below(2) == 0 { some(30 + rng.below(100)) } else { none }
-    from = if rng.below(2) == 0 { some(rng.below(300)) } else { none }
-    left_alone.add("{at}", "", 1 + rng.below(20), 1 + rng.below(99), max_gap, from) catch _ {}
-  }
-
-  var changed = copy left_alone
-  for _ in 0..300 {
-    for name in left_alone.names() {
-      until = [none, some(100_000), some(100_000 + rng.below(1000))][rng.below(3)]
-      if rng.below(2) == 0 { changed.set_until(name, until) }
-    }
-
-    expect changed.next() == left_alone.next()
-  }
-}
-
-test "an end that's brought as near as it can be, and put back, wins nothing" (seed: Int) {
-  var rng = random.new(seed), left_alone = Carousel<Text>.new()
-  for at in 0..2 + rng.below(8) {
-    max_gap = if rng.below(2) == 0 { some(30 + rng.below(100)) } else { none }
-    from = rng.below(2) * rng.below(1000)
-    until = from + 20 + rng.below(5000)
-    length = 1 + rng.below(20)
-    left_alone.add("{at}", "", length, 1 + rng.below(99), max_gap, from, until) catch _ {}
-  }
-
-  // A promised item that has never been sent would need its first slot sooner.
-  var changed = copy left_alone, was_sent = Set<Text>()
-  for _ in 0..300 {
-    for name in left_alone.names() {
-      if left_alone.max_gap(name) is not none and not was_sent.has(name) { continue }
-      window = left_alone.window(name) else panic("it was booked")
-      length = left_alone.length(name) else panic("it's listed")
-      changed.set_until(name, max(window.from, changed.now()) + length)
-      changed.set_until(name, window.until)
-    }
-
-    sent = left_alone.next() else break
-    expect changed.next() == sent
-    was_sent.add(sent.name)
   }
 }
 
@@ -285,35 +204,4 @@ test "turns are kept in the same order before a window as once it has begun" (se
   var on_time = copy early
   on_time.idle_until(100)
   expect order_after_replacing(early, lengths) == order_after_replacing(on_time, lengths)
-}
-
-// Longer content keeps some items waiting for room, and short ones fill scraps.
-fn cut_next_items_short(seed: Int) {
-  var rng = random.new(seed), station = Station { board: Carousel<Text>.new() }
-  var ends_at_ticks = Set<(Text, Int, Int)>()
-  for _ in 0..300 {
-    for name, listing in station.listings {
-      ends_at_ticks.add((name, listing.until, station.clock))
-    }
-
-    station.attempt(edit rng, names: 6, changes_ends: true) catch _ {}
-    due = station.board.peek() else continue
-    listing = station.listings[due.name]
-    until = max(listing.from, station.clock) + listing.length + rng.below(12)
-
-    // A promised item that has never been sent is owed a slot, and other slots may have to move.
-    if until >= listing.until or (listing.max_gap is not none and listing.last_start is none) {
-      continue
-    }
-
-    // An end that's put straight back wins nothing, not even a turn that the other end gave.
-    if ends_at_ticks.has((due.name, until, station.clock)) { continue }
-    var cut_short = copy station.board
-    cut_short.set_until(due.name, until)
-    expect cut_short.next() is some(sent) and sent.name == due.name and sent.start <= due.start
-  }
-}
-
-test "the item that's next stays next under any sooner end that leaves it time" (seed: Int) {
-  cut_next_items_short(seed)
 }

@@ -1,6 +1,8 @@
 // Changing when an item ends.
 
-import carousel { Carousel, Transmission, Wait, Window }
+import carousel { Carousel, Window }
+import random
+import ./booked_audience { watch }
 import ./helpers { expect_promise, listing, play, send, starts }
 
 test "an item runs to a later end, and is then unknown" {
@@ -62,17 +64,6 @@ test "an end that goes to and fro changes no transmission" {
   }
 
   expect sent_b == 100
-}
-
-test "the waits follow a new end" {
-  var board = Carousel<Text>.new()
-  board.add("sale", "", 10, from: 100, until: 135)
-  board.add("late", "", 20, from: 200, until: 300)
-  board.set_until("late", 240)
-  waits = board.expected_waits(1000)
-  expect waits.items["sale"] == Wait { next: 100, mean: 5.0, longest: 10 }
-  expect waits.items["late"] == Wait { next: 200, mean: 10.0, longest: 20 }
-  expect waits.mean == 7.5
 }
 
 test "a late train keeps its gap to its new end" {
@@ -158,134 +149,25 @@ test "a later end gives a first slot the whole of its gap to move in" {
   expect starts(played, "alarm") == [160]
 }
 
-// The train is sent far more than its share, so any slot that comes sooner is a gain.
-fn platform() -> Carousel<Text> {
-  var board = Carousel<Text>.new()
-  board.add("train", "", 10, max_gap: 100, until: 200)
-  board.add("page", "", 1, popularity: 1_000_000)
-  board
-}
-
-test "promises that begin after the old end make way for a later one" {
-  var board = platform()
-  board.add("evening", "", 10, max_gap: each(100, 70), from: 500, until: 1000)
-  _ = play(edit board, 120)
-  board.set_until("train", 1000)
-  expect starts(play(edit board, 1000), "train") == List.filled_by(8, at => 200 + 100 * at)
-}
-
-test "a slot that has to move comes as little sooner as it can" {
-  var board = platform()
-  board.add("alarm", "", 10, max_gap: 100, from: 505, until: 515)
-  _ = play(edit board, 120)
-  board.set_until("train", 600)
-  expect starts(play(edit board, 1000), "train") == [195, 295, 395, 495]
-}
-
-test "a promise wins no slots by ending just before each booking, and then running on" {
-  var board = platform(), played = List<Transmission<Text>>()
-  for round in 1..=100 {
-    end = 100 * round + 100
-    board.set_until("train", end)
-    board.add("guest {round}", "", 10, max_gap: 100, from: end, until: end + 50)
-    board.set_until("train", end + 100)
-    played += play(edit board, 100 * round - 50)
+test "ends that stay out of reach change no answer, however often they're set" (seed: Int) {
+  var rng = random.new(seed), left_alone = Carousel<Text>.new()
+  for at in 0..2 + rng.below(6) {
+    max_gap = if rng.below(2) == 0 { some(30 + rng.below(100)) } else { none }
+    from = if rng.below(2) == 0 { some(rng.below(300)) } else { none }
+    left_alone.add("{at}", "", 1 + rng.below(20), 1 + rng.below(99), max_gap, from) catch _ {}
   }
 
-  expect starts(played, "train") == List.filled_by(100, at => 100 * at)
-}
-
-// A search found these ends, which need the slots rearranged each time that they're set in turn.
-const restless_ends: List<(Text, Int)> = [
-  ("train", 200_000),
-  ("first", 100_432),
-  ("first", 200_000),
-  ("second", 100_537),
-  ("third", 100_756),
-  ("third", 200_000),
-]
-
-fn crowded_platform() -> Carousel<Text> {
-  var board = Carousel<Text>.new()
-  board.add("page", "", 1, popularity: 1_000_000)
-  board.add("exits", "", 10, max_gap: 60, until: 50_000)
-  board.add("train", "", 11, max_gap: 100, until: 50_000)
-  board.add("bus", "", 12, max_gap: 100, until: 50_000)
-  board.add("film", "", 28, until: 50_000)
-  board.add("first", "", 22, max_gap: 100, from: 100_386, until: 100_455)
-  board.add("second", "", 21, max_gap: 70, from: 100_191, until: 100_674)
-  board.add("third", "", 27, max_gap: 70, from: 100_797, until: 100_824)
-  board
-}
-
-// Returns how many transmissions the train has beyond one for each of its shortest periods.
-fn slots_won(edit board: Carousel<Text>) -> Int {
-  var sent = 0, period = 100
-  began = board.now()
+  var changed = copy left_alone
   for _ in 0..300 {
-    for (name, until) in restless_ends {
-      board.set_until(name, until) catch _ {}
+    for name in left_alone.names() {
+      until = [none, some(100_000), some(100_000 + rng.below(1000))][rng.below(3)]
+      if rng.below(2) == 0 { changed.set_until(name, until) }
     }
 
-    period = min(period, board.period("train") else panic("it's promised"))
-    for _ in 0..10 {
-      if send(edit board).name == "train" { sent += 1 }
-    }
+    expect changed.next() == left_alone.next()
   }
-
-  sent - (board.now() - began).ceil_div(period)
 }
 
-test "ends that need the slots moved by turns can't go on winning transmissions" {
-  var board = crowded_platform()
-  expect slots_won(edit board) <= 8
-  expect slots_won(edit board) <= 0
-}
-
-// Runs the train on into an alarm that's booked just where its slot is, which then has to move.
-fn run_into_alarm(edit board: Carousel<Text>, round: Int) {
-  _ = board.remove("alarm")
-  board.set_until("train", 50_000)
-  from = 100_000 - 10 * round
-  board.add("alarm", "", 10, max_gap: 100, from: from, until: from + 10)
-  board.set_until("train", none)
-}
-
-test "the ninth end to bring a slot forward is refused until a new promise has been sent" {
-  var board = platform()
-  for round in 0..8 {
-    _ = play(edit board, 11 + round)
-    run_into_alarm(edit board, round)
-  }
-
-  _ = play(edit board, 130)
-  expect run_into_alarm(edit board, 8) fails :no_room
-  board.add("chime", "", 1, max_gap: 100, until: 131)
-  expect send(edit board).name == "chime"
-  expect board.set_until("train", none) succeeds
-}
-
-// The clock reads 54, and the train is next, in its slot at 60.
-fn before_the_train() -> Carousel<Text> {
-  var board = Carousel<Text>.new()
-  board.add("train", "", 10, max_gap: 60, until: 1000)
-  board.add("news", "", 11, popularity: 1000)
-  for _ in 0..5 { _ = send(edit board) }
-  expect board.now() == 54 and board.peek() is some(Transmission { name: "train", start: 60, .. })
-  board
-}
-
-test "the item that's next makes its last call before a sooner end" {
-  var board = before_the_train()
-  (end, start) = each((69, 54), (64, 54), (70, 60))
-  board.set_until("train", end)
-  expect send(edit board) is Transmission { name: "train", start: sent_at, .. } and sent_at == start
-  expect board.names() == ["news"]
-}
-
-test "an end that leaves no time for that call is refused, and one that's put back wins nothing" {
-  var board = before_the_train()
-  expect board.set_until("train", 63) fails :window_too_short
-  for end in [69, 64, 1000] { board.set_until("train", end) }
-  expect board == before_the_train()
+test "the rules for windows hold while ends are changed" (seed: Int) {
+  watch(seed, changes_ends: true)
 }

@@ -144,3 +144,30 @@ test "ends that move nothing don't stop an earlier one from being put straight b
   for end in [none, some(200_000), some(100_500), some(50_000)] { board.set_until("train", end) }
   expect board == station()
 }
+
+test "an end that's brought as near as it can be, and put back, wins nothing" (seed: Int) {
+  var rng = random.new(seed), left_alone = Carousel<Text>.new()
+  for at in 0..2 + rng.below(8) {
+    max_gap = if rng.below(2) == 0 { some(30 + rng.below(100)) } else { none }
+    from = rng.below(2) * rng.below(1000)
+    until = from + 20 + rng.below(5000)
+    length = 1 + rng.below(20)
+    left_alone.add("{at}", "", length, 1 + rng.below(99), max_gap, from, until) catch _ {}
+  }
+
+  // A promised item that has never been sent would need its first slot sooner.
+  var changed = copy left_alone, was_sent = Set<Text>()
+  for _ in 0..300 {
+    for name in left_alone.names() {
+      if left_alone.max_gap(name) is not none and not was_sent.has(name) { continue }
+      window = left_alone.window(name) else panic("it was booked")
+      length = left_alone.length(name) else panic("it's listed")
+      changed.set_until(name, max(window.from, changed.now()) + length)
+      changed.set_until(name, window.until)
+    }
+
+    sent = left_alone.next() else break
+    expect changed.next() == sent
+    was_sent.add(sent.name)
+  }
+}

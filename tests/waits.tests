@@ -146,3 +146,14 @@ test "the waits for bookings are those of a listener at each tick" (seed: Int) {
 
   expect is_close(waits.mean, if audience == 0.0 { 0.0 } else { weighted / audience })
 }
+
+test "the waits follow a new end" {
+  var board = Carousel<Text>.new()
+  board.add("sale", "", 10, from: 100, until: 135)
+  board.add("late", "", 20, from: 200, until: 300)
+  board.set_until("late", 240)
+  waits = board.expected_waits(1000)
+  expect waits.items["sale"] == Wait { next: 100, mean: 5.0, longest: 10 }
+  expect waits.items["late"] == Wait { next: 200, mean: 10.0, longest: 20 }
+  expect waits.mean == 7.5
+}

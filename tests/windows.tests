@@ -2,6 +2,7 @@
 
 import carousel { Carousel, Transmission, Window }
 import random
+import ./booked_audience { Listing, watch }
 import ./helpers { expect_promise, listing, play, send, starts }
 
 test "an item is sent within its window, and is then gone" {
@@ -185,4 +186,37 @@ test "two booked items that are replaced while they're next wait in that order" 
   expect board.now() + waits.items["sale"].next == 115
   expect board.now() + waits.items["advert"].next == 135
   expect listing(play(edit board, 136)) == "notice@110 sale@115 advert@135"
+}
+
+test "the rules for windows hold whatever is booked or changed" (seed: Int) { watch(seed) }
+
+test "a booked item shares the channel just as one that's added and removed by hand" (seed: Int) {
+  var rng = random.new(seed), booked = Carousel<Text>.new()
+  booked.add("exits", "", 3, max_gap: 40)
+  for at in 0..rng.below(4) { booked.add("{at}", "", 1 + rng.below(20), 1 + rng.below(99)) }
+
+  var by_hand = copy booked
+  from = rng.below(500)
+  guest = Listing {
+    length: 3 + rng.below(20),
+    max_gap: none,
+    from,
+    until: from + 30 + rng.below(500),
+  }
+
+  popularity = 1 + rng.below(999)
+  booked.add("guest", "", guest.length, popularity, from: from, until: guest.until)
+
+  // With a one-tick item there are no pauses, so the caller gets a chance at each moment.
+  booked.add("logo", "", 1)
+  by_hand.add("logo", "", 1)
+  while by_hand.now() < 1200 {
+    if not guest.has_time(by_hand.now()) {
+      _ = by_hand.remove("guest")
+    } else if by_hand.now() >= from and by_hand.length("guest") is none {
+      by_hand.add("guest", "", guest.length, popularity)
+    }
+
+    expect booked.next() == by_hand.next()
+  }
 }
