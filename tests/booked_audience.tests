@@ -1,9 +1,9 @@
 // A model that watches a carousel from outside while items are booked and changed at random. What
 // it expects is worked out from the transmissions alone. The tests of windows and ends run it.
 
-import carousel { Carousel, Transmission, Window }
+import carousel { Carousel, Window }
 import random
-import ./helpers { listing, send, upcoming }
+import ./helpers { send, upcoming }
 
 const never_ends = 1 << 40
 
@@ -171,37 +171,4 @@ pub fn watch(seed: Int, changes_ends: Bool = false) {
     expect station.board.now() == station.clock
     expect station.board.names().sorted() == station.listings.keys().sorted()
   }
-}
-
-// Gives each length to the item that's then next. Returns the first transmission of each of those
-// items, in order.
-fn order_after_replacing(take board: Carousel<Text>, lengths: [Int]) -> Text {
-  var replaced = Set<Text>(), order = List<Transmission<Text>>()
-  for length in lengths {
-    name = board.peek()?.name else panic("there are items")
-    if name != "notice" { board.replace(name, "", length) }
-    replaced.add(name)
-  }
-
-  for _ in 0..20 {
-    sent = send(edit board)
-    if replaced.has(sent.name) { order.push(sent) }
-    replaced.swap_remove(sent.name)
-  }
-
-  listing(order)
-}
-
-test "turns are kept in the same order before a window as once it has begun" (seed: Int) {
-  var rng = random.new(seed), early = Carousel<Text>.new()
-  early.add("notice", "", 5, max_gap: 200, from: 110)
-  for at in 0..2 + rng.below(5) {
-    early.add("{at}", "", 1 + rng.below(10), 1 + rng.below(99), from: 100)
-  }
-
-  // None of these fits before the notice.
-  lengths = List.filled_by(1 + rng.below(6), _ => 11 + rng.below(20))
-  var on_time = copy early
-  on_time.idle_until(100)
-  expect order_after_replacing(early, lengths) == order_after_replacing(on_time, lengths)
 }

@@ -1,7 +1,6 @@
 // Promises that are booked ahead can't shut an item out, any more than new ones can.
 
 import carousel { Carousel }
-import ./helpers { book_chime, renew_alert }
 
 fn film_starts(take board: Carousel<Text>, until: Int) -> List<Int> {
   var starts = List<Int>()
@@ -72,35 +71,5 @@ test "alerts that are always booked a little ahead don't shut the film out" {
 
     // An opening is held after eight bookings, and comes after those that were already made.
     expect board.now() - last_film <= 50 + 8 * span + min(ahead, 8 * span)
-  }
-}
-
-test "an opening is held for the film, and not for a longer item that's outside its window" {
-  var board = Carousel<Text>.new()
-  board.add("film", "", 50)
-  board.add("epic", "", 500, from: 10_000)
-  for turn in 0..45 {
-    renew_alert(edit board, until: board.now() + 100)
-    expect (board.next()?.name == "film") == (turn % 9 == 8)
-  }
-}
-
-test "an opening isn't held past the end of its item's window" {
-  var board = Carousel<Text>.new()
-  board.add("film", "", 50, until: 89)
-  for turn in 0..8 {
-    if turn > 0 { _ = board.next() }
-    renew_alert(edit board, until: board.now() + 100)
-  }
-
-  expect book_chime(edit board) succeeds
-}
-
-test "an opening is held among alerts that last until the largest tick" {
-  var board = Carousel<Text>.new()
-  board.add("film", "", 50, until: Int.max_value())
-  for turn in 0..45 {
-    renew_alert(edit board, until: Int.max_value())
-    expect (board.next()?.name == "film") == (turn % 9 == 8)
   }
 }

@@ -11,7 +11,7 @@ const settling_turns = 1000
 
 // A rare, long item earns a turn for each 77 of a popular, short one, and there can be 10 of those.
 // It can be held back for 32 such intervals. That leaves out the turns that slots take, so a very
-// long search can find a habit that's slower than this (see the open questions in NOTES.md).
+// long search can find a habit that's slower than this (see "Held openings" in NOTES.md).
 const max_turns_away = 32 * 770
 
 type Change =

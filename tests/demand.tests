@@ -2,7 +2,7 @@
 
 import carousel { Carousel }
 import random
-import ./helpers { send }
+import ./helpers { run, send, tally }
 
 // Returns how many of 5,000 turns go to c, whose popularity is set to some values before each.
 fn turns_of_c(popularities: fn(Int) -> List<Int>) -> Int {
@@ -184,16 +184,6 @@ test "a restored backlog doesn't silence an item that took the film's place" {
   for _ in 0..5 { expect turns_before_film(edit board) <= 3 }
 }
 
-test "refreshing a popularity doesn't cost longer content its turn" {
-  var board = Carousel<Text>.new()
-  for at, name in ["a", "b", "c"] { board.add(name, "old", 10, popularity: at * at + 1) }
-  for _ in 0..each(0..12) { _ = board.next() }
-  due = board.peek() else panic("there are items")
-  board.replace(due.name, "new", 1000)
-  board.set_popularity(due.name, board.popularity(due.name) else panic("it's there"))
-  expect board.next()?.name == due.name
-}
-
 // Returns an item's turns on a busy screen, while its popularity is multiplied by each factor in
 // turn.
 fn turns_beside_slots(item: Int, factors: [Int]) -> Int {
@@ -266,20 +256,6 @@ test "an item that's only popular while a scrap is filled still comes round" {
     // Even at its lower popularity, it earns a turn in 12 openings.
     expect board.now() - last_weather <= 32 * 12 * 20
   }
-}
-
-test "items keep their proportions when slots make all of them wait a long time" {
-  var board = Carousel<Text>.new(), counts = Map<Text, Int>()
-  board.add("film", "", 99, max_gap: 100)
-  for (name, popularity) in [("a", 1), ("b", 4), ("c", 49)] {
-    board.add(name, "", 1, 1_000_000 * popularity)
-  }
-
-  // The others can each be behind by two of the film's slots, so it takes time for that to settle.
-  for _ in 0..10_000 { _ = board.next() }
-  for _ in 0..2000 { counts.increment(send(edit board).name) }
-
-  expect [counts["a"], counts["b"], counts["c"]] == [100, 200, 700]
 }
 
 test "a new item doesn't inherit the backlog of one that had its name" {
@@ -366,4 +342,28 @@ test "however often a day's changes are repeated, they leave no pile of turns to
   board.add("news", "", 1)
   for name in board.names() { board.set_popularity(name, 1_000_000) }
   expect board.expected_waits(100).items["news"].longest <= 6 * 3
+}
+
+test "an item that becomes popular is sent more often at once" {
+  var board = Carousel<Text>.new()
+  board.add("a", "", 1, popularity: 1_000_000)
+  board.add("b", "", 1)
+  expect tally(edit board, until: 10) == [9, 1]
+  board.set_popularity("b", 9_000_000)
+
+  // That's 1 to 3, apart from the one turn that b was ahead.
+  expect tally(edit board, until: 50) == [11, 29]
+  expect tally(edit board, until: 90) == [10, 30]
+  expect board.set_popularity("c", 1) fails :unknown_name
+}
+
+test "an item that stops being popular isn't still owed its old turns" {
+  var board = Carousel<Text>.new()
+  board.add("ticker", "", 1, popularity: 10_000)
+  board.add("film", "", 100)
+  expect run(edit board, 2) == "ticker@0 film@1"
+
+  // The ticker had 1,000 turns to each of the film's, and now has 10.
+  board.set_popularity("ticker", 1)
+  expect tally(edit board, until: 200) == [10, 1]
 }

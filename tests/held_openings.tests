@@ -169,3 +169,33 @@ test "a film whose end keeps hiding its opening still comes round" {
   // them. The guest's may have been held by then, and that has to come first.
   expect longest_away(each(EndHabit.all), has_logo, has_guest) <= left_alone + 2
 }
+
+test "an opening is held for the film, and not for a longer item that's outside its window" {
+  var board = Carousel<Text>.new()
+  board.add("film", "", 50)
+  board.add("epic", "", 500, from: 10_000)
+  for turn in 0..45 {
+    renew_alert(edit board, until: board.now() + 100)
+    expect (board.next()?.name == "film") == (turn % 9 == 8)
+  }
+}
+
+test "an opening isn't held past the end of its item's window" {
+  var board = Carousel<Text>.new()
+  board.add("film", "", 50, until: 89)
+  for turn in 0..8 {
+    if turn > 0 { _ = board.next() }
+    renew_alert(edit board, until: board.now() + 100)
+  }
+
+  expect book_chime(edit board) succeeds
+}
+
+test "an opening is held among alerts that last until the largest tick" {
+  var board = Carousel<Text>.new()
+  board.add("film", "", 50, until: Int.max_value())
+  for turn in 0..45 {
+    renew_alert(edit board, until: Int.max_value())
+    expect (board.next()?.name == "film") == (turn % 9 == 8)
+  }
+}

@@ -1,7 +1,8 @@
 // What happens to the item that's next when its new content doesn't fit before a slot.
 
-import carousel { Carousel }
-import ./helpers { run, send, upcoming }
+import carousel { Carousel, Transmission }
+import random
+import ./helpers { listing, play, run, send, upcoming }
 
 // When an item next starts, and with what content.
 fn next_showing(take board: Carousel<Text>, name: Str) -> (Int, Text) {
@@ -188,4 +189,65 @@ test "an item that's crowded out waits behind those that were already waiting" {
   for name in pages { board.replace(name, "new", 15) }
   for at, name in pages { expect next_showing(board, name).0 == 25 + 20 * at }
   expect next_showing(board, "news").0 == 125
+}
+
+test "an item that's next before its window keeps its turn when it grows" {
+  var board = Carousel<Text>.new()
+  board.add("sale", "", 1, from: 100)
+  board.add("page", "", 10, popularity: 9, from: 100)
+  board.add("notice", "", 5, max_gap: 60, from: 120)
+  (length, order) =
+    each((20, "sale@100 notice@120 page@125"), (21, "page@100 page@110 notice@120 sale@125"))
+  board.replace("sale", "", length)
+  expect listing(play(edit board, 126)) == order
+}
+
+test "two booked items that are replaced while they're next wait in that order" {
+  var board = Carousel<Text>.new()
+  board.add("notice", "", 5, max_gap: 60, from: 110, until: 115)
+  board.add("advert", "", 10, from: 100)
+  board.add("sale", "", 10, popularity: 100, from: 100, until: 150)
+  board.idle_until(each(0, 100))
+  for name in ["sale", "advert"] {
+    expect board.peek()?.name == name
+    board.replace(name, "", 20)
+  }
+
+  waits = board.expected_waits(200)
+  expect board.now() + waits.items["sale"].next == 115
+  expect board.now() + waits.items["advert"].next == 135
+  expect listing(play(edit board, 136)) == "notice@110 sale@115 advert@135"
+}
+
+// Gives each length to the item that's then next. Returns the first transmission of each of those
+// items, in order.
+fn order_after_replacing(take board: Carousel<Text>, lengths: [Int]) -> Text {
+  var replaced = Set<Text>(), order = List<Transmission<Text>>()
+  for length in lengths {
+    name = board.peek()?.name else panic("there are items")
+    if name != "notice" { board.replace(name, "", length) }
+    replaced.add(name)
+  }
+
+  for _ in 0..20 {
+    sent = send(edit board)
+    if replaced.has(sent.name) { order.push(sent) }
+    replaced.swap_remove(sent.name)
+  }
+
+  listing(order)
+}
+
+test "turns are kept in the same order before a window as once it has begun" (seed: Int) {
+  var rng = random.new(seed), early = Carousel<Text>.new()
+  early.add("notice", "", 5, max_gap: 200, from: 110)
+  for at in 0..2 + rng.below(5) {
+    early.add("{at}", "", 1 + rng.below(10), 1 + rng.below(99), from: 100)
+  }
+
+  // None of these fits before the notice.
+  lengths = List.filled_by(1 + rng.below(6), _ => 11 + rng.below(20))
+  var on_time = copy early
+  on_time.idle_until(100)
+  expect order_after_replacing(early, lengths) == order_after_replacing(on_time, lengths)
 }

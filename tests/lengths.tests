@@ -72,7 +72,7 @@ test "an item gains no time by changing its length and its popularity together" 
 }
 
 // These popularities set no backlog aside. One that's restored after the other items' lengths have
-// changed doesn't balance exactly (see the open questions in NOTES.md).
+// changed doesn't balance exactly (see "Shares" in NOTES.md).
 test "no item gains time when they all change their lengths, and demand wobbles" (seed: Int) {
   audit(seed, changing: 4, popularities: [8, 11, 15])
 }

@@ -1,8 +1,26 @@
-// The item that's named when a promise would crowd one out.
+// The reasons that refusals give, and the item that's named when a promise would crowd one out.
 
 import carousel { Carousel }
 import random
 import ./helpers { book_chime, play, starts, with_a_held_opening }
+
+test "each refusal says why, and changes nothing" {
+  var board = Carousel<Text>.new()
+  board.add("exit", "", 2, max_gap: 10)
+  board.add("film", "", 8)
+  before = copy board
+  expect board.add("film", "", 1) fails :name_in_use
+  expect board.add("new", "", 9, max_gap: 100) fails :no_room
+  expect board.add("new", "", 2, max_gap: 1) fails :no_room
+  expect board.add("new", "", 1, max_gap: 10) fails :crowds_out("film")
+  expect board.add("new", "", 9) fails :too_long
+  expect board == before
+
+  // This one leaves every other opening whole.
+  board.add("new", "", 1, max_gap: 20)
+}
+
+expect "{carousel.Refusal.crowds_out("film")}" == "the promise would leave no room for film"
 
 fn add_alert(edit board: Carousel<Text>) { board.add("alert", "", 20, max_gap: 30) }
 

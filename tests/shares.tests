@@ -2,7 +2,7 @@
 
 import carousel { Carousel }
 import random
-import ./helpers { send }
+import ./helpers { send, tally }
 
 data Item { length: Int, popularity: Int, period: Int?, starts: Set<Int> = Set() }
 
@@ -140,4 +140,38 @@ test "a popularity that swings in step with the slots earns between its low and 
 
   slack = 2 * turns.size
   expect turns["low"] - slack <= turns["swinging"] <= turns["high"] + slack
+}
+
+test "a promise doesn't change the share of an item that's popular enough to keep it" {
+  var board = Carousel<Text>.new()
+  board.add("promised", "", 1, popularity: 4, max_gap: 16)
+  board.add("plain", "", 1, popularity: 4)
+  board.add("rare", "", 1, popularity: 1)
+  expect tally(edit board, until: 1000) == [400, 400, 200]
+}
+
+test "long items keep their proportions while a short one fills the scraps" {
+  var board = Carousel<Text>.new()
+  board.add("exit", "", 5, max_gap: 38)
+  board.add("news", "", 10, popularity: 9_000_000)
+  board.add("ad", "", 10, popularity: 1_000_000)
+  board.add("logo", "", 1)
+
+  // An item can be a turn ahead of its share, but that doesn't grow.
+  expect tally(edit board, until: 38 * 40) == [40, 89, 31, 120]
+  expect tally(edit board, until: 38 * 440) == [400, 900, 300, 1200]
+}
+
+test "items keep their proportions when slots make all of them wait a long time" {
+  var board = Carousel<Text>.new(), counts = Map<Text, Int>()
+  board.add("film", "", 99, max_gap: 100)
+  for (name, popularity) in [("a", 1), ("b", 4), ("c", 49)] {
+    board.add(name, "", 1, 1_000_000 * popularity)
+  }
+
+  // The others can each be behind by two of the film's slots, so it takes time for that to settle.
+  for _ in 0..10_000 { _ = board.next() }
+  for _ in 0..2000 { counts.increment(send(edit board).name) }
+
+  expect [counts["a"], counts["b"], counts["c"]] == [100, 200, 700]
 }

@@ -1,3 +1,5 @@
+// The expected waits.
+
 import carousel { Carousel, TooFarAhead, Wait, Waits }
 import random
 import ./helpers { send }

@@ -130,17 +130,6 @@ test "an item that's waiting for room is gone once the clock leaves it too littl
   expect board.names() == ["notice"]
 }
 
-test "an item that's next before its window keeps its turn when it grows" {
-  var board = Carousel<Text>.new()
-  board.add("sale", "", 1, from: 100)
-  board.add("page", "", 10, popularity: 9, from: 100)
-  board.add("notice", "", 5, max_gap: 60, from: 120)
-  (length, order) =
-    each((20, "sale@100 notice@120 page@125"), (21, "page@100 page@110 notice@120 sale@125"))
-  board.replace("sale", "", length)
-  expect listing(play(edit board, 126)) == order
-}
-
 test "a day of 1,000 bookings, with 100 promises among them, is booked and played" {
   set_time_limit(120s)
   var board = Carousel<Text>.new(), rng = random.new(1)
@@ -169,23 +158,6 @@ test "a day of 1,000 bookings, with 100 promises among them, is booked and playe
       expect_promise(heard, length, gap, from, until)
     }
   }
-}
-
-test "two booked items that are replaced while they're next wait in that order" {
-  var board = Carousel<Text>.new()
-  board.add("notice", "", 5, max_gap: 60, from: 110, until: 115)
-  board.add("advert", "", 10, from: 100)
-  board.add("sale", "", 10, popularity: 100, from: 100, until: 150)
-  board.idle_until(each(0, 100))
-  for name in ["sale", "advert"] {
-    expect board.peek()?.name == name
-    board.replace(name, "", 20)
-  }
-
-  waits = board.expected_waits(200)
-  expect board.now() + waits.items["sale"].next == 115
-  expect board.now() + waits.items["advert"].next == 135
-  expect listing(play(edit board, 136)) == "notice@110 sale@115 advert@135"
 }
 
 test "the rules for windows hold whatever is booked or changed" (seed: Int) { watch(seed) }
