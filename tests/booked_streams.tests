@@ -73,3 +73,11 @@ test "alerts that are always booked a little ahead don't shut the film out" {
     expect board.now() - last_film <= 50 + 8 * span + min(ahead, 8 * span)
   }
 }
+
+test "seven alerts in a row can make a film miss a window of seven times its length" {
+  var board = Carousel<Text>.new()
+  board.add("film", "", 50, popularity: 1000, until: 420)
+  for at in 0..7 { book_alert(edit board, at, span: 54) }
+  board.set_until("film", 375)
+  expect film_starts(board, until: 420).is_empty()
+}

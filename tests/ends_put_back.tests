@@ -1,8 +1,8 @@
 // Ends that are changed by mistake, and corrected.
 
-import carousel { Carousel }
+import carousel { Carousel, Transmission, Window }
 import random
-import ./helpers { expect_promise, play, send, starts }
+import ./helpers { expect_promise, play, send, starts, upcoming }
 
 // The train's period is 100, and has to be 60 if it's to run on into the show.
 fn station() -> Carousel<Text> {
@@ -170,4 +170,57 @@ test "an end that's brought as near as it can be, and put back, wins nothing" (s
     expect changed.next() == sent
     was_sent.add(sent.name)
   }
+}
+
+test "a period that couldn't be given back stays until the end goes further back" {
+  var board = station()
+  board.set_until("train", none)
+  expect board.period("train") == 60
+  board.add("guest", "", 45, max_gap: 60, from: 1000, until: 2000)
+  board.set_until("train", 50_000)
+  expect board.period("train") == 60
+  expect board.remove("guest") and board.period("train") == 60
+  board.set_until("train", 49_000)
+  expect board.period("train") == 100
+}
+
+test "ends that are put back after a transmission count toward the limit of eight" {
+  var board = station()
+  for _ in 0..8 {
+    for end in [none, some(50_000)] {
+      board.set_until("train", end)
+      _ = send(edit board)
+    }
+
+    expect board.period("train") == 100
+  }
+
+  expect board.set_until("train", none) fails :no_room
+  expect board.window("train")?.until == 50_000
+  board.add("chime", "", 1, max_gap: 100, until: board.now() + 1)
+  expect send(edit board).name == "chime"
+  expect board.set_until("train", none) succeeds
+}
+
+test "a refused change doesn't stop an end from being put straight back" {
+  var board = station(), played = List<Transmission<Text>>()
+  for _ in 0..20 {
+    board.set_until("train", none)
+    expect board.add("page", "", 1) fails :name_in_use
+    board.set_until("train", 50_000)
+    played.push(send(edit board))
+  }
+
+  played += play(edit board, 1000)
+  expect starts(played, "train") == List.filled_by(9, at => 100 + 100 * at)
+}
+
+test "an item that had no window keeps its beginning when its end is put straight back" {
+  var board = Carousel<Text>.new()
+  board.add("train", "", 10, max_gap: 100)
+  board.add("page", "", 1, popularity: 1_000_000)
+  _ = send(edit board)
+  expected = upcoming(board, 200)
+  for end in [some(20), none] { board.set_until("train", end) }
+  expect board.window("train") == Window { from: 10 } and upcoming(board, 200) == expected
 }

@@ -3,7 +3,7 @@
 import carousel { Carousel, Transmission }
 import random
 import ./booked_audience { Station }
-import ./helpers { send }
+import ./helpers { play, run, send, upcoming }
 
 // The clock reads 54, and the train is next, in its slot at 60.
 fn before_the_train() -> Carousel<Text> {
@@ -59,4 +59,20 @@ fn cut_next_items_short(seed: Int) {
 
 test "the item that's next stays next under any sooner end that leaves it time" (seed: Int) {
   cut_next_items_short(seed)
+}
+
+test "a waiting item that three last calls have overtaken goes before the fourth" {
+  var board = Carousel<Text>.new()
+  for name in ["a", "b", "c", "d", "e"] { board.add(name, "", 10, max_gap: 200) }
+  board.add("film", "", 10, popularity: 1_000_000)
+  _ = play(edit board, 180)
+  expect upcoming(board, 1) == "film@180"
+  board.replace("film", "", 25)
+  for (due, sent) in [("a", "a@180"), ("b", "b@190"), ("c", "c@200"), ("d", "film@210")] {
+    expect board.peek()?.name == due
+    board.set_until(due, board.now() + 10)
+    expect run(edit board, 1) == sent
+  }
+
+  expect board.names().sorted() == ["e", "film"]
 }

@@ -109,3 +109,23 @@ test "the ninth end to bring a slot forward is refused until a new promise has b
   expect send(edit board).name == "chime"
   expect board.set_until("train", none) succeeds
 }
+
+test "all the items share the limit of eight" {
+  var board = Carousel<Text>.new()
+  board.add("page", "", 1, popularity: 1_000_000)
+  for at in 0..9 { board.add("s{at}", "", 5, max_gap: 600, until: 50_000) }
+  for at in 0..9 {
+    from = 60_000 + 605 * at
+    board.add("a{at}", "", 5, max_gap: 600, from: from, until: from + 5)
+  }
+
+  for at in 0..8 {
+    _ = play(edit board, 100 + 3600 * at)
+    board.set_until("s{at}", 70_000)
+  }
+
+  for tick in [100 + 3600 * 8, 49_000] {
+    _ = play(edit board, tick)
+    expect board.set_until("s8", 70_000) fails :no_room
+  }
+}

@@ -1,7 +1,5 @@
-// A caller who uses neither windows nor idle time gets the answers that were given before those
-// existed, and one who never changes an end gets those from before that was possible. The digests
-// were recorded then, and again where the shares after a removal, or the item that a refusal names,
-// have since been mended.
+// Digests of every answer in long runs of drawn calls, so that a change to any of them is noticed.
+// One caller uses neither windows nor idle time, and the other uses both but never changes an end.
 
 import carousel { Carousel }
 import random

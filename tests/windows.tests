@@ -3,7 +3,7 @@
 import carousel { Carousel, Transmission, Window }
 import random
 import ./booked_audience { Listing, watch }
-import ./helpers { expect_promise, listing, play, send, starts }
+import ./helpers { expect_promise, listing, play, run, send, starts }
 
 test "an item is sent within its window, and is then gone" {
   var board = Carousel<Text>.new()
@@ -74,6 +74,20 @@ test "promises that couldn't share the channel can follow one another" {
   expect board.add("third", "", 20, max_gap: 30) fails :no_room
   expect board.remove("morning")
   expect board.add("third", "", 20, max_gap: 30) fails :no_room
+}
+
+test "a promise that has run out is in the way of others until its item has gone" {
+  var board = Carousel<Text>.new()
+  board.add("page", "", 5, popularity: 1_000_000)
+  board.add("talk", "", 60, max_gap: 3600, until: 3600)
+  expect run(edit board, 1) == "talk@0"
+  while board.names().has("talk") {
+    expect board.add("alert", "", 5, max_gap: 60) fails :no_room
+    expect send(edit board).name == "page"
+  }
+
+  expect board.now() == 3545
+  expect board.add("alert", "", 5, max_gap: 60) succeeds
 }
 
 test "a long item is only refused where it overlaps a promise" {
