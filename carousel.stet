@@ -8,6 +8,7 @@ pub module
 
 import ./src/forecast
 import ./src/openings
+import ./src/queue
 import ./src/rotation
 import ./src/schedule { Schedule, Turn }
 import ./src/slots
@@ -414,7 +415,7 @@ pub fn Carousel.next(edit self) -> Transmission<Content>? {
   }
 
   claim if result is some(sent) and not (old self).has_windows() {
-    rotation.keeps_order((old self).waiting(), sent.name, @waiting())
+    queue.keeps_order((old self).waiting(), sent.name, @waiting())
   }
 
   free_from = @now()
@@ -554,7 +555,7 @@ pub spec fn Carousel.deadline(self, name: Str) -> Int? {
 pub spec fn Carousel.first_due(self, name: Str) -> Int? { @schedule.first_due.get(name) }
 
 // The items that are waiting for room, with the one that has waited longest first.
-pub spec fn Carousel.waiting(self) -> [Text] { @schedule.rotation.waiting }
+pub spec fn Carousel.waiting(self) -> [Text] { @schedule.rotation.queue.waiting }
 
 // Whether an item that was waiting has gone, or else is waiting still, and hasn't been overtaken.
 pub spec fn Carousel.keeps_place(self, before: Carousel<Content>, name: Text) -> Bool {

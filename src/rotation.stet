@@ -5,13 +5,11 @@
 // intervals come from choosing, among the others, the one that has waited the most for its spacing.
 
 import ./backlogs { Backlogs, level }
+import ./queue { Queue }
 import ./slots { Ticks }
 
 // A lead of less than this part of a turn is a rounding error.
 const negligible_turns = 1e-9
-
-// Any limit keeps an item from being shut out. A lower one would hold up more of the kept turns.
-const max_openings_lost = 3
 
 // How far ahead an item can be put when time is taken back. With a lower limit, frequent removals
 // would bend the proportions of the items whose popularities change.
@@ -38,8 +36,6 @@ pub type Share {
   spaced_length: Ticks,
   // How far the item's turns have run ahead of the average, on that scale.
   lead: F64 = 0.0,
-  // How often a kept turn has crowded the item out, since it was last sent.
-  openings_lost: u8 = 0,
   has_slots: Bool = false,
   // Whether the slots are a large part of the item's share, or more than all of it.
   lives_on_slots: Bool = false,
@@ -50,10 +46,7 @@ pub type Share {
 
 pub type Rotation {
   pub readonly shares: Map<Text, Share> = Map(),
-  // The items whose turn has come, but which are waiting for room. The first has waited longest.
-  pub readonly waiting: List<Text> = [],
-  // How often each of those has fitted, but had an item put in front of it.
-  times_overtaken: Map<Text, Int> = Map(),
+  pub readonly queue: Queue = Queue(),
   backlogs: Backlogs = Backlogs(),
   // For each item whose popularity has been set since the last transmission, what it was then.
   last_in_force: Map<Text, Popularity> = Map(),
@@ -68,9 +61,7 @@ pub type Rotation {
   // The position of the item that's next to be checked for that.
   next_to_check: Size = 0,
 }
-  claim every name in @waiting { @shares.has(name) }
-  // No item has two places in the queue.
-  claim every name in @waiting { @waiting.count_of(name) == 1 }
+  claim every name in @queue.waiting { @shares.has(name) }
 
 pub spec fn Rotation.length(self, name: Text) -> Ticks? { @shares.get(name)?.length }
 
@@ -80,48 +71,6 @@ pub spec fn Rotation.popularity(self, name: Text) -> Popularity? { @shares.get(n
 pub spec fn Rotation.standing(self, name: Text) -> (F64, Int, F64)? {
   share = try @shares.get(name)
   (share.lead, share.last_start, share.spacing)
-}
-
-// Whether a queue has lost only the item that was sent, and has the rest in the same order. One
-// that was crowded out may have joined at the back.
-pub spec fn keeps_order(before: [Text], sent: Text, after: [Text]) -> Bool {
-  rest = before.filter(other => other != sent)
-  rest.is_prefix_of(after) and after.size <= rest.size + 1
-}
-
-// Whether an item is in a queue, and another isn't in front of it.
-pub spec fn is_ahead(queue: [Text], name: Text, other: Text) -> Bool {
-  claim if result { queue.has(name) }
-  claim if name == other { result == queue.has(name) }
-
-  first = queue.first() else return false
-  first == name or (first != other and is_ahead(queue[1..], name, other))
-}
-
-proof fn stays_ahead_as_one_leaves(queue: [Text], leaver: Text, name: Text, other: Text) {
-  require is_ahead(queue, name, other), name != leaver
-  claim is_ahead(queue.filter(item => item != leaver), name, other)
-
-  if queue[0] != name { stays_ahead_as_one_leaves(queue[1..], leaver, name, other) }
-}
-
-proof fn stays_ahead_as_more_join(queue: [Text], longer: [Text], name: Text, other: Text) {
-  require is_ahead(queue, name, other), queue.is_prefix_of(longer)
-  claim is_ahead(longer, name, other)
-
-  if queue[0] != name {
-    stays_ahead_as_more_join(queue[1..], longer[1..], name, other)
-  }
-}
-
-pub proof fn nobody_overtakes(before: [Text], leaver: Text, after: [Text]) {
-  require keeps_order(before, leaver, after)
-  claim every name: Text, other: Text {
-    if name != leaver and is_ahead(before, name, other) { is_ahead(after, name, other) }
-  } by {
-    stays_ahead_as_one_leaves(before, leaver, name, other)
-    stays_ahead_as_more_join(before.filter(item => item != leaver), after, name, other)
-  }
 }
 
 pub fn Rotation.new() -> Rotation { Rotation {} }
@@ -144,7 +93,7 @@ pub fn Rotation.add(edit self, name: Str, length: Ticks, popularity: Popularity,
 }
 
 pub fn Rotation.remove(edit self, name: Str) {
-  @stop_waiting(name)
+  @queue.leave(name)
   if @shares.swap_remove(name) is some(share) {
     @count_gone(-share.ticks_behind(), share.last_start)
   }
@@ -162,7 +111,8 @@ fn Rotation.count_gone(edit self, ticks: F64, last_start: Int) {
 // If it's the item's turn at this time and room, keeps that turn until the item is sent.
 pub fn Rotation.keep_turn(edit self, name: Str, now: Int, room: Int) {
   claim identical(@shares, old @shares)
-  claim @waiting.filter(other => other != name) == (old @waiting).filter(other => other != name)
+  claim @queue.waiting.filter(other => other != name)
+    == (old @queue.waiting).filter(other => other != name)
 
   if @pick(now, room) == name and not @has_had_share(name) { @start_waiting(name) }
 }
@@ -170,30 +120,18 @@ pub fn Rotation.keep_turn(edit self, name: Str, now: Int, room: Int) {
 pub fn Rotation.start_waiting(edit self, name: Str) {
   require @shares.has(name)
 
-  @waiting.push_unique(name)
+  @queue.join(name)
 }
 
-// Puts an item at the front of the queue. That could go on forever, so it joins at the back instead
-// if one that fits has been overtaken too often.
+// Keeps an item's turn, ahead of the waiting items that fit this room if the queue allows that.
 pub fn Rotation.go_first(edit self, name: Str, room: Int) {
   require @shares.has(name)
-  claim identical(@shares, old @shares) and @waiting.has(name)
-  claim @waiting.filter(other => other != name) == (old @waiting).filter(other => other != name)
+  claim identical(@shares, old @shares) and @queue.has(name)
+  claim @queue.waiting.filter(other => other != name)
+    == (old @queue.waiting).filter(other => other != name)
 
-  others = @waiting.filter(other => other != name)
-  overtaken = others.filter(other => @shares[other].length <= room)
-  if overtaken.any(other => @times_overtaken.get(other) == max_openings_lost) {
-    @start_waiting(name)
-    return
-  }
-
-  for other in overtaken { @times_overtaken.increment(other) }
-  @waiting = [name] + others
-}
-
-fn Rotation.stop_waiting(edit self, name: Str) {
-  @waiting.retain(other => other != name)
-  @times_overtaken.swap_remove(name)
+  overtaken = @queue.waiting.filter(other => other != name and @shares[other].length <= room)
+  @queue.go_first(name, overtaken)
 }
 
 // An item that has had its share is only picked to fill time that's too short for the others.
@@ -308,7 +246,7 @@ pub fn Rotation.pick(self, now: Int, room: Int) -> Text? {
     every _, share in @shares { share.length > room }
   }
 
-  if @waiting.first_where(name => @shares[name].length <= room) is some(name) { return name }
+  if @queue.waiting.first_where(name => @shares[name].length <= room) is some(name) { return name }
   @pick_by_rank(now, room)
 }
 
@@ -330,13 +268,13 @@ pub fn Rotation.count_turn(edit self, name: Str, now: Int, room: Int) {
   require @shares.has(name)
   claim every other: Text { @length(other) == (old self).length(other) }
   claim every other: Text { @popularity(other) == (old self).popularity(other) }
-  claim not @waiting.has(name)
-  claim every other in old @waiting { other == name or @waiting.has(other) }
-  claim keeps_order(old @waiting, name, @waiting)
+  claim not @queue.has(name)
+  claim every other in old @queue.waiting { other == name or @queue.has(other) }
+  claim queue.keeps_order(old @queue.waiting, name, @queue.waiting)
 
   lead = @shares[name].lead
-  if @waiting.has(name) {
-    @count_lost_opening(name, now, room)
+  if @queue.has(name) {
+    if @crowded_out_by(name, now, room) is some(loser) { @queue.count_lost_opening(loser) }
   } else if lead > 0.0 {
     // If the item was ahead, so was everything that fits, and the time was of no use to the rest.
     // Forgiving that lead keeps short items from running up a debt that would silence them later.
@@ -352,18 +290,13 @@ pub fn Rotation.count_turn(edit self, name: Str, now: Int, room: Int) {
 
   @settle_backlogs(now)
   @shares[name].take_up_length(now)
-  @stop_waiting(name)
+  @queue.leave(name)
   _ = @charge(name, now, room)
 }
 
-// A kept turn may leave no room for the item that would have gone instead. Replacements could do
-// that in every opening, so an item that keeps losing out joins the back of the queue.
-fn Rotation.count_lost_opening(edit self, kept: Str, now: Int, room: Int) {
-  proved require @waiting.has(kept)
-  claim every other: Text { @length(other) == (old self).length(other) }
-  claim every other: Text { @popularity(other) == (old self).popularity(other) }
-  claim @waiting == old @waiting
-    or (@waiting.last() is some(last) and last != kept and @waiting == old @waiting + [last])
+// The item that was due instead of a kept turn, if that turn leaves it no room.
+fn Rotation.crowded_out_by(self, kept: Str, now: Int, room: Int) -> Text? {
+  claim if result is some(loser) { @shares.has(loser) and not @queue.has(loser) }
 
   loser = @pick_by_rank(now, room) else panic("the item that kept its turn fits")
   still_fits = @shares[loser].length <= room - @shares[kept].length
@@ -371,10 +304,8 @@ fn Rotation.count_lost_opening(edit self, kept: Str, now: Int, room: Int) {
   // New slots could take the rest of each opening, so an item that's long overdue can't count on
   // it.
   is_long_overdue = @overdue.get(loser) is some(turns) and turns > overdue_turns
-  if still_fits and not is_long_overdue { return }
-  if @waiting.has(loser) or @has_had_share(loser) { return }
-  @shares[loser].openings_lost += 1
-  if @shares[loser].openings_lost >= max_openings_lost { @waiting.push_unique(loser) }
+  if still_fits and not is_long_overdue { return none }
+  if @queue.has(loser) or @has_had_share(loser) { none } else { loser }
 }
 
 // Counts a reserved slot toward its item's share.
@@ -382,9 +313,9 @@ pub fn Rotation.count_slot(edit self, name: Str, start: Int, period: Ticks) {
   require @shares.has(name)
   claim every other: Text { @length(other) == (old self).length(other) }
   claim every other: Text { @popularity(other) == (old self).popularity(other) }
-  claim not @waiting.has(name)
-  claim every other in old @waiting { other == name or @waiting.has(other) }
-  claim keeps_order(old @waiting, name, @waiting)
+  claim not @queue.has(name)
+  claim every other in old @queue.waiting { other == name or @queue.has(other) }
+  claim queue.keeps_order(old @queue.waiting, name, @queue.waiting)
 
   @settle_backlogs(start)
 
@@ -400,7 +331,7 @@ pub fn Rotation.count_slot(edit self, name: Str, start: Int, period: Ticks) {
   share.has_slots = true
   if was_cut_short { @count_gone(ticks, @shares[name].last_start) }
 
-  @stop_waiting(name)
+  @queue.leave(name)
   total_weight = @charge(name, start, room: 0)
   interval = @shares[name].spacing * total_weight
   @shares[name].lives_on_slots = F64(period) < many_turns_per_slot * interval
@@ -411,7 +342,7 @@ pub fn Rotation.count_slot(edit self, name: Str, start: Int, period: Ticks) {
 fn Rotation.charge(edit self, name: Str, start: Int, room: Int) -> F64 {
   claim every other: Text { @length(other) == (old self).length(other) }
   claim every other: Text { @popularity(other) == (old self).popularity(other) }
-  claim @waiting == old @waiting
+  claim @queue.waiting == old @queue.waiting
 
   @write_off_ticks_gone()
   @shares[name].charge(start)
@@ -538,7 +469,6 @@ fn Share.take_up_length(edit self, now: Int) {
 fn Share.charge(edit self, start: Int) {
   @last_start = start
   @peak_length = @length
-  @openings_lost = 0
   @lead += @spacing
 }
 

@@ -81,7 +81,7 @@ test "a slot takes up a new length, and leaves its item about two of the new tur
 
 // Item "0" starts an opening of 10 ticks with a turn that it kept.
 fn Rotation.take_opening(edit self, edit now: Int) {
-  @waiting.push("0")
+  @start_waiting("0")
   expect @run(edit now, 1, room: 10) == [0]
 }
 
@@ -89,7 +89,7 @@ test "an item joins the queue at each third opening that it loses to a kept turn
   var rotation = rotation_of([(1, 1), (10, 1_000_000)]), now = 0
   for _ in 0..3 {
     for _ in 0..3 { rotation.take_opening(edit now) }
-    expect rotation.waiting == ["1"] and rotation.run(edit now, 1, room: 10) == [1]
+    expect rotation.queue.waiting == ["1"] and rotation.run(edit now, 1, room: 10) == [1]
   }
 }
 
@@ -97,7 +97,7 @@ test "an opening isn't lost by an item that has had its share" {
   var rotation = rotation_of([(1, 1), (10, 100), (20, 1_000_000)]), now = 0
   expect rotation.run(edit now, 2, room: 10) == [1, 0]
   for _ in 0..10 { rotation.take_opening(edit now) }
-  expect rotation.waiting.is_empty()
+  expect rotation.queue.waiting.is_empty()
 }
 
 test "an opening is lost by an item that would still fit, but only once it's long overdue" {
@@ -105,7 +105,7 @@ test "an opening is lost by an item that would still fit, but only once it's lon
 
   // Its ideal interval is 5 ticks, and it's long overdue after 32 of those.
   for _ in 0..160 { rotation.take_opening(edit now) }
-  expect rotation.waiting.is_empty()
-  while rotation.waiting.is_empty() and now < 170 { rotation.take_opening(edit now) }
-  expect rotation.waiting == ["1"]
+  expect rotation.queue.waiting.is_empty()
+  while rotation.queue.waiting.is_empty() and now < 170 { rotation.take_opening(edit now) }
+  expect rotation.queue.waiting == ["1"]
 }

@@ -4,6 +4,7 @@
 import ./bookings { Bookings, Upcoming }
 import ./detours { Detour, Detours }
 import ./openings { Need }
+import ./queue
 import ./rotation { Popularity, Rotation }
 import ./slots { Ticks }
 import ./timetable { Promise, Terms, Timetable }
@@ -601,7 +602,7 @@ pub fn Schedule.remove(edit self, name: Str) {
   @bookings.remove(name)
   @first_due.swap_remove(name)
   @detours.remove(name)
-  proof rotation.nobody_overtakes(old @rotation.waiting, name, @rotation.waiting)
+  proof queue.nobody_overtakes(old @rotation.queue.waiting, name, @rotation.queue.waiting)
   if @timetable.shortage?.held_from is some(start) {
     @timetable.limit_shortage(@opening_to_hold(start))
   }
@@ -633,7 +634,7 @@ pub fn Schedule.peek(self) -> Turn? {
     or not @is_up_to_date()
   claim if @is_up_to_date() and result is some(turn) { @allows(turn) }
 
-  claim if @rotation.waiting.first_where(name => @fits(name)) is some(first) {
+  claim if @rotation.queue.waiting.first_where(name => @fits(name)) is some(first) {
     result is some(turn) and turn.name == first and turn.start == @timetable.now
   }
 
@@ -678,7 +679,8 @@ pub fn Schedule.next(edit self) -> (Turn, List<Text>)? {
 
   claim if result is some((turn, _)) { @has_sent(turn, old self) }
   claim if result is some((turn, gone)) and old @bookings.windows.is_empty() {
-    gone.is_empty() and rotation.keeps_order(old @rotation.waiting, turn.name, @rotation.waiting)
+    gone.is_empty()
+      and queue.keeps_order(old @rotation.queue.waiting, turn.name, @rotation.queue.waiting)
   }
 
   turn = try @peek()
@@ -691,7 +693,8 @@ fn Schedule.send(edit self, turn: Turn) -> List<Text> {
   proved require @is_up_to_date() and @allows(turn) and turn.start == @timetable.now
   claim @is_up_to_date() and @only_loses(old self, result) and @has_sent(turn, old self)
   claim if old @bookings.windows.is_empty() {
-    result.is_empty() and rotation.keeps_order(old @rotation.waiting, turn.name, @rotation.waiting)
+    result.is_empty()
+      and queue.keeps_order(old @rotation.queue.waiting, turn.name, @rotation.queue.waiting)
   }
 
   @use_channel(turn)
@@ -702,7 +705,7 @@ fn Schedule.use_channel(edit self, turn: Turn) {
   proved require @is_up_to_date() and @allows(turn) and turn.start == @timetable.now
   claim @has_sent(turn, old self) and identical(@bookings, old @bookings)
   claim every name: Text { @keeps_item(old self, name) }
-  claim rotation.keeps_order(old @rotation.waiting, turn.name, @rotation.waiting)
+  claim queue.keeps_order(old @rotation.queue.waiting, turn.name, @rotation.queue.waiting)
 
   if @timetable.has_awaited_room() { @timetable.extend_shortage(@needs()) }
   if @first_due.swap_remove(turn.name) is not none { @hurried_at.clear() }
@@ -714,7 +717,7 @@ fn Schedule.use_channel(edit self, turn: Turn) {
     @timetable.use_free_time(turn.length)
   }
 
-  proof rotation.nobody_overtakes(old @rotation.waiting, turn.name, @rotation.waiting)
+  proof queue.nobody_overtakes(old @rotation.queue.waiting, turn.name, @rotation.queue.waiting)
 }
 
 // Moves the clock on without sending, and returns the items that have gone.
@@ -792,7 +795,7 @@ fn Schedule.admit(edit self, name: Str, arrival: Int) {
   item = @bookings.upcoming.swap_remove(name) else panic("the item is upcoming")
   @rotation.add(name, item.length, item.popularity, arrival)
   if item.kept_turn is not none { @rotation.start_waiting(name) }
-  proof rotation.nobody_overtakes(old @rotation.waiting, name, @rotation.waiting)
+  proof queue.nobody_overtakes(old @rotation.queue.waiting, name, @rotation.queue.waiting)
 }
 
 // The claims are written in terms of these definitions.
@@ -826,9 +829,9 @@ pub spec fn Schedule.is_due(self, name: Str) -> Bool {
 // Whether an item has only moved up the queue if it was next, is in it still if it was, and has
 // joined it if its turn had come and it no longer fits.
 pub spec fn Schedule.keeps_turn(self, before: Schedule, name: Text) -> Bool {
-  (before.peek()?.name == name or @rotation.waiting == before.rotation.waiting)
-    and (@rotation.waiting.has(name)
-      or not (before.rotation.waiting.has(name) or (before.is_due(name) and not @fits(name))))
+  (before.peek()?.name == name or @rotation.queue.waiting == before.rotation.queue.waiting)
+    and (@rotation.queue.has(name)
+      or not (before.rotation.queue.has(name) or (before.is_due(name) and not @fits(name))))
 }
 
 spec fn Schedule.has_same_terms(self, other: Timetable) -> Bool {
@@ -894,8 +897,8 @@ pub spec fn Schedule.differs_by_end(self, other: Schedule, name: Text) -> Bool {
   @timetable.now == other.timetable.now
     and identical(@rotation.shares, other.rotation.shares)
     and identical(@first_due, other.first_due)
-    and @rotation.waiting.filter(item => item != name)
-      == other.rotation.waiting.filter(item => item != name)
+    and @rotation.queue.waiting.filter(item => item != name)
+      == other.rotation.queue.waiting.filter(item => item != name)
     and (every item: Text {
       @length(item) == other.length(item) and @popularity(item) == other.popularity(item)
     })
@@ -941,8 +944,8 @@ pub spec fn Schedule.keeps_first_due(self, before: Schedule, name: Text) -> Bool
 // Whether an item that was waiting has gone, or else is waiting still, and hasn't been overtaken.
 pub spec fn Schedule.keeps_place(self, before: Schedule, name: Text) -> Bool {
   @length(name) is none or every other: Text {
-    if rotation.is_ahead(before.rotation.waiting, name, other) {
-      rotation.is_ahead(@rotation.waiting, name, other)
+    if queue.is_ahead(before.rotation.queue.waiting, name, other) {
+      queue.is_ahead(@rotation.queue.waiting, name, other)
     }
   }
 }
@@ -989,7 +992,7 @@ pub spec fn Schedule.keeps_rank(self, before: Schedule, name: Text) -> Bool {
 pub spec fn Schedule.has_sent(self, turn: Turn, before: Schedule) -> Bool {
   @timetable.now == turn.start + turn.length
     and @passes_no_opening(before)
-    and not @rotation.waiting.has(turn.name)
+    and not @rotation.queue.has(turn.name)
     and not @first_due.has(turn.name)
     and (every name: Text { name == turn.name or @keeps_first_due(before, name) })
     and (every name: Text { name == turn.name or @keeps_place(before, name) })
@@ -1015,14 +1018,14 @@ pub spec fn Schedule.has_only_followed_windows(self, before: Schedule, gone: [Te
   @only_loses(before, gone)
     and @keeps_promises(before)
     and (every name: Text { @keeps_place(before, name) })
-    and (every name in @rotation.waiting {
-      before.rotation.waiting.has(name) or before.bookings.upcoming.has(name)
+    and (every name in @rotation.queue.waiting {
+      before.rotation.queue.has(name) or before.bookings.upcoming.has(name)
     })
     and (every name, _ in @bookings.upcoming { before.bookings.upcoming.has(name) })
     and (not before.bookings.windows.is_empty()
       or (gone.is_empty()
         and @bookings.windows.is_empty()
-        and identical(@rotation.waiting, before.rotation.waiting)))
+        and identical(@rotation.queue.waiting, before.rotation.queue.waiting)))
 }
 
 // Whether all the time that was free or held still is.

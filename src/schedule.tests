@@ -91,7 +91,7 @@ fn lengthen_alerts(seed: Int) {
 
 fn expect_still_next(edit schedule: Schedule, due: Turn, length: Ticks) {
   has_turn = not due.is_reserved and not schedule.rotation.has_had_share(due.name)
-  is_first = has_turn and schedule.rotation.waiting.is_empty()
+  is_first = has_turn and schedule.rotation.queue.waiting.is_empty()
   schedule.resize(due.name, length) catch _ { return }
   if is_first and length <= schedule.timetable.room() { expect schedule.peek()?.name == due.name }
 }
@@ -123,7 +123,7 @@ fn change_next_ends(seed: Int) {
 fn expect_turn_kept(edit schedule: Schedule, due: Turn, until: Int) {
   has_begun = schedule.rotation.shares.has(due.name)
   fills_scrap = has_begun and schedule.rotation.has_had_share(due.name)
-  is_first = schedule.rotation.waiting.is_empty() and not fills_scrap
+  is_first = schedule.rotation.queue.waiting.is_empty() and not fills_scrap
   _ = schedule.set_until(due.name, until) catch _ { return }
   next = schedule.peek() else panic("the item is still listed")
   if due.is_reserved {
@@ -133,7 +133,7 @@ fn expect_turn_kept(edit schedule: Schedule, due: Turn, until: Int) {
   } else if is_first and due.length <= schedule.timetable.room() {
     expect next == due
   } else if is_first {
-    expect schedule.rotation.waiting == [due.name]
+    expect schedule.rotation.queue.waiting == [due.name]
   }
 }
 
