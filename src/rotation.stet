@@ -18,11 +18,19 @@ const max_turns_ahead = 2.0
 // An item is seldom really this far ahead, even with backlogs set aside.
 const overdue_turns = 16.0
 
-// An item whose share is this many turns for each of its slots owes little of its lead to them.
+// An item's use of slots is light if its share is at least this many turns for each of them.
 const many_turns_per_slot = 16.0
 
 // A count or a weight. Only its ratio to the others matters.
 pub type Popularity = Int where it >= 1
+
+// How much of an item's share comes from its slots, as of the latest one.
+type SlotUse =
+  | no_slots
+  // The item owes little of its lead to them.
+  | light
+  // They're a large part of its share, or more than all of it.
+  | heavy
 
 pub type Share {
   pub readonly length: Ticks,
@@ -36,9 +44,7 @@ pub type Share {
   spaced_length: Ticks,
   // How far the item's turns have run ahead of the average, on that scale.
   lead: F64 = 0.0,
-  has_slots: Bool = false,
-  // Whether the slots are a large part of the item's share, or more than all of it.
-  lives_on_slots: Bool = false,
+  slot_use: SlotUse = :no_slots,
   // Every transmission from this tick on has counted at the item's present spacing.
   steady_since: Int,
 }
@@ -62,6 +68,12 @@ pub type Rotation {
   next_to_check: Size = 0,
 }
   claim every name in @queue.waiting { @shares.has(name) }
+  // Only a caller's change alters an item's length or popularity.
+  claim every method except [add, remove, resize, set_popularity] {
+    every item: Text {
+      @length(item) == (old self).length(item) and @popularity(item) == (old self).popularity(item)
+    }
+  }
 
 pub spec fn Rotation.length(self, name: Text) -> Ticks? { @shares.get(name)?.length }
 
@@ -169,9 +181,6 @@ pub fn Rotation.set_popularity(edit self, name: Str, popularity: Popularity) {
 // Sets aside the backlogs of items that have fallen, and restores those of items that have risen.
 // This waits for a transmission, so that a popularity which is in force for no time has no effect.
 fn Rotation.settle_backlogs(edit self, now: Int) {
-  claim every other: Text { @length(other) == (old self).length(other) }
-  claim every other: Text { @popularity(other) == (old self).popularity(other) }
-
   var changed = replace(edit @last_in_force, Map())
   for name, before in changed {
     edit share = @shares[name]
@@ -217,7 +226,7 @@ fn Rotation.settle_backlogs(edit self, now: Int) {
 
 // A turn can put an item one turn ahead, and a slot two.
 fn Share.max_ticks_ahead(self) -> F64 {
-  F64(@spaced_length) * if @has_slots { 2.0 } else { 1.0 }
+  F64(@spaced_length) * if @slot_use is :no_slots { 1.0 } else { 2.0 }
 }
 
 fn Share.ticks_behind(self) -> F64 { -@lead * @weight() }
@@ -266,32 +275,37 @@ fn Rotation.pick_by_rank(self, now: Int, room: Int) -> Text? {
 // Counts the turn that `pick` gave for this time and room.
 pub fn Rotation.count_turn(edit self, name: Str, now: Int, room: Int) {
   require @shares.has(name)
-  claim every other: Text { @length(other) == (old self).length(other) }
-  claim every other: Text { @popularity(other) == (old self).popularity(other) }
   claim not @queue.has(name)
   claim every other in old @queue.waiting { other == name or @queue.has(other) }
   claim queue.keeps_order(old @queue.waiting, name, @queue.waiting)
 
-  lead = @shares[name].lead
-  if @queue.has(name) {
-    if @crowded_out_by(name, now, room) is some(loser) { @queue.count_lost_opening(loser) }
-  } else if lead > 0.0 {
-    // If the item was ahead, so was everything that fits, and the time was of no use to the rest.
-    // Forgiving that lead keeps short items from running up a debt that would silence them later.
-    // An item that was cut short counts as its old length until it's sent.
-    for other, edit share in @shares {
-      if max(share.length, share.spaced_length) <= room or other == name { share.lead -= lead }
-    }
-
-    if @shares[name].spaced_length > room {
-      @count_gone(lead * @shares[name].weight(), @shares[name].last_start)
-    }
+  if not @queue.has(name) {
+    @forgive_scrap(name, room)
+  } else if @crowded_out_by(name, now, room) is some(loser) {
+    @queue.count_lost_opening(loser)
   }
 
   @settle_backlogs(now)
   @shares[name].take_up_length(now)
   @queue.leave(name)
   _ = @charge(name, now, room)
+}
+
+// If the item that was picked is ahead, so is everything that fits, and the time is of no use to
+// the rest. Forgiving that lead keeps short items from running up a debt that would silence them
+// later.
+fn Rotation.forgive_scrap(edit self, name: Str, room: Int) {
+  lead = @shares[name].lead
+  if lead <= 0.0 { return }
+
+  // An item that was cut short counts as its old length until it's sent.
+  for other, edit share in @shares {
+    if max(share.length, share.spaced_length) <= room or other == name { share.lead -= lead }
+  }
+
+  if @shares[name].spaced_length > room {
+    @count_gone(lead * @shares[name].weight(), @shares[name].last_start)
+  }
 }
 
 // The item that was due instead of a kept turn, if that turn leaves it no room.
@@ -311,37 +325,52 @@ fn Rotation.crowded_out_by(self, kept: Str, now: Int, room: Int) -> Text? {
 // Counts a reserved slot toward its item's share.
 pub fn Rotation.count_slot(edit self, name: Str, start: Int, period: Ticks) {
   require @shares.has(name)
-  claim every other: Text { @length(other) == (old self).length(other) }
-  claim every other: Text { @popularity(other) == (old self).popularity(other) }
   claim not @queue.has(name)
   claim every other in old @queue.waiting { other == name or @queue.has(other) }
   claim queue.keeps_order(old @queue.waiting, name, @queue.waiting)
 
   @settle_backlogs(start)
+  @forgive_slots(name, start)
+  @queue.leave(name)
+  total_weight = @charge(name, start, room: 0)
+  @shares[name].judge_slot_use(period, total_weight)
+}
 
-  // Slots that come more often than the rule asks for don't run up a debt either. But nor does a
-  // slot let an item off turns that it had early.
+// Takes up an item's length as it's sent in a slot, and lets it off what its slots have given it
+// beyond its share. Otherwise it would run up a debt that silenced it once they stopped.
+fn Rotation.forgive_slots(edit self, name: Str, start: Int) {
   edit share = @shares[name]
   was_cut_short = share.length < share.spaced_length
   share.take_up_length(start)
-  excess = max(share.lead - share.spacing, 0.0)
-  ticks = excess * share.weight()
-  is_early = excess > share.spacing and share.has_slots and not share.lives_on_slots
-  share.lead = if is_early and not was_cut_short { excess } else { min(share.lead, share.spacing) }
-  share.has_slots = true
-  if was_cut_short { @count_gone(ticks, @shares[name].last_start) }
+  if was_cut_short {
+    // The lead was the longer content's, so nobody is left to repay it.
+    ticks = share.surplus() * share.weight()
+    share.forgive_surplus()
+    @count_gone(ticks, @shares[name].last_start)
+  } else if share.has_had_turns_early() {
+    // Letting it off those turns would bend the shares, so only this slot is free.
+    share.lead -= share.spacing
+  } else {
+    share.forgive_surplus()
+  }
+}
 
-  @queue.leave(name)
-  total_weight = @charge(name, start, room: 0)
-  interval = @shares[name].spacing * total_weight
-  @shares[name].lives_on_slots = F64(period) < many_turns_per_slot * interval
+// The item's lead beyond the one turn that any item can be ahead.
+fn Share.surplus(self) -> F64 { max(@lead - @spacing, 0.0) }
+
+fn Share.forgive_surplus(edit self) { @lead = min(@lead, @spacing) }
+
+// Whether the item is further ahead than its slots could have put it.
+fn Share.has_had_turns_early(self) -> Bool { @slot_use is :light and @surplus() > @spacing }
+
+fn Share.judge_slot_use(edit self, period: Ticks, total_weight: F64) {
+  interval = @spacing * total_weight
+  @slot_use = if F64(period) < many_turns_per_slot * interval { :heavy } else { :light }
 }
 
 // Charges an item for a transmission, which any item no longer than `room` could have had.
 // Returns the total weight.
 fn Rotation.charge(edit self, name: Str, start: Int, room: Int) -> F64 {
-  claim every other: Text { @length(other) == (old self).length(other) }
-  claim every other: Text { @popularity(other) == (old self).popularity(other) }
   claim @queue.waiting == old @queue.waiting
 
   @write_off_ticks_gone()
@@ -355,9 +384,6 @@ fn Rotation.charge(edit self, name: Str, start: Int, room: Int) -> F64 {
 
 // Takes back the time that won't be repaid, as far as the items are still owed it.
 fn Rotation.write_off_ticks_gone(edit self) {
-  claim every other: Text { @length(other) == (old self).length(other) }
-  claim every other: Text { @popularity(other) == (old self).popularity(other) }
-
   var ticks = replace(edit @ticks_gone, 0.0)
   gone_start = @gone_start.take() else return
   if ticks <= 0.0 { return }
@@ -393,13 +419,12 @@ fn Rotation.lead_limits(self, gone_start: Int) -> List<F64> {
 }
 
 // Whether the item's lead has followed only its turns and its share, from a tick on.
-fn Share.is_steady_since(self, tick: Int) -> Bool { @steady_since <= tick and not @lives_on_slots }
+fn Share.is_steady_since(self, tick: Int) -> Bool {
+  @steady_since <= tick and @slot_use is not :heavy
+}
 
 // Takes time from the items by their shares, up to their limits, and returns the rest.
 fn Rotation.take_back(edit self, ticks: F64, limits: [F64]) -> F64 {
-  claim every other: Text { @length(other) == (old self).length(other) }
-  claim every other: Text { @popularity(other) == (old self).popularity(other) }
-
   var paying_weight = 0.0, ticks_left = 0.0
   for at, limit in limits {
     share = @shares.value_at(at)
@@ -433,9 +458,6 @@ fn Rotation.look_for_overdue(edit self, now: Int, total_weight: F64) {
 // always popular just then would stay ahead for good. This writes its lead off. Only openings that
 // it fitted count, since slots and scraps can rightly keep an item away for long.
 fn Rotation.release_overdue(edit self, sent: Share, room: Int, total_weight: F64) {
-  claim every other: Text { @length(other) == (old self).length(other) }
-  claim every other: Text { @popularity(other) == (old self).popularity(other) }
-
   for name, edit turns in @overdue {
     edit share = @shares[name]
     if share.length <= room and not sent.is_catching_up_with(share) {
@@ -452,7 +474,7 @@ fn Rotation.release_overdue(edit self, sent: Share, room: Int, total_weight: F64
 fn Share.is_catching_up_with(self, other: Share) -> Bool {
   other.lead > 0.0
     and @length >= other.length
-    and not @has_slots
+    and @slot_use is :no_slots
     and max(@steady_since, other.steady_since) <= other.last_start
 }
 
@@ -476,9 +498,6 @@ fn Share.charge(edit self, start: Int) {
 // keeps the numbers small, so they lose no precision however long the carousel runs.
 // Returns the total weight.
 fn Rotation.center_leads(edit self) -> F64 {
-  claim every other: Text { @length(other) == (old self).length(other) }
-  claim every other: Text { @popularity(other) == (old self).popularity(other) }
-
   (average, total_weight) = @weigh_leads()
 
   // Forgiving a lead can leave the average below 0, and later turns make that up. Moving the leads
