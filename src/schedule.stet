@@ -454,7 +454,9 @@ fn Schedule.follow_end_in_shortage(edit self, name: Str, old_window: Window) {
       @timetable.hold_firmly(@needs())
     }
   } else if shortage.held_from is some(start) and not shortage.is_firm {
-    if not window.holds(start, shortage.length) { @timetable.give_up_hold(@opening_to_hold(start)) }
+    if not window.holds(start, shortage.length) {
+      @timetable.cut_hold(@opening_to_hold(start), :sooner_end)
+    }
   }
 }
 
@@ -572,7 +574,7 @@ fn Schedule.item_in_the_way(self, name: Str, terms: Terms, suspects: [Suspect]) 
 fn Schedule.has_place_beside(self, kept: [Suspect], name: Str, terms: Terms) -> Bool {
   var trial = copy @timetable
   if trial.shortage?.held_from is not none {
-    trial.limit_shortage(kept.map(item => item.held).max() else 0)
+    trial.cut_hold(kept.map(item => item.held).max() else 0, :removal)
   }
 
   trial.has_place_for(name, terms, kept.map(item => item.need))
@@ -604,7 +606,7 @@ pub fn Schedule.remove(edit self, name: Str) {
   @detours.remove(name)
   proof queue.nobody_overtakes(old @rotation.queue.waiting, name, @rotation.queue.waiting)
   if @timetable.shortage?.held_from is some(start) {
-    @timetable.limit_shortage(@opening_to_hold(start))
+    @timetable.cut_hold(@opening_to_hold(start), :removal)
   }
 }
 

@@ -14,8 +14,9 @@ pub type Shortage {
   pub readonly length: Ticks,
   // The start of the `length` ticks that no slot may cover, once they're held.
   pub readonly held_from: Int? = none,
-  // Whether an item's end has hidden its opening and then been put off. That could go on forever,
-  // so from then on no end gives an opening up.
+  // Whether an item has been given a later end while it had no opening before the old one, or was
+  // too long for the one that's held. Ends that went to and fro like that could shut it out, so
+  // from then on no end gives an opening up.
   pub readonly is_firm: Bool = false,
   // All the changes between two transmissions count as one.
   changes: Int = 1,
@@ -34,10 +35,19 @@ pub fn Shortage.idle(edit self, from: Int, until: Int) {
   if @changed_at == from { @changed_at = until }
 }
 
-pub fn Shortage.limit(edit self, longest: Ticks) { @length = min(@length, longest) }
+// Why less of a held opening may be needed.
+pub type Cut = removal | sooner_end
 
-// The changes still count, so the next one gets an opening held again.
-pub fn Shortage.release(edit self) { @held_from = none }
+// Returns what's left of a shortage when the longest item that can use its opening has this length,
+// which is 0 if there's no such item.
+pub fn Shortage.cut_to(self, longest: Size, cut: Cut) -> Shortage? {
+  if longest > 0 { return Shortage { ..self, length: min(@length, longest) } }
+  match cut {
+    :removal => none
+    // The end may move again. So the changes still count, and the next one gets an opening held.
+    :sooner_end => Shortage { ..self, held_from: none }
+  }
+}
 
 pub fn Shortage.make_firm(edit self) { @is_firm = true }
 

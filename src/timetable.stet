@@ -4,7 +4,7 @@
 // time, and the claims on Timetable hold every change to that.
 
 import ./openings { Need, Promises }
-import ./shortage { Shortage }
+import ./shortage { Cut, Shortage }
 import ./slots { Slot, Ticks }
 import ./streams
 import ./windows { Window }
@@ -228,29 +228,13 @@ pub fn Timetable.extend_shortage(edit self, needs: [Need]) {
   @shortage = shortage
 }
 
-// Waits for no more than `longest` ticks of room, which is 0 if no item needs any.
-pub fn Timetable.limit_shortage(edit self, longest: Size) {
+// Holds no more than `longest` ticks, which may be 0.
+pub fn Timetable.cut_hold(edit self, longest: Size, cut: Cut) {
   claim @now == old @now and identical(@promises, old @promises)
   claim @keeps_hold(old self, longest)
 
-  if longest == 0 {
-    @shortage = none
-    return
-  }
-
-  var shortage = @shortage else return
-  shortage.limit(longest)
-  @shortage = shortage
-}
-
-// Holds no more than `longest` ticks, which is 0 if the opening is past the end of every item.
-pub fn Timetable.give_up_hold(edit self, longest: Size) {
-  claim @now == old @now and identical(@promises, old @promises)
-  claim @keeps_hold(old self, longest)
-
-  var shortage = @shortage else return
-  if longest == 0 { shortage.release() } else { shortage.limit(longest) }
-  @shortage = shortage
+  shortage = @shortage else return
+  @shortage = shortage.cut_to(longest, cut)
 }
 
 // Holds an opening if the slots have changed too often, and lets no end give it up from now on.
