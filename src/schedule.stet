@@ -374,13 +374,15 @@ pub fn Schedule.has_periods_to_give_back(self, name: Str, window: Window) -> Boo
 fn Schedule.give_periods_back(edit self, name: Str, window: Window, is_next: Bool) -> Bool {
   require @length(name) is not none
   claim identical(self, Schedule { ..old self, timetable: @timetable, detours: @detours })
-  claim @has_same_terms(old @timetable) and every item: Text { @keeps_hold(old self, item) }
+  claim @timetable.has_same_terms(old @timetable)
+    and every item: Text { @keeps_hold(old self, item) }
   claim (old self).has_periods_to_give_back(name, window) or identical(self, old self)
 
   var has_given = false
   while @detours.way_back(name, window) is some(periods) {
     invariant identical(self, Schedule { ..old self, timetable: @timetable, detours: @detours })
-    invariant @has_same_terms(old @timetable) and every item: Text { @keeps_hold(old self, item) }
+    invariant @timetable.has_same_terms(old @timetable)
+      and every item: Text { @keeps_hold(old self, item) }
     invariant (old self).has_periods_to_give_back(name, window) or identical(self, old self)
 
     if @plan_periods(name, periods) is some(planned)
@@ -398,7 +400,10 @@ fn Schedule.give_periods_back(edit self, name: Str, window: Window, is_next: Boo
 
 // Returns a timetable with these periods, in which the item's slot isn't put off if it's next.
 fn Schedule.plan_periods(self, name: Str, periods: Map<Text, Ticks>) -> Timetable? {
-  claim if result is some(planned) { @has_same_terms(planned) and planned.meets(@needs()) }
+  claim if result is some(planned) {
+    @timetable.has_same_terms(planned) and planned.meets(@needs())
+  }
+
   claim if result is some(planned) {
     every item: Text {
       @held_from(item) is none or planned.keeps_whole_hold(@timetable)
@@ -834,10 +839,6 @@ pub spec fn Schedule.keeps_turn(self, before: Schedule, name: Text) -> Bool {
   (before.peek()?.name == name or @rotation.queue.waiting == before.rotation.queue.waiting)
     and (@rotation.queue.has(name)
       or not (before.rotation.queue.has(name) or (before.is_due(name) and not @fits(name))))
-}
-
-spec fn Schedule.has_same_terms(self, other: Timetable) -> Bool {
-  other.now == @timetable.now and every name: Text { other.terms(name) == @timetable.terms(name) }
 }
 
 spec fn Schedule.is_new_window(self, name: Text, window: Window) -> Bool {

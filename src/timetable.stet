@@ -277,14 +277,7 @@ fn Timetable.without(self, name: Str, needs: [Need]) -> Timetable {
 // Other slots are only moved if there's no room beside them.
 pub fn Timetable.with_promise(self, name: Str, terms: Terms, needs: [Need]) -> Timetable? {
   require terms.window.has_time_for(terms.length, @now)
-  claim if result is some(planned) {
-    planned.now == @now and every other: Text {
-      planned.terms(other) == if other == name { some(terms) } else { @terms(other) }
-    }
-  }
-
-  claim if result is some(planned) and @meets(needs) { planned.meets(needs) }
-  claim if result is some(planned) { needs.is_empty() or planned.keeps_whole_hold(self) }
+  claim if result is some(planned) { planned.has_changed_only(name, terms, self, needs) }
 
   var planned = @without(name, needs)
   if not planned.reserve(name, terms, planned.base(terms.window) else terms.max_gap, needs) {
@@ -302,8 +295,7 @@ pub fn Timetable.with_promise(self, name: Str, terms: Terms, needs: [Need]) -> T
 pub fn Timetable.resize(edit self, name: Str, length: Ticks, needs: [Need]) -> Bool {
   require @promises.has(name)
   require @promises[name].terms.window.has_time_for(@promises[name].terms.length, @now)
-  claim @now == old @now and (needs.is_empty() or @keeps_whole_hold(old self))
-  claim if (old self).meets(needs) { @meets(needs) }
+  claim @keeps_openings(old self, needs)
   claim every other: Text {
     other == name or @promises.get(other) == (old @promises).get(other)
   }
@@ -430,7 +422,7 @@ fn Timetable.making_way(
 
   placed = try rest.with_slot(name, promise, needs)
   prove if @meets(needs) { placed.meets(needs) }
-  placed.plan(movable, needs)
+  placed.place_by_groups(movable, needs)
 }
 
 // The same, but with the slot brought forward until it's just in time, or just before another.
@@ -471,18 +463,15 @@ pub fn Timetable.periods_changed_in(self, planned: Timetable) -> Map<Text, Ticks
 // be.
 pub fn Timetable.with_periods(self, periods: Map<Text, Ticks>, needs: [Need]) -> Timetable? {
   claim if result is some(planned) {
-    planned.now == @now and every name: Text { planned.terms(name) == @terms(name) }
+    planned.has_same_terms(self) and planned.keeps_openings(self, needs)
   }
-
-  claim if result is some(planned) and @meets(needs) { planned.meets(needs) }
-  claim if result is some(planned) { needs.is_empty() or planned.keeps_whole_hold(self) }
 
   wanted = @all_terms().filter((name, _) => periods.has(name))
   var rest = copy self
   rest.promises.retain((name, _) => not wanted.has(name))
   for is_late in [true, false] {
     for order in likely_orders(wanted, @now) {
-      var planned = rest.plan_periods(order, wanted, periods, is_late, needs) else continue
+      var planned = rest.place_at_periods(order, wanted, periods, is_late, needs) else continue
       planned.count_change(needs)
       return planned
     }
@@ -491,7 +480,8 @@ pub fn Timetable.with_periods(self, periods: Map<Text, Ticks>, needs: [Need]) ->
   none
 }
 
-fn Timetable.plan_periods(
+// Places promises in one order, each with a period of its own, and as early or as late as can be.
+fn Timetable.place_at_periods(
   self,
   order: [Text],
   wanted: Map<Text, Terms>,
@@ -500,13 +490,8 @@ fn Timetable.plan_periods(
   needs: [Need],
 ) -> Timetable? {
   claim if result is some(planned) {
-    planned.now == @now and every name: Text {
-      planned.terms(name) == if order.has(name) { wanted.get(name) } else { @terms(name) }
-    }
+    planned.keeps_openings(self, needs) and planned.has_placed_each(order, wanted, self)
   }
-
-  claim if result is some(planned) and @meets(needs) { planned.meets(needs) }
-  claim if result is some(planned) { needs.is_empty() or planned.keeps_whole_hold(self) }
 
   var planned = copy self
   for name in order {
@@ -567,11 +552,8 @@ fn crowded_time(promises: Promises, needs: [Need], window: Window, now: Int) -> 
 // Returns a timetable with the same promises, and a recurring opening for each need.
 pub fn Timetable.with_openings(self, needs: [Need]) -> Timetable? {
   claim if result is some(planned) {
-    planned.now == @now and every name: Text { planned.terms(name) == @terms(name) }
+    planned.has_same_terms(self) and planned.keeps_openings(self, needs) and planned.meets(needs)
   }
-
-  claim if result is some(planned) { planned.meets(needs) }
-  claim if result is some(planned) { needs.is_empty() or planned.keeps_whole_hold(self) }
 
   if @has_openings(needs) { return self }
   var planned = copy self
@@ -596,6 +578,18 @@ spec fn Timetable.follows_on_from(self, before: Timetable, needs: [Need]) -> Boo
   @now == before.now and @shortage == before.shortage and (@meets(needs) or not before.meets(needs))
 }
 
+// Whether the clock hasn't moved, and these needs have lost no opening that they had or that was
+// held.
+pub spec fn Timetable.keeps_openings(self, before: Timetable, needs: [Need]) -> Bool {
+  @now == before.now
+    and (@meets(needs) or not before.meets(needs))
+    and (needs.is_empty() or @keeps_whole_hold(before))
+}
+
+pub spec fn Timetable.has_same_terms(self, other: Timetable) -> Bool {
+  @now == other.now and every name: Text { @terms(name) == other.terms(name) }
+}
+
 // Whether one promise has these terms, the others have theirs, and no opening has been lost.
 pub spec fn Timetable.has_changed_only(
   self,
@@ -604,16 +598,24 @@ pub spec fn Timetable.has_changed_only(
   before: Timetable,
   needs: [Need],
 ) -> Bool {
-  @now == before.now
-    and (@meets(needs) or not before.meets(needs))
-    and (needs.is_empty() or @keeps_whole_hold(before))
-    and every other: Text {
-      @terms(other) == if other == name { some(terms) } else { before.terms(other) }
-    }
+  @keeps_openings(before, needs) and every other: Text {
+    @terms(other) == if other == name { some(terms) } else { before.terms(other) }
+  }
 }
 
 spec fn Timetable.has_placed(self, wanted: Map<Text, Terms>, before: Timetable) -> Bool {
   every name: Text { @terms(name) == (wanted.get(name) else before.terms(name)) }
+}
+
+spec fn Timetable.has_placed_each(
+  self,
+  names: [Text],
+  wanted: Map<Text, Terms>,
+  before: Timetable,
+) -> Bool {
+  every name: Text {
+    @terms(name) == if names.has(name) { wanted.get(name) } else { before.terms(name) }
+  }
 }
 
 // Places the promises that overlap a window afresh. If those that they overlap in turn are in the
@@ -637,7 +639,7 @@ fn Timetable.rearranged(
   }
 
   near = overlapping(wanted, window)
-  if @plan(near, needs) is some(planned) { return planned }
+  if @place_by_groups(near, needs) is some(planned) { return planned }
 
   // Windows that only come close can still be in each other's way, as parts of a stream.
   longest = needs.map(need => need.length).max() else 0
@@ -645,13 +647,13 @@ fn Timetable.rearranged(
   if close.size == near.size { return none }
 
   // Most refusals have nothing to do with the others, and this finds those quickly.
-  _ = try Timetable { now: @now, shortage: @shortage }.plan(near, needs)
+  _ = try Timetable { now: @now, shortage: @shortage }.place_by_groups(near, needs)
   linked = overlapping(wanted, window.reach(windows_of(wanted)))
-  if near.size < linked.size < close.size and @plan(linked, needs) is some(planned) {
+  if near.size < linked.size < close.size and @place_by_groups(linked, needs) is some(planned) {
     return planned
   }
 
-  @plan(close, needs)
+  @place_by_groups(close, needs)
 }
 
 fn overlapping(wanted: Map<Text, Terms>, window: Window) -> Map<Text, Terms> {
@@ -670,7 +672,7 @@ fn overlapping(wanted: Map<Text, Terms>, window: Window) -> Map<Text, Terms> {
 fn windows_of(wanted: Map<Text, Terms>) -> List<Window> { wanted.map((_, terms) => terms.window) }
 
 // Places these promises afresh. Each group that's linked by overlaps has periods of its own.
-fn Timetable.plan(self, wanted: Map<Text, Terms>, needs: [Need]) -> Timetable? {
+fn Timetable.place_by_groups(self, wanted: Map<Text, Terms>, needs: [Need]) -> Timetable? {
   claim if result is some(planned) {
     planned.follows_on_from(self, needs) and planned.has_placed(wanted, self)
   }
@@ -689,16 +691,21 @@ fn Timetable.plan(self, wanted: Map<Text, Terms>, needs: [Need]) -> Timetable? {
 
     span = first.reach(windows_of(unplaced))
     group = overlapping(unplaced, span)
-    planned = try planned.plan_group(group, span, needs)
+    planned = try planned.place_by_trial(group, span, needs)
     unplaced.retain((name, _) => not group.has(name))
   }
 
   planned
 }
 
-// Deciding whether a group can be placed is as hard as bin packing, so this only tries the
-// likeliest ways.
-fn Timetable.plan_group(self, wanted: Map<Text, Terms>, span: Window, needs: [Need]) -> Timetable? {
+// Places one group, by trying bases and orders. Deciding whether it can be placed is as hard as bin
+// packing, so this only tries the likeliest.
+fn Timetable.place_by_trial(
+  self,
+  wanted: Map<Text, Terms>,
+  span: Window,
+  needs: [Need],
+) -> Timetable? {
   claim if result is some(planned) {
     planned.follows_on_from(self, needs) and planned.has_placed(wanted, self)
   }
@@ -712,7 +719,7 @@ fn Timetable.plan_group(self, wanted: Map<Text, Terms>, span: Window, needs: [Ne
   orders = likely_orders(wanted, @now)
   for base in bases {
     for order in orders {
-      if @plan_in_order(order, wanted, base, needs) is some(planned) { return planned }
+      if @place_on_base(order, wanted, base, needs) is some(planned) { return planned }
     }
   }
 
@@ -740,7 +747,8 @@ fn likely_orders(wanted: Map<Text, Terms>, now: Int) -> List<List<Text>> {
   orders
 }
 
-fn Timetable.plan_in_order(
+// Makes one such try: every period nests with one base, and each slot is as early as it can be.
+fn Timetable.place_on_base(
   self,
   order: [Text],
   wanted: Map<Text, Terms>,
@@ -748,12 +756,8 @@ fn Timetable.plan_in_order(
   needs: [Need],
 ) -> Timetable? {
   claim if result is some(planned) {
-    planned.now == @now and planned.shortage == @shortage and every name: Text {
-      planned.terms(name) == if order.has(name) { wanted.get(name) } else { @terms(name) }
-    }
+    planned.follows_on_from(self, needs) and planned.has_placed_each(order, wanted, self)
   }
-
-  claim if result is some(planned) and @meets(needs) { planned.meets(needs) }
 
   var planned = copy self
   for name in order {
