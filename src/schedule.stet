@@ -9,7 +9,7 @@ import ./openings { Need }
 import ./queue
 import ./rotation { Popularity, Rotation }
 import ./slots { Ticks }
-import ./timetable { Promise, Terms, Timetable }
+import ./timetable { Change, Request, Terms, Timetable }
 import ./windows { Window }
 
 // Any limit keeps ends that go to and fro from winning slots for good. A lower one would refuse
@@ -117,7 +117,8 @@ pub fn Schedule.add(
   booked = if has_window { window } else { windows.all_time }
   if max_gap is some(gap) {
     deadline = window.limit_start(window.from + gap, length)
-    @timetable = @plan_promise(name, Terms { length, max_gap: gap, deadline, window: booked })
+    terms = Terms { length, max_gap: gap, deadline, window: booked }
+    @timetable = @plan_slot(Request { name, terms, change: :new_promise })
     @first_due[name] = window.from + gap
   } else {
     @make_opening(Need { length, window: booked })
@@ -147,11 +148,11 @@ pub fn Schedule.resize(edit self, name: Str, length: Ticks) fails Refusal {
   old_room = @timetable.room()
   was_next = @is_next_on_arrival(name)
   if @timetable.promises.get(name) is some(promise) {
-    if not @timetable.resize(name, length, @needs()) {
-      // The slot has to move, and this deadline only lets it come sooner.
-      terms = promise.terms_for(length)
-      @timetable =
-        @plan_promise(name, Terms { ..terms, deadline: min(terms.deadline, promise.slot.start) })
+    if length > old_length {
+      terms = promise.terms_for_longer(length)
+      @timetable = @plan_slot(Request { name, terms, change: :longer_content })
+    } else {
+      @timetable.shorten(name, length)
     }
   } else if length > old_length {
     @make_opening(Need { length, window })
@@ -348,7 +349,7 @@ fn Schedule.plan_end(self, name: Str, window: Window) -> Timetable fails Refusal
 
   claim succeeds or fails :no_room or fails :crowds_out(_)
 
-  Promise { terms: before, slot } = @timetable.promises[name]
+  before = @timetable.promises[name].terms
   var terms = Terms { ..before, window }
   if @first_due.get(name) is some(due) {
     terms.deadline = window.limit_start(due, terms.length)
@@ -356,10 +357,8 @@ fn Schedule.plan_end(self, name: Str, window: Window) -> Timetable fails Refusal
     return @timetable.ending_sooner(name, window)
   }
 
-  if @timetable.with_end(name, terms, @needs()) is some(planned) { return planned }
-  if not @is_next_in_slot(name) { return @plan_promise(name, terms) }
-  @plan_promise(name, Terms { ..terms, deadline: min(terms.deadline, slot.start) })
-    .with_deadline(name, terms.deadline)
+  change: Change = if @is_next_in_slot(name) { :new_end_while_next } else { :new_end }
+  @plan_slot(Request { name, terms, change })
 }
 
 pub fn Schedule.has_periods_to_give_back(self, name: Str, window: Window) -> Bool {
@@ -398,19 +397,14 @@ fn Schedule.give_periods_back(edit self, name: Str, window: Window, is_next: Boo
 // Returns a timetable with these periods, in which the item's slot isn't put off if it's next.
 fn Schedule.plan_periods(self, name: Str, periods: Map<Text, Ticks>) -> Timetable? {
   claim if result is some(planned) {
-    @timetable.has_same_terms(planned) and planned.meets(@needs())
+    @timetable.has_same_terms(planned) and @keeps_openings_in(planned)
   }
 
-  claim if result is some(planned) {
-    every item: Text {
-      @held_from(item) is none or planned.keeps_whole_hold(@timetable)
-    }
+  if @is_next_in_slot(name) {
+    @timetable.with_periods_pinning(name, periods, @needs())
+  } else {
+    @timetable.with_periods(periods, @needs())
   }
-
-  if not @is_next_in_slot(name) { return @timetable.with_periods(periods, @needs()) }
-  Promise { terms, slot } = @timetable.promises[name]
-  planned = try @timetable.with_deadline(name, slot.start).with_periods(periods, @needs())
-  planned.with_deadline(name, terms.deadline)
 }
 
 // Whether an item fits now, but a plan would leave it no unreserved time before its end.
@@ -454,30 +448,22 @@ fn Schedule.is_next_on_arrival(self, name: Str) -> Bool {
     and not turn.is_reserved
 }
 
-// Returns a timetable that has this promise, and an opening for every item that has none.
-fn Schedule.plan_promise(self, name: Str, terms: Terms) -> Timetable fails Refusal {
-  claim if succeeds { result.meets(@needs()) }
+// Returns a timetable that grants a request, and has an opening for every item without a promise.
+fn Schedule.plan_slot(self, request: Request) -> Timetable fails Refusal {
+  proved require @timetable.can_consider(request)
   claim if succeeds {
-    every item: Text {
-      @held_from(item) is none or result.keeps_whole_hold(@timetable)
-    }
-  }
-
-  claim if succeeds {
-    result.now == @timetable.now and every item: Text {
-      result.terms(item) == if item == name { some(terms) } else { @timetable.terms(item) }
-    }
+    result.has_granted(request, @timetable, []) and @keeps_openings_in(result)
   }
 
   claim succeeds or fails :no_room or fails :crowds_out(_)
 
   needs = @needs()
-  if @timetable.with_promise(name, terms, needs) is some(planned) { return planned }
+  if @timetable.granting(request, needs) is some(planned) { return planned }
   if needs.is_empty() { fail :no_room }
-  regardless = @timetable.with_promise(name, terms, []) else fail :no_room
+  regardless = @timetable.granting_afresh(request, []) else fail :no_room
   held = (@timetable.shortage?.held_from).map(start => Window.at(start))
-  crowded = (regardless.first_crowded_time(needs) else held) else terms.window
-  fail :crowds_out(@item_in_the_way(name, terms, @suspects(crowded)))
+  crowded = (regardless.first_crowded_time(needs) else held) else request.terms.window
+  fail :crowds_out(@item_in_the_way(request, @suspects(crowded)))
 }
 
 // Rearranges the slots, if they leave no opening for this need.
@@ -607,10 +593,7 @@ pub spec fn Schedule.stands_for(self, other: Schedule, name: Text) -> Bool {
 // Whether a timetable has room for an item's new window, and keeps every promise and held opening.
 spec fn Schedule.is_plan_for_end(self, name: Text, window: Window, planned: Timetable) -> Bool {
   planned.now == @timetable.now
-    and planned.meets(@needs())
-    and (every item: Text {
-      @held_from(item) is none or planned.keeps_whole_hold(@timetable)
-    })
+    and @keeps_openings_in(planned)
     and (every other: Text {
       other == name or planned.terms(other) == @timetable.terms(other)
     })
@@ -671,4 +654,11 @@ pub spec fn Schedule.keeps_place(self, before: Schedule, name: Text) -> Bool {
 
 pub spec fn Schedule.keeps_rank(self, before: Schedule, name: Text) -> Bool {
   identical(@rotation.standing(name), before.rotation.standing(name))
+}
+
+// Whether a plan leaves every item without a promise its openings, and any that's held for it.
+spec fn Schedule.keeps_openings_in(self, planned: Timetable) -> Bool {
+  planned.meets(@needs()) and every item: Text {
+    @held_from(item) is none or planned.keeps_whole_hold(@timetable)
+  }
 }

@@ -20,9 +20,9 @@ pub data Promise { terms: Terms, slot: Slot }
 // shorter content may fit there.
 pub fn Promise.has_slot(self) -> Bool { @terms.window.holds(@slot.start, @slot.length) }
 
-// The terms for a new length, which mustn't push a slot that's still to come out of the window.
-pub fn Promise.terms_for(self, length: Ticks) -> Terms {
-  if not @has_slot() or length <= @terms.length { return Terms { ..@terms, length } }
+// The terms for longer content, which mustn't push a slot that's still to come out of the window.
+pub fn Promise.terms_for_longer(self, length: Ticks) -> Terms {
+  if not @has_slot() { return Terms { ..@terms, length } }
   Terms { ..@terms, length, deadline: @terms.window.limit_start(@terms.deadline, length) }
 }
 

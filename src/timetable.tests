@@ -16,6 +16,11 @@ fn Timetable.promise(
   true
 }
 
+fn Timetable.lengthen(edit self, name: Str, length: Ticks, needs: [Need]) -> Bool {
+  self = @with_longer_slot(name, @promises[name].terms_for_longer(length), needs) else return false
+  true
+}
+
 // Uses the next few slots, and returns whose they were and when they started.
 fn Timetable.run(edit self, count: Int) -> Text {
   var used = List<Text>()
@@ -157,7 +162,7 @@ fn with_held_opening() -> Timetable {
   expect timetable.run(2) == "a0 b1"
   for length in 21..29 {
     expect timetable.shortage?.held_from is none
-    expect timetable.resize("b", length, opening_of(90))
+    expect timetable.lengthen("b", length, opening_of(90))
     timetable.use_free_time(1)
   }
 
@@ -224,7 +229,8 @@ test "a slot that would end past its window comes back with shorter content" {
   var timetable = Timetable.new()
   expect timetable.book("a", 20, 30, 0, 45) and timetable.run(1) == "a0"
   expect timetable.first() is none
-  expect timetable.resize("a", 15, []) and not timetable.resize("a", 16, [])
+  timetable.shorten("a", 15)
+  expect not timetable.lengthen("a", 16, [])
   expect timetable.run(1) == "a30"
 }
 

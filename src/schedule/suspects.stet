@@ -25,9 +25,11 @@ fn Schedule.suspects(self, window: Window) -> List<Suspect> {
   unpromised
 }
 
-// Returns a suspect that makes the difference to a promise, which has a place without any of them,
+// Returns a suspect that makes the difference to a request, which has a place without any of them,
 // and none beside them all. Each try can be slow, so this makes few.
-fn Schedule.item_in_the_way(self, name: Str, terms: Terms, suspects: [Suspect]) -> Text {
+fn Schedule.item_in_the_way(self, request: Request, suspects: [Suspect]) -> Text {
+  proved require @timetable.can_consider(request)
+
   var neediest = List<Suspect>()
   for item in suspects {
     if not neediest.any(other => other.needs_all_of(item)) { neediest.push(item) }
@@ -36,20 +38,22 @@ fn Schedule.item_in_the_way(self, name: Str, terms: Terms, suspects: [Suspect]) 
   var placed = 0, refused = neediest.size
   while placed + 1 < refused {
     count = min(2 * placed + 1, (placed + refused) / 2)
-    if @has_place_beside(neediest[..count], name, terms) { placed = count } else { refused = count }
+    if @has_place_beside(neediest[..count], request) { placed = count } else { refused = count }
   }
 
   // The first may be in the way too, along with that one, and it's the best to name if it will do.
-  if placed > 0 and @has_place_beside(suspects[1..], name, terms) { return suspects[0].name }
+  if placed > 0 and @has_place_beside(suspects[1..], request) { return suspects[0].name }
   neediest[placed].name
 }
 
-// Whether a promise would have a place if every other item without one were removed.
-fn Schedule.has_place_beside(self, kept: [Suspect], name: Str, terms: Terms) -> Bool {
+// Whether a request would be granted if every other item without a promise were removed.
+fn Schedule.has_place_beside(self, kept: [Suspect], request: Request) -> Bool {
+  proved require @timetable.can_consider(request)
+
   var trial = copy @timetable
   if trial.shortage?.held_from is not none {
     trial.cut_hold(kept.map(item => item.held).max() else 0, :removal)
   }
 
-  trial.has_place_for(name, terms, kept.map(item => item.need))
+  trial.granting(request, kept.map(item => item.need)) is not none
 }

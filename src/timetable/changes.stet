@@ -2,9 +2,61 @@
 
 part of timetable
 
+pub type Change =
+  | new_promise
+  | longer_content
+  | new_end
+  // The item's slot is the next transmission.
+  | new_end_while_next
+
+// A change that needs a slot for an item, on these terms.
+pub data Request { name: Text, terms: Terms, change: Change }
+
+// Returns a timetable that grants a request, and has a recurring opening for each need.
+pub fn Timetable.granting(self, request: Request, needs: [Need]) -> Timetable? {
+  proved require @can_consider(request)
+  claim if result is some(planned) { planned.has_granted(request, self, needs) }
+
+  Request { name, terms, change } = request
+  with_same_period = match change {
+    :new_promise => none
+    :longer_content => @with_longer_slot(name, terms, needs)
+    :new_end | :new_end_while_next => @with_end(name, terms, needs)
+  }
+
+  with_same_period else @granting_afresh(request, needs)
+}
+
+// The same, but the item is placed as a new one would be.
+pub fn Timetable.granting_afresh(self, request: Request, needs: [Need]) -> Timetable? {
+  proved require @can_consider(request)
+  claim if result is some(planned) { planned.has_granted(request, self, needs) }
+
+  Request { name, terms, change } = request
+  match change {
+    :new_promise | :new_end => @with_promise(name, terms, needs)
+    :longer_content => @with_promise(name, @pinned(name, terms), needs)
+    :new_end_while_next => {
+      planned = try @with_promise(name, @pinned(name, terms), needs)
+      planned.with_deadline(name, terms.deadline)
+    }
+  }
+}
+
+// Lowers a deadline so that an item's slot can come sooner, but can't be put off.
+//
+// For longer content the pin stays until the slot is used, so that no later change can put that
+// turn off either. For an end it comes out once the slots are placed, since an end that's taken
+// back mustn't leave later changes less room.
+fn Timetable.pinned(self, name: Str, terms: Terms) -> Terms {
+  require @promises.has(name)
+
+  Terms { ..terms, deadline: min(terms.deadline, @promises[name].slot.start) }
+}
+
 // Returns a timetable that also has this promise, and a recurring opening for each need.
 // Other slots are only moved if there's no room beside them.
-pub fn Timetable.with_promise(self, name: Str, terms: Terms, needs: [Need]) -> Timetable? {
+fn Timetable.with_promise(self, name: Str, terms: Terms, needs: [Need]) -> Timetable? {
   require terms.window.has_time_for(terms.length, @now)
   claim if result is some(planned) { planned.has_changed_only(name, terms, self, needs) }
 
@@ -19,49 +71,52 @@ pub fn Timetable.with_promise(self, name: Str, terms: Terms, needs: [Need]) -> T
   planned
 }
 
-// Changes the length of a slot where it stands. Returns false if that would run into another slot,
-// or past its window, or leave some need no opening.
-pub fn Timetable.resize(edit self, name: Str, length: Ticks, needs: [Need]) -> Bool {
-  require @promises.has(name)
-  require @promises[name].terms.window.has_time_for(@promises[name].terms.length, @now)
-  claim @keeps_openings(old self, needs)
+// Returns a timetable in which a slot has grown where it stands.
+fn Timetable.with_longer_slot(self, name: Str, terms: Terms, needs: [Need]) -> Timetable? {
+  proved require @terms(name)?.max_gap == terms.max_gap
+  claim if result is some(planned) { planned.has_changed_only(name, terms, self, needs) }
+  claim if result is some(planned) {
+    every other: Text {
+      other == name or planned.promises.get(other) == @promises.get(other)
+    }
+  }
+
+  slot = Slot { ..@promises[name].slot, length: terms.length }
+  var planned = try @with_slot(name, Promise { terms, slot }, needs)
+  planned.count_change(needs)
+  planned
+}
+
+// Shortens a slot where it stands, which leaves every opening that there was.
+pub fn Timetable.shorten(edit self, name: Str, length: Ticks) {
+  require @promises.get(name) is some(promise)
+    and length <= promise.terms.length
+    and promise.terms.window.has_time_for(promise.terms.length, @now)
+  claim @now == old @now and @shortage == old @shortage
+  claim @terms(name) == Terms { ..(old @promises)[name].terms, length }
   claim every other: Text {
     other == name or @promises.get(other) == (old @promises).get(other)
   }
 
-  claim if result {
-    @terms(name) == (old @promises)[name].terms_for(length)
-  } else {
-    identical(self, old self)
-  }
-
-  slot = @promises[name].slot
-  resized = Promise { terms: @promises[name].terms_for(length), slot: Slot { ..slot, length } }
-  if length > slot.length {
-    others = @without(name, needs)
-    if not others.can_take(name, resized, needs) { return false }
-    @shortage = others.shortage
-    @promises[name] = resized
-    @count_change(needs)
-  } else {
-    prove every other: Slot {
-      if slots.never_meet(slot, other) { slots.never_meet(resized.slot, other) }
-    } by {
-      // A shorter slot covers no new ticks.
-      slots.shorter_stays_apart(slot, resized.slot, other)
-    }
-
-    @promises[name] = resized
-
-    // A shorter slot leaves every opening that there was.
-    prove every opening: Slot, tick: Int {
-      if openings.is_open(old @promises, opening, tick) {
-        openings.is_open(@promises, opening, tick)
-      }
+  claim every needed: Int, tick: Int {
+    if openings.leaves_opening(old @promises, needed, tick) {
+      openings.leaves_opening(@promises, needed, tick)
     }
   }
 
-  true
+  Promise { terms, slot } = @promises[name]
+  shorter = Slot { ..slot, length }
+  prove every other: Slot {
+    if slots.never_meet(slot, other) { slots.never_meet(shorter, other) }
+  } by {
+    // A shorter slot covers no new ticks.
+    slots.shorter_stays_apart(slot, shorter, other)
+  }
+
+  @promises[name] = Promise { terms: Terms { ..terms, length }, slot: shorter }
+  prove every opening: Slot, tick: Int {
+    if openings.is_open(old @promises, opening, tick) { openings.is_open(@promises, opening, tick) }
+  }
 }
 
 // Returns a timetable in which a promise has less of its window. No slot moves.
@@ -82,7 +137,7 @@ pub fn Timetable.ending_sooner(self, name: Str, window: Window) -> Timetable {
 }
 
 // Returns a timetable in which a promise has another deadline, which its slot meets already.
-pub fn Timetable.with_deadline(self, name: Str, deadline: Int) -> Timetable {
+fn Timetable.with_deadline(self, name: Str, deadline: Int) -> Timetable {
   proved require @promises.get(name) is some(promise) and promise.slot.start <= deadline
   claim result.now == @now and result.shortage == @shortage
   claim every length: Int, tick: Int {
@@ -98,7 +153,7 @@ pub fn Timetable.with_deadline(self, name: Str, deadline: Int) -> Timetable {
 
 // Returns a timetable in which a promise has a new end, and the same period. A slot that comes
 // sooner gives its item more of the channel, so that's tried last, and by as little as will do.
-pub fn Timetable.with_end(self, name: Str, terms: Terms, needs: [Need]) -> Timetable? {
+fn Timetable.with_end(self, name: Str, terms: Terms, needs: [Need]) -> Timetable? {
   proved require @promises.get(name) is some(promise) and suits(promise.slot, terms)
   claim if result is some(planned) { planned.has_changed_only(name, terms, self, needs) }
 
@@ -159,6 +214,23 @@ pub fn Timetable.with_periods(self, periods: Map<Text, Ticks>, needs: [Need]) ->
   none
 }
 
+// The same, but one item's slot isn't put off.
+pub fn Timetable.with_periods_pinning(
+  self,
+  name: Str,
+  periods: Map<Text, Ticks>,
+  needs: [Need],
+) -> Timetable? {
+  require @promises.has(name)
+  claim if result is some(planned) {
+    planned.has_same_terms(self) and planned.keeps_openings(self, needs)
+  }
+
+  terms = @promises[name].terms
+  planned = try @with_deadline(name, @pinned(name, terms).deadline).with_periods(periods, needs)
+  planned.with_deadline(name, terms.deadline)
+}
+
 // Returns a timetable with the same promises, and a recurring opening for each need.
 pub fn Timetable.with_openings(self, needs: [Need]) -> Timetable? {
   claim if result is some(planned) {
@@ -173,23 +245,6 @@ pub fn Timetable.with_openings(self, needs: [Need]) -> Timetable? {
 
   planned.count_change(needs)
   planned
-}
-
-// Whether a promise would be placed. One that's already here has a new length or a new end.
-pub fn Timetable.has_place_for(self, name: Str, terms: Terms, needs: [Need]) -> Bool {
-  require terms.window.has_time_for(terms.length, @now)
-
-  if @promises.get(name)?.terms is some(before) {
-    if terms.length == before.length {
-      ended = Terms { ..before, window: terms.window, deadline: terms.deadline }
-      if @with_end(name, ended, needs) is not none { return true }
-    } else {
-      var resized = copy self
-      if resized.resize(name, terms.length, needs) { return true }
-    }
-  }
-
-  @with_promise(name, terms, needs) is not none
 }
 
 // Whether each slot is where it is in another timetable, and the first leaves as much room.
@@ -208,6 +263,29 @@ pub fn Timetable.periods_changed_in(self, planned: Timetable) -> Map<Text, Ticks
   }
 
   periods
+}
+
+// Whether a request keeps the terms that its kind of change leaves alone.
+pub spec fn Timetable.can_consider(self, request: Request) -> Bool {
+  request.change is :new_promise
+    or (@terms(request.name) is some(before)
+      and before.max_gap == request.terms.max_gap
+      and (request.change is :longer_content or before.length == request.terms.length))
+}
+
+// Whether an item has the terms that were asked for, apart from a pin for longer content, and
+// nothing else has been lost.
+pub spec fn Timetable.has_granted(
+  self,
+  request: Request,
+  before: Timetable,
+  needs: [Need],
+) -> Bool {
+  Request { name, terms, change } = request
+  deadline = @terms(name)?.deadline else return false
+  is_pinned = deadline < terms.deadline and before.promises.get(name)?.slot.start == deadline
+  @has_changed_only(name, Terms { ..terms, deadline }, before, needs)
+    and (deadline == terms.deadline or (change is :longer_content and is_pinned))
 }
 
 // Whether one promise has these terms, the others have theirs, and no opening has been lost.
