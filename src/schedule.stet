@@ -1,7 +1,7 @@
 // Decides what is sent when, and which changes are accepted. It holds no content, so it's cheap to
 // copy and run ahead.
 
-part schedule/held_openings, schedule/sending, schedule/suspects
+part schedule/held_openings, schedule/kept_turns, schedule/sending, schedule/suspects
 
 import ./bookings { Bookings, Upcoming }
 import ./detours { Detour, Detours }
@@ -145,8 +145,7 @@ pub fn Schedule.resize(edit self, name: Str, length: Ticks) fails Refusal {
   window = @bookings.window(name)
   if not window.has_time_for(length, @timetable.now) { fail :window_too_short }
 
-  old_room = @timetable.room()
-  was_next = @is_next_on_arrival(name)
+  before = @outlook(name)
   if @timetable.promises.get(name) is some(promise) {
     if length > old_length {
       terms = promise.terms_for_longer(length)
@@ -166,21 +165,16 @@ pub fn Schedule.resize(edit self, name: Str, length: Ticks) fails Refusal {
     terms.length == length and terms.window == window
   }
 
-  if @bookings.upcoming.has(name) {
+  is_upcoming = @bookings.upcoming.has(name)
+  if is_upcoming {
     @bookings.upcoming[name].length = length
     prove every other: Text {
       other == name or @bookings.length(@rotation, other) == (old self).length(other)
     }
-
-    if was_next and not @is_next_on_arrival(name) { @bookings.keep_turn(name) }
-    return
   }
 
-  if is_turn_at_risk(length, @timetable.room(), old_room) {
-    @rotation.keep_turn(name, @timetable.now, old_room)
-  }
-
-  @rotation.resize(name, length)
+  before.keep_turn(name, length, @timetable, edit @rotation, edit @bookings)
+  if not is_upcoming { @rotation.resize(name, length) }
 }
 
 // Changes when an item ends. It stays in the rotation, and so keeps what it has earned. If that
@@ -293,23 +287,11 @@ fn Schedule.follow_end(edit self, name: Str, window: Window, take planned: Timet
   claim @has_new_window(old self, name, window, old planned) and @keeps_turn(old self, name)
 
   length = @length(name) else panic("the item is listed")
-  old_room = @timetable.room()
+  before = @outlook(name)
   was_next = @peek()?.name == name
-  was_next_on_arrival = @is_next_on_arrival(name)
   @adopt_plan(name, window, planned, was_next)
-  if @bookings.upcoming.has(name) {
-    if was_next_on_arrival and not @is_next_on_arrival(name) { @bookings.keep_turn(name) }
-    return
-  }
-
-  now = @timetable.now
-  room = @timetable.room()
-  if is_turn_at_risk(length, room, old_room) { @rotation.keep_turn(name, now, old_room) }
-
-  // If its slot has moved or is past the new end, that lets in items that didn't fit before.
-  if was_next and length <= room and @rotation.pick(now, room) != name {
-    @rotation.go_first(name, room)
-  }
+  before.keep_turn(name, length, @timetable, edit @rotation, edit @bookings)
+  if was_next { @keep_next(name) }
 }
 
 fn Schedule.adopt_plan(
@@ -432,22 +414,6 @@ fn Schedule.may_hurry_slots(self, planned: Timetable) -> Bool {
     or not @hurries_slots(planned)
 }
 
-fn Schedule.is_next_in_slot(self, name: Str) -> Bool {
-  @rotation.shares.has(name) and @peek() is some(turn) and turn.name == name and turn.is_reserved
-}
-
-// A turn is at risk if its item no longer fits, or if a slot has moved and let longer ones in.
-fn is_turn_at_risk(length: Ticks, room: Int, old_room: Int) -> Bool {
-  length > room or room > old_room
-}
-
-fn Schedule.is_next_on_arrival(self, name: Str) -> Bool {
-  @bookings.upcoming.has(name)
-    and @peek() is some(turn)
-    and turn.name == name
-    and not turn.is_reserved
-}
-
 // Returns a timetable that grants a request, and has an opening for every item without a promise.
 fn Schedule.plan_slot(self, request: Request) -> Timetable fails Refusal {
   proved require @timetable.can_consider(request)
@@ -542,23 +508,6 @@ pub spec fn Schedule.keeps_item(self, before: Schedule, name: Text) -> Bool {
   @length(name) == before.length(name)
     and @popularity(name) == before.popularity(name)
     and @bookings.windows.get(name) == before.bookings.windows.get(name)
-}
-
-// Whether an item is next in the unreserved time, and isn't just filling a scrap of it.
-pub spec fn Schedule.is_due(self, name: Str) -> Bool {
-  @peek() is some(turn)
-    and turn.name == name
-    and not turn.is_reserved
-    and @rotation.shares.has(name)
-    and not @rotation.has_had_share(name)
-}
-
-// Whether an item has only moved up the queue if it was next, is in it still if it was, and has
-// joined it if its turn had come and it no longer fits.
-pub spec fn Schedule.keeps_turn(self, before: Schedule, name: Text) -> Bool {
-  (before.peek()?.name == name or @rotation.queue.waiting == before.rotation.queue.waiting)
-    and (@rotation.queue.has(name)
-      or not (before.rotation.queue.has(name) or (before.is_due(name) and not @fits(name))))
 }
 
 spec fn Schedule.is_new_window(self, name: Text, window: Window) -> Bool {

@@ -23,18 +23,22 @@ pub fn Schedule.peek(self) -> Turn? {
     }
   }
 
-  now = @timetable.now
-  if @rotation.pick(now, @timetable.room()) is some(name) {
-    return Turn { name, start: now, length: @rotation.shares[name].length, is_reserved: false }
+  next_turn(@timetable, @rotation, @bookings)
+}
+
+fn next_turn(timetable: Timetable, rotation: Rotation, bookings: Bookings) -> Turn? {
+  now = timetable.now
+  if rotation.pick(now, timetable.room()) is some(name) {
+    return Turn { name, start: now, length: rotation.shares[name].length, is_reserved: false }
   }
 
-  if @bookings.first_to_fit(Window { from: now, until: @timetable.first_start() }) is some(name) {
-    start = @bookings.window(name).from
-    return Turn { name, start, length: @bookings.upcoming[name].length, is_reserved: false }
+  if bookings.first_to_fit(Window { from: now, until: timetable.first_start() }) is some(name) {
+    start = bookings.window(name).from
+    return Turn { name, start, length: bookings.upcoming[name].length, is_reserved: false }
   }
 
-  name = try @timetable.first()
-  slot = @timetable.promises[name].slot
+  name = try timetable.first()
+  slot = timetable.promises[name].slot
   Turn { name, start: slot.start, length: slot.length, is_reserved: true }
 }
 

@@ -1,0 +1,68 @@
+// Keeps the turn of the item that's next, when its length or its end changes.
+
+part of schedule
+
+// How an item stood before such a change.
+data Outlook { room: Int, was_next_on_arrival: Bool }
+
+fn Schedule.outlook(self, name: Str) -> Outlook {
+  Outlook {
+    room: @timetable.room(),
+    was_next_on_arrival: @bookings.upcoming.has(name) and is_unreserved_turn_of(@peek(), name),
+  }
+}
+
+// Keeps an item's turn, if the change has put that at risk. It's called partway through the change,
+// since the rotation needs the item's old length to tell whose turn it was.
+fn Outlook.keep_turn(
+  self,
+  name: Str,
+  length: Ticks,
+  timetable: Timetable,
+  edit rotation: Rotation,
+  edit bookings: Bookings,
+) {
+  if @was_next_on_arrival {
+    is_still_next = is_unreserved_turn_of(next_turn(timetable, rotation, bookings), name)
+    if not is_still_next { bookings.keep_turn(name) }
+  } else if not bookings.upcoming.has(name) {
+    // The item may no longer fit, or a slot may have moved and let longer ones in.
+    room = timetable.room()
+    if length > room or room > @room { rotation.keep_turn(name, timetable.now, @room) }
+  }
+}
+
+fn is_unreserved_turn_of(turn: Turn?, name: Str) -> Bool {
+  turn is some(due) and due.name == name and not due.is_reserved
+}
+
+// Keeps an item that was next in front, if it fits. A new end may have moved its slot or left that
+// out of the window, which lets in items that didn't fit before.
+fn Schedule.keep_next(edit self, name: Str) {
+  length = @rotation.shares.get(name)?.length else return
+  room = @timetable.room()
+  if length <= room and @rotation.pick(@timetable.now, room) != name {
+    @rotation.go_first(name, room)
+  }
+}
+
+fn Schedule.is_next_in_slot(self, name: Str) -> Bool {
+  @rotation.shares.has(name) and @peek() is some(turn) and turn.name == name and turn.is_reserved
+}
+
+// Whether an item is next in the unreserved time, and isn't just filling a scrap of it.
+pub spec fn Schedule.is_due(self, name: Str) -> Bool {
+  @peek() is some(turn)
+    and turn.name == name
+    and not turn.is_reserved
+    and @rotation.shares.has(name)
+    and not @rotation.has_had_share(name)
+}
+
+// Whether an item has only moved up the queue if it was next, is in it still if it was, and has
+// joined it if its turn had come and it no longer fits.
+pub spec fn Schedule.keeps_turn(self, before: Schedule, name: Text) -> Bool {
+  (before.peek()?.name == name or @rotation.queue.waiting == before.rotation.queue.waiting)
+    and (@rotation.queue.has(name)
+      or not (before.rotation.queue.has(name) or (before.is_due(name) and not @fits(name))))
+}
