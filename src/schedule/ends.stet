@@ -1,0 +1,242 @@
+// Plans and makes a change to when an item ends. ways_back.stet covers taking one back.
+
+part of schedule
+
+// Changes when an item ends. It stays in the rotation, and so keeps what it has earned. If that
+// moves anything, this returns the schedule as it was, for putting the end straight back.
+pub fn Schedule.set_until(edit self, name: Str, until: Int?) -> Schedule? fails Refusal {
+  proved require @is_up_to_date()
+  claim if fails { identical(self, old self) }
+  claim @is_up_to_date()
+  claim every other: Text { other == name or @keeps_hold(old self, other) }
+  claim @keeps_turn(old self, name)
+
+  spec old_until = (old self).bookings.window(name).until
+  spec from = (old self).beginning(name)
+  claim if until == old_until {
+    identical(self, old self) and (fails or result is none)
+  } else if succeeds {
+    @bookings.windows.get(name) == Window { from, until }
+  }
+
+  claim @differs_by_end(old self, name)
+  claim if succeeds and result is some(earlier) { earlier.stands_for(old self, name) }
+
+  claim (fails :unknown_name) == ((old self).length(name) is none)
+  claim (fails :window_too_short)
+    == ((old self).length(name) is some(length)
+      and until != old_until
+      and until is some(end)
+      and end < max(from, (old self).timetable.now) + length)
+  claim never fails :past_next_start
+  claim never fails :name_in_use
+  claim if (old self).timetable.promises.has(name) {
+    never fails :too_long
+  } else {
+    not fails :no_room and not fails :crowds_out(_)
+  }
+
+  spec is_sooner =
+    until is some(end) and end <= (old_until else end) and not (old @first_due).has(name)
+  claim if is_sooner { succeeds or fails :unknown_name or fails :window_too_short }
+  claim if is_sooner and not (old self).has_periods_to_give_back(name, Window { from, until }) {
+    @timetable.keeps_slots(old @timetable)
+  }
+
+  length = @length(name) else fail :unknown_name
+  old_window = @bookings.window(name)
+  if until == old_window.until { return none }
+  window = Window { from: @beginning(name), until }
+  if not window.has_time_for(length, @timetable.now) { fail :window_too_short }
+
+  has_promise = @timetable.promises.has(name)
+  planned = if has_promise {
+    @plan_end(name, window)
+  } else {
+    @plan_openings(name, Need { length, window })
+  }
+
+  if not @may_hurry_slots(planned) {
+    fail if has_promise { :no_room } else { :too_long }
+  }
+
+  // A large schedule is slow to copy, and most ends move nothing.
+  is_held = @timetable.shortage?.held_from is not none
+  may_move = @has_periods_to_give_back(name, window) or not planned.has_same_room(@timetable)
+  earlier = if is_held or may_move { some(@with_window(name)) } else { none }
+  @follow_end(name, window, planned)
+  before = try earlier
+  is_unmoved =
+    @timetable.has_same_room(before.timetable) and @timetable.shortage == before.timetable.shortage
+  if is_unmoved { none } else { before }
+}
+
+// The same schedule, but if an item has no window it's given one that begins now and never ends.
+pub fn Schedule.with_window(self, name: Str) -> Schedule {
+  proved require @length(name) is some(length)
+    and @bookings.window(name).has_time_for(length, @timetable.now)
+  claim result.stands_for(self, name)
+
+  if @bookings.windows.has(name) { return self }
+  var windowed = copy self
+  window = Window { from: @timetable.now }
+  if @timetable.promises.has(name) { windowed.timetable = @timetable.ending_sooner(name, window) }
+  windowed.bookings.set_window(name, window)
+  windowed
+}
+
+// When an item's window begins, or would if it were given an end now.
+fn Schedule.beginning(self, name: Str) -> Int {
+  @bookings.windows.get(name)?.from else @timetable.now
+}
+
+// Returns a timetable in which a promise has this window. Its gap isn't counted afresh.
+fn Schedule.plan_end(self, name: Str, window: Window) -> Timetable fails Refusal {
+  proved require @timetable.terms(name) is some(terms)
+    and window.has_time_for(terms.length, @timetable.now)
+    and terms.window.from <= window.from <= max(terms.window.from, @timetable.now)
+  proved require window.from == @bookings.window(name).from or @bookings.window(name).until is none
+  claim if succeeds { @is_plan_for_end(name, window, result) }
+  claim if not window.outlasts(@bookings.window(name)) and not @first_due.has(name) {
+    succeeds and result.keeps_slots(@timetable)
+  }
+
+  claim succeeds or fails :no_room or fails :crowds_out(_)
+
+  before = @timetable.promises[name].terms
+  var terms = Terms { ..before, window }
+  if @first_due.get(name) is some(due) {
+    terms.deadline = window.limit_start(due, terms.length)
+  } else if not window.outlasts(before.window) {
+    return @timetable.ending_sooner(name, window)
+  }
+
+  change: Change = if @is_next_in_slot(name) { :new_end_while_next } else { :new_end }
+  @plan_slot(Request { name, terms, change })
+}
+
+// Returns a timetable with openings for an item that has no promise, and a new end.
+fn Schedule.plan_openings(self, name: Str, need: Need) -> Timetable fails Refusal {
+  proved require @need(name) is some(before)
+    and before.length == need.length
+    and before.window.from <= need.window.from
+  claim if succeeds { @is_plan_for_end(name, need.window, result) }
+  claim succeeds or fails :too_long
+  claim need.window.outlasts(@bookings.window(name)) or (succeeds and identical(result, @timetable))
+
+  if not need.window.outlasts(@bookings.window(name)) or @timetable.has_openings([need]) {
+    return @timetable
+  }
+
+  @timetable.with_openings(@needs() + [need]) else fail :too_long
+}
+
+// Gives an item a new window, with the slots that were planned for it, and keeps its turn.
+fn Schedule.follow_end(edit self, name: Str, window: Window, take planned: Timetable) {
+  proved require @is_new_window(name, window) and @is_plan_for_end(name, window, planned)
+  claim @has_new_window(old self, name, window, old planned) and @keeps_turn(old self, name)
+
+  length = @length(name) else panic("the item is listed")
+  before = @outlook(name)
+  was_next = @peek()?.name == name
+  @adopt_plan(name, window, planned, was_next)
+  before.keep_turn(name, length, @timetable, edit @rotation, edit @bookings)
+  if was_next { @keep_next(name) }
+}
+
+fn Schedule.adopt_plan(
+  edit self,
+  name: Str,
+  window: Window,
+  take planned: Timetable,
+  is_next: Bool,
+) {
+  proved require @is_new_window(name, window) and @is_plan_for_end(name, window, planned)
+  claim @has_new_window(old self, name, window, old planned)
+  claim identical(@rotation, old @rotation)
+    and identical(@bookings.upcoming, old @bookings.upcoming)
+
+  old_window = @bookings.window(name)
+  periods = @timetable.periods_changed_in(planned)
+  if @hurries_slots(planned) { @end_history.hurried_at.push_unique(@timetable.now) }
+  @timetable = planned
+  @bookings.set_window(name, window)
+  if not @give_periods_back(name, window, is_next) {
+    @end_history.add_detour(name, Detour { is_later: window.outlasts(old_window), window, periods })
+  }
+
+  @follow_end_in_shortage(name, old_window)
+}
+
+// The claims about ends are written in terms of these definitions.
+
+spec fn Schedule.is_new_window(self, name: Text, window: Window) -> Bool {
+  window.from == @beginning(name)
+    and @length(name) is some(length)
+    and windows.is_inside(window, max(window.from, @timetable.now), length)
+}
+
+// Whether a timetable has room for an item's new window, and keeps every promise and held opening.
+spec fn Schedule.is_plan_for_end(self, name: Text, window: Window, planned: Timetable) -> Bool {
+  planned.now == @timetable.now
+    and @keeps_openings_in(planned)
+    and (every other: Text {
+      other == name or planned.terms(other) == @timetable.terms(other)
+    })
+    and if @timetable.terms(name) is some(before) {
+      planned.terms(name) is some(after)
+        and after == Terms { ..before, window, deadline: after.deadline }
+        and if @first_due.get(name) is some(due) {
+          after.deadline <= due and windows.is_inside(window, after.deadline, after.length)
+        } else {
+          after.deadline == before.deadline
+        }
+    } else {
+      planned.terms(name) is none
+        and @length(name) is some(length)
+        and planned.meets([Need { length, window }])
+    }
+}
+
+// Whether an item has this window, with the slots that were planned unless periods were given back.
+spec fn Schedule.has_new_window(
+  self,
+  before: Schedule,
+  name: Text,
+  window: Window,
+  planned: Timetable,
+) -> Bool {
+  @bookings.windows.get(name) == window
+    and @differs_by_end(before, name)
+    and (@is_up_to_date() or not before.is_up_to_date())
+    and (every other: Text { other == name or @keeps_hold(before, other) })
+    and (@timetable.keeps_slots(planned) or before.has_periods_to_give_back(name, window))
+}
+
+// Whether two schedules have the same items, on the same terms, apart from when one of them ends.
+pub spec fn Schedule.differs_by_end(self, other: Schedule, name: Text) -> Bool {
+  @timetable.now == other.timetable.now
+    and identical(@rotation.shares, other.rotation.shares)
+    and identical(@first_due, other.first_due)
+    and @rotation.queue.waiting.filter(item => item != name)
+      == other.rotation.queue.waiting.filter(item => item != name)
+    and (every item: Text {
+      @length(item) == other.length(item) and @popularity(item) == other.popularity(item)
+    })
+    and (every item: Text {
+      item == name
+        or (@keeps_item(other, item) and @timetable.terms(item) == other.timetable.terms(item))
+    })
+    and @beginning(name) == other.beginning(name)
+    and @timetable.terms(name)?.max_gap == other.timetable.terms(name)?.max_gap
+    and (@first_due.has(name)
+      or @timetable.terms(name)?.deadline == other.timetable.terms(name)?.deadline)
+}
+
+// Whether a schedule is as good as another for going back to, and has a window for an item.
+pub spec fn Schedule.stands_for(self, other: Schedule, name: Text) -> Bool {
+  @bookings.windows.has(name)
+    and @differs_by_end(other, name)
+    and (@is_up_to_date() or not other.is_up_to_date())
+    and every item: Text { item == name or @keeps_hold(other, item) }
+}
