@@ -10,7 +10,7 @@ import ./src/forecast
 import ./src/openings
 import ./src/queue
 import ./src/rotation
-import ./src/schedule { Schedule, Turn }
+import ./src/schedule { Turn, Undoable }
 import ./src/slots
 import ./src/timetable
 import ./src/windows
@@ -41,33 +41,20 @@ pub data Transmission<Content: Owned> {
   length: Ticks,
 }
 
-// The schedule from before a new end for this item moved anything.
-data Undo { name: Text, schedule: Schedule }
-
-pub type Carousel<Content: Owned> {
-  schedule: Schedule,
-  contents: Map<Text, Frozen<Content>>,
-  // It's only kept while that item's end is all that has changed.
-  undo: Undo? = none,
-}
-  claim every name: Text { @contents.has(name) == (@schedule.length(name) is not none) }
-  // No item is late to arrive, or stays once too little of its window is left.
-  claim @schedule.is_up_to_date()
+pub type Carousel<Content: Owned> { schedule: Undoable, contents: Map<Text, Frozen<Content>> }
+  claim every name: Text {
+    @contents.has(name) == (@schedule.current.length(name) is not none)
+  }
   // After every call, each item has a promise, or else an opening that it fits throughout its
   // window.
   claim every name: Text {
     if @contents.has(name) { @next_slot(name) is not none or @has_opening(name) }
   }
-  claim if @undo is some(undo) {
-    undo.schedule.is_up_to_date()
-      and undo.schedule.bookings.windows.has(undo.name)
-      and @schedule.differs_by_end(undo.schedule, undo.name)
-  }
 
-pub fn Carousel.new() -> Carousel<Content> { Carousel { schedule: Schedule(), contents: Map() } }
+pub fn Carousel.new() -> Carousel<Content> { Carousel { schedule: Undoable(), contents: Map() } }
 
 // The tick at which the latest transmission or idle time ends. Changes take effect from then.
-pub fn Carousel.now(self) -> Int { @schedule.timetable.now }
+pub fn Carousel.now(self) -> Int { @schedule.current.timetable.now }
 
 // The names of all the items, in no particular order.
 pub fn Carousel.names(self) -> List<Text> {
@@ -78,17 +65,17 @@ pub fn Carousel.names(self) -> List<Text> {
 
 pub fn Carousel.content(self, name: Str) -> Frozen<Content>? { @contents.get(name) }
 
-pub fn Carousel.length(self, name: Str) -> Ticks? { @schedule.length(name) }
+pub fn Carousel.length(self, name: Str) -> Ticks? { @schedule.current.length(name) }
 
-pub fn Carousel.popularity(self, name: Str) -> Popularity? { @schedule.popularity(name) }
+pub fn Carousel.popularity(self, name: Str) -> Popularity? { @schedule.current.popularity(name) }
 
 // The window that an item was booked for, if any. A `from` that was missing or past reads as the
 // tick at which the item was added, or at which one that had no window was given an end.
-pub fn Carousel.window(self, name: Str) -> Window? { @schedule.bookings.windows.get(name) }
+pub fn Carousel.window(self, name: Str) -> Window? { @schedule.current.bookings.windows.get(name) }
 
 // The gap that was promised for an item, if any.
 pub fn Carousel.max_gap(self, name: Str) -> Ticks? {
-  @schedule.timetable.promises.get(name)?.terms.max_gap
+  @schedule.current.timetable.promises.get(name)?.terms.max_gap
 }
 
 // How often a promised item's slot comes round, which is its maximum gap rounded down.
@@ -99,7 +86,7 @@ pub fn Carousel.period(self, name: Str) -> Ticks? {
     result is none
   }
 
-  @schedule.timetable.promises.get(name)?.slot.period
+  @schedule.current.timetable.promises.get(name)?.slot.period
 }
 
 // Adds an item. It's only sent between `from`, or now if that's missing or past, and `until`. Once
@@ -151,9 +138,8 @@ pub fn Carousel.add(
   claim never fails :past_next_start
   claim if max_gap is not none { not fails :too_long and not fails :unknown_name }
 
-  @schedule.add(name, length, popularity, max_gap, from, until)
+  @schedule.change(current => current.add(name, length, popularity, max_gap, from, until))
   @contents[name] = Frozen.of(content)
-  @undo = none
 }
 
 // Gives an item new content, which is sent from its next turn on. The item keeps its promise and
@@ -171,7 +157,9 @@ pub fn Carousel.replace(edit self, name: Str, take content: Content, length: Tic
   claim every other: Text { other == name or @keeps_hold(old self, other) }
 
   // Content of the same length is always accepted, and no item's turn changes.
-  claim if (old self).length(name) == length { succeeds and identical(@schedule, old @schedule) }
+  claim if (old self).length(name) == length {
+    succeeds and identical(@schedule.current, old @schedule.current)
+  }
 
   // Shorter content is always accepted too, and no slot moves.
   claim if (old self).length(name) is some(before) and length <= before {
@@ -210,9 +198,8 @@ pub fn Carousel.replace(edit self, name: Str, take content: Content, length: Tic
   claim never fails :past_next_start
   claim if @max_gap(name) is not none { not fails :too_long and not fails :name_in_use }
 
-  @schedule.resize(name, length)
+  @schedule.change(current => current.resize(name, length))
   @contents[name] = Frozen.of(content)
-  @undo = none
 }
 
 // Changes when an item ends. With none, it runs until it's removed. It keeps its turn, what it has
@@ -235,13 +222,15 @@ pub fn Carousel.set_until(edit self, name: Str, until: Int?) fails Refusal {
   claim @popularity(name) == (old self).popularity(name)
 
   // No item gains or loses any of what it has earned, or its place in the queue.
-  claim identical(@schedule.rotation.shares, old @schedule.rotation.shares)
+  claim identical(@schedule.current.rotation.shares, old @schedule.current.rotation.shares)
   claim @waiting().filter(other => other != name)
     == (old self).waiting().filter(other => other != name)
 
   // Only the item that's next can move up, and it waits if its turn has come and it no longer fits.
-  spec is_undone = (old self).is_put_back(name, until)
-  claim is_undone or (old @schedule).peek()?.name == name or @waiting() == (old self).waiting()
+  spec is_undone = (old @schedule).is_put_back(name, until)
+  claim is_undone
+    or (old @schedule.current).peek()?.name == name
+    or @waiting() == (old self).waiting()
   claim if (old self).waiting().has(name) { is_undone or @waiting().has(name) }
   claim if succeeds and (old self).is_due(name) and not @fits(name) {
     is_undone or @waiting().has(name)
@@ -273,24 +262,12 @@ pub fn Carousel.set_until(edit self, name: Str, until: Int?) fails Refusal {
     succeeds or fails :unknown_name or fails :window_too_short
   }
 
-  spec takes_back = is_undone or (old @schedule).has_periods_to_give_back(name, wanted)
+  spec takes_back = is_undone or (old @schedule.current).has_periods_to_give_back(name, wanted)
   claim if is_sooner and (old self).first_due(name) is none and not takes_back {
     every item: Text { @keeps_slots(old self, item) }
   }
 
-  if until == @window(name)?.until and @contents.has(name) { return }
-  if @is_put_back(name, until) and @undo is some(undo) {
-    @schedule = undo.schedule
-    @undo = none
-  } else if @schedule.set_until(name, until) is some(earlier) {
-    @undo = Undo { name, schedule: earlier }
-  } else if @undo?.name != name {
-    @undo = none
-  }
-}
-
-fn Carousel.is_put_back(self, name: Str, until: Int?) -> Bool {
-  @undo is some(undo) and undo.name == name and undo.schedule.bookings.window(name).until == until
+  @schedule.set_until(name, until)
 }
 
 // Follows a change in demand. It's only refused if there's no such item.
@@ -303,8 +280,7 @@ pub fn Carousel.set_popularity(edit self, name: Str, popularity: Popularity) fai
   claim every other: Text { other == name or @is_alike(old self, other) }
   claim every item: Text { @keeps_hold(old self, item) and @keeps_slots(old self, item) }
 
-  @schedule.set_popularity(name, popularity)
-  @undo = none
+  @schedule.change(current => current.set_popularity(name, popularity))
 }
 
 // Removes an item and its promise. Returns false if there's no such item.
@@ -317,14 +293,13 @@ pub fn Carousel.remove(edit self, name: Str) -> Bool {
   claim every other: Text { other == name or @keeps_hold(old self, other) }
   claim every other: Text { other == name or @keeps_slots(old self, other) }
 
-  @schedule.remove(name)
-  @undo = none
+  @schedule.change(current => current.remove(name))
   @contents.swap_remove(name) is not none
 }
 
 // Returns what `next` would, without moving on.
 pub fn Carousel.peek(self) -> Transmission<Content>? {
-  transmission(@contents, try @schedule.peek(), @now())
+  transmission(@contents, try @schedule.current.peek(), @now())
 }
 
 // Returns the next transmission, and moves the clock to its end. If the carousel is empty, it
@@ -419,11 +394,10 @@ pub fn Carousel.next(edit self) -> Transmission<Content>? {
   }
 
   free_from = @now()
-  @undo = none
-  (turn, gone) = try @schedule.next()
+  (turn, gone) = try @schedule.change(current => current.next())
 
   // Without this step, the claims take a long search through the schedule's code.
-  proof schedule.what_a_turn_leaves(old @schedule, turn, gone, @schedule)
+  proof schedule.what_a_turn_leaves(old @schedule.current, turn, gone, @schedule.current)
 
   sent = transmission(@contents, turn, free_from)
   drop_contents(edit @contents, gone)
@@ -452,8 +426,7 @@ pub fn Carousel.idle_until(edit self, tick: Int) fails Refusal {
   claim every name: Text { (old self).fits(name) or @keeps_hold(old self, name) }
 
   if tick <= @now() { return }
-  gone = @schedule.idle_until(tick)
-  @undo = none
+  gone = @schedule.change(current => current.idle_until(tick))
   drop_contents(edit @contents, gone)
 }
 
@@ -461,7 +434,7 @@ pub fn Carousel.idle_until(edit self, tick: Int) fails Refusal {
 // It rehearses each transmission until all of them are served, and gives up after `max_turns`.
 pub fn Carousel.expected_waits(self, horizon: Ticks, max_turns: Size = 10_000_000) -> Waits
     fails TooFarAhead {
-  forecast.waits(@schedule, horizon, max_turns)
+  forecast.waits(@schedule.current, horizon, max_turns)
 }
 
 fn transmission<Content: Owned>(
@@ -506,20 +479,20 @@ pub spec fn Carousel.is_alike_but_for_popularity(
   identical(@contents.get(name), other.contents.get(name))
     and @length(name) == other.length(name)
     and @window(name) == other.window(name)
-    and @schedule.timetable.terms(name) == other.schedule.timetable.terms(name)
+    and @schedule.current.timetable.terms(name) == other.schedule.current.timetable.terms(name)
     and @first_due(name) == other.first_due(name)
 }
 
 // Whether an item has gone if the clock leaves too little of its window, and is otherwise the same.
 pub spec fn Carousel.has_only_aged(self, before: Carousel<Content>, name: Text) -> Bool {
-  if before.schedule.is_over_at(name, @now()) { return @length(name) is none }
+  if before.schedule.current.is_over_at(name, @now()) { return @length(name) is none }
   identical(@contents.get(name), before.contents.get(name))
-    and @schedule.keeps_item(before.schedule, name)
+    and @schedule.current.keeps_item(before.schedule.current, name)
     and @max_gap(name) == before.max_gap(name)
     and @period(name) == before.period(name)
 }
 
-pub spec fn Carousel.has_windows(self) -> Bool { not @schedule.bookings.windows.is_empty() }
+pub spec fn Carousel.has_windows(self) -> Bool { not @schedule.current.bookings.windows.is_empty() }
 
 // The beginning of what's left of an item's window.
 pub spec fn Carousel.earliest_start(self, name: Str) -> Int {
@@ -528,18 +501,18 @@ pub spec fn Carousel.earliest_start(self, name: Str) -> Int {
 
 // Whether a promised item's next slot is within its window, and so will be used.
 pub spec fn Carousel.has_slot(self, name: Str) -> Bool {
-  @schedule.timetable.promises.get(name) is some(promise) and promise.has_slot()
+  @schedule.current.timetable.promises.get(name) is some(promise) and promise.has_slot()
 }
 
 // Whether that would be so wherever the slot was moved to.
 pub spec fn Carousel.is_owed(self, name: Str) -> Bool {
-  @schedule.timetable.terms(name) is some(terms)
+  @schedule.current.timetable.terms(name) is some(terms)
     and windows.is_inside(terms.window, terms.deadline, terms.length)
 }
 
 // When a promised item's next slot starts.
 pub spec fn Carousel.next_slot(self, name: Str) -> Int? {
-  @schedule.timetable.promises.get(name)?.slot.start
+  @schedule.current.timetable.promises.get(name)?.slot.start
 }
 
 pub spec fn Carousel.keeps_slots(self, before: Carousel<Content>, name: Text) -> Bool {
@@ -548,27 +521,27 @@ pub spec fn Carousel.keeps_slots(self, before: Carousel<Content>, name: Text) ->
 
 // The latest that a promised item's next slot may be moved to.
 pub spec fn Carousel.deadline(self, name: Str) -> Int? {
-  @schedule.timetable.promises.get(name)?.terms.deadline
+  @schedule.current.timetable.promises.get(name)?.terms.deadline
 }
 
 // When the gap of a promised item runs out, if it has never been sent.
-pub spec fn Carousel.first_due(self, name: Str) -> Int? { @schedule.first_due.get(name) }
+pub spec fn Carousel.first_due(self, name: Str) -> Int? { @schedule.current.first_due.get(name) }
 
 // The items that are waiting for room, with the one that has waited longest first.
-pub spec fn Carousel.waiting(self) -> [Text] { @schedule.rotation.queue.waiting }
+pub spec fn Carousel.waiting(self) -> [Text] { @schedule.current.rotation.queue.waiting }
 
 // Whether an item that was waiting has gone, or else is waiting still, and hasn't been overtaken.
 pub spec fn Carousel.keeps_place(self, before: Carousel<Content>, name: Text) -> Bool {
-  @schedule.keeps_place(before.schedule, name)
+  @schedule.current.keeps_place(before.schedule.current, name)
 }
 
 // Whether an item could start now, and end before the next slot.
-pub spec fn Carousel.fits(self, name: Text) -> Bool { @schedule.fits(name) }
+pub spec fn Carousel.fits(self, name: Text) -> Bool { @schedule.current.fits(name) }
 
 // Whether unreserved time that's long enough for an item comes round again and again.
 pub spec fn Carousel.has_opening(self, name: Str) -> Bool {
-  @length(name) is some(length) and @schedule.timetable.meets([
-    openings.Need { length, window: @schedule.bookings.window(name) },
+  @length(name) is some(length) and @schedule.current.timetable.meets([
+    openings.Need { length, window: @schedule.current.bookings.window(name) },
   ])
 }
 
@@ -577,8 +550,8 @@ pub spec fn Carousel.has_opening(self, name: Str) -> Bool {
 pub spec fn Carousel.has_room_at(self, name: Str, start: Int) -> Bool {
   @length(name) is some(length)
     and @earliest_start(name) == @now()
-    and @schedule.timetable.is_free(start, length)
-    and not @schedule.is_over_at(name, start)
+    and @schedule.current.timetable.is_free(start, length)
+    and not @schedule.current.is_over_at(name, start)
 }
 
 // Whether an item could start at any of the next `ticks` as far as its window goes, and would be
@@ -586,18 +559,15 @@ pub spec fn Carousel.has_room_at(self, name: Str, start: Int) -> Bool {
 pub spec fn Carousel.is_settled(self, name: Str, ticks: Ticks) -> Bool {
   @length(name) is some(length)
     and @earliest_start(name) == @now()
-    and not @schedule.is_over_at(name, @now() + ticks)
-    and every _, promise in @schedule.timetable.promises {
+    and not @schedule.current.is_over_at(name, @now() + ticks)
+    and every _, promise in @schedule.current.timetable.promises {
       not @now() < promise.terms.window.from < @now() + ticks + length
     }
 }
 
 // When the opening starts that's held for an item, if there is one. One that a new end has just got
 // held doesn't count while that end can be put straight back.
-pub spec fn Carousel.held_from(self, name: Text) -> Int? {
-  start = try @schedule.held_from(name)
-  if @undo is some(undo) and undo.schedule.held_from(name) != start { none } else { start }
-}
+pub spec fn Carousel.held_from(self, name: Text) -> Int? { @schedule.held_from(name) }
 
 // Whether an opening that was held for an item still is.
 pub spec fn Carousel.keeps_hold(self, before: Carousel<Content>, name: Text) -> Bool {
@@ -605,11 +575,11 @@ pub spec fn Carousel.keeps_hold(self, before: Carousel<Content>, name: Text) -> 
 }
 
 pub spec fn Carousel.keeps_rank(self, before: Carousel<Content>, name: Text) -> Bool {
-  @schedule.keeps_rank(before.schedule, name)
+  @schedule.current.keeps_rank(before.schedule.current, name)
 }
 
 // Whether an item is next in the unreserved time, and isn't just filling a scrap of it.
-pub spec fn Carousel.is_due(self, name: Str) -> Bool { @schedule.is_due(name) }
+pub spec fn Carousel.is_due(self, name: Str) -> Bool { @schedule.current.is_due(name) }
 
 // An item without a promise has room within the longest period of those that have one.
 pub proof fn room_comes_soon<Content: Owned>(board: Carousel<Content>, name: Str, limit: Ticks) {
@@ -621,6 +591,6 @@ pub proof fn room_comes_soon<Content: Owned>(board: Carousel<Content>, name: Str
   claim any start in board.now()..board.now() + limit { board.has_room_at(name, start) }
 
   if board.length(name) is some(length) {
-    timetable.opening_comes_soon(board.schedule.timetable, length, limit)
+    timetable.opening_comes_soon(board.schedule.current.timetable, length, limit)
   }
 }

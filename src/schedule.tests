@@ -104,6 +104,12 @@ test "slots that move behind a held opening don't let a longer item take the tur
   lengthen_alerts(each(515, 3120, 4016))
 }
 
+fn Schedule.set_until(edit self, name: Str, until: Int) {
+  var undoable = Undoable { current: self }
+  undoable.set_until(name, until)
+  self = undoable.current
+}
+
 // Changes the end of the item that's next, among promises that may have to move for it.
 fn change_next_ends(seed: Int) {
   var rng = random.new(seed), schedule = Schedule()
@@ -124,7 +130,7 @@ fn expect_turn_kept(edit schedule: Schedule, due: Turn, until: Int) {
   has_begun = schedule.rotation.shares.has(due.name)
   fills_scrap = has_begun and schedule.rotation.has_had_share(due.name)
   is_first = schedule.rotation.queue.waiting.is_empty() and not fills_scrap
-  _ = schedule.set_until(due.name, until) catch _ { return }
+  schedule.set_until(due.name, until) catch _ { return }
   next = schedule.peek() else panic("the item is still listed")
   if due.is_reserved {
     if due.start == schedule.timetable.now and has_begun { expect next == due }
@@ -149,7 +155,7 @@ test "an item that's next before its window keeps its turn when its end brings a
   schedule.add("sale", 40, 100, none, from: 100, until: 150)
   schedule.add("alarm", 5, 1, 60, from: 230, until: 235)
   expect schedule.peek()?.name == "sale"
-  _ = schedule.set_until("sale", 1000)
+  schedule.set_until("sale", 1000)
   expect schedule.peek()?.name == "exits"
     and schedule.bookings.upcoming["sale"].kept_turn is not none
 }

@@ -2,56 +2,36 @@
 
 part of schedule
 
-// Changes when an item ends. It stays in the rotation, and so keeps what it has earned. If that
-// moves anything, this returns the schedule as it was, for putting the end straight back.
-pub fn Schedule.set_until(edit self, name: Str, until: Int?) -> Schedule? fails Refusal {
-  proved require @is_up_to_date()
-  claim if fails { identical(self, old self) }
-  claim @is_up_to_date()
-  claim every other: Text { other == name or @keeps_hold(old self, other) }
-  claim @keeps_turn(old self, name)
-
-  spec old_until = (old self).bookings.window(name).until
-  spec from = (old self).beginning(name)
-  claim if until == old_until {
-    identical(self, old self) and (fails or result is none)
-  } else if succeeds {
-    @bookings.windows.get(name) == Window { from, until }
+// Returns the slots for an item's new window, or says why it can't have that.
+fn Schedule.plan_end(self, name: Str, window: Window) -> Timetable fails Refusal {
+  proved require @length(name) is not none and window.from == @beginning(name)
+  claim if succeeds {
+    @is_new_window(name, window) and @is_plan_for_end(name, window, result)
   }
 
-  claim @differs_by_end(old self, name)
-  claim if succeeds and result is some(earlier) { earlier.stands_for(old self, name) }
-
-  claim (fails :unknown_name) == ((old self).length(name) is none)
   claim (fails :window_too_short)
-    == ((old self).length(name) is some(length)
-      and until != old_until
-      and until is some(end)
-      and end < max(from, (old self).timetable.now) + length)
+    == (@length(name) is some(length)
+      and window.until is some(end)
+      and end < max(window.from, @timetable.now) + length)
   claim never fails :past_next_start
   claim never fails :name_in_use
-  claim if (old self).timetable.promises.has(name) {
+  claim never fails :unknown_name
+  claim if @timetable.promises.has(name) {
     never fails :too_long
   } else {
     not fails :no_room and not fails :crowds_out(_)
   }
 
-  spec is_sooner =
-    until is some(end) and end <= (old_until else end) and not (old @first_due).has(name)
-  claim if is_sooner { succeeds or fails :unknown_name or fails :window_too_short }
-  claim if is_sooner and not (old self).has_periods_to_give_back(name, Window { from, until }) {
-    @timetable.keeps_slots(old @timetable)
+  claim if not window.outlasts(@bookings.window(name)) and not @first_due.has(name) {
+    fails :window_too_short or (succeeds and result.keeps_slots(@timetable))
   }
 
-  length = @length(name) else fail :unknown_name
-  old_window = @bookings.window(name)
-  if until == old_window.until { return none }
-  window = Window { from: @beginning(name), until }
+  length = @length(name) else panic("the item is listed")
   if not window.has_time_for(length, @timetable.now) { fail :window_too_short }
 
   has_promise = @timetable.promises.has(name)
   planned = if has_promise {
-    @plan_end(name, window)
+    @plan_promised_end(name, window)
   } else {
     @plan_openings(name, Need { length, window })
   }
@@ -60,29 +40,7 @@ pub fn Schedule.set_until(edit self, name: Str, until: Int?) -> Schedule? fails 
     fail if has_promise { :no_room } else { :too_long }
   }
 
-  // A large schedule is slow to copy, and most ends move nothing.
-  is_held = @timetable.shortage?.held_from is not none
-  may_move = @has_periods_to_give_back(name, window) or not planned.has_same_room(@timetable)
-  earlier = if is_held or may_move { some(@with_window(name)) } else { none }
-  @follow_end(name, window, planned)
-  before = try earlier
-  is_unmoved =
-    @timetable.has_same_room(before.timetable) and @timetable.shortage == before.timetable.shortage
-  if is_unmoved { none } else { before }
-}
-
-// The same schedule, but if an item has no window it's given one that begins now and never ends.
-pub fn Schedule.with_window(self, name: Str) -> Schedule {
-  proved require @length(name) is some(length)
-    and @bookings.window(name).has_time_for(length, @timetable.now)
-  claim result.stands_for(self, name)
-
-  if @bookings.windows.has(name) { return self }
-  var windowed = copy self
-  window = Window { from: @timetable.now }
-  if @timetable.promises.has(name) { windowed.timetable = @timetable.ending_sooner(name, window) }
-  windowed.bookings.set_window(name, window)
-  windowed
+  planned
 }
 
 // When an item's window begins, or would if it were given an end now.
@@ -91,7 +49,7 @@ fn Schedule.beginning(self, name: Str) -> Int {
 }
 
 // Returns a timetable in which a promise has this window. Its gap isn't counted afresh.
-fn Schedule.plan_end(self, name: Str, window: Window) -> Timetable fails Refusal {
+fn Schedule.plan_promised_end(self, name: Str, window: Window) -> Timetable fails Refusal {
   proved require @timetable.terms(name) is some(terms)
     and window.has_time_for(terms.length, @timetable.now)
     and terms.window.from <= window.from <= max(terms.window.from, @timetable.now)
@@ -131,7 +89,8 @@ fn Schedule.plan_openings(self, name: Str, need: Need) -> Timetable fails Refusa
   @timetable.with_openings(@needs() + [need]) else fail :too_long
 }
 
-// Gives an item a new window, with the slots that were planned for it, and keeps its turn.
+// Gives an item a new window, with the slots that were planned for it, and keeps its turn. It stays
+// in the rotation, and so keeps what it has earned.
 fn Schedule.follow_end(edit self, name: Str, window: Window, take planned: Timetable) {
   proved require @is_new_window(name, window) and @is_plan_for_end(name, window, planned)
   claim @has_new_window(old self, name, window, old planned) and @keeps_turn(old self, name)
@@ -166,6 +125,15 @@ fn Schedule.adopt_plan(
   }
 
   @follow_end_in_shortage(name, old_window)
+}
+
+// Cuts off a part of an item's window that has passed, which moves nothing.
+fn Schedule.narrow_window(edit self, name: Str, window: Window) {
+  proved require @is_new_window(name, window) and window.until == @bookings.window(name).until
+  claim @has_new_window(old self, name, window, old @timetable)
+
+  if @timetable.promises.has(name) { @timetable = @timetable.ending_sooner(name, window) }
+  @bookings.set_window(name, window)
 }
 
 // The claims about ends are written in terms of these definitions.
@@ -231,12 +199,4 @@ pub spec fn Schedule.differs_by_end(self, other: Schedule, name: Text) -> Bool {
     and @timetable.terms(name)?.max_gap == other.timetable.terms(name)?.max_gap
     and (@first_due.has(name)
       or @timetable.terms(name)?.deadline == other.timetable.terms(name)?.deadline)
-}
-
-// Whether a schedule is as good as another for going back to, and has a window for an item.
-pub spec fn Schedule.stands_for(self, other: Schedule, name: Text) -> Bool {
-  @bookings.windows.has(name)
-    and @differs_by_end(other, name)
-    and (@is_up_to_date() or not other.is_up_to_date())
-    and every item: Text { item == name or @keeps_hold(other, item) }
 }

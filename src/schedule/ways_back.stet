@@ -1,6 +1,90 @@
-// Taking an end back.
+// Taking an end back, so that an end which was a mistake wins its item nothing.
+//
+// A new end can move slots and change periods. Planning the old end afresh wouldn't move them back,
+// since slots stay where they are if they can. So there are two ways back:
+// - An undo applies when the end is put straight back, with nothing else done in between. The
+//   schedule from before it is still valid then, and going back to that is exact.
+// - A detour applies otherwise: when the clock or the items have moved on, or the end is only taken
+//   back in part. The old slots may be past or taken by then, so it only remembers the old periods,
+//   which are what would go on costing the other items time. New slots are found for those.
+//
+// The second way can leave a slot sooner than it was, so there's a limit on how often ends may
+// hurry the slots.
 
 part of schedule
+
+// A schedule, and the way straight back from its latest end.
+pub type Undoable { pub readonly current: Schedule, undo: Undo? = none }
+  // No item is late to arrive, or stays once too little of its window is left.
+  claim @current.is_up_to_date()
+  claim if @undo is some(undo) {
+    undo.schedule.is_up_to_date() and @current.differs_by_end(undo.schedule, undo.name)
+  }
+
+// The schedule from before a new end for this item moved anything.
+data Undo { name: Text, schedule: Schedule }
+
+pub fn Undoable.new() -> Undoable { Undoable { current: Schedule() } }
+
+// Makes any change but a new end. Unless it's refused, there's then no way straight back.
+pub fn Undoable.change<R: Owned, E>(edit self, make: fn(edit Schedule) -> R fails E) -> R fails E {
+  outcome = make(edit @current)
+  @undo = none
+  outcome
+}
+
+// Changes when an item ends.
+pub fn Undoable.set_until(edit self, name: Str, until: Int?) fails Refusal {
+  if @current.length(name) is none { fail :unknown_name }
+  if until == @current.bookings.window(name).until { return }
+  window = Window { from: @current.beginning(name), until }
+  if @is_put_back(name, until) { @put_back(name, window) } else { @move_end(name, window) }
+}
+
+pub fn Undoable.is_put_back(self, name: Str, until: Int?) -> Bool {
+  @undo is some(undo) and undo.name == name and undo.schedule.bookings.window(name).until == until
+}
+
+// Goes back to the schedule from before an end. An item that had no window then still has one now,
+// from when it was given that end.
+fn Undoable.put_back(edit self, name: Str, window: Window) {
+  proved require @is_put_back(name, window.until) and window.from == @current.beginning(name)
+  proved require @current.length(name) is not none
+  claim @has_new_end(old self, name, window) and (old @current).is_new_window(name, window)
+
+  undo = @undo.take() else panic("there's an end to undo")
+  @current = take undo.schedule
+  @current.narrow_window(name, window)
+}
+
+// Gives an item a new end, and keeps the way straight back if that moves anything.
+fn Undoable.move_end(edit self, name: Str, window: Window) fails Refusal {
+  proved require @current.length(name) is not none and window.from == @current.beginning(name)
+  claim if fails { identical(self, old self) } else { @has_new_end(old self, name, window) }
+  claim @current.keeps_turn(old @current, name)
+
+  planned = @current.plan_end(name, window)
+
+  // A large schedule is slow to copy, and most ends move nothing.
+  earlier = if @current.could_be_moved_by(name, window, planned) { some(@current) } else { none }
+  @current.follow_end(name, window, planned)
+  if take earlier is some(schedule) and @current.has_moved_since(schedule) {
+    @undo = Undo { name, schedule }
+  } else if @undo?.name != name {
+    @undo = none
+  }
+}
+
+fn Schedule.could_be_moved_by(self, name: Str, window: Window, planned: Timetable) -> Bool {
+  @timetable.shortage?.held_from is not none
+    or @has_periods_to_give_back(name, window)
+    or not planned.has_same_room(@timetable)
+}
+
+fn Schedule.has_moved_since(self, earlier: Schedule) -> Bool {
+  not @timetable.has_same_room(earlier.timetable)
+    or @timetable.shortage != earlier.timetable.shortage
+}
 
 // The periods that promises had before an item's new end changed them.
 data Detour {
@@ -138,4 +222,24 @@ fn Schedule.may_hurry_slots(self, planned: Timetable) -> Bool {
   @end_history.hurried_at.size < max_times_hurried
     or @end_history.hurried_at.has(@timetable.now)
     or not @hurries_slots(planned)
+}
+
+// The claims about taking an end back are written in terms of these definitions.
+
+// When the opening starts that's held for an item, if there is one. One that a new end has just got
+// held doesn't count while that end can be put straight back.
+pub spec fn Undoable.held_from(self, name: Text) -> Int? {
+  start = try @current.held_from(name)
+  if @undo is some(undo) and undo.schedule.held_from(name) != start { none } else { start }
+}
+
+// Whether an item has this window, and the others have their terms and any opening that was held.
+spec fn Undoable.has_new_end(self, before: Undoable, name: Text, window: Window) -> Bool {
+  @current.bookings.windows.get(name) == window
+    and @current.differs_by_end(before.current, name)
+    and every other: Text {
+      other == name
+        or before.held_from(other) is none
+        or @held_from(other) == before.held_from(other)
+    }
 }
