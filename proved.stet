@@ -11,61 +11,6 @@ pub type Step =
   | set_until(Text, Int?)
   | remove(Text)
 
-// Asks for a promise, and then takes the steps until its item is removed or given an end. Returns
-// the longest that the channel went without starting that item, judged only by the transmissions.
-pub fn longest_absence(
-  edit board: Carousel<Text>,
-  watched: Str,
-  length: Ticks,
-  max_gap: Ticks,
-  popularity: Popularity,
-  steps: [Step],
-) -> Int {
-  claim result <= max_gap
-
-  board.add(watched, "", length, popularity, max_gap) catch _ { return 0 }
-  var last_start = board.now(), longest = 0
-  for step in steps {
-    invariant last_start <= board.now()
-    invariant longest <= max_gap and board.max_gap(watched) == max_gap
-    invariant board.window(watched) is none
-    invariant board.deadline(watched) is some(deadline) and deadline <= last_start + max_gap
-
-    match step {
-      :send => if board.next() is some(sent) {
-        if sent.name == watched {
-          longest = max(longest, sent.start - last_start)
-          last_start = sent.start
-        }
-
-        longest = max(longest, sent.start + sent.length - last_start)
-      }
-      :idle_until(tick) => board.idle_until(tick) catch _ {}
-      :add(name, ticks, demand, gap, begins, ends) => board.add(
-        name,
-        "",
-        ticks,
-        demand,
-        gap,
-        begins,
-        ends,
-      ) catch _ {}
-      :replace(name, ticks) => board.replace(name, "", ticks) catch _ {}
-      :set_popularity(name, demand) => board.set_popularity(name, demand) catch _ {}
-      :set_until(name, end) => {
-        if name == watched and end is not none { break }
-        board.set_until(name, end) catch _ {}
-      }
-      :remove(name) => {
-        if name == watched { break }
-        _ = board.remove(name)
-      }
-    }
-  }
-
-  longest
-}
-
 // Books a promise, with a window or without, and then takes the steps until its item is removed or
 // has gone. Returns whether the promise was kept, up to whatever end the item had at the time,
 // judged only by what a caller can see.
@@ -236,26 +181,12 @@ pub fn gets_held_room(
     invariant had_room or board.held_from(watched) == start
 
     match step {
-      :send => {
-        spec had_room = had_room or (board.fits(watched) and board.now() <= start)
-        _ = board.next()
-      }
-      :idle_until(tick) => board.idle_until(tick) catch _ {}
-      :add(name, ticks, demand, gap, begins, ends) => board.add(
-        name,
-        "",
-        ticks,
-        demand,
-        gap,
-        begins,
-        ends,
-      ) catch _ {}
-      :set_popularity(name, demand) => board.set_popularity(name, demand) catch _ {}
       :replace(name, _) | :set_until(name, _) | :remove(name) if name == watched => break
-      :set_until(name, end) => board.set_until(name, end) catch _ {}
-      :replace(name, ticks) => board.replace(name, "", ticks) catch _ {}
-      :remove(name) => { _ = board.remove(name) }
+      else => {}
     }
+
+    spec had_room = had_room or (step is :send and board.fits(watched) and board.now() <= start)
+    _ = take_step(edit board, step)
   }
 
   proof_only(had_room or board.now() <= start)
