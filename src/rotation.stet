@@ -99,7 +99,7 @@ pub fn Rotation.go_first(edit self, name: Str, room: Int) {
 
 // The item keeps its spacing, and so its rank, until it has had its next turn.
 pub fn Rotation.resize(edit self, name: Str, length: Ticks) {
-  require @shares.has(name)
+  proved require @shares.has(name)
 
   edit share = @shares[name]
   share.peak_length = max(share.peak_length, length)

@@ -159,7 +159,7 @@ pub fn Schedule.resize(edit self, name: Str, length: Ticks) fails Refusal {
     terms.length == length and terms.window == window
   }
 
-  is_upcoming = @bookings.upcoming.has(name)
+  is_upcoming = before is not :running(_)
   if is_upcoming {
     @bookings.upcoming[name].length = length
     prove every other: Text {

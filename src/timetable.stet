@@ -90,6 +90,13 @@ pub fn Timetable.first(self) -> Text? {
   claim (result is none) == every _, promise in @promises { not promise.has_slot() }
   claim if result is some(name) { @is_first(name) }
 
+  @promises.key_at(try @find_first())
+}
+
+fn Timetable.find_first(self) -> Size? {
+  claim (result is none) == every _, promise in @promises { not promise.has_slot() }
+  claim if result is some(at) { at < @promises.size and @is_first(@promises.key_at(at)) }
+
   var first: Size? = none, start = 0
   for at in 0..@promises.size {
     invariant if first is some(best) {
@@ -111,7 +118,7 @@ pub fn Timetable.first(self) -> Text? {
     }
   }
 
-  @promises.key_at(try first)
+  first
 }
 
 pub spec fn Timetable.is_first(self, name: Text) -> Bool {
@@ -120,7 +127,7 @@ pub spec fn Timetable.is_first(self, name: Text) -> Bool {
   }
 }
 
-pub fn Timetable.first_start(self) -> Int? { @promises[try @first()].slot.start }
+pub fn Timetable.first_start(self) -> Int? { @promises.value_at(try @find_first()).slot.start }
 
 // The free time before the first slot, which is unlimited if there are no slots.
 pub fn Timetable.room(self) -> Int {

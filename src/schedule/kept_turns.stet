@@ -3,13 +3,15 @@
 part of schedule
 
 // How an item stood before such a change.
-data Outlook { room: Int, was_next_on_arrival: Bool }
+type Outlook =
+  // Its window had begun, and there was this much room.
+  | running(Int)
+  | next_on_arrival
+  | not_next_on_arrival
 
 fn Schedule.outlook(self, name: Str) -> Outlook {
-  Outlook {
-    room: @timetable.room(),
-    was_next_on_arrival: @bookings.upcoming.has(name) and is_unreserved_turn_of(@peek(), name),
-  }
+  if not @bookings.upcoming.has(name) { return :running(@timetable.room()) }
+  if is_unreserved_turn_of(@peek(), name) { :next_on_arrival } else { :not_next_on_arrival }
 }
 
 // Keeps an item's turn, if the change has put that at risk. It's called partway through the change,
@@ -22,13 +24,17 @@ fn Outlook.keep_turn(
   edit rotation: Rotation,
   edit bookings: Bookings,
 ) {
-  if @was_next_on_arrival {
-    is_still_next = is_unreserved_turn_of(next_turn(timetable, rotation, bookings), name)
-    if not is_still_next { bookings.keep_turn(name) }
-  } else if not bookings.upcoming.has(name) {
-    // The item may no longer fit, or a slot may have moved and let longer ones in.
-    room = timetable.room()
-    if length > room or room > @room { rotation.keep_turn(name, timetable.now, @room) }
+  match self {
+    :running(old_room) => {
+      // The item may no longer fit, or a slot may have moved and let longer ones in.
+      room = timetable.room()
+      if length > room or room > old_room { rotation.keep_turn(name, timetable.now, old_room) }
+    }
+    :next_on_arrival => {
+      is_still_next = is_unreserved_turn_of(next_turn(timetable, rotation, bookings), name)
+      if not is_still_next { bookings.keep_turn(name) }
+    }
+    :not_next_on_arrival => {}
   }
 }
 
@@ -47,7 +53,9 @@ fn Schedule.keep_next(edit self, name: Str) {
 }
 
 fn Schedule.is_next_in_slot(self, name: Str) -> Bool {
-  @rotation.shares.has(name) and @peek() is some(turn) and turn.name == name and turn.is_reserved
+  // These come first because `peek` looks at every item.
+  if not @rotation.shares.has(name) or @timetable.first() != name { return false }
+  @peek() is some(turn) and turn.is_reserved
 }
 
 // Whether an item is next in the unreserved time, and isn't just filling a scrap of it.

@@ -10,7 +10,7 @@ pub type Change =
   | new_end_while_next
 
 // A change that needs a slot for an item, on these terms.
-pub data Request { name: Text, terms: Terms, change: Change }
+pub data Request { name: Str, terms: Terms, change: Change }
 
 // Returns a timetable that grants a request, and has a recurring opening for each need.
 pub fn Timetable.granting(self, request: Request, needs: [Need]) -> Timetable? {
