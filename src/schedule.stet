@@ -133,6 +133,8 @@ pub fn Schedule.resize(edit self, name: Str, length: Ticks) fails Refusal {
   claim every other: Text { other == name or @keeps_hold(old self, other) }
   claim every item: Text { @keeps_rank(old self, item) }
   claim if (old self).is_up_to_date() { @is_up_to_date() }
+  claim if succeeds and (old self).is_due(name) and not @fits(name) { @rotation.queue.has(name) }
+  claim (old self).is_due(name) or @rotation.queue.waiting == old @rotation.queue.waiting
 
   old_length = @length(name) else fail :unknown_name
   if length == old_length { return }
@@ -140,6 +142,11 @@ pub fn Schedule.resize(edit self, name: Str, length: Ticks) fails Refusal {
   if not window.has_time_for(length, @timetable.now) { fail :window_too_short }
 
   before = @outlook(name)
+  prove @is_due(name)
+    == (before is :running(room)
+      and @rotation.pick(@timetable.now, room) == name
+      and not @rotation.has_had_share(name))
+
   if @timetable.promises.get(name) is some(promise) {
     if length > old_length {
       terms = promise.terms_for_longer(length)

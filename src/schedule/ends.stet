@@ -100,6 +100,10 @@ fn Schedule.follow_end(edit self, name: Str, window: Window, take planned: Timet
   was_next = @peek()?.name == name
   @adopt_plan(name, window, planned, was_next)
   before.keep_turn(name, length, @timetable, edit @rotation, edit @bookings)
+
+  // Without this step, the first claim takes a long search.
+  prove @has_new_window(old self, name, window, old planned)
+
   if was_next { @keep_next(name) }
 }
 

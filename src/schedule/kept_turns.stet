@@ -24,6 +24,18 @@ fn Outlook.keep_turn(
   edit rotation: Rotation,
   edit bookings: Bookings,
 ) {
+  claim identical(rotation.shares, old rotation.shares)
+  claim rotation.queue.waiting.filter(other => other != name)
+    == (old rotation.queue.waiting).filter(other => other != name)
+  claim every item: Text {
+    bookings.upcoming.get(item)?.length == (old bookings).upcoming.get(item)?.length
+      and bookings.upcoming.get(item)?.popularity == (old bookings).upcoming.get(item)?.popularity
+  }
+
+  claim if self is :running(old_room) and (old rotation).pick(timetable.now, old_room) == name {
+    timetable.fits(length) or (old rotation).has_had_share(name) or rotation.queue.has(name)
+  }
+
   match self {
     :running(old_room) => {
       // The item may no longer fit, or a slot may have moved and let longer ones in.

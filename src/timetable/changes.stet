@@ -203,6 +203,10 @@ pub fn Timetable.with_periods(self, periods: Map<Text, Ticks>, needs: [Need]) ->
   wanted = @all_terms().filter((name, _) => periods.has(name))
   var rest = copy self
   rest.promises.retain((name, _) => not wanted.has(name))
+
+  // Fewer slots leave every opening that there was.
+  prove if @meets(needs) { rest.meets(needs) }
+
   for is_late in [true, false] {
     for order in likely_orders(wanted, @now) {
       var planned = rest.place_at_periods(order, wanted, periods, is_late, needs) else continue
@@ -273,8 +277,8 @@ pub spec fn Timetable.can_consider(self, request: Request) -> Bool {
       and (request.change is :longer_content or before.length == request.terms.length))
 }
 
-// Whether an item has the terms that were asked for, apart from a pin for longer content, and
-// nothing else has been lost.
+// Whether an item has the terms that were asked for, and nothing else has been lost. For longer
+// content, its slot hasn't been put off, and may be pinned.
 pub spec fn Timetable.has_granted(
   self,
   request: Request,
@@ -283,9 +287,13 @@ pub spec fn Timetable.has_granted(
 ) -> Bool {
   Request { name, terms, change } = request
   deadline = @terms(name)?.deadline else return false
-  is_pinned = deadline < terms.deadline and before.promises.get(name)?.slot.start == deadline
   @has_changed_only(name, Terms { ..terms, deadline }, before, needs)
-    and (deadline == terms.deadline or (change is :longer_content and is_pinned))
+    and if change is :longer_content and before.promises.get(name)?.slot.start is some(start) {
+      @promises[name].slot.start <= start
+        and (deadline == terms.deadline or deadline == min(terms.deadline, start))
+    } else {
+      deadline == terms.deadline
+    }
 }
 
 // Whether one promise has these terms, the others have theirs, and no opening has been lost.
