@@ -121,7 +121,7 @@ fn Schedule.adopt_plan(
 
   old_window = @bookings.window(name)
   periods = @timetable.periods_changed_in(planned)
-  if @hurries_slots(planned) { @end_history.hurried_at.push_unique(@timetable.now) }
+  if @hurries_slots(planned) { @end_history.count_hurry(@timetable.now) }
   @timetable = planned
   @bookings.set_window(name, window)
   if not @give_periods_back(name, window, is_next) {
@@ -129,15 +129,6 @@ fn Schedule.adopt_plan(
   }
 
   @follow_end_in_shortage(name, old_window)
-}
-
-// Cuts off a part of an item's window that has passed, which moves nothing.
-fn Schedule.narrow_window(edit self, name: Str, window: Window) {
-  proved require @is_new_window(name, window) and window.until == @bookings.window(name).until
-  claim @has_new_window(old self, name, window, old @timetable)
-
-  if @timetable.promises.has(name) { @timetable = @timetable.ending_sooner(name, window) }
-  @bookings.set_window(name, window)
 }
 
 // The claims about ends are written in terms of these definitions.

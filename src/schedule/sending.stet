@@ -87,7 +87,7 @@ fn Schedule.use_channel(edit self, turn: Turn) {
   claim queue.keeps_order(old @rotation.queue.waiting, turn.name, @rotation.queue.waiting)
 
   if @timetable.has_awaited_room() { @timetable.extend_shortage(@needs()) }
-  if @first_due.swap_remove(turn.name) is not none { @end_history.hurried_at.clear() }
+  if @first_due.swap_remove(turn.name) is not none { @end_history.forget_hurries() }
   if turn.is_reserved {
     @rotation.count_slot(turn.name, turn.start, @timetable.promises[turn.name].slot.period)
     @timetable.use_slot(turn.name)

@@ -57,6 +57,15 @@ fn Undoable.put_back(edit self, name: Str, window: Window) {
   @current.narrow_window(name, window)
 }
 
+// Cuts off a part of an item's window that has passed, which moves nothing.
+fn Schedule.narrow_window(edit self, name: Str, window: Window) {
+  proved require @is_new_window(name, window) and window.until == @bookings.window(name).until
+  claim @has_new_window(old self, name, window, old @timetable)
+
+  if @timetable.promises.has(name) { @timetable = @timetable.ending_sooner(name, window) }
+  @bookings.set_window(name, window)
+}
+
 // Gives an item a new end, and keeps the way straight back if that moves anything.
 fn Undoable.move_end(edit self, name: Str, window: Window) fails Refusal {
   proved require @current.length(name) is not none and window.from == @current.beginning(name)
@@ -206,6 +215,11 @@ fn Schedule.loses_last_opening(self, name: Str, planned: Timetable) -> Bool {
 // Any limit keeps ends that go to and fro from winning slots for good. A lower one would refuse
 // more of the ends that are only changed once.
 const max_times_hurried = 8
+
+// All the ends at one tick count as one.
+fn EndHistory.count_hurry(edit self, now: Int) { @hurried_at.push_unique(now) }
+
+fn EndHistory.forget_hurries(edit self) { @hurried_at.clear() }
 
 // A new period counts too, since giving the old one back may bring its slot forward.
 fn Schedule.hurries_slots(self, planned: Timetable) -> Bool {
