@@ -11,6 +11,14 @@ pub type Step =
   | set_until(Text, Int?)
   | remove(Text)
 
+// Whether a step replaces an item, removes it or gives it a new end.
+fn Step.alters(self, item: Str) -> Bool {
+  match self {
+    :replace(name, _) | :set_until(name, _) | :remove(name) => name == item
+    else => false
+  }
+}
+
 // Books a promise, with a window or without, and then takes the steps until its item is removed or
 // has gone. Returns whether the promise was kept, up to whatever end the item had at the time,
 // judged only by what a caller can see.
@@ -76,7 +84,7 @@ pub fn keeps_booking(
 }
 
 fn take_step(edit board: Carousel<Text>, step: Step) -> Transmission<Text>? {
-  // Without these, `keeps_booking` takes a long search through each kind of step.
+  // Without these, its callers take a long search through each kind of step.
   claim board.now() >= (old board).now()
   claim every name: Text {
     if (old board).has_slot(name) and (old board).deadline(name) is some(deadline) {
@@ -102,6 +110,12 @@ fn take_step(edit board: Carousel<Text>, step: Step) -> Transmission<Text>? {
             and board.max_gap(name) is some(gap)
             and after == sent.start + gap))
     }
+  }
+
+  claim every name: Text {
+    step.alters(name)
+      or board.keeps_hold(old board, name)
+      or (step is :send and (old board).fits(name))
   }
 
   match step {
@@ -180,11 +194,7 @@ pub fn gets_held_room(
   for step in steps {
     invariant had_room or board.held_from(watched) == start
 
-    match step {
-      :replace(name, _) | :set_until(name, _) | :remove(name) if name == watched => break
-      else => {}
-    }
-
+    if step.alters(watched) { break }
     spec had_room = had_room or (step is :send and board.fits(watched) and board.now() <= start)
     _ = take_step(edit board, step)
   }

@@ -57,6 +57,11 @@ pub spec fn keeps_order(before: [Text], sent: Text, after: [Text]) -> Bool {
   rest.is_prefix_of(after) and after.size <= rest.size + 1
 }
 
+// Whether a queue is as it was, except that one item may have joined at the back.
+pub spec fn Queue.only_adds(self, name: Text, before: Queue) -> Bool {
+  @waiting == before.waiting or @waiting == before.waiting + [name]
+}
+
 // Whether an item is in a queue, and another isn't in front of it.
 pub spec fn is_ahead(queue: [Text], name: Text, other: Text) -> Bool {
   claim if result { queue.has(name) }

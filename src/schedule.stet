@@ -133,6 +133,13 @@ pub fn Schedule.resize(edit self, name: Str, length: Ticks) fails Refusal {
   claim every other: Text { other == name or @keeps_hold(old self, other) }
   claim every item: Text { @keeps_rank(old self, item) }
   claim if (old self).is_up_to_date() { @is_up_to_date() }
+  claim if succeeds { @length(name) == length }
+  claim every other: Text {
+    other == name
+      or (@keeps_item(old self, other) and @timetable.terms(other) == (old @timetable).terms(other))
+  }
+
+  claim @rotation.queue.only_adds(name, old @rotation.queue)
   claim if succeeds and (old self).is_due(name) and not @fits(name) { @rotation.queue.has(name) }
   claim (old self).is_due(name) or @rotation.queue.waiting == old @rotation.queue.waiting
 

@@ -27,6 +27,7 @@ fn Outlook.keep_turn(
   claim identical(rotation.shares, old rotation.shares)
   claim rotation.queue.waiting.filter(other => other != name)
     == (old rotation.queue.waiting).filter(other => other != name)
+  claim rotation.queue.only_adds(name, old rotation.queue)
   claim every item: Text {
     bookings.upcoming.get(item)?.length == (old bookings).upcoming.get(item)?.length
       and bookings.upcoming.get(item)?.popularity == (old bookings).upcoming.get(item)?.popularity
