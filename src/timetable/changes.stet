@@ -73,6 +73,7 @@ fn Timetable.with_promise(self, name: Str, terms: Terms, needs: [Need]) -> Timet
 
 // Returns a timetable in which a slot has grown where it stands.
 fn Timetable.with_longer_slot(self, name: Str, terms: Terms, needs: [Need]) -> Timetable? {
+  require @promises.has(name)
   proved require @terms(name)?.max_gap == terms.max_gap
   claim if result is some(planned) { planned.has_changed_only(name, terms, self, needs) }
   claim if result is some(planned) {
